@@ -1,0 +1,66 @@
+// These tests run the real server on a simulated network, disk and clock. It starts on 2027-03-01.
+import tasks
+import server/scenarios { Reply, TestClient, anonymous, as_user, kill, start }
+
+with scenarios
+
+fn with_server(scene: fn()) {
+  scenarios.run(main, settings: ["DIRECTOR_NAME=dora", "DIRECTOR_PASSWORD=dora password"], scene)
+}
+
+fn log_in(name: Str) -> TestClient {
+  as_user(name)
+    .with_login(anonymous().post("/login", "name={name}&password={name}+password", :form))
+}
+
+fn tender(
+  reference: Str,
+  bids_due: Str,
+  estimate: Str = "100000",
+  job_type: Str = "roads",
+) -> Text {
+  `{"reference":"REFERENCE","job_type":"TYPE","estimate":ESTIMATE,"bids_due":"DUE"}`
+    .replace("REFERENCE", reference)
+    .replace("TYPE", job_type)
+    .replace("ESTIMATE", estimate)
+    .replace("DUE", bids_due)
+}
+
+test "a job is saved once, however its reference is spelled, and survives a crash" {
+  with_server(() => {
+    dora = log_in("dora")
+    expect anonymous().post("/jobs", tender("T 1", "2027-02-01")).status() == 401
+    added = dora.post("/jobs", tender("T 1", "2027-02-01", estimate: "1234.5"))
+    expect added.status() == 201 and added.json_at("estimate") == "1234.50"
+
+    kill()
+    start([])
+    expect dora.post("/jobs", tender(" t  1", "2027-02-01")).text_at("error") == "reference_taken"
+  })
+}
+
+test "a job with a bad estimate, date or name is refused" {
+  with_server(() => {
+    dora = log_in("dora")
+    for estimate in ["0", "-5", "10.001", "100000000000.01"] {
+      expect dora.post("/jobs", tender("T1", "2027-02-01", estimate)).text_at("field") == "estimate"
+    }
+
+    expect dora.post("/jobs", tender("T1", "2027-02-30")).text_at("field") == "bids_due"
+    expect dora.post("/jobs", tender(" ", "2027-02-01")).text_at("field") == "reference"
+
+    twice = tender("T1", "2027-02-01").replace("}", `,"expected_rivals":["Acme","ACME"]}`)
+    expect dora.post("/jobs", twice).text_at("error") == "duplicate_rival"
+  })
+}
+
+test "when two clerks post the same job at once, only one is saved" {
+  with_server(() => {
+    dora = log_in("dora")
+    statuses = simulate(
+      only: [],
+      () => tasks.map_index(2, _ => dora.post("/jobs", tender("T1", "2027-02-01")).status()),
+    )
+    expect statuses.has(201) and statuses.has(409)
+  })
+}

@@ -1,0 +1,34 @@
+// The stored data, and the rules that every change follows.
+import server/saved_state { Tx }
+import server/store
+import ./job { Job }
+
+pub data JobIndexes { reference: store.Index<Text> }
+
+pub JobIndexes is store.Indexes<Text, Job> {
+  fn add_keys(edit self, _id: Text, job: Job) {
+    // A job that was posted twice would count twice in every chance.
+    @reference.add_unique(job.tender.reference.key)
+  }
+}
+
+pub type State { pub jobs: store.Table<Text, Job, store.InMemory, JobIndexes> = store.Table() }
+pub State is store.Tables
+
+pub const database = saved_state.Database<State>.new()
+
+const max_jobs = 20_000
+
+pub State is saved_state.Stored {
+  keeps_members = true
+
+  fn rules(before: State, after: State, edit tx: Tx) {
+    State { jobs } = after
+
+    tx.guard_rule(
+      "there are at most 20,000 jobs",
+      jobs.size() <= max(max_jobs, before.jobs.size()),
+      message: "There are too many jobs. Delete some old ones.",
+    )
+  }
+}
