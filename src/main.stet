@@ -9,6 +9,7 @@ import server/config
 import server/http
 import server/members
 import server/saved_state
+import ./access { Role }
 import ./records
 import ./staff
 import ./state { database }
@@ -32,7 +33,7 @@ fn main() {
   // Check the settings first, since opening the data may upgrade it, and that can't be undone.
   http_config.validate(host)
   with saved_state.Store = database.open() {
-    members.add_admin_from_env("DIRECTOR_NAME", "DIRECTOR_PASSWORD", database)
+    members.add_admin_from_env("DIRECTOR_NAME", "DIRECTOR_PASSWORD", database, Role.director.number)
     cores.each(config.core_count(port), _ => {
       http.serve(
         host,

@@ -1,4 +1,5 @@
 // These tests run the real server on a simulated network, disk and clock. It starts on 2027-03-01.
+import json
 import tasks
 import server/scenarios { Reply, TestClient, anonymous, as_user, kill, start }
 
@@ -11,6 +12,16 @@ fn with_server(scene: fn()) {
 fn log_in(name: Str) -> TestClient {
   as_user(name)
     .with_login(anonymous().post("/login", "name={name}&password={name}+password", :form))
+}
+
+fn new_person(name: Str, role: Str) -> Text {
+  json.object().put("name", name).put("password", "{name} password").put("role", role).finish()
+}
+
+// Has the first director add someone, and signs them in.
+fn hire(name: Str, role: Str) -> TestClient {
+  expect log_in("dora").post("/staff", new_person(name, role)).status() == 201
+  log_in(name)
 }
 
 fn tender(
@@ -62,5 +73,44 @@ test "when two clerks post the same job at once, only one is saved" {
       () => tasks.map_index(2, _ => dora.post("/jobs", tender("T1", "2027-02-01")).status()),
     )
     expect statuses.has(201) and statuses.has(409)
+  })
+}
+
+test "a director adds and removes staff, and each has only their own role" {
+  with_server(() => {
+    (dora, cleo, esme) = (log_in("dora"), hire("cleo", "clerk"), hire("esme", "estimator"))
+    expect dora.post("/staff", new_person("Cleo", "director")).status() == 409
+    expect cleo.post("/staff", new_person("mole", "director")).status() == 403
+    expect esme.post("/jobs", tender("T1", "2027-02-01")).status() == 403
+    expect cleo.post("/jobs", tender("T1", "2027-02-01")).status() == 201
+
+    staff = dora.get("/staff")
+    expect staff.int_at("staff.size") == 3 and staff.text_at("staff.1.role") == "clerk"
+    expect dora.delete("/staff/{staff.text_at("staff.0.id")}").text_at("error") == "own_account"
+    expect dora.delete("/staff/{staff.text_at("staff.1.id")}").status() == 204
+    expect dora.delete("/staff/{staff.text_at("staff.1.id")}").status() == 404
+    expect cleo.post("/jobs", tender("T2", "2027-02-01")).status() == 401
+  })
+}
+
+test "when two directors remove each other at once, one of them stays" {
+  with_server(() => {
+    directors = [log_in("dora"), hire("dina", "director")]
+    staff = directors[0].get("/staff")
+    statuses = simulate(only: [], () => tasks.map_index(2, i => {
+      directors[i].delete("/staff/{staff.text_at("staff.{1 - i}.id")}").status()
+    }))
+
+    expect statuses.count(status => status == 204) == 1
+  })
+}
+
+test "someone can replace the password that a director gave them" {
+  with_server(() => {
+    cleo = hire("cleo", "clerk")
+    change = `{"old_password":"cleo password","new_password":"known only to me"}`
+    expect cleo.put("/me/password", change).status() == 200
+    expect anonymous().post("/login", "name=cleo&password=cleo+password", :form).status() == 401
+    expect anonymous().post("/login", "name=cleo&password=known+only+to+me", :form).status() == 200
   })
 }

@@ -4,6 +4,7 @@ import json { Json }
 import time { Date }
 import server/http { Created, Reply, Request, Response, SignedIn }
 import server/verbs { Verbs }
+import ./access { Recorder }
 import ./job { Job, Tender }
 import ./money { Amount }
 import ./names { Label, Name }
@@ -52,9 +53,9 @@ fn JobReply.new(id: Str, job: Job) -> JobReply {
   }
 }
 
-fn add_job(caller: SignedIn<Text>, request: Request, posted: PostedTender) -> Response {
+fn add_job(recorder: Recorder, request: Request, posted: PostedTender) -> Response {
   job = Job { tender: posted.to_tender() }
-  database.write(request, caller, (state, tx) => {
+  database.write(request, recorder.caller, (state, tx) => {
     id = tx.new_id()
     check_reference_is_free(state, id, job)
     state.jobs.insert(id, job)

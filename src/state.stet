@@ -1,6 +1,7 @@
 // The stored data, and the rules that every change follows.
 import server/saved_state { Tx }
 import server/store
+import ./access
 import ./job { Job }
 
 pub data JobIndexes { reference: store.Index<Text> }
@@ -24,6 +25,9 @@ pub State is saved_state.Stored {
 
   fn rules(before: State, after: State, edit tx: Tx) {
     State { jobs } = after
+
+    by_recorder = jobs.all_changes(before.jobs, (_, _, _) => access.may(tx.role, :keep_records))
+    tx.guard_rule("only a clerk or a director can change a job", by_recorder)
 
     tx.guard_rule(
       "there are at most 20,000 jobs",

@@ -1,0 +1,38 @@
+// These tests break each rule in `State.rules` on purpose. The routes never do, so nothing else
+// would notice if a rule were weakened or removed.
+import time
+import ./access { Role }
+import ./job { Tender }
+import ./names { Name }
+
+// Returns whether the rules let this role make the edit, starting from a State with one job.
+fn is_allowed(role: Role, make_edit: fn(edit State)) -> Bool {
+  var before = State {}
+  add_job(edit before, 0)
+  var after = copy before, tx = saved_state.fake_tx("someone", Moment.epoch(), role.number)
+  make_edit(edit after)
+  saved_state.run_rules(before, after, edit tx)
+  tx.broken_rule is none
+}
+
+fn add_job(edit state: State, number: Int) {
+  tender = Tender {
+    reference: Name("T{number}"),
+    job_type: Name("roads"),
+    estimate: 100,
+    bids_due: time.date(Moment.epoch()),
+  }
+
+  state.jobs.put("{number}", Job { tender })
+}
+
+test "only a clerk or a director can change a job" {
+  role = each(Role.all)
+  expect is_allowed(role, state => add_job(edit state, 1)) == (role is not :estimator)
+  expect is_allowed(role, state => state.jobs.remove("0")) == (role is not :estimator)
+}
+
+test "there are at most 20,000 jobs" {
+  expect is_allowed(:clerk, state => for i in 1..20_000 { add_job(edit state, i) })
+  expect not is_allowed(:clerk, state => for i in 1..20_001 { add_job(edit state, i) })
+}
