@@ -114,3 +114,41 @@ test "someone can replace the password that a director gave them" {
     expect anonymous().post("/login", "name=cleo&password=known+only+to+me", :form).status() == 200
   })
 }
+
+// Returns the new job's path.
+fn add_job(clerk: TestClient, body: Str) -> Text {
+  "/jobs/{clerk.post("/jobs", body).text_at("id")}"
+}
+
+test "a job can be corrected and deleted" {
+  with_server(() => {
+    cleo = hire("cleo", "clerk")
+    job = add_job(cleo, tender("T1", "2027-02-01"))
+    _ = add_job(cleo, tender("T2", "2027-02-01"))
+    expect cleo.put(job, tender("T2", "2027-02-01")).text_at("error") == "reference_taken"
+    expect cleo.put(job, tender("T1", "2027-02-01", estimate: "99.99")).status() == 200
+    expect cleo.get(job).json_at("estimate") == "99.99"
+    expect cleo.delete(job).status() == 204
+    expect cleo.get(job).status() == 404 and cleo.delete(job).status() == 404
+    expect cleo.put(job, tender("T1", "2027-02-01")).status() == 404
+  })
+}
+
+test "jobs are listed latest first, by type and date, a page at a time" {
+  with_server(() => {
+    dora = log_in("dora")
+    _ = add_job(dora, tender("B", "2026-02-01"))
+    _ = add_job(dora, tender("C", "2026-03-01", job_type: "Schools"))
+    _ = add_job(dora, tender("A", "2026-01-01"))
+
+    first = dora.get("/jobs?limit=2")
+    expect first.text_at("jobs.0.reference") == "C" and first.text_at("jobs.1.reference") == "B"
+    second = dora.get("/jobs?limit=2&cursor={first.text_at("next")}")
+    expect second.text_at("jobs.0.reference") == "A" and second.json_at("next") == "null"
+
+    expect dora.get("/jobs?job_type=schools").int_at("jobs.size") == 1
+    one_day = dora.get("/jobs?from=2026-02-01&to=2026-02-01")
+    expect one_day.int_at("jobs.size") == 1 and one_day.text_at("jobs.0.reference") == "B"
+    expect dora.get("/jobs?from=2026-02-02&to=2026-02-01").status() == 400
+  })
+}

@@ -1,15 +1,17 @@
 // The stored data, and the rules that every change follows.
+import time { Date }
 import server/saved_state { Tx }
 import server/store
 import ./access
 import ./job { Job }
 
-pub data JobIndexes { reference: store.Index<Text> }
+pub data JobIndexes { reference: store.Index<Text>, bids_due: store.Index<Date> }
 
 pub JobIndexes is store.Indexes<Text, Job> {
   fn add_keys(edit self, _id: Text, job: Job) {
     // A job that was posted twice would count twice in every chance.
     @reference.add_unique(job.tender.reference.key)
+    @bids_due.add(job.tender.bids_due)
   }
 }
 
