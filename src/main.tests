@@ -152,3 +152,52 @@ test "jobs are listed latest first, by type and date, a page at a time" {
     expect dora.get("/jobs?from=2026-02-02&to=2026-02-01").status() == 400
   })
 }
+
+// The body that records an opening. The bidder "us" is the firm itself.
+fn opening(opened_on: Str, prices: [(Str, Str)]) -> Text {
+  var ours = "null", rivals = List<Text>()
+  for (bidder, price) in prices {
+    if bidder == "us" {
+      ours = price
+    } else {
+      rivals.push("\{\"rival\":\"{bidder}\",\"price\":{price}}")
+    }
+  }
+
+  "\{\"opened_on\":\"{opened_on}\",\"our_price\":{ours},\"rival_bids\":[{rivals.join(",")}]}"
+}
+
+test "an opening shows the price to beat, and posting it again replaces it" {
+  with_server(() => {
+    cleo = hire("cleo", "clerk")
+    job = add_job(cleo, tender("T1", "2027-02-01"))
+    expect cleo.get(job).json_at("opening") == "null"
+
+    prices = [("us", "101000"), ("Acme", "109000.01"), ("Birch", "112000")]
+    opened = cleo.put("{job}/opening", opening("2027-02-01", prices))
+    expect opened.json_at("opening.price_to_beat") == "109000.01"
+    expect opened.json_at("opening.our_bid.price") == "101000.00"
+
+    expect cleo.put("{job}/opening", opening("2027-02-02", [("Birch", "112000")])).status() == 200
+    expect cleo.put(job, tender("T1", "2027-01-31")).status() == 200
+    corrected = cleo.get(job)
+    expect corrected.int_at("opening.rival_bids.size") == 1
+    expect corrected.json_at("opening.our_bid") == "null"
+    expect corrected.json_at("opening.price_to_beat") == "112000.00"
+  })
+}
+
+test "prices are refused if they can't be public yet, or a rival has two" {
+  with_server(() => {
+    cleo = hire("cleo", "clerk")
+    job = add_job(cleo, tender("T1", "2027-02-01"))
+    (path, prices) = ("{job}/opening", [("Acme", "1")])
+    expect cleo.put(path, opening("2027-03-02", prices)).text_at("error") == "not_public_yet"
+    expect cleo.put(path, opening("2027-01-31", prices)).text_at("error") == "opened_before_due"
+    twice = opening("2027-03-01", [("Acme", "1"), ("acme ", "2")])
+    expect cleo.put(path, twice).text_at("error") == "duplicate_rival"
+
+    expect cleo.put(path, opening("2027-03-01", prices)).status() == 200
+    expect cleo.put(job, tender("T1", "2027-03-02")).text_at("error") == "opened_before_due"
+  })
+}

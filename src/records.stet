@@ -5,7 +5,10 @@ import time { Date }
 import server/http { Created, Reply, Request, Response, SignedIn }
 import server/verbs { Verbs }
 import ./access { Recorder }
-import ./job { Job, Tender }
+import ./bids { Bid }
+import ./calendar
+import ./job { Job, Opening, Tender }
+import ./job_reply { JobReply }
 import ./listing { Paging, Selection }
 import ./money { Amount }
 import ./names { Label, Name }
@@ -17,6 +20,7 @@ pub fn add_routes(edit router: http.Router<Text>) {
   router.write("POST /jobs", add_job)
   router.write("PUT /jobs/:id", correct_job)
   router.write("DELETE /jobs/:id", delete_job)
+  router.write("PUT /jobs/:id/opening", record_opening)
 }
 
 data PostedTender is Json {
@@ -34,29 +38,6 @@ fn PostedTender.to_tender(self) -> Tender {
     estimate: @estimate,
     bids_due: @bids_due,
     expected_rivals: names.distinct_rivals(@expected_rivals),
-  }
-}
-
-data JobReply {
-  id: Text,
-  reference: Text,
-  job_type: Text,
-  estimate: Amount,
-  bids_due: Date,
-  expected_rivals: List<Text>,
-}
-
-JobReply is Json { writes_null = true }
-
-fn JobReply.new(id: Str, job: Job) -> JobReply {
-  tender = job.tender
-  JobReply {
-    id,
-    reference: tender.reference.text,
-    job_type: tender.job_type.text,
-    estimate: tender.estimate,
-    bids_due: tender.bids_due,
-    expected_rivals: tender.expected_rivals.map(rival => rival.text),
   }
 }
 
@@ -86,7 +67,7 @@ fn add_job(recorder: Recorder, request: Request, posted: PostedTender) -> Respon
 
 fn correct_job(recorder: Recorder, request: Request, id: Str, posted: PostedTender) -> Response {
   tender = posted.to_tender()
-  change_job(recorder, request, id, (job, _) => job.tender = tender)
+  change_job(recorder, request, id, (job, _) => job.correct_tender(tender))
 }
 
 fn delete_job(recorder: Recorder, request: Request, id: Str) -> Response {
@@ -97,16 +78,42 @@ fn delete_job(recorder: Recorder, request: Request, id: Str) -> Response {
   })
 }
 
-// Edits a job in one change, and replies with the whole of it. `change` is also given the time.
+data PostedBid is Json { rival: Label, price: Amount }
+type PostedBids = List<PostedBid> where it.size <= names.max_rivals, "can have at most 50 rivals"
+
+// `our_price` is left out if the firm priced the job but didn't bid.
+data PostedOpening is Json { opened_on: Date, our_price: Amount? = none, rival_bids: PostedBids }
+
+fn PostedOpening.to_opening(self) -> Opening {
+  var opened = List<Bid>()
+  if @our_price is some(price) { opened.push(Bid { bidder: :us, price }) }
+  for at, rival in names.distinct_rivals(@rival_bids.map(bid => bid.rival)) {
+    opened.push(Bid { bidder: :rival(rival), price: @rival_bids[at].price })
+  }
+
+  Opening { opened_on: @opened_on, bids: opened }
+}
+
+fn record_opening(
+  recorder: Recorder,
+  request: Request,
+  id: Str,
+  posted: PostedOpening,
+) -> Response {
+  opening = posted.to_opening()
+  change_job(recorder, request, id, (job, today) => job.open(opening, today))
+}
+
+// Edits a job in one change, and replies with the whole of it. `change` is also given today's date.
 fn change_job(
   recorder: Recorder,
   request: Request,
   id: Str,
-  change: pure fn(edit Job, Moment) fails error.Error,
+  change: pure fn(edit Job, Date) fails error.Error,
 ) -> Response {
   database.write(request, recorder.caller, (state, tx) => {
     var job = error.found(state.jobs.get(id))
-    change(edit job, tx.now)
+    change(edit job, calendar.today(tx.now))
     check_reference_is_free(state, id, job)
     state.jobs.put(id, job)
     http.json_of(200, JobReply(id, job))

@@ -1,0 +1,56 @@
+// A job as clients see it.
+import json { Json }
+import time { Date }
+import ./bids { Bid }
+import ./job { Job, Opening }
+import ./money { Amount }
+
+pub data JobReply {
+  id: Text,
+  reference: Text,
+  job_type: Text,
+  estimate: Amount,
+  bids_due: Date,
+  expected_rivals: List<Text>,
+  opening: OpeningReply?,
+}
+
+pub JobReply is Json { writes_null = true }
+
+pub fn JobReply.new(id: Str, job: Job) -> JobReply {
+  tender = job.tender
+  JobReply {
+    id,
+    reference: tender.reference.text,
+    job_type: tender.job_type.text,
+    estimate: tender.estimate,
+    bids_due: tender.bids_due,
+    expected_rivals: tender.expected_rivals.map(rival => rival.text),
+    opening: job.opening.map(opening => OpeningReply(opening)),
+  }
+}
+
+pub data OpeningReply {
+  opened_on: Date,
+  our_bid: BidReply?,
+  rival_bids: List<BidReply>,
+  price_to_beat: Amount?,
+}
+
+pub OpeningReply is Json { writes_null = true }
+
+fn OpeningReply.new(opening: Opening) -> OpeningReply {
+  OpeningReply {
+    opened_on: opening.opened_on,
+    our_bid: opening.bids.first_where(bid => bid.is_ours()).map(bid => BidReply(bid)),
+    rival_bids: opening.bids.filter(bid => not bid.is_ours()).map(bid => BidReply(bid)),
+    price_to_beat: bids.price_to_beat(opening.bids),
+  }
+}
+
+// The firm's own bid has no `rival`.
+pub data BidReply is Json { rival: Text?, price: Amount }
+
+pub fn BidReply.new(bid: Bid) -> BidReply {
+  BidReply { rival: if bid.bidder is :rival(name) { name.text } else { none }, price: bid.price }
+}
