@@ -1,14 +1,40 @@
 // The bids on one job, once they've been opened in public.
+import time { Date }
 import ./money { Amount }
 import ./names { Name }
 
 pub type Bidder = us | rival(Name)
 
-pub data Bid { bidder: Bidder, price: Amount }
+pub fn Bidder.is_same(self, other: Bidder) -> Bool {
+  match (self, other) {
+    (:us, :us) => true
+    (:rival(name), :rival(other_name)) => name.key == other_name.key
+    else => false
+  }
+}
+
+pub data Disqualification { announced_on: Date, reason: Text }
+
+pub data Bid { bidder: Bidder, price: Amount, disqualification: Disqualification? = none }
 
 pub fn Bid.is_ours(self) -> Bool { @bidder is :us }
+pub fn Bid.is_valid(self) -> Bool { @disqualification is none }
 
-// The price that the firm had to be under to win: the lowest of a rival's.
+// The price that the firm had to be under to win. It's none if no rival's bid was valid.
 pub fn price_to_beat(bids: [Bid]) -> Amount? {
-  bids.filter(bid => not bid.is_ours()).map(bid => bid.price).min()
+  // It's the price of a rival's bid that wasn't disqualified,
+  claim if result is some(price) {
+    any bid in bids {
+      bid.price == price and bid.bidder is :rival(_) and bid.disqualification is none
+    }
+  }
+
+  // and no such bid was lower.
+  claim every bid in bids {
+    if bid.bidder is :rival(_) and bid.disqualification is none {
+      result is some(price) and price <= bid.price
+    }
+  }
+
+  bids.filter(bid => bid.is_valid() and not bid.is_ours()).map(bid => bid.price).min()
 }

@@ -1,7 +1,7 @@
 // A job that was put out to tender.
 import error
 import time { Date }
-import ./bids { Bid }
+import ./bids { Bid, Bidder, Disqualification }
 import ./money { Amount }
 import ./names { Name }
 
@@ -16,6 +16,20 @@ pub data Tender {
 
 pub data Opening { opened_on: Date, bids: List<Bid> }
 
+// Sets or clears the disqualification of a bid. Returns false if that bidder has no bid.
+fn Opening.set_disqualification(edit self, bidder: Bidder, notice: Disqualification?) -> Bool {
+  at = @bids.find_where(bid => bid.bidder.is_same(bidder)) else return false
+  if notice is some(given) and given.announced_on < @opened_on {
+    fail error.conflict(
+      "a bid can't be disqualified before it's opened",
+      code: "disqualified_before_opened",
+    )
+  }
+
+  @bids[at].disqualification = notice
+  true
+}
+
 // Bids are never opened before they're due, so a job's own result is never public in time to advise
 // on it.
 pub data Job { tender: Tender, opening: Opening? = none }
@@ -26,10 +40,37 @@ pub fn Job.correct_tender(edit self, take tender: Tender) {
   @tender = tender
 }
 
-// Records the opening, or corrects the one that was recorded.
+// Records the opening, or corrects the one that was recorded. A correction keeps every
+// disqualification. If it could drop one, mending a rival's spelling would make their bid valid.
 pub fn Job.open(edit self, take opening: Opening, today: Date) {
   check_has_happened(opening.opened_on, today)
   check_opened_when_due(@tender, opening)
+  if @opening is some(earlier) {
+    for bid in earlier.bids {
+      if bid.is_valid() { continue }
+      if not opening.set_disqualification(bid.bidder, bid.disqualification) {
+        fail error.conflict("that leaves out a disqualified bid", code: "drops_disqualification")
+      }
+    }
+  }
+
+  @opening = opening
+}
+
+pub fn Job.disqualify(edit self, bidder: Bidder, notice: Disqualification, today: Date) {
+  check_has_happened(notice.announced_on, today)
+  @set_disqualification(bidder, notice)
+}
+
+pub fn Job.reinstate(edit self, bidder: Bidder) { @set_disqualification(bidder, none) }
+
+fn Job.set_disqualification(edit self, bidder: Bidder, notice: Disqualification?) {
+  var opening =
+    @opening else fail error.conflict("the bids haven't been opened", code: "not_opened")
+  if not opening.set_disqualification(bidder, notice) {
+    fail error.not_found("there's no such bid")
+  }
+
   @opening = opening
 }
 

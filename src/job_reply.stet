@@ -48,9 +48,18 @@ fn OpeningReply.new(opening: Opening) -> OpeningReply {
   }
 }
 
-// The firm's own bid has no `rival`.
-pub data BidReply is Json { rival: Text?, price: Amount }
+pub data DisqualificationReply is Json { announced_on: Date, reason: Text }
+
+// The firm's own bid has no `rival`, and a valid one has no `disqualification`.
+pub data BidReply is Json { rival: Text?, price: Amount, disqualification: DisqualificationReply? }
 
 pub fn BidReply.new(bid: Bid) -> BidReply {
-  BidReply { rival: if bid.bidder is :rival(name) { name.text } else { none }, price: bid.price }
+  BidReply {
+    rival: if bid.bidder is :rival(name) { name.text } else { none },
+    price: bid.price,
+    disqualification: bid.disqualification.map(notice => DisqualificationReply {
+      announced_on: notice.announced_on,
+      reason: notice.reason,
+    }),
+  }
 }

@@ -201,3 +201,92 @@ test "prices are refused if they can't be public yet, or a rival has two" {
     expect cleo.put(job, tender("T1", "2027-03-02")).text_at("error") == "opened_before_due"
   })
 }
+
+fn disqualify(clerk: TestClient, job: Str, bidder: Str, announced_on: Str) -> Reply {
+  whose = if bidder == "us" { "ours" } else { "rivals/{bidder.percent_encode()}" }
+  notice = json.object().put("announced_on", announced_on).put("reason", "no bond").finish()
+  clerk.put("{job}/disqualifications/{whose}", notice)
+}
+
+// Posts a job whose bids were due and opened on the same day, and returns its path.
+fn add_result(
+  clerk: TestClient,
+  reference: Str,
+  day: Str,
+  prices: [(Str, Str)],
+  estimate: Str = "100000",
+  job_type: Str = "roads",
+) -> Text {
+  job = add_job(clerk, tender(reference, day, estimate, job_type))
+  expect clerk.put("{job}/opening", opening(day, prices)).status() == 200
+  job
+}
+
+test "a disqualified bid isn't the price to beat, until it's reinstated" {
+  with_server(() => {
+    cleo = hire("cleo", "clerk")
+    job = add_result(cleo, "T1", "2027-02-01", [("us", "80"), ("Dahl A/S", "90"), ("Birch", "110")])
+    one_left = disqualify(cleo, job, "dahl a/s", "2027-02-05")
+    expect one_left.json_at("opening.price_to_beat") == "110.00"
+    expect one_left.text_at("opening.rival_bids.0.disqualification.reason") == "no bond"
+    expect disqualify(cleo, job, "Birch", "2027-02-01").json_at("opening.price_to_beat") == "null"
+
+    reinstated = cleo.delete("{job}/disqualifications/rivals/Dahl%20A%2FS")
+    expect reinstated.json_at("opening.price_to_beat") == "90.00"
+
+    ours = disqualify(cleo, job, "us", "2027-02-02")
+    expect ours.text_at("opening.our_bid.disqualification.announced_on") == "2027-02-02"
+    expect cleo.delete("{job}/disqualifications/ours").json_at("opening.our_bid")
+      == `{"price":80.00}`
+  })
+}
+
+test "a disqualification needs a bid, and a date from its opening to today" {
+  with_server(() => {
+    cleo = hire("cleo", "clerk")
+    unopened = add_job(cleo, tender("T0", "2027-02-01"))
+    expect disqualify(cleo, unopened, "Acme", "2027-02-02").text_at("error") == "not_opened"
+
+    job = add_result(cleo, "T1", "2027-02-01", [("Acme", "90")])
+    expect disqualify(cleo, job, "Birch", "2027-02-02").status() == 404
+    expect disqualify(cleo, job, "us", "2027-02-02").status() == 404
+    expect disqualify(cleo, job, "Acme", "2027-03-02").text_at("error") == "not_public_yet"
+    expect disqualify(cleo, job, "Acme", "2027-01-31").text_at("error")
+      == "disqualified_before_opened"
+  })
+}
+
+test "correcting an opening never makes a disqualified bid valid" {
+  with_server(() => {
+    cleo = hire("cleo", "clerk")
+    job = add_result(cleo, "T1", "2027-02-01", [("Acme", "90"), ("Birch", "110")])
+    expect disqualify(cleo, job, "Acme", "2027-02-05").status() == 200
+
+    path = "{job}/opening"
+    corrected = cleo.put(path, opening("2027-02-01", [("Birch", "111"), ("ACME", "91")]))
+    expect corrected.json_at("opening.price_to_beat") == "111.00"
+
+    renamed = cleo.put(path, opening("2027-02-01", [("Acme Ltd", "91"), ("Birch", "111")]))
+    expect renamed.text_at("error") == "drops_disqualification"
+    later = cleo.put(path, opening("2027-02-06", [("Acme", "91"), ("Birch", "111")]))
+    expect later.text_at("error") == "disqualified_before_opened"
+    expect cleo.get(job).body == corrected.body
+  })
+}
+
+test "a disqualification and a correction that arrive together are both kept" {
+  with_server(() => {
+    cleo = hire("cleo", "clerk")
+    job = add_result(cleo, "T1", "2027-02-01", [("Acme", "90"), ("Birch", "110")])
+    correction = opening("2027-02-01", [("Acme", "90"), ("Birch", "111")])
+    _ = simulate(only: [], () => tasks.map_index(2, i => {
+      if i == 0 {
+        disqualify(cleo, job, "Acme", "2027-02-05")
+      } else {
+        cleo.put("{job}/opening", correction)
+      }
+    }))
+
+    expect cleo.get(job).json_at("opening.price_to_beat") == "111.00"
+  })
+}

@@ -2,10 +2,10 @@
 import error
 import json { Json }
 import time { Date }
-import server/http { Created, Reply, Request, Response, SignedIn }
+import server/http { Created, Reply, Request, Response, SignedIn, WithSlashes }
 import server/verbs { Verbs }
 import ./access { Recorder }
-import ./bids { Bid }
+import ./bids { Bid, Bidder, Disqualification }
 import ./calendar
 import ./job { Job, Opening, Tender }
 import ./job_reply { JobReply }
@@ -21,6 +21,10 @@ pub fn add_routes(edit router: http.Router<Text>) {
   router.write("PUT /jobs/:id", correct_job)
   router.write("DELETE /jobs/:id", delete_job)
   router.write("PUT /jobs/:id/opening", record_opening)
+  router.write("PUT /jobs/:id/disqualifications/ours", disqualify_us)
+  router.write("DELETE /jobs/:id/disqualifications/ours", reinstate_us)
+  router.write("PUT /jobs/:id/disqualifications/rivals/:rival*", disqualify_rival)
+  router.write("DELETE /jobs/:id/disqualifications/rivals/:rival*", reinstate_rival)
 }
 
 data PostedTender is Json {
@@ -102,6 +106,37 @@ fn record_opening(
 ) -> Response {
   opening = posted.to_opening()
   change_job(recorder, request, id, (job, today) => job.open(opening, today))
+}
+
+type Reason = Text where 1 <= it.size <= 1_000
+data PostedNotice is Json { announced_on: Date, reason: Reason }
+
+fn PostedNotice.to_disqualification(self) -> Disqualification {
+  Disqualification { announced_on: @announced_on, reason: @reason }
+}
+
+fn disqualify_us(recorder: Recorder, request: Request, id: Str, posted: PostedNotice) -> Response {
+  notice = posted.to_disqualification()
+  change_job(recorder, request, id, (job, today) => job.disqualify(:us, notice, today))
+}
+
+fn disqualify_rival(
+  recorder: Recorder,
+  request: Request,
+  id: Str,
+  rival: WithSlashes,
+  posted: PostedNotice,
+) -> Response {
+  (bidder, notice) = (Bidder.rival(Name(rival.text)), posted.to_disqualification())
+  change_job(recorder, request, id, (job, today) => job.disqualify(bidder, notice, today))
+}
+
+fn reinstate_us(recorder: Recorder, request: Request, id: Str) -> Response {
+  change_job(recorder, request, id, (job, _) => job.reinstate(:us))
+}
+
+fn reinstate_rival(recorder: Recorder, request: Request, id: Str, rival: WithSlashes) -> Response {
+  change_job(recorder, request, id, (job, _) => job.reinstate(:rival(Name(rival.text))))
 }
 
 // Edits a job in one change, and replies with the whole of it. `change` is also given today's date.
