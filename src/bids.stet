@@ -1,6 +1,6 @@
 // The bids on one job, once they've been opened in public.
 import time { Date }
-import ./money { Amount }
+import ./money { Amount, Money }
 import ./names { Name }
 
 pub type Bidder = us | rival(Name)
@@ -37,4 +37,24 @@ pub fn price_to_beat(bids: [Bid]) -> Amount? {
   }
 
   bids.filter(bid => bid.is_valid() and not bid.is_ours()).map(bid => bid.price).min()
+}
+
+// A tie isn't a win, since the buyer might draw lots or ask again.
+pub type Outcome = won | tied | lost | disqualified | no_bid
+
+// How a valid bid of the firm's at this price would have fared against the rivals in `bids`.
+pub fn outcome_at(price: Money, bids: [Bid]) -> Outcome {
+  claim (result is :won) == every bid in bids {
+    bid.bidder is :us or bid.disqualification is not none or price < bid.price
+  }
+
+  lowest = price_to_beat(bids) else return :won
+  if price < lowest { :won } else if price == lowest { :tied } else { :lost }
+}
+
+pub fn our_bid(bids: [Bid]) -> Bid? { bids.first_where(bid => bid.is_ours()) }
+
+pub fn our_outcome(bids: [Bid]) -> Outcome {
+  ours = our_bid(bids) else return :no_bid
+  if ours.is_valid() { outcome_at(ours.price, bids) } else { :disqualified }
 }

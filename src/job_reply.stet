@@ -42,7 +42,7 @@ pub OpeningReply is Json { writes_null = true }
 fn OpeningReply.new(opening: Opening) -> OpeningReply {
   OpeningReply {
     opened_on: opening.opened_on,
-    our_bid: opening.bids.first_where(bid => bid.is_ours()).map(bid => BidReply(bid)),
+    our_bid: bids.our_bid(opening.bids).map(bid => BidReply(bid)),
     rival_bids: opening.bids.filter(bid => not bid.is_ours()).map(bid => BidReply(bid)),
     price_to_beat: bids.price_to_beat(opening.bids),
   }

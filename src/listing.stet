@@ -27,6 +27,15 @@ pub fn page<Item: Owned>(
   })
 }
 
+// Calls `on_job` for every selected job.
+pub fn visit(state: State, selection: Selection, on_job: fn(Text, Job)) {
+  filter = Filter(selection)
+  for row in state.jobs.all() {
+    job = row.value()
+    if filter.has(job) { on_job(row.key(), job) }
+  }
+}
+
 type Filter { type_key: Text?, from: Date?, to: Date? }
 
 fn Filter.new(selection: Selection) -> Filter {

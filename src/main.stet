@@ -10,6 +10,7 @@ import server/http
 import server/members
 import server/saved_state
 import ./access { Role }
+import ./gaps
 import ./records
 import ./staff
 import ./state { database }
@@ -17,6 +18,7 @@ import ./state { database }
 fn add_routes(edit router: http.Router<Text>) {
   staff.add_routes(edit router)
   records.add_routes(edit router)
+  gaps.add_routes(edit router)
   router.health("/healthz", () => true)
 }
 
