@@ -42,6 +42,17 @@ pub Recorder is verbs.Caller<Text> {
   }
 }
 
+// An estimator or a director, who may see what has been learned from the results.
+pub check Analyst {}
+
+pub Analyst is verbs.Caller<Text> {
+  checks = ["not a clerk"]
+  fn admit(take by: SignedIn<Text>, _given: (), edit _tx: NoDatabase) -> Analyst {
+    permit(by, :analyze)
+    Analyst {}
+  }
+}
+
 // A director, who may also see the gaps and manage the staff.
 pub check Director { pub caller: SignedIn<Text> }
 

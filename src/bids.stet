@@ -13,6 +13,10 @@ pub fn Bidder.is_same(self, other: Bidder) -> Bool {
   }
 }
 
+pub fn Bidder.rival_name(self) -> Text? {
+  if self is :rival(name) { name.text } else { none }
+}
+
 pub data Disqualification { announced_on: Date, reason: Text }
 
 pub data Bid { bidder: Bidder, price: Amount, disqualification: Disqualification? = none }

@@ -55,7 +55,7 @@ pub data BidReply is Json { rival: Text?, price: Amount, disqualification: Disqu
 
 pub fn BidReply.new(bid: Bid) -> BidReply {
   BidReply {
-    rival: if bid.bidder is :rival(name) { name.text } else { none },
+    rival: bid.bidder.rival_name(),
     price: bid.price,
     disqualification: bid.disqualification.map(notice => DisqualificationReply {
       announced_on: notice.announced_on,

@@ -12,6 +12,7 @@ import server/saved_state
 import ./access { Role }
 import ./gaps
 import ./records
+import ./rivals
 import ./staff
 import ./state { database }
 
@@ -19,6 +20,7 @@ fn add_routes(edit router: http.Router<Text>) {
   staff.add_routes(edit router)
   records.add_routes(edit router)
   gaps.add_routes(edit router)
+  rivals.add_routes(edit router)
   router.health("/healthz", () => true)
 }
 
