@@ -5,3 +5,11 @@ pub type Money = Decimal(2)
 // A price or a cost estimate. The top of the range keeps every product of an amount and a
 // percentage inside an Int.
 pub type Amount = Money where 0.01 <= it <= 100_000_000_000
+
+pub type Percent = Decimal(2)
+
+// What a bid adds to the estimate. Below 0, it's a bid at a loss.
+pub type Markup = Percent where -50 <= it <= 100
+
+// The units of a Percent that make 100%.
+pub const whole_percent = 10_000
