@@ -13,3 +13,8 @@ pub type Markup = Percent where -50 <= it <= 100
 
 // The units of a Percent that make 100%.
 pub const whole_percent = 10_000
+
+// The price at a markup. It's rounded down, so it wins whenever the exact price would.
+pub fn marked_up(estimate: Amount, markup: Markup) -> Money {
+  Money.units(estimate.units * (whole_percent + markup.units) / whole_percent)
+}

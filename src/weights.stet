@@ -41,3 +41,9 @@ pub fn JobSize.for_estimate(estimate: Amount) -> JobSize {
   if estimate < 1_000_000 { return :medium }
   if estimate < 5_000_000 { :large } else { :major }
 }
+
+// A result counts a quarter as much for each size that it's away from the job being priced.
+pub fn for_sizes(weight: Weight, past: JobSize, priced: JobSize) -> Weight {
+  steps = (Int(past) - Int(priced)).abs()
+  weight.ceil_div(1 << (2 * steps))
+}
