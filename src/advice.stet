@@ -2,7 +2,7 @@
 import json { Json }
 import time { Date }
 import ./history { Lesson }
-import ./job { Job }
+import ./job { Job, Tender }
 import ./money { Amount, Markup, Money }
 import ./names { Name }
 import ./odds { Chance, Observation, Odds, Sample }
@@ -10,6 +10,10 @@ import ./weights { EffectiveCount, JobSize, Weight }
 
 // The job to be priced. With no `rivals`, it isn't known who will bid.
 pub data Question { job_type: Name, estimate: Amount, rivals: List<Name> }
+
+pub fn Question.new(tender: Tender) -> Question {
+  Question { job_type: tender.job_type, estimate: tender.estimate, rivals: tender.expected_rivals }
+}
 
 pub data Point is Json { markup: Markup, price: Money, chance: Chance, expected_profit: Money }
 

@@ -10,6 +10,7 @@ import server/http
 import server/members
 import server/saved_state
 import ./access { Role }
+import ./estimating
 import ./gaps
 import ./records
 import ./rivals
@@ -21,6 +22,7 @@ fn add_routes(edit router: http.Router<Text>) {
   records.add_routes(edit router)
   gaps.add_routes(edit router)
   rivals.add_routes(edit router)
+  estimating.add_routes(edit router)
   router.health("/healthz", () => true)
 }
 

@@ -362,3 +362,48 @@ test "a rival's record is kept by job type and size, and last year's bid counts 
     expect second.body == `{"rivals":[{"name":"Birch","bids":1}],"next":null}`
   })
 }
+
+test "advice follows each result and disqualification as soon as it's posted" {
+  with_server(() => {
+    (cleo, esme) = (hire("cleo", "clerk"), hire("esme", "estimator"))
+    path = "/advice?job_type=Roads&estimate=200000"
+    expect esme.get(path).body == `{"results":0,"effective_results":0.00,"best":null,"curve":[]}`
+
+    job = add_result(cleo, "T1", "2027-03-01", [("Acme", "104000"), ("Birch", "112000")])
+    advice = esme.get(path)
+    expect advice.int_at("curve.size") == 61 and advice.json_at("curve.60.markup") == "30.00"
+    expect advice.json_at("best")
+      == `{"markup":3.50,"price":207000.00,"chance":1.0000,"expected_profit":7000.00}`
+    expect esme.get("{path}&rival=birch").json_at("best.markup") == "11.50"
+
+    _ = disqualify(cleo, job, "Acme", "2027-03-01")
+    expect esme.get(path).json_at("best.markup") == "11.50"
+    expect esme.get("{path}&min_markup=11&max_markup=13&step=0.01").json_at("best.markup")
+      == "11.99"
+  })
+}
+
+test "a posted job is advised on against its expected rivals, from before its bids were due" {
+  with_server(() => {
+    dora = log_in("dora")
+    _ = add_result(dora, "T1", "2027-02-01", [("Acme", "104000"), ("Birch", "112000")])
+    _ = add_result(dora, "T2", "2027-02-10", [("Birch", "101000")])
+    job = add_job(dora, tender("T3", "2027-02-10").replace("}", `,"expected_rivals":["Birch"]}`))
+    advice = dora.get("{job}/advice")
+    expect advice.int_at("results") == 1 and advice.json_at("best.markup") == "11.50"
+
+    far_off = dora.get("{add_job(dora, tender("T4", "9999-12-31"))}/advice")
+    expect far_off.body == dora.get("/advice?job_type=roads&estimate=100000").body
+  })
+}
+
+test "a bad range of markups, or a rival who is named twice, is refused" {
+  with_server(() => {
+    (dora, path) = (log_in("dora"), "/advice?job_type=roads&estimate=1")
+    for bad in ["step=0", "step=0.09", "min_markup=31", "max_markup=101", "rival=a&rival=A"] {
+      expect dora.get("{path}&{bad}").status() == 400
+    }
+
+    expect dora.get("{path}&min_markup=-50&max_markup=100").status() == 200
+  })
+}

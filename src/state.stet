@@ -4,19 +4,29 @@ import server/saved_state { Tx }
 import server/store
 import ./access
 import ./job { Job }
+import ./names { Name }
 
-pub data JobIndexes { reference: store.Index<Text>, bids_due: store.Index<Date> }
+pub data JobIndexes {
+  reference: store.Index<Text>,
+  bids_due: store.Index<Date>,
+  job_type: store.Index<Text>,
+}
 
 pub JobIndexes is store.Indexes<Text, Job> {
   fn add_keys(edit self, _id: Text, job: Job) {
     // A job that was posted twice would count twice in every chance.
     @reference.add_unique(job.tender.reference.key)
     @bids_due.add(job.tender.bids_due)
+    @job_type.add(job.tender.job_type.key)
   }
 }
 
 pub type State { pub jobs: store.Table<Text, Job, store.InMemory, JobIndexes> = store.Table() }
 pub State is store.Tables
+
+pub fn State.jobs_of_type(self, job_type: Name) -> List<Job> {
+  @jobs.all_with_key(it => it.job_type, job_type.key).values()
+}
 
 pub const database = saved_state.Database<State>.new()
 

@@ -1,0 +1,56 @@
+// The routes that give estimators advice.
+import error
+import server/http { Request }
+import server/verbs { Verbs }
+import ./access { Analyst }
+import ./advice { Advice, Question }
+import ./calendar
+import ./money { Amount, Markup, Percent }
+import ./names { Label, Name }
+import ./state { database }
+
+pub fn add_routes(edit router: http.Router<Text>) {
+  router.read("GET /advice", advise_now)
+  router.read("GET /jobs/:id/advice", advise_on_job)
+}
+
+type Step = Percent where 0.01 <= it <= 150
+
+// The markups to try.
+data Range is http.Query { min_markup: Markup = 0, max_markup: Markup = 30, step: Step = 0.5 }
+
+const max_markups = 301
+
+fn Range.markups(self) -> List<Markup> {
+  error.check(@min_markup <= @max_markup, "`min_markup` is over `max_markup`", code: "empty_range")
+  count = (@max_markup.units - @min_markup.units) / @step.units + 1
+  error.check(count <= max_markups, "that's more than 301 markups", code: "too_many_markups")
+  List.filled_by(count, i => Markup(@min_markup + @step * i))
+}
+
+// `rival` may be repeated.
+data Asked is http.Query { job_type: Label, estimate: Amount, rival: names.Rivals = [] }
+
+// Advises on a job that needn't have been posted, from everything that's public now.
+fn advise_now(_: Analyst, request: Request, asked: Asked, range: Range) -> Advice {
+  question = Question {
+    job_type: Name(asked.job_type),
+    estimate: asked.estimate,
+    rivals: names.distinct_rivals(asked.rival),
+  }
+
+  (markups, tomorrow) = (range.markups(), calendar.tomorrow(Clock.now()))
+  database.read(request, state => {
+    advice.advise(question, state.jobs_of_type(question.job_type), tomorrow, markups)
+  })
+}
+
+// Once a job's bids are due, later results no longer change its advice.
+fn advise_on_job(_: Analyst, request: Request, id: Str, range: Range) -> Advice {
+  (markups, tomorrow) = (range.markups(), calendar.tomorrow(Clock.now()))
+  database.read(request, state => {
+    tender = error.found(state.jobs.get(id)).tender
+    jobs = state.jobs_of_type(tender.job_type)
+    advice.advise(Question(tender), jobs, min(tender.bids_due, tomorrow), markups)
+  })
+}
