@@ -14,14 +14,14 @@ pub fn add_routes(edit router: http.Router<Text>) {
   router.read("GET /jobs/:id/advice", advise_on_job)
 }
 
-type Step = Percent where 0.01 <= it <= 150
+pub type Step = Percent where 0.01 <= it <= 150
 
 // The markups to try.
-data Range is http.Query { min_markup: Markup = 0, max_markup: Markup = 30, step: Step = 0.5 }
+pub data Range is http.Query { min_markup: Markup = 0, max_markup: Markup = 30, step: Step = 0.5 }
 
 const max_markups = 301
 
-fn Range.markups(self) -> List<Markup> {
+pub fn Range.markups(self) -> List<Markup> {
   error.check(@min_markup <= @max_markup, "`min_markup` is over `max_markup`", code: "empty_range")
   count = (@max_markup.units - @min_markup.units) / @step.units + 1
   error.check(count <= max_markups, "that's more than 301 markups", code: "too_many_markups")

@@ -16,6 +16,7 @@ import ./records
 import ./rivals
 import ./staff
 import ./state { database }
+import ./trials
 
 fn add_routes(edit router: http.Router<Text>) {
   staff.add_routes(edit router)
@@ -23,6 +24,7 @@ fn add_routes(edit router: http.Router<Text>) {
   gaps.add_routes(edit router)
   rivals.add_routes(edit router)
   estimating.add_routes(edit router)
+  trials.add_routes(edit router)
   router.health("/healthz", () => true)
 }
 

@@ -1,7 +1,7 @@
 // These tests run the real server on a simulated network, disk and clock. It starts on 2027-03-01.
 import json
 import tasks
-import server/scenarios { Reply, TestClient, anonymous, as_user, kill, start }
+import server/scenarios { Reply, TestClient, anonymous, as_user, kill, start, wait }
 
 with scenarios
 
@@ -405,5 +405,70 @@ test "a bad range of markups, or a rival who is named twice, is refused" {
     }
 
     expect dora.get("{path}&min_markup=-50&max_markup=100").status() == 200
+  })
+}
+
+test "a trial is advised by what was public then, and judged by what's known now" {
+  with_server(() => {
+    dora = log_in("dora")
+    first = add_result(dora, "T1", "2027-01-01", [
+      ("us", "101000"),
+      ("Acme", "104000"),
+      ("Birch", "112000"),
+    ])
+    _ = disqualify(dora, first, "Acme", "2027-01-10")
+    _ = add_result(dora, "T2", "2027-01-10", [("us", "102000"), ("Birch", "103500")])
+    third = add_result(dora, "T3", "2027-01-11", [
+      ("us", "120000"),
+      ("Acme", "90000"),
+      ("Birch", "115000"),
+    ])
+    _ = disqualify(dora, third, "Acme", "2027-02-01")
+    _ = add_job(dora, tender("unopened", "2027-01-12"))
+
+    report = dora.get("/trials")
+    expect report.int_at("trials.size") == 3
+
+    // T3 knows that Acme was thrown out of T1, and wins once Acme is thrown out of T3 too.
+    expect report.json_at("trials.0.best.markup") == "11.50"
+    expect report.json_at("trials.0.advised")
+      == `{"price":111500.00,"outcome":"won","profit":11500.00}`
+    expect report.json_at("trials.0.actual") == `{"price":120000.00,"outcome":"lost","profit":0.00}`
+
+    // T2 was due on the day of that news, so it still tries to get under Acme.
+    expect report.json_at("trials.1.advised")
+      == `{"price":103500.00,"outcome":"tied","profit":0.00}`
+
+    // T1 can't learn from itself.
+    expect report.int_at("trials.2.results") == 0 and report.json_at("trials.2.best") == "null"
+    expect report.text_at("trials.2.advised.outcome") == "no_bid"
+
+    expect report.json_at("page_totals")
+      == `{"jobs":2,"expected_wins":1.4969,"expected_profit":9214.35,`
+        + `"advised":{"wins":1,"profit":11500.00},"actual":{"wins":1,"profit":2000.00}}`
+
+    // Choosing which jobs to try doesn't change what they learn from.
+    expect dora.get("/trials?from=2027-01-11").json_at("trials.0") == report.json_at("trials.0")
+  })
+}
+
+test "a trial gives the advice that an estimator was really given the night before" {
+  with_server(() => {
+    dora = log_in("dora")
+    var given = List<Text>(), jobs = List<Text>()
+    for i in 0..8 {
+      given.push(dora.get("/advice?job_type=roads&estimate=100000").json_at("best"))
+      wait(24h)
+      today = "2027-03-0{i + 2}"
+      (acme, birch) = ("{102_000 + i * 3_700 % 9_000}", "{115_000 - i * 900}")
+      jobs.push(add_result(dora, "T{i}", today, [("Acme", acme), ("Birch", birch)]))
+      if i % 3 == 2 {
+        expect disqualify(dora, jobs[i - 2], "Acme", today).status() == 200
+      }
+    }
+
+    report = dora.get("/trials")
+    expect List.filled_by(8, i => report.json_at("trials.{7 - i}.best")) == given
+    expect Set.of(given).size > 4
   })
 }

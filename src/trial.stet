@@ -1,0 +1,40 @@
+// A trial of the advice on a past job: what it would have said then, and how that would have fared.
+import json { Json }
+import ./advice { Advice, Point, Question }
+import ./bids { Outcome }
+import ./job { Job, Opening, Tender }
+import ./money { Amount, Markup, Money }
+
+// The advice on the day that a job's bids were due. It's given the tender and not the job, since
+// even who bid wasn't public yet. `jobs` may include that job, and later ones.
+pub fn advice_at_the_time(tender: Tender, jobs: [Job], markups: [Markup]) -> Advice {
+  advice.advise(Question(tender), jobs, tender.bids_due, markups)
+}
+
+// How a bid fared. `profit` is its price less the estimate if it won, and otherwise 0.
+pub data Attempt { price: Money?, outcome: Outcome, profit: Money }
+pub Attempt is Json { writes_null = true }
+
+fn Attempt.new(price: Money?, outcome: Outcome, estimate: Amount) -> Attempt {
+  profit = if outcome is :won and price is some(paid) { paid - estimate } else { 0 }
+  Attempt { price, outcome, profit }
+}
+
+// `results` is how many earlier jobs the advice rested on. With no `best` markup, it wouldn't bid.
+pub data Trial { results: Int, best: Point?, advised: Attempt, actual: Attempt }
+pub Trial is Json { writes_null = true }
+
+// The advice is judged by all that's known now, including disqualifications that came later.
+pub fn run(tender: Tender, opening: Opening, jobs: [Job], markups: [Markup]) -> Trial {
+  claim result.best == advice_at_the_time(tender, jobs, markups).best
+
+  Advice { results, best, .. } = advice_at_the_time(tender, jobs, markups)
+  outcome = if best is some(point) { bids.outcome_at(point.price, opening.bids) } else { :no_bid }
+  our_price = bids.our_bid(opening.bids).map(bid => Money(bid.price))
+  Trial {
+    results,
+    best,
+    advised: Attempt(best?.price, outcome, tender.estimate),
+    actual: Attempt(our_price, bids.our_outcome(opening.bids), tender.estimate),
+  }
+}
