@@ -1,5 +1,7 @@
 // What could be learned from past jobs on a given day. Advice is given only from these lessons, so
 // it can't see anything that they leave out.
+part history_proof
+
 import time { Date }
 import ./bids { Bid }
 import ./job { Job }

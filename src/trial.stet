@@ -2,6 +2,7 @@
 import json { Json }
 import ./advice { Advice, Point, Question }
 import ./bids { Outcome }
+import ./history
 import ./job { Job, Opening, Tender }
 import ./money { Amount, Markup, Money }
 
@@ -9,6 +10,27 @@ import ./money { Amount, Markup, Money }
 // even who bid wasn't public yet. `jobs` may include that job, and later ones.
 pub fn advice_at_the_time(tender: Tender, jobs: [Job], markups: [Markup]) -> Advice {
   advice.advise(Question(tender), jobs, tender.bids_due, markups)
+}
+
+// A job that was opened on or after the due date might as well not exist.
+pub proof fn later_results_are_ignored(tender: Tender, jobs: [Job], at: Int, markups: [Markup]) {
+  require 0 <= at < jobs.size and not history.was_opened(jobs[at], tender.bids_due)
+
+  claim advice_at_the_time(tender, jobs, markups)
+    == advice_at_the_time(tender, jobs.without(at), markups)
+
+  history.unopened_job_teaches_nothing(jobs, at, tender.bids_due)
+}
+
+// Nor does a later disqualification change the advice, or the price of a bid that had already been
+// disqualified.
+pub proof fn only_public_facts_count(tender: Tender, a: [Job], b: [Job], markups: [Markup]) {
+  require a.size == b.size
+  require every at in 0..a.size { history.were_alike(a[at], b[at], tender.bids_due) }
+
+  claim advice_at_the_time(tender, a, markups) == advice_at_the_time(tender, b, markups)
+
+  history.alike_jobs_teach_the_same(a, b, tender.bids_due)
 }
 
 // How a bid fared. `profit` is its price less the estimate if it won, and otherwise 0.
