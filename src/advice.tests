@@ -48,3 +48,93 @@ test "naming the rivals uses their own records" {
   expect chance_at(10, question_for(100, ["new"]), jobs) == 0.5
   expect chance_at(10, question_for(100, ["keen", "dear"]), jobs) == 0.2309
 }
+
+// What follows is a slow model of README.md's account of the advice, in floating point. It shares
+// no code with the real thing.
+type Firm = us | acme | birch | cedar
+type Scale = Int where 0 <= it <= 3  // Each is a size of job.
+type PricePercent = Int where 95 <= it <= 125
+type DayNumber = Int where 0 <= it <= 1200
+type Delay = Int where 0 <= it <= 400
+
+data PastBid { firm: Firm, percent: PricePercent, disqualified_after: Delay? }
+data Past { day: DayNumber, is_road: Bool, scale: Scale, bids: List<PastBid> }
+
+const estimates = [100_000, 500_000, 2_000_000, 9_000_000]
+const asked_on = 1000
+
+fn Past.to_job(self) -> Job {
+  estimate = estimates[@scale]
+  opened = @bids.map(it => {
+    bid(
+      it.firm.name,
+      Amount(estimate / 100 * it.percent),
+      it.disqualified_after.map(days => @day + days),
+    )
+  })
+
+  opened_job(@day, opened, Amount(estimate), if @is_road { "roads" } else { "schools" })
+}
+
+// Adds up the weight of the prices that were over 100% plus `markup`, and the weight of them all.
+fn weigh(
+  past: [Past],
+  scale: Scale,
+  markup: Int,
+  prices_of: fn([PastBid]) -> List<Int>,
+) -> (F64, F64) {
+  var beaten = 0.0, total = 0.0
+  for job in past {
+    if not job.is_road or job.day >= asked_on { continue }
+    age = asked_on - job.day
+    weight = F64(0.5).powi(age / 365) * (1.0 - F64(age % 365) / 730.0)
+      * F64(0.25).powi((job.scale - scale).abs())
+    standing = job.bids.filter(it => {
+      it.firm != :us and not (it.disqualified_after is some(days) and job.day + days < asked_on)
+    })
+
+    for percent in prices_of(standing) {
+      total += weight
+      if percent > 100 + markup { beaten += weight }
+    }
+  }
+
+  (beaten, total)
+}
+
+fn model_chance(past: [Past], scale: Scale, rivals: [Firm], markup: Int) -> F64? {
+  (beaten, total) = weigh(past, scale, markup, standing => {
+    percents = standing.map(it => Int(it.percent)).sorted()
+    if rivals.is_empty() { copy percents.first_items(1) } else { percents }
+  })
+
+  if total == 0.0 { return none }
+  if rivals.is_empty() { return beaten / total }
+
+  var against = 0.0
+  for rival in rivals {
+    (own_beaten, own_total) = weigh(past, scale, markup, standing => {
+      standing.filter(it => it.firm == rival).map(it => Int(it.percent))
+    })
+
+    chance = (own_beaten + 2.0 * beaten / total) / (own_total + 2.0)
+    if chance == 0.0 { return 0.0 }
+    against += (1.0 - chance) / chance
+  }
+
+  1.0 / (1.0 + against)
+}
+
+test "the chances agree with a plain model" (past: List<Past>, scale: Scale, named: Set<Firm>) {
+  rivals = named.keys()
+  question = question_for(Amount(estimates[scale]), rivals.map(firm => firm.name))
+  jobs = past.map(it => it.to_job())
+  for markup in -6..=26 by 4 {
+    curve = advise(question, jobs, day(asked_on), [Markup(markup)]).curve
+    expected = model_chance(past, scale, rivals, markup)
+    expect curve.is_empty() == (expected is none)
+
+    // A Chance has four places, and the lightest weight here is rounded by 1 part in 2,000.
+    if expected is some(chance) { expect (F64(curve[0].chance) - chance).abs() < 0.0002 }
+  }
+}

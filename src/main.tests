@@ -1,6 +1,8 @@
 // These tests run the real server on a simulated network, disk and clock. It starts on 2027-03-01.
 import json
 import tasks
+import server/access_test { Customer }
+import server/request_search
 import server/scenarios { Reply, TestClient, anonymous, as_user, kill, start, wait }
 
 with scenarios
@@ -471,4 +473,79 @@ test "a trial gives the advice that an estimator was really given the night befo
     expect List.filled_by(8, i => report.json_at("trials.{7 - i}.best")) == given
     expect Set.of(given).size > 4
   })
+}
+
+// One of a clerk's three kinds of write, each with an idempotency key.
+fn post_news(clerk: TestClient, job: Str, unopened: Str, i: Int) -> Reply {
+  keyed = clerk.with_header("idempotency-key", "key-{i}")
+  match i {
+    0 => keyed.post("/jobs", tender("T3", "2027-02-01"))
+    1 => keyed.put("{unopened}/opening", opening("2027-02-01", [("Cedar", "5")]))
+    else => disqualify(keyed, job, "Acme", "2027-02-02")
+  }
+}
+
+// This runs many times, with a crash, a power loss, a full disk or a failed sync at each point.
+test "whatever fails, an acknowledged record is kept, and a retry doesn't save it twice" {
+  with_server(() => {
+    dora = log_in("dora")
+    job = add_result(dora, "T1", "2027-02-01", [("Acme", "90"), ("Birch", "110")])
+    unopened = add_job(dora, tender("T2", "2027-02-01"))
+    replies = simulate(() => tasks.map_index(3, i => post_news(dora, job, unopened, i)))
+    for reply in replies {
+      if reply.end is :status(200 | 201) {
+        expect dora.get("/jobs/{reply.text_at("id")}").body == reply.body
+      }
+    }
+
+    expect List.filled_by(3, i => post_news(dora, job, unopened, i).status()) == [201, 200, 200]
+    expect dora.get("/jobs").int_at("jobs.size") == 3
+    expect dora.get(unopened).int_at("opening.rival_bids.size") == 1
+    expect dora.get(job).json_at("opening.price_to_beat") == "110.00"
+  })
+}
+
+// Gives the next two tests someone in each role, and a request that works for each route.
+fn set_up_staff(name: Str) -> Customer {
+  (director, clerk, estimator) = (
+    hire("{name}-director", "director"),
+    hire("{name}-clerk", "clerk"),
+    hire("{name}-estimator", "estimator"),
+  )
+  rival = "{name} rival"
+  job = add_result(clerk, "{name} 1", "2027-02-01", [
+    ("us", "101000"),
+    (rival, "104000"),
+    ("Birch", "109000"),
+  ])
+  _ = add_result(clerk, "{name} 2", "2027-02-08", [("us", "101000"), (rival, "104000")])
+  for bidder in ["us", rival] {
+    expect disqualify(clerk, job, bidder, "2027-02-02").status() == 200
+  }
+
+  expect estimator.get("/rivals/{rival.percent_encode()}").status() == 200
+  expect estimator.get("/advice?job_type=roads&estimate=100000").status() == 200
+
+  spare_id = director.post("/staff", new_person("{name}-spare", "director")).text_at("id")
+  Customer {
+    people: [director, clerk, estimator],
+    refused: [
+      (clerk, "/* except /jobs/* /login /logout /me/* /healthz"),
+      (clerk, "/jobs/:id/advice"),
+      (estimator, "POST PUT DELETE /jobs/*"),
+      (estimator, "/gaps"),
+      (estimator, "/staff/*"),
+    ],
+    leavers: [(log_in("{name}-spare"), director.new_request("DELETE", "/staff/{spare_id}", ""))],
+  }
+}
+
+// All of the staff work for one firm, so the test's two customers share everything.
+test "each route refuses strangers, and the roles that it isn't for" {
+  set_time_limit(5m)
+  access_test.run(with_server, set_up_staff, [:shared("/*")])
+}
+
+test "no sequence of requests breaks a rule or causes a panic" (seed: request_search.Seed) {
+  request_search.run(with_server, seed, set_up_staff)
 }
