@@ -21,10 +21,15 @@ import ./trials
 fn add_routes(edit router: http.Router<Text>) {
   staff.add_routes(edit router)
   records.add_routes(edit router)
-  gaps.add_routes(edit router)
-  rivals.add_routes(edit router)
-  estimating.add_routes(edit router)
-  trials.add_routes(edit router)
+
+  // These read the whole history, which at its largest is a million bids.
+  router.with(http.Options { memory: 2 << 30, slow: :finish }, group => {
+    gaps.add_routes(edit group)
+    rivals.add_routes(edit group)
+    estimating.add_routes(edit group)
+    trials.add_routes(edit group)
+  })
+
   router.health("/healthz", () => true)
 }
 

@@ -57,6 +57,14 @@ fn Totals.add(edit self, tried: Trial) {
 data Report { page_totals: Totals, trials: List<Row>, next: Text? }
 Report is Json { writes_null = true }
 
+// A page is shortened if the history is so long that it would take more than a few seconds. For
+// each job in the history, a trial does a step for each markup, and about 50 steps' worth besides.
+fn affordable_trials(job_count: Size, markup_count: Size) -> Int {
+  22_500_000.ceil_div(max(job_count, 1) * (markup_count + 50))
+}
+
+expect affordable_trials(2_000, 61) >= 100 and affordable_trials(20_000, 301) == 4
+
 data PastJob { id: Text, tender: Tender, opening: Opening }
 
 fn report(
@@ -68,7 +76,8 @@ fn report(
 ) -> Report {
   markups = range.markups()
   database.read(request, state => {
-    page = listing.page<PastJob>(state, selection, paging, (id, job) => {
+    limit = min(paging.limit, affordable_trials(state.jobs.size(), markups.size))
+    page = listing.page<PastJob>(state, selection, Paging { ..paging, limit }, (id, job) => {
       PastJob { id, tender: job.tender, opening: try job.opening }
     })
 
