@@ -549,3 +549,15 @@ test "each route refuses strangers, and the roles that it isn't for" {
 test "no sequence of requests breaks a rule or causes a panic" (seed: request_search.Seed) {
   request_search.run(with_server, seed, set_up_staff)
 }
+
+test "a rival can be disqualified and looked up whatever punctuation is in their name" {
+  with_server(() => {
+    dora = log_in("dora")
+    for name in ["O'Neil & Sons, Inc.", "A+B 100% (JV) #2?", "Müller/Ørsted; GmbH"] {
+      job = add_result(dora, name, "2027-02-01", [(name, "90")])
+      expect disqualify(dora, job, name, "2027-02-01").json_at("opening.price_to_beat") == "null"
+      record = dora.get("/rivals/{name.percent_encode()}")
+      expect record.text_at("name") == name and record.json_at("records.0.mean_ratio") == "null"
+    }
+  })
+}

@@ -10,11 +10,18 @@ pub type Label = Text
 pub data Name { text: Text, key: Text }
 
 pub fn Name.new(typed: Str) -> Name {
-  text = unicode.trim(typed).words().list().join(" ")
+  // A name that's pasted from a document often has no-break spaces.
+  var spaced = ""
+  for char in typed.chars {
+    spaced.push_char(if char.is_space() { ' ' } else { char })
+  }
+
+  text = spaced.words().list().join(" ")
   Name { text, key: unicode.name_key(text) }
 }
 
 expect Name(" Acme \t Ltd ") == Name { text: "Acme Ltd", key: "acme ltd" }
+expect Name("Acme\u{a0}Ltd") == Name("Acme Ltd")
 expect Name("MÜLLER Bau").key == Name("Müller bau").key
 
 pub const max_rivals = 50
