@@ -35,9 +35,6 @@ pub proof fn unopened_job_teaches_nothing(jobs: [Job], at: Int, day: Date) {
   require 0 <= at < jobs.size and not was_opened(jobs[at], day)
 
   claim identical(public_before(jobs, day), public_before(jobs.without(at), day))
-
-  prove identical(jobs, jobs[..at] + [jobs[at]] + jobs[at + 1..])
-  prove identical(jobs.without(at), jobs[..at] + jobs[at + 1..])
 }
 
 pub proof fn alike_jobs_teach_the_same(a: [Job], b: [Job], day: Date) {

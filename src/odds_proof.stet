@@ -15,18 +15,10 @@ pub proof fn higher_markup_is_no_likelier(odds: Odds, low: Markup, high: Markup)
   }
 }
 
-proof fn beaten_weight_falls(sample: [Observation], low: Markup, high: Markup) {
-  require low <= high
-
-  claim beaten_weight(sample, high) <= beaten_weight(sample, low)
-}
-
 proof fn share_falls(sample: Sample, low: Markup, high: Markup) {
   require low <= high
 
   claim share_beaten(sample, high) <= share_beaten(sample, low)
-
-  beaten_weight_falls(sample, low, high)
 }
 
 proof fn one_falls(
@@ -39,8 +31,6 @@ proof fn one_falls(
   require low <= high and at_high <= at_low
 
   claim chance_against(rival, at_high, high) <= chance_against(rival, at_low, low)
-
-  beaten_weight_falls(rival, low, high)
 }
 
 proof fn all_fall(
