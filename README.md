@@ -7,7 +7,7 @@ An HTTP service that keeps public bid results beside one builder's own cost esti
     stet build
     DIRECTOR_NAME=dora DIRECTOR_PASSWORD='a long password' tmp/main
 
-Those two settings add the first director, who adds everyone else. It listens on `HOST` and `PORT` (127.0.0.1:8080), and keeps its data in the folder `DATA` (data/). If it's called by a domain name, list that in `HOSTS`.
+To ship it, build with `stet release`, which writes to out/. Those two settings add the first director, who adds everyone else. It listens on `HOST` and `PORT` (127.0.0.1:8080), and keeps its data in the folder `DATA` (data/). If it's called by a domain name, list that in `HOSTS`.
 
 This records one result, and asks for advice on the next job:
 
