@@ -1,9 +1,11 @@
 // These tests run the real server on a simulated network, disk and clock. It starts on 2027-03-01.
-import json
+import json { Json }
 import tasks
+import time { Date }
 import server/access_test { Customer }
 import server/request_search
 import server/scenarios { Reply, TestClient, anonymous, as_user, kill, start, wait }
+import ./ledger { Cash, Details, Entry, Filter, Ledger, Notice, Offer }
 
 with scenarios
 
@@ -558,6 +560,211 @@ test "a rival can be disqualified and looked up whatever punctuation is in their
       expect disqualify(dora, job, name, "2027-02-01").json_at("opening.price_to_beat") == "null"
       record = dora.get("/rivals/{name.percent_encode()}")
       expect record.text_at("name") == name and record.json_at("records.0.mean_ratio") == "null"
+    }
+  })
+}
+
+// What follows takes drawn steps on both the server and the model in ledger.tests. Each choice has
+// only a few values, so that steps often meet the same job, rival, price or day.
+type Firm = us | acme | birch | cedar
+type Trade = roads | schools
+type Pick = Int where 0 <= it <= 4
+
+const estimates: List<Cash> = [100_000, 249_999.99, 250_000, 1_234_567.89, 5_000_000]
+const percents = [96, 103, 104, 110, 117]
+const days_from_today = [-800, -366, -2, 0, 1]
+const delays = [0, 0, 1, 2, -1]
+
+data DrawnJob { reference: Pick, trade: Trade, estimate: Pick, due: Pick, expected: Set<Firm> }
+data DrawnBid { percent: Pick, has_odd_cent: Bool }
+data DrawnOpening is Json { opened_on: Date, our_price: Cash?, rival_bids: List<Offer> }
+
+type Step =
+  | post(DrawnJob)
+  | correct(job: Pick, details: DrawnJob)
+  | open(job: Pick, delay: Pick, bids: Map<Firm, DrawnBid>)
+  | disqualify(job: Pick, firm: Firm, delay: Pick)
+  | reinstate(job: Pick, firm: Firm)
+  | delete(job: Pick)
+  | next_day
+  | crash
+
+// The same name is sometimes typed in capitals.
+data Move { step: Step, is_in_capitals: Bool = false }
+type Moves = List<Move> where it.size <= 16
+
+fn later(day: Date, days: Int) -> Date { Date.from_day_number(day.day_number() + days) }
+
+fn Move.spell(self, name: Str) -> Text {
+  if @is_in_capitals { name.upper_ascii() } else { name }
+}
+
+fn Move.rival(self, firm: Firm) -> Text? {
+  if firm is :us { none } else { @spell(firm.name) }
+}
+
+fn Move.details(self, drawn: DrawnJob, today: Date) -> Details {
+  Details {
+    reference: @spell("t{drawn.reference}"),
+    job_type: @spell(drawn.trade.name),
+    estimate: estimates[drawn.estimate],
+    bids_due: later(today, days_from_today[drawn.due]),
+    expected_rivals: drawn.expected.filter_map(firm => @rival(firm)),
+  }
+}
+
+fn Move.offers(self, drawn: Map<Firm, DrawnBid>, estimate: Cash) -> List<Offer> {
+  offers = drawn.map((firm, bid) => {
+    cents = estimate.units * percents[bid.percent] / 100 + if bid.has_odd_cent { 1 } else { 0 }
+    Offer { rival: @rival(firm), price: Cash.units(cents) }
+  })
+
+  offers.sorted_by(offer => offer.rival is not none)
+}
+
+fn notice_path(job: Entry, rival: Text?) -> Text {
+  "/jobs/{job.id}/disqualifications/{rival.map(name => "rivals/{name}") else "ours"}"
+}
+
+fn Ledger.has_other(self, id: Str, details: Details) -> Bool {
+  @jobs.any(job => job.id != id and job.details.reference.equals_no_case_ascii(details.reference))
+}
+
+fn expect_refusal(reply: Reply, refusal: Str) {
+  expect "{reply.status()} {reply.text_at("error")}" == refusal
+}
+
+// `change` edits a job in the model and sends the same change, and returns how each answered.
+fn Ledger.change(edit self, pick: Pick, change: fn(edit Entry) -> (Text?, Reply)) {
+  if @jobs.is_empty() { return }
+  edit job = @jobs[pick % @jobs.size]
+  (refusal, reply) = change(edit job)
+  match refusal {
+    some(expected) => expect_refusal(reply, expected)
+    none => expect reply.status() == 200 and reply.body == job.to_json()
+  }
+}
+
+fn Ledger.take_step(edit self, clerk: TestClient, move: Move) {
+  (today, before) = (copy @today, copy self)
+  match move.step {
+    :post(drawn) => {
+      details = move.details(drawn, today)
+      reply = clerk.post("/jobs", json.encode(details))
+      if @has_other("", details) { return expect_refusal(reply, "409 reference_taken") }
+      job = Entry { id: reply.text_at("id"), details }
+      expect reply.status() == 201 and reply.body == job.to_json()
+      @jobs.push(job)
+    }
+    :correct(pick, drawn) => @change(pick, job => {
+      details = move.details(drawn, today)
+      reply = clerk.put("/jobs/{job.id}", json.encode(details))
+      var corrected = copy job
+      if corrected.correct(details) is some(refusal) { return (refusal, reply) }
+      if before.has_other(job.id, details) { return ("409 reference_taken", reply) }
+      job = corrected
+      (none, reply)
+    })
+    :open(pick, delay, drawn) => @change(pick, job => {
+      day = later(job.details.bids_due, delays[delay])
+      offers = move.offers(drawn, job.details.estimate)
+      body = json.encode(DrawnOpening {
+        opened_on: day,
+        our_price: offers.first_where(offer => offer.rival is none)?.price,
+        rival_bids: offers.filter(offer => offer.rival is not none),
+      })
+
+      (job.open(day, offers, today), clerk.put("/jobs/{job.id}/opening", body))
+    })
+    :disqualify(pick, firm, delay) => @change(pick, job => {
+      announced_on = later(job.opened_on else today, delays[delay])
+      (rival, notice) = (move.rival(firm), Notice { announced_on, reason: "reason {delay}" })
+      (
+        job.set_notice(rival, notice, today),
+        clerk.put(notice_path(job, rival), json.encode(notice)),
+      )
+    })
+    :reinstate(pick, firm) => @change(pick, job => {
+      rival = move.rival(firm)
+      (job.set_notice(rival, none, today), clerk.delete(notice_path(job, rival)))
+    })
+    :delete(pick) => if not @jobs.is_empty() {
+      expect clerk.delete("/jobs/{@jobs.remove(pick % @jobs.size).id}").status() == 204
+    }
+    :next_day => {
+      wait(24h)
+      @today = later(today, 1)
+    }
+    :crash => {
+      scenarios.power_loss()
+      start([])
+    }
+  }
+}
+
+// Follows a list's cursors to its end, two items at a time.
+fn pages_of(reader: TestClient, path: Str) -> List<Reply> {
+  var pages = List<Reply>(), cursor = ""
+  loop {
+    page = reader.get("{path}&limit=2&cursor={cursor}")
+    pages.push(page)
+    if page.json_at("next") == "null" { return pages }
+    cursor = page.text_at("next")
+  }
+}
+
+fn items_of(page: Reply, list: Str) -> List<Text> {
+  List.filled_by(page.int_at("{list}.size"), i => page.json_at("{list}.{i}"))
+}
+
+fn Ledger.compare_lists(self, reader: TestClient, filter: Filter) {
+  jobs = @select(filter)
+  listed = pages_of(reader, "/jobs?{filter.query()}").flat_map(page => items_of(page, "jobs"))
+  expect listed == jobs.map(job => job.to_json())
+}
+
+// Three results and two disqualifications, so that the drawn steps have something to disturb.
+fn first_moves() -> List<Move> {
+  var steps = List<Step>()
+  for number in 0..3 {
+    expected = Set.of(Firm.all.last_items(number))
+    steps.push(:post(DrawnJob {
+      reference: number,
+      trade: :roads,
+      estimate: number,
+      due: number,
+      expected,
+    }))
+
+    bids = Map.of(Firm.all, firm => {
+      (firm, DrawnBid { percent: (Int(firm) + 3 * number + 1) % 5, has_odd_cent: number == 1 })
+    })
+
+    steps.push(:open(number, 0, bids))
+  }
+
+  steps.append([:disqualify(1, :acme, 2), :disqualify(2, :us, 3)])
+  steps.map(step => Move { step })
+}
+
+test "the routes agree with a plain model after any changes" (
+  moves: Moves,
+  trade: Trade,
+  day: Pick,
+) {
+  set_time_limit(5m)
+  with_server(() => {
+    dora = log_in("dora")
+    var model = Ledger { today: Date { year: 2027, month: 3, day: 1 } }
+    for move in first_moves() { model.take_step(dora, move) }
+    for move in moves {
+      model.take_step(dora, move)
+      model.compare_lists(dora, Filter {})
+    }
+
+    edge = later(model.today, days_from_today[day])
+    for filter in [Filter { job_type: trade.name }, Filter { from: edge }, Filter { to: edge }] {
+      model.compare_lists(dora, filter)
     }
   })
 }
