@@ -6,6 +6,7 @@ import server/access_test { Customer }
 import server/request_search
 import server/scenarios { Reply, TestClient, anonymous, as_user, kill, start, wait }
 import ./ledger { Cash, Details, Entry, Filter, Ledger, Notice, Offer }
+import ./reports { Point, Record }
 
 with scenarios
 
@@ -721,6 +722,99 @@ fn Ledger.compare_lists(self, reader: TestClient, filter: Filter) {
   jobs = @select(filter)
   listed = pages_of(reader, "/jobs?{filter.query()}").flat_map(page => items_of(page, "jobs"))
   expect listed == jobs.map(job => job.to_json())
+
+  gaps = jobs.filter_map(job => reports.gap_row(job))
+  pages = pages_of(reader, "/gaps?{filter.query()}")
+  expect pages.flat_map(page => items_of(page, "gaps")) == gaps.map(row => json.encode(row))
+  for page in pages {
+    expect page.json_at("totals") == json.encode(reports.gap_totals(gaps))
+  }
+
+  @compare_trials(reader, filter)
+}
+
+const markups = [-4, 3, 10, 17]
+const markups_query = "min_markup=-4&max_markup=17&step=7"
+
+fn Ledger.compare_trials(self, reader: TestClient, filter: Filter) {
+  trials = @select(filter).filter(job => job.opened_on is not none).map(job => {
+    (results, best) = @compare_job_advice(reader, job)
+    reports.trial_row(job, results, best)
+  })
+
+  var done = 0
+  for page in pages_of(reader, "/trials?{filter.query()}&{markups_query}") {
+    expected = trials[done..].first_items(2)
+    expect items_of(page, "trials") == expected.map(row => json.encode(row))
+    expect page.json_at("page_totals") == json.encode(reports.trial_totals(expected))
+    done += expected.size
+  }
+
+  expect done == trials.size
+}
+
+fn Ledger.compare_job_advice(self, reader: TestClient, job: Entry) -> (Int, Point?) {
+  reply = reader.get("/jobs/{job.id}/advice?{markups_query}")
+  @compare_advice(reply, job.details, min(job.details.bids_due, later(@today, 1)))
+}
+
+// Returns how many results the advice rests on, and its best point. A chance has four places, so
+// it's checked to within its rounding, and the rest is worked out exactly from what was sent.
+fn Ledger.compare_advice(self, reply: Reply, asked: Details, day: Date) -> (Int, Point?) {
+  seen = reports.evidence(self, asked, day)
+  lowest = seen.filter(it => it.is_lowest)
+  expect reply.int_at("results") == lowest.size
+  effective = json.decode<F64>(reply.json_at("effective_results"))
+  expect (effective - lowest.sum(it => it.weight)).abs() < 0.0051
+
+  curve = json.decode<List<Point>>(reply.json_at("curve"))
+  expect curve.size == if seen.is_empty() { 0 } else { markups.size }
+  for at, point in curve {
+    chance = reports.chance(seen, asked.expected_rivals, markups[at])
+    expect (F64(point.chance) - chance).abs() < 0.0002
+    expect point == reports.point(asked.estimate, markups[at], point.chance)
+  }
+
+  best = reports.best(curve)
+  expect json.decode<Point?>(reply.json_at("best")) == best
+  (lowest.size, best)
+}
+
+fn Ledger.compare_rivals(self, reader: TestClient) {
+  known = reports.rivals(self)
+  listed = pages_of(reader, "/rivals?").flat_map(page => items_of(page, "rivals"))
+  expect listed == known.map(rival => json.encode(rival))
+
+  for firm in Firm.all {
+    reply = reader.get("/rivals/{firm.name}")
+    rival = known.first_where(it => it.name.lower_ascii() == firm.name) else {
+      expect reply.status() == 404
+      continue
+    }
+
+    sent = json.decode<List<Record>>(reply.json_at("records"))
+    expected = reports.records(self, rival.name)
+    expect reply.text_at("name") == rival.name and sent.size == expected.size
+    for at, exact in expected {
+      Record { effective_bids, mean_ratio, .. } = sent[at]
+      expect sent[at] == Record { ..exact, effective_bids, mean_ratio }
+      expect (effective_bids - exact.effective_bids).abs() < 0.0051
+      expect ((mean_ratio else -1.0) - (exact.mean_ratio else -1.0)).abs() < 0.00006
+    }
+  }
+}
+
+fn Ledger.compare_everything(self, reader: TestClient) {
+  @compare_lists(reader, Filter {})
+  @compare_rivals(reader)
+  for job in @jobs {
+    if job.opened_on is none { _ = @compare_job_advice(reader, job) }
+
+    asked = job.details
+    named = asked.expected_rivals.map(name => "&rival={name}").join("")
+    query = "job_type={asked.job_type}&estimate={asked.estimate}{named}&{markups_query}"
+    _ = @compare_advice(reader.get("/advice?{query}"), asked, later(@today, 1))
+  }
 }
 
 // Three results and two disqualifications, so that the drawn steps have something to disturb.
@@ -759,7 +853,7 @@ test "the routes agree with a plain model after any changes" (
     for move in first_moves() { model.take_step(dora, move) }
     for move in moves {
       model.take_step(dora, move)
-      model.compare_lists(dora, Filter {})
+      model.compare_everything(dora)
     }
 
     edge = later(model.today, days_from_today[day])
