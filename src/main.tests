@@ -478,6 +478,38 @@ test "a trial gives the advice that an estimator was really given the night befo
   })
 }
 
+test "correcting a job's type, estimate or dates moves it in the advice and the trials" {
+  with_server(() => {
+    dora = log_in("dora")
+    past = add_result(dora, "T1", "2027-01-01", [("Acme", "110000")])
+    _ = add_result(dora, "T2", "2027-01-10", [("Acme", "150000")], job_type: "schools")
+    (roads, trial) = ("/advice?job_type=roads&estimate=100000", "/trials?job_type=schools&limit=1")
+    expect dora.get(roads).json_at("best.markup") == "9.50"
+    expect dora.get(trial).int_at("trials.0.results") == 0
+
+    // As a school, it teaches T2, and says nothing more about roads.
+    expect dora.put(past, tender("T1", "2027-01-01", job_type: "Schools")).status() == 200
+    expect dora.get(roads).int_at("results") == 0
+    expect dora.get(trial).json_at("trials.0.best.markup") == "9.50"
+
+    // Against a lower estimate, the same price is a markup of 25%.
+    expect dora.put(past, tender("T1", "2027-01-01", "88000", "schools")).status() == 200
+    expect dora.get(trial).json_at("trials.0.best.markup") == "24.50"
+
+    // If it was opened on the day that T2 was due, it came too late for T2.
+    expect dora.put("{past}/opening", opening("2027-01-10", [("Acme", "110000")])).status() == 200
+    expect dora.get(trial).int_at("trials.0.results") == 0
+
+    // If it was due after T2 was opened, it's the one that learns.
+    expect dora.put("{past}/opening", opening("2027-01-11", [("Acme", "110000")])).status() == 200
+    expect dora.put(past, tender("T1", "2027-01-11", "88000", "schools")).status() == 200
+    latest = dora.get(trial)
+    expect latest.text_at("trials.0.reference") == "T1" and latest.int_at("trials.0.results") == 1
+    expect latest.json_at("trials.0.advised")
+      == `{"price":114400.00,"outcome":"lost","profit":0.00}`
+  })
+}
+
 // One of a clerk's three kinds of write, each with an idempotency key.
 fn post_news(clerk: TestClient, job: Str, unopened: Str, i: Int) -> Reply {
   keyed = clerk.with_header("idempotency-key", "key-{i}")
