@@ -597,6 +597,39 @@ test "a rival can be disqualified and looked up whatever punctuation is in their
   })
 }
 
+test "a bid is recorded only under a name by which it can be disqualified" {
+  with_server(() => {
+    dora = log_in("dora")
+    job = add_job(dora, tender("T1", "2027-02-01"))
+    record = "{job}/opening"
+    for name in [`Acme\u0002Ltd`, `Acme\u007f`, ".", " .. ", "A/./S", `A\\..`, "Acme;."] {
+      expect dora.put(record, opening("2027-02-01", [(name, "90")])).text_at("error")
+        == "unusable_name"
+    }
+
+    for name in ["...", "J. Dahl A./S.", "Acme; ."] {
+      expect dora.put(record, opening("2027-02-01", [(name, "90")])).status() == 200
+      expect disqualify(dora, job, name, "2027-02-01").json_at("opening.price_to_beat") == "null"
+      expect dora.delete("{job}/disqualifications/rivals/{name.percent_encode()}").status() == 200
+    }
+  })
+}
+
+type NameChars = List<Size> where it.size <= 8
+
+test "any rival whose bid is recorded can be disqualified" (picks: NameChars) {
+  pieces = [".", "..", "/", `\`, ";", "a", " ", "%2e", "?", "\t", "\u{1}", "\u{85}", "\u{200b}"]
+  name = json.quote(picks.map(pick => pieces[pick % pieces.size]).join(""))
+  with_server(() => {
+    dora = log_in("dora")
+    job = add_job(dora, tender("T1", "2027-02-01"))
+    opened = dora.put("{job}/opening", opening("2027-02-01", [(name[1..name.size - 1], "90")]))
+    if opened.status() == 400 { return }
+    shown = opened.text_at("opening.rival_bids.0.rival")
+    expect disqualify(dora, job, shown, "2027-02-01").json_at("opening.price_to_beat") == "null"
+  })
+}
+
 // What follows takes drawn steps on both the server and the model in ledger.tests. Each choice has
 // only a few values, so that steps often meet the same job, rival, price or day.
 type Firm = us | acme | birch | cedar

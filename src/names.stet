@@ -24,6 +24,14 @@ expect Name(" Acme \t Ltd ") == Name { text: "Acme Ltd", key: "acme ltd" }
 expect Name("Acme\u{a0}Ltd") == Name("Acme Ltd")
 expect Name("MÜLLER Bau").key == Name("Müller bau").key
 
+const path_separators = ascii_set(`/\;`)
+
+// The server refuses a path that has a control character, or a part that's just one or two dots.
+pub fn Name.fits_in_path(self) -> Bool {
+  @text.bytes.all(byte => byte >= 0x20 and byte != 0x7f)
+    and @text.split_in(path_separators).all(piece => piece != "." and piece != "..")
+}
+
 pub const max_rivals = 50
 
 pub type Rivals = List<Label> where it.size <= max_rivals, "can have at most 50 rivals"

@@ -92,6 +92,12 @@ fn PostedOpening.to_opening(self) -> Opening {
   var opened = List<Bid>()
   if @our_price is some(price) { opened.push(Bid { bidder: :us, price }) }
   for at, rival in names.distinct_rivals(@rival_bids.map(bid => bid.rival)) {
+    // A disqualification names its rival in the path, and every bid has to be open to one.
+    error.check(
+      rival.fits_in_path(),
+      "a rival's name has a control character, or a part that's only dots",
+      code: "unusable_name",
+    )
     opened.push(Bid { bidder: :rival(rival), price: @rival_bids[at].price })
   }
 
