@@ -6,6 +6,13 @@ import ./names { Name }
 pub type Bidder = us | rival(Name)
 
 pub fn Bidder.is_same(self, other: Bidder) -> Bool {
+  claim result
+    == if self is :rival(name) {
+      other is :rival(other_name) and name.key == other_name.key
+    } else {
+      other is :us
+    }
+
   match (self, other) {
     (:us, :us) => true
     (:rival(name), :rival(other_name)) => name.key == other_name.key
@@ -23,6 +30,12 @@ pub data Bid { bidder: Bidder, price: Amount, disqualification: Disqualification
 
 pub fn Bid.is_ours(self) -> Bool { @bidder is :us }
 pub fn Bid.is_valid(self) -> Bool { @disqualification is none }
+
+pub fn are_by_different_bidders(bids: [Bid]) -> Bool {
+  every at in 0..bids.size {
+    every earlier in 0..at { not bids[earlier].bidder.is_same(bids[at].bidder) }
+  }
+}
 
 // The price that the firm had to be under to win. It's none if no rival's bid was valid.
 pub fn price_to_beat(bids: [Bid]) -> Amount? {

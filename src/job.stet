@@ -16,6 +16,17 @@ pub data Tender {
 
 pub data Opening { opened_on: Date, bids: List<Bid> }
 
+pub fn Opening.is_dated_in_order(self) -> Bool {
+  @bids.all(bid => (bid.disqualification?.announced_on else @opened_on) >= @opened_on)
+}
+
+// Whether two openings differ in nothing but their disqualifications.
+pub fn has_same_prices(a: Opening, b: Opening) -> Bool {
+  a.opened_on == b.opened_on and a.bids.size == b.bids.size and every at in 0..a.bids.size {
+    a.bids[at].bidder == b.bids[at].bidder and a.bids[at].price == b.bids[at].price
+  }
+}
+
 // Sets or clears the disqualification of a bid. Returns false if that bidder has no bid.
 fn Opening.set_disqualification(edit self, bidder: Bidder, notice: Disqualification?) -> Bool {
   at = @bids.find_where(bid => bid.bidder.is_same(bidder)) else return false
@@ -43,10 +54,23 @@ pub fn Job.correct_tender(edit self, take tender: Tender) {
 // Records the opening, or corrects the one that was recorded. A correction keeps every
 // disqualification. If it could drop one, mending a rival's spelling would make their bid valid.
 pub fn Job.open(edit self, take opening: Opening, today: Date) {
+  proved require bids.are_by_different_bidders(opening.bids)
+  proved require every bid in opening.bids { bid.disqualification is none }
+
+  claim @tender == old @tender
+  claim if fails { self == old self }
+  claim if succeeds {
+    @opening is some(saved) and has_same_prices(saved, old opening)
+  }
+
+  claim if succeeds { @opening is some(saved) and saved.is_dated_in_order() }
+
   check_has_happened(opening.opened_on, today)
   check_opened_when_due(@tender, opening)
   if @opening is some(earlier) {
     for bid in earlier.bids {
+      invariant has_same_prices(opening, old opening) and opening.is_dated_in_order()
+
       if bid.is_valid() { continue }
       if not opening.set_disqualification(bid.bidder, bid.disqualification) {
         fail error.conflict("that leaves out a disqualified bid", code: "drops_disqualification")

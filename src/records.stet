@@ -89,6 +89,11 @@ type PostedBids = List<PostedBid> where it.size <= names.max_rivals, "can have a
 data PostedOpening is Json { opened_on: Date, our_price: Amount? = none, rival_bids: PostedBids }
 
 fn PostedOpening.to_opening(self) -> Opening {
+  claim if succeeds { bids.are_by_different_bidders(result.bids) }
+  claim if succeeds {
+    every bid in result.bids { bid.disqualification is none }
+  }
+
   var opened = List<Bid>()
   if @our_price is some(price) { opened.push(Bid { bidder: :us, price }) }
   for at, rival in names.distinct_rivals(@rival_bids.map(bid => bid.rival)) {
@@ -110,8 +115,7 @@ fn record_opening(
   id: Str,
   posted: PostedOpening,
 ) -> Response {
-  opening = posted.to_opening()
-  change_job(recorder, request, id, (job, today) => job.open(opening, today))
+  change_job(recorder, request, id, (job, today) => job.open(posted.to_opening(), today))
 }
 
 type Reason = Text where 1 <= it.size <= 1_000

@@ -3,7 +3,8 @@ import time { Date }
 import server/saved_state { Tx }
 import server/store
 import ./access
-import ./job { Job }
+import ./bids
+import ./job { Job, Opening }
 import ./names { Name }
 
 pub data JobIndexes {
@@ -41,10 +42,36 @@ pub State is saved_state.Stored {
     by_recorder = jobs.all_changes(before.jobs, (_, _, _) => access.may(tx.role, :keep_records))
     tx.guard_rule("only a clerk or a director can change a job", by_recorder)
 
+    // A proof starts from any rows at all, so these two say that no change spoils a sound one. The
+    // store begins empty, and so every row is sound.
+    one_bid_each = jobs.all_changes(before.jobs, (_, was, now) => {
+      has_one_bid_each(now?.opening) or not has_one_bid_each(was?.opening)
+    })
+
+    kept_one_bid_each = tx.keeps_rule("a bidder has one bid on a job", one_bid_each)
+    proved require kept_one_bid_each
+
+    dated_in_order = jobs.all_changes(before.jobs, (_, was, now) => {
+      is_dated_in_order(now?.opening) or not is_dated_in_order(was?.opening)
+    })
+
+    kept_dated_in_order = tx.keeps_rule("no bid is disqualified before it's opened", dated_in_order)
+    proved require kept_dated_in_order
+
     tx.guard_rule(
       "there are at most 20,000 jobs",
       jobs.size() <= max(max_jobs, before.jobs.size()),
       message: "There are too many jobs. Delete some old ones.",
     )
   }
+}
+
+fn has_one_bid_each(opening: Opening?) -> Bool {
+  opened = opening else return true
+  bids.are_by_different_bidders(opened.bids)
+}
+
+fn is_dated_in_order(opening: Opening?) -> Bool {
+  opened = opening else return true
+  opened.is_dated_in_order()
 }

@@ -4,6 +4,7 @@ import time
 import ./access { Role }
 import ./job { Tender }
 import ./names { Name }
+import ./samples { bid, opened_job }
 
 // Returns whether the rules let this role make the edit, starting from a State with one job.
 fn is_allowed(role: Role, make_edit: fn(edit State)) -> Bool {
@@ -35,4 +36,28 @@ test "only a clerk or a director can change a job" {
 test "there are at most 20,000 jobs" {
   expect is_allowed(:clerk, state => for i in 1..20_000 { add_job(edit state, i) })
   expect not is_allowed(:clerk, state => for i in 1..20_001 { add_job(edit state, i) })
+}
+
+// Returns the rule, if any, that a clerk breaks by putting `now` in the place of `was`.
+fn rule_broken_by(was: Job?, now: Job) -> Text? {
+  var before = State {}
+  if was is some(job) { before.jobs.put("1", job) }
+  var after = copy before, tx = saved_state.fake_tx("someone", Moment.epoch(), Role.clerk.number)
+  after.jobs.put("1", now)
+  saved_state.run_rules(before, after, edit tx)
+  tx.broken_rule.map(rule => "{rule}")
+}
+
+test "a bidder has one bid on a job" {
+  (was, bidder) = (each(none, some(opened_job(5, []))), each("us", "Acme", "ACME"))
+  expect rule_broken_by(was, opened_job(5, [bid("us", 1), bid("Acme", 1), bid("Birch", 1)])) is none
+  expect rule_broken_by(was, opened_job(5, [bid("us", 1), bid("Acme", 1), bid(bidder, 2)]))
+    == "a bidder has one bid on a job"
+}
+
+test "no bid is disqualified before it's opened" {
+  was = each(none, some(opened_job(5, [bid("Acme", 1)])))
+  expect rule_broken_by(was, opened_job(5, [bid("Acme", 1, disqualified_on: 5)])) is none
+  expect rule_broken_by(was, opened_job(5, [bid("Acme", 1, disqualified_on: 4)]))
+    == "no bid is disqualified before it's opened"
 }
