@@ -37,6 +37,15 @@ pub fn are_by_different_bidders(bids: [Bid]) -> Bool {
   }
 }
 
+// Whether each bidder who is disqualified in `others` has the same disqualification in `bids`.
+pub fn has_disqualifications_of(bids: [Bid], others: [Bid]) -> Bool {
+  others.all(
+    other => other.disqualification is none or bids.any(bid => {
+      bid.bidder.is_same(other.bidder) and bid.disqualification == other.disqualification
+    })
+  )
+}
+
 // The price that the firm had to be under to win. It's none if no rival's bid was valid.
 pub fn price_to_beat(bids: [Bid]) -> Amount? {
   // It's the price of a rival's bid that wasn't disqualified,

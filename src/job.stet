@@ -21,7 +21,7 @@ pub fn Opening.is_dated_in_order(self) -> Bool {
 }
 
 // Whether two openings differ in nothing but their disqualifications.
-pub fn has_same_prices(a: Opening, b: Opening) -> Bool {
+fn has_same_prices(a: Opening, b: Opening) -> Bool {
   a.opened_on == b.opened_on and a.bids.size == b.bids.size and every at in 0..a.bids.size {
     a.bids[at].bidder == b.bids[at].bidder and a.bids[at].price == b.bids[at].price
   }
@@ -46,7 +46,16 @@ fn Opening.set_disqualification(edit self, bidder: Bidder, notice: Disqualificat
 pub data Job { tender: Tender, opening: Opening? = none }
   where (opening?.opened_on else tender.bids_due) >= tender.bids_due
 
+// A job has no bids until they're opened.
+pub fn Job.bids(self) -> [Bid] {
+  if @opening is some(opening) { opening.bids } else { [] }
+}
+
 pub fn Job.correct_tender(edit self, take tender: Tender) {
+  claim @opening == old @opening
+  claim succeeds == ((@opening?.opened_on else (old tender).bids_due) >= (old tender).bids_due)
+  claim if succeeds { @tender == old tender }
+
   if @opening is some(opening) { check_opened_when_due(tender, opening) }
   @tender = tender
 }
@@ -65,11 +74,31 @@ pub fn Job.open(edit self, take opening: Opening, today: Date) {
 
   claim if succeeds { @opening is some(saved) and saved.is_dated_in_order() }
 
+  // Each disqualification is kept, and none is made up.
+  claim if succeeds and bids.are_by_different_bidders((old self).bids()) {
+    bids.has_disqualifications_of(@bids(), (old self).bids())
+  }
+
+  claim if succeeds { bids.has_disqualifications_of((old self).bids(), @bids()) }
+
+  // A correction is refused only for a reason that NOTES.md gives.
+  claim succeeds
+    == (@tender.bids_due <= (old opening).opened_on <= today and every bid in (old self).bids() {
+      if bid.disqualification is some(notice) {
+        notice.announced_on >= (old opening).opened_on
+          and any posted in (old opening).bids { posted.bidder.is_same(bid.bidder) }
+      }
+    })
+
   check_has_happened(opening.opened_on, today)
   check_opened_when_due(@tender, opening)
   if @opening is some(earlier) {
-    for bid in earlier.bids {
+    for done, bid in earlier.bids {
       invariant has_same_prices(opening, old opening) and opening.is_dated_in_order()
+      invariant bids.has_disqualifications_of(earlier.bids[..done], opening.bids)
+      invariant if bids.are_by_different_bidders(earlier.bids) {
+        bids.has_disqualifications_of(opening.bids, earlier.bids[..done])
+      }
 
       if bid.is_valid() { continue }
       if not opening.set_disqualification(bid.bidder, bid.disqualification) {
@@ -82,11 +111,47 @@ pub fn Job.open(edit self, take opening: Opening, today: Date) {
 }
 
 pub fn Job.disqualify(edit self, bidder: Bidder, notice: Disqualification, today: Date) {
+  claim succeeds
+    == ((old @opening) is some(opening)
+      and opening.opened_on <= notice.announced_on <= today
+      and any bid in opening.bids { bid.bidder.is_same(bidder) })
+  claim if succeeds { sets_notice(old self, self, bidder, notice) }
+  claim if succeeds { changes_only_one_notice(old self, self) }
+
   check_has_happened(notice.announced_on, today)
   @set_disqualification(bidder, notice)
 }
 
-pub fn Job.reinstate(edit self, bidder: Bidder) { @set_disqualification(bidder, none) }
+pub fn Job.reinstate(edit self, bidder: Bidder) {
+  claim succeeds == any bid in (old self).bids() { bid.bidder.is_same(bidder) }
+  claim if succeeds { sets_notice(old self, self, bidder, none) }
+  claim if succeeds { changes_only_one_notice(old self, self) }
+
+  @set_disqualification(bidder, none)
+}
+
+// This is how a disqualification is deleted or reworded on purpose.
+pub fn changes_only_one_notice(was: Job, now: Job) -> Bool {
+  (earlier, later) = (was.opening else return false, now.opening else return false)
+  was.tender == now.tender
+    and has_same_prices(earlier, later)
+    and any changed in 0..later.bids.size {
+      every at in 0..later.bids.size { at == changed or earlier.bids[at] == later.bids[at] }
+    }
+}
+
+// That bidder's bid has the notice, and every other bid has what it had.
+spec fn sets_notice(was: Job, now: Job, bidder: Bidder, notice: Disqualification?) -> Bool {
+  was.opening is some(earlier)
+    and now.opening is some(later)
+    and has_same_prices(earlier, later)
+    and if bids.are_by_different_bidders(earlier.bids) {
+      every at, bid in earlier.bids {
+        later.bids[at].disqualification
+          == if bid.bidder.is_same(bidder) { notice } else { bid.disqualification }
+      }
+    }
+}
 
 fn Job.set_disqualification(edit self, bidder: Bidder, notice: Disqualification?) {
   var opening =

@@ -58,6 +58,16 @@ pub State is saved_state.Stored {
     kept_dated_in_order = tx.keeps_rule("no bid is disqualified before it's opened", dated_in_order)
     proved require kept_dated_in_order
 
+    keeps_notices = jobs.all_changes(before.jobs, (_, was, now) => {
+      (earlier, later) = (was else return true, now else return true)
+      bids.has_disqualifications_of(later.bids(), earlier.bids())
+        or job.changes_only_one_notice(earlier, later)
+        or not has_one_bid_each(earlier.opening)
+    })
+
+    kept_notices = tx.keeps_rule("a correction keeps its disqualifications", keeps_notices)
+    proved require kept_notices
+
     tx.guard_rule(
       "there are at most 20,000 jobs",
       jobs.size() <= max(max_jobs, before.jobs.size()),

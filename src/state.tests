@@ -61,3 +61,23 @@ test "no bid is disqualified before it's opened" {
   expect rule_broken_by(was, opened_job(5, [bid("Acme", 1, disqualified_on: 4)]))
     == "no bid is disqualified before it's opened"
 }
+
+test "a correction keeps its disqualifications" {
+  (acme, birch) = (bid("Acme", 1, disqualified_on: 6), bid("Birch", 2, disqualified_on: 7))
+  was = opened_job(5, [acme, birch])
+  expect rule_broken_by(was, opened_job(4, [birch, bid("ACME", 3, disqualified_on: 6)])) is none
+  expect rule_broken_by(was, opened_job(5, [bid("Acme", 1), birch])) is none  // on purpose
+
+  for spoiled in [
+    opened_job(5, [bid("Acme", 3), birch]),
+    opened_job(5, [bid("Acme", 3, disqualified_on: 7), birch]),
+    opened_job(5, [bid("Acme Ltd", 1, disqualified_on: 6), birch]),
+    opened_job(5, [bid("Acme", 1), bid("Birch", 2)]),
+    opened_job(5, [birch]),
+    opened_job(4, [bid("Acme", 1), birch]),
+    opened_job(5, [bid("Acme", 1), birch], estimate: 101),
+    Job { tender: was.tender },
+  ] {
+    expect rule_broken_by(was, spoiled) == "a correction keeps its disqualifications"
+  }
+}
