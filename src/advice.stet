@@ -1,6 +1,9 @@
 // The chance of winning and the expected profit at each markup, for one job.
+part advice_proof
+
 import json { Json }
 import time { Date }
+import ./bids { Bid }
 import ./history { Lesson }
 import ./job { Job, Tender }
 import ./money { Amount, Markup, Money }
@@ -30,12 +33,86 @@ pub Advice is Json { writes_null = true }
 // Advises from what was public about `jobs` when `day` began.
 pub fn advise(question: Question, jobs: [Job], day: Date, markups: [Markup]) -> Advice {
   claim never_rises(result.curve)
+  claim follows_from(result, question, jobs, day, markups)
 
+  proof lessons_have_every_price(question, jobs, day)
   advise_from(question, history.public_before(jobs, day), day, markups)
+}
+
+// The advice rests on every price that counts, once each, and on nothing else. If there's such a
+// price, the curve has a point for each markup.
+pub spec fn follows_from(
+  advice: Advice,
+  question: Question,
+  jobs: [Job],
+  day: Date,
+  markups: [Markup],
+) -> Bool {
+  to_beat = jobs.filter_map(job => lowest_of(prices_that_count(job, question, day, none)))
+  advice.results == to_beat.size
+    and is_best(advice.best, advice.curve)
+    and if to_beat.size == 0 {
+      advice.curve.size == 0
+    } else {
+      any field: Odds {
+        is_curve_of(advice.curve, field, question.estimate, markups) and match field {
+          :open_field(sample) => question.rivals.is_empty() and sample == to_beat
+          :named_field(market, records) => not question.rivals.is_empty()
+            and market == jobs.flat_map(job => prices_that_count(job, question, day, none))
+            and records.size == question.rivals.size
+            and every at, rival in question.rivals {
+              records[at] == jobs.flat_map(job => prices_that_count(job, question, day, rival.key))
+            }
+        }
+      }
+    }
+}
+
+// The prices on one past job that the advice should use: those of `rival`, or else of all rivals.
+pub spec fn prices_that_count(
+  job: Job,
+  question: Question,
+  day: Date,
+  rival: Text?,
+) -> [Observation] {
+  opening = job.opening else return []
+  if opening.opened_on >= day or job.tender.job_type.key != question.job_type.key { return [] }
+  estimate = job.tender.estimate
+  weight = weights.of_result(opening.opened_on, estimate, day, question.estimate)
+  opening.bids
+    .filter(bid => stood(bid, day, rival))
+    .map(bid => Observation { price: bid.price, estimate, weight })
+}
+
+spec fn stood(bid: Bid, day: Date, rival: Text?) -> Bool {
+  bid.bidder is :rival(name)
+    and (rival is none or rival == name.key)
+    and not (bid.disqualification is some(notice) and notice.announced_on < day)
+}
+
+pub spec fn lowest_of(prices: [Observation]) -> Observation? {
+  claim (result is none) == prices.is_empty()
+  claim if result is some(lowest) {
+    prices.has(lowest) and every seen in prices { lowest.price <= seen.price }
+  }
+
+  last = prices.last() else return none
+  earlier = lowest_of(prices[..prices.size - 1]) else return last
+  if last.price < earlier.price { last } else { earlier }
 }
 
 fn advise_from(question: Question, lessons: [Lesson], day: Date, markups: [Markup]) -> Advice {
   claim never_rises(result.curve)
+  claim is_best(result.best, result.curve)
+  claim result.results == prices_to_beat(lessons, question, day).size
+  claim if result.results == 0 {
+    result.curve.size == 0
+  } else {
+    any field: Odds {
+      is_curve_of(result.curve, field, question.estimate, markups)
+        and is_taught_by(field, lessons, question, day)
+    }
+  }
 
   lowest_prices = lessons.filter_map(lesson => lowest_price(lesson, question, day))
   curve = match odds_for(question, lessons, lowest_prices, day) {
@@ -54,16 +131,14 @@ fn advise_from(question: Question, lessons: [Lesson], day: Date, markups: [Marku
 // Returns none for a job of another type, which says nothing about this one.
 fn weight_of(lesson: Lesson, question: Question, day: Date) -> Weight? {
   if lesson.job_type != question.job_type.key { return none }
-  weights.for_sizes(
-    weights.faded_since(lesson.opened_on, day),
-    JobSize.for_estimate(lesson.estimate),
-    JobSize.for_estimate(question.estimate),
-  )
+  weights.of_result(lesson.opened_on, lesson.estimate, day, question.estimate)
 }
 
 // A job on which no rival's bid stood had no price to beat, and is left out. Counting it as a win
 // at any markup would always favor the highest.
 fn lowest_price(lesson: Lesson, question: Question, day: Date) -> Observation? {
+  claim result == lowest_of(prices_in(lesson, question, day, none))
+
   weight = try weight_of(lesson, question, day)
   lowest = try lesson.prices.min_by(standing => standing.price)
   Observation { price: lowest.price, estimate: lesson.estimate, weight }
@@ -75,20 +150,42 @@ fn odds_for(
   lowest_prices: [Observation],
   day: Date,
 ) -> Odds? {
+  proved require lowest_prices == prices_to_beat(lessons, question, day)
+
+  claim (result is none) == lowest_prices.is_empty()
+  claim if result is some(field) { is_taught_by(field, lessons, question, day) }
+
   if question.rivals.is_empty() { return :open_field(try Sample.of(lowest_prices)) }
 
   var market = List<Observation>()
   var records = Map.of(question.rivals, rival => (rival.key, List<Observation>()))
-  for lesson in lessons {
+  for done, lesson in lessons {
+    invariant every rival in question.rivals { records.has(rival.key) }
+    invariant market == all_prices(lessons[..done], question, day, none)
+    invariant every key, record in records {
+      record == all_prices(lessons[..done], question, day, key)
+    }
+
     weight = weight_of(lesson, question, day) else continue
-    for standing in lesson.prices {
+    for at, standing in lesson.prices {
+      invariant every rival in question.rivals { records.has(rival.key) }
+      invariant market
+        == all_prices(lessons[..done], question, day, none)
+          + observed(lesson.prices[..at], lesson.estimate, weight, none)
+      invariant every key, record in records {
+        record
+          == all_prices(lessons[..done], question, day, key)
+            + observed(lesson.prices[..at], lesson.estimate, weight, key)
+      }
+
       seen = Observation { price: standing.price, estimate: lesson.estimate, weight }
       market.push(seen)
       if edit records.get(standing.rival) is some(record) { record.push(seen) }
     }
   }
 
-  :named_field(try Sample.of(market), records.values())
+  proof a_price_means_a_price_to_beat(lessons, question, day)
+  :named_field(try Sample.of(market), question.rivals.map(rival => records[rival.key]))
 }
 
 pub spec fn never_rises(curve: [Point]) -> Bool {
@@ -99,12 +196,29 @@ pub spec fn never_rises(curve: [Point]) -> Bool {
   }
 }
 
+pub spec fn is_curve_of(curve: [Point], field: Odds, estimate: Amount, markups: [Markup]) -> Bool {
+  curve.size == markups.size and every at, point in curve {
+    point.markup == markups[at]
+      and point.chance == field.chance(point.markup)
+      and is_priced_from(point, estimate)
+  }
+}
+
+// The price is rounded down to the cent, and the expected profit is within half a cent.
+pub spec fn is_priced_from(point: Point, estimate: Amount) -> Bool {
+  exact_price = estimate.units * (10_000 + point.markup.units)
+  exact_profit = (point.price.units - estimate.units) * point.chance.units
+  0 <= exact_price - point.price.units * 10_000 < 10_000
+    and -5_000 <= exact_profit - point.expected_profit.units * 10_000 <= 5_000
+}
+
 fn curve_for(field: Odds, estimate: Amount, markups: [Markup]) -> List<Point> {
   claim never_rises(result)
+  claim is_curve_of(result, field, estimate, markups)
 
   var curve = List<Point>()
-  for markup in markups {
-    invariant every point in curve { point.chance == field.chance(point.markup) }
+  for done, markup in markups {
+    invariant is_curve_of(curve, field, estimate, markups[..done])
 
     curve.push(point_at(markup, estimate, field.chance(markup)))
   }
@@ -123,21 +237,32 @@ fn curve_for(field: Odds, estimate: Amount, markups: [Markup]) -> List<Point> {
 }
 
 fn point_at(markup: Markup, estimate: Amount, chance: Chance) -> Point {
+  claim result.markup == markup and result.chance == chance and is_priced_from(result, estimate)
+
   price = money.marked_up(estimate, markup)
   expected_profit = (price - estimate).mul(chance, :half_even) else panic("a chance is at most 1")
   Point { markup, price, chance, expected_profit }
 }
 
-// The point with the most expected profit, or the first of several. It's none if no markup is
-// expected to make anything.
+// The best point has the most expected profit, and is the first of several. There's none if no
+// markup is expected to make anything.
+pub spec fn is_best(best: Point?, curve: [Point]) -> Bool {
+  chosen = best else return every point in curve { point.expected_profit <= 0 }
+  chosen.expected_profit > 0
+    and every point in curve { point.expected_profit <= chosen.expected_profit }
+    and any at in 0..curve.size {
+      curve[at] == chosen
+        and every earlier in 0..at { curve[earlier].expected_profit < chosen.expected_profit }
+    }
+}
+
 fn best_of(curve: [Point]) -> Point? {
-  claim (result is none) == every point in curve { point.expected_profit <= 0 }
-  claim if result is some(best) {
-    curve.has(best) and every point in curve { point.expected_profit <= best.expected_profit }
-  }
+  claim is_best(result, curve)
 
   var best: Point? = none
-  for point in curve {
+  for done, point in curve {
+    invariant is_best(best, curve[..done])
+
     if point.expected_profit > (best?.expected_profit else 0) { best = point }
   }
 

@@ -20,7 +20,7 @@ pub fn public_before(jobs: [Job], day: Date) -> List<Lesson> {
   jobs.filter_map(job => lesson_before(job, day))
 }
 
-fn lesson_before(job: Job, day: Date) -> Lesson? {
+pub fn lesson_before(job: Job, day: Date) -> Lesson? {
   claim (result is not none) == (job.opening is some(opening) and opening.opened_on < day)
 
   opening = try job.opening
@@ -33,7 +33,7 @@ fn lesson_before(job: Job, day: Date) -> Lesson? {
   }
 }
 
-fn standing_prices(bids: [Bid], day: Date) -> List<RivalPrice> {
+pub fn standing_prices(bids: [Bid], day: Date) -> List<RivalPrice> {
   // Every price is from a rival's bid whose disqualification, if it has one, was still to come.
   claim every standing in result {
     any bid in bids {

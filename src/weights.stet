@@ -43,7 +43,18 @@ pub fn JobSize.for_estimate(estimate: Amount) -> JobSize {
 }
 
 // A result counts a quarter as much for each size that it's away from the job being priced.
-pub fn for_sizes(weight: Weight, past: JobSize, priced: JobSize) -> Weight {
+fn for_sizes(weight: Weight, past: JobSize, priced: JobSize) -> Weight {
   steps = (Int(past) - Int(priced)).abs()
   weight.ceil_div(1 << (2 * steps))
+}
+
+// What a past job's result counts for on `day`, in pricing a job whose estimate is `priced`.
+pub fn of_result(opened_on: Date, estimate: Amount, day: Date, priced: Amount) -> Weight {
+  claim never panics
+
+  for_sizes(
+    faded_since(opened_on, day),
+    JobSize.for_estimate(estimate),
+    JobSize.for_estimate(priced),
+  )
 }
