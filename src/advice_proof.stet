@@ -15,6 +15,42 @@ pub proof fn price_to_beat_is_the_jobs(job: Job, question: Question, day: Date) 
     == bids.price_to_beat(job.bids())
 }
 
+// Jobs of other types have no price that counts, so they needn't be looked up.
+pub proof fn other_types_are_ignored(
+  advice: Advice,
+  question: Question,
+  jobs: [Job],
+  day: Date,
+  markups: [Markup],
+) {
+  spec alike = jobs.filter(job => job.tender.job_type.key == question.job_type.key)
+
+  require follows_from(advice, question, alike, day, markups)
+
+  claim follows_from(advice, question, jobs, day, markups)
+
+  other_types_have_no_prices(question, jobs, day, none)
+  prove every rival in question.rivals {
+    alike.flat_map(job => prices_that_count(job, question, day, rival.key))
+      == jobs.flat_map(job => prices_that_count(job, question, day, rival.key))
+  } by {
+    other_types_have_no_prices(question, jobs, day, rival.key)
+  }
+}
+
+proof fn other_types_have_no_prices(question: Question, jobs: [Job], day: Date, rival: Text?) {
+  spec alike = jobs.filter(job => job.tender.job_type.key == question.job_type.key)
+
+  claim alike.flat_map(job => prices_that_count(job, question, day, rival))
+    == jobs.flat_map(job => prices_that_count(job, question, day, rival))
+  claim alike.filter_map(job => lowest_of(prices_that_count(job, question, day, none)))
+    == jobs.filter_map(job => lowest_of(prices_that_count(job, question, day, none)))
+
+  if jobs.size > 0 {
+    other_types_have_no_prices(question, jobs[..jobs.size - 1], day, rival)
+  }
+}
+
 spec fn observed(
   prices: [RivalPrice],
   estimate: Amount,

@@ -1,5 +1,6 @@
 // The routes that give estimators advice.
 import error
+import time { Date }
 import server/http { Request }
 import server/verbs { Verbs }
 import ./access { Analyst }
@@ -7,7 +8,7 @@ import ./advice { Advice, Question }
 import ./calendar
 import ./money { Amount, Markup, Percent }
 import ./names { Label, Name }
-import ./state { database }
+import ./state { database, State }
 
 pub fn add_routes(edit router: http.Router<Text>) {
   router.read("GET /advice", advise_now)
@@ -22,6 +23,14 @@ pub data Range is http.Query { min_markup: Markup = 0, max_markup: Markup = 30, 
 const max_markups = 301
 
 pub fn Range.markups(self) -> List<Markup> {
+  // They rise by `step` from the least, and stop only when the next would be too high.
+  claim if succeeds {
+    result.size > 0
+      and result[result.size - 1] <= @max_markup
+      and @max_markup.units < result[result.size - 1].units + @step.units
+      and every at, markup in result { markup.units == @min_markup.units + at * @step.units }
+  }
+
   error.check(@min_markup <= @max_markup, "`min_markup` is over `max_markup`", code: "empty_range")
   count = (@max_markup.units - @min_markup.units) / @step.units + 1
   error.check(count <= max_markups, "that's more than 301 markups", code: "too_many_markups")
@@ -40,17 +49,39 @@ fn advise_now(_: Analyst, request: Request, asked: Asked, range: Range) -> Advic
   }
 
   (markups, tomorrow) = (range.markups(), calendar.tomorrow(Clock.now()))
-  database.read(request, state => {
-    advice.advise(question, state.jobs_of_type(question.job_type), tomorrow, markups)
-  })
+  database.read(request, state => advice_from(state, question, tomorrow, markups))
+}
+
+fn advise_on_job(_: Analyst, request: Request, id: Str, range: Range) -> Advice {
+  (markups, tomorrow) = (range.markups(), calendar.tomorrow(Clock.now()))
+  database.read(request, state => advice_on_job(state, id, tomorrow, markups))
 }
 
 // Once a job's bids are due, later results no longer change its advice.
-fn advise_on_job(_: Analyst, request: Request, id: Str, range: Range) -> Advice {
-  (markups, tomorrow) = (range.markups(), calendar.tomorrow(Clock.now()))
-  database.read(request, state => {
-    tender = error.found(state.jobs.get(id)).tender
-    jobs = state.jobs_of_type(tender.job_type)
-    advice.advise(Question(tender), jobs, min(tender.bids_due, tomorrow), markups)
-  })
+fn advice_on_job(state: State, id: Str, tomorrow: Date, markups: [Markup]) -> Advice {
+  claim if state.jobs.row(id) is some(job) {
+    succeeds
+      and advice.never_rises(result.curve)
+      and advice.follows_from(
+        result,
+        Question(job.tender),
+        state.all_jobs(),
+        min(job.tender.bids_due, tomorrow),
+        markups,
+      )
+  } else {
+    fails
+  }
+
+  tender = error.found(state.jobs.get(id)).tender
+  advice_from(state, Question(tender), min(tender.bids_due, tomorrow), markups)
+}
+
+fn advice_from(state: State, question: Question, day: Date, markups: [Markup]) -> Advice {
+  claim advice.never_rises(result.curve)
+  claim advice.follows_from(result, question, state.all_jobs(), day, markups)
+
+  given = advice.advise(question, state.jobs_of_type(question.job_type), day, markups)
+  proof advice.other_types_are_ignored(given, question, state.all_jobs(), day, markups)
+  given
 }

@@ -1,4 +1,5 @@
-// The proof that a higher markup never has a better chance, one step of the formula at a time.
+// The proof that a higher markup never has a better chance, one step of the formula at a time, and
+// then what the chances come to.
 part of odds
 
 pub proof fn higher_markup_is_no_likelier(odds: Odds, low: Markup, high: Markup) {
@@ -49,5 +50,41 @@ proof fn all_fall(
       <= odds_against(chance_against(rival, at_high, high))
   } by {
     one_falls(rival, at_low, at_high, low, high)
+  }
+}
+
+// Whether a bid at this markup on that job's estimate would have been strictly under its price.
+spec fn is_under(markup: Markup, seen: Observation) -> Bool {
+  seen.estimate.units * 10_000 + seen.estimate.units * markup.units < seen.price.units * 10_000
+}
+
+// The chance is the weighted share of past jobs that would have been won, to within its rounding.
+pub proof fn open_field_is_the_share_won(to_beat: Sample, markup: Markup) {
+  spec total = to_beat.sum(seen => seen.weight)
+  spec won = to_beat.sum(seen => if is_under(markup, seen) { seen.weight } else { 0 })
+
+  claim 2 * (Odds.open_field(to_beat).chance(markup).units * total - won * 10_000).abs() <= total
+}
+
+// However the rivals' records are blended, a markup that would have beaten every price is certain,
+// and one that would have beaten none has no chance.
+pub proof fn named_field_runs_from_certain_to_hopeless(
+  market: Sample,
+  rivals: List<List<Observation>>,
+  markup: Markup,
+  is_won: Bool,
+) {
+  require not rivals.is_empty()
+  require every seen in market { is_under(markup, seen) == is_won }
+  require every record in rivals {
+    every seen in record { is_under(markup, seen) == is_won }
+  }
+
+  claim Odds.named_field(market, rivals).chance(markup) == if is_won { 1 } else { 0 }
+
+  spec share = if is_won { certain } else { 0 }
+  prove share_beaten(market, markup) == share
+  prove every record in rivals { chance_against(record, share, markup) == share } by {
+    prove beaten_weight(record, markup) == if is_won { total_weight(record) } else { 0 }
   }
 }

@@ -25,8 +25,44 @@ pub JobIndexes is store.Indexes<Text, Job> {
 pub type State { pub jobs: store.Table<Text, Job, store.InMemory, JobIndexes> = store.Table() }
 pub State is store.Tables
 
+// Every job, in the order that they were posted.
+pub spec fn State.all_jobs(self) -> [Job] { @jobs.entries().map(entry => entry.1) }
+
 pub fn State.jobs_of_type(self, job_type: Name) -> List<Job> {
-  @jobs.all_with_key(it => it.job_type, job_type.key).values()
+  claim result == @all_jobs().filter(job => job.tender.job_type.key == job_type.key)
+
+  spec found = @jobs.rows_with(it => it.job_type, job_type.key)
+  spec wanted = @jobs.entries().filter(entry => entry.1.tender.job_type.key == job_type.key)
+  rows = @jobs.all_with_key(it => it.job_type, job_type.key).to_list()
+  prove every row in rows { wanted.has(row) }
+  prove every row in wanted { rows.has(row) } by {
+    prove @jobs.row(row.0) == row.1
+    prove found.has(row.0)
+    prove rows.map(it => it.0).has(row.0)
+  }
+
+  prove rows.strictly_sorted((a, b) => a.0 < b.0)
+  prove wanted.strictly_sorted((a, b) => a.0 < b.0)
+  proof same_members_sorted(rows, wanted, (a, b) => a.0 < b.0)
+  prove rows == wanted
+  prove wanted.map(entry => entry.1)
+      == @all_jobs().filter(job => job.tender.job_type.key == job_type.key) by {
+    filters_jobs(@jobs.entries(), job_type)
+  }
+
+  var jobs = List<Job>()
+  for done, row in take rows {
+    invariant jobs == wanted[..done].map(entry => entry.1)
+
+    jobs.push(take row.1)
+  }
+
+  jobs
+}
+
+proof fn filters_jobs(entries: [(Text, Job)], job_type: Name) {
+  claim entries.filter(entry => entry.1.tender.job_type.key == job_type.key).map(entry => entry.1)
+    == entries.map(entry => entry.1).filter(job => job.tender.job_type.key == job_type.key)
 }
 
 pub const database = saved_state.Database<State>.new()
