@@ -68,19 +68,41 @@ pub fn price_to_beat(bids: [Bid]) -> Amount? {
 // A tie isn't a win, since the buyer might draw lots or ask again.
 pub type Outcome = won | tied | lost | disqualified | no_bid
 
-// How a valid bid of the firm's at this price would have fared against the rivals in `bids`.
-pub fn outcome_at(price: Money, bids: [Bid]) -> Outcome {
-  claim (result is :won) == every bid in bids {
+pub spec fn is_outcome_at(outcome: Outcome, price: Money, bids: [Bid]) -> Bool {
+  is_under_all = every bid in bids {
     bid.bidder is :us or bid.disqualification is not none or price < bid.price
   }
+
+  is_over_one = any bid in bids {
+    bid.bidder is :rival(_) and bid.disqualification is none and bid.price < price
+  }
+
+  outcome == if is_under_all { :won } else if is_over_one { :lost } else { :tied }
+}
+
+// How a valid bid of the firm's at this price would have fared against the rivals in `bids`.
+pub fn outcome_at(price: Money, bids: [Bid]) -> Outcome {
+  claim is_outcome_at(result, price, bids)
 
   lowest = price_to_beat(bids) else return :won
   if price < lowest { :won } else if price == lowest { :tied } else { :lost }
 }
 
-pub fn our_bid(bids: [Bid]) -> Bid? { bids.first_where(bid => bid.is_ours()) }
+pub fn our_bid(bids: [Bid]) -> Bid? {
+  claim (result is none) == every bid in bids { bid.bidder is :rival(_) }
+  claim if result is some(ours) { ours.bidder is :us and bids.has(ours) }
+
+  bids.first_where(bid => bid.is_ours())
+}
 
 pub fn our_outcome(bids: [Bid]) -> Outcome {
+  claim never panics
+  claim match our_bid(bids) {
+    none => result is :no_bid
+    some(ours) if ours.disqualification is none => is_outcome_at(result, ours.price, bids)
+    some(_) => result is :disqualified
+  }
+
   ours = our_bid(bids) else return :no_bid
   if ours.is_valid() { outcome_at(ours.price, bids) } else { :disqualified }
 }

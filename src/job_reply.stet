@@ -18,6 +18,8 @@ pub data JobReply {
 pub JobReply is Json { writes_null = true }
 
 pub fn JobReply.new(id: Str, job: Job) -> JobReply {
+  claim result.opening?.price_to_beat == bids.price_to_beat(job.bids())
+
   tender = job.tender
   JobReply {
     id,
@@ -40,6 +42,8 @@ pub data OpeningReply {
 pub OpeningReply is Json { writes_null = true }
 
 fn OpeningReply.new(opening: Opening) -> OpeningReply {
+  claim result.price_to_beat == bids.price_to_beat(opening.bids)
+
   OpeningReply {
     opened_on: opening.opened_on,
     our_bid: bids.our_bid(opening.bids).map(bid => BidReply(bid)),
@@ -53,7 +57,16 @@ pub data DisqualificationReply is Json { announced_on: Date, reason: Text }
 // The firm's own bid has no `rival`, and a valid one has no `disqualification`.
 pub data BidReply is Json { rival: Text?, price: Amount, disqualification: DisqualificationReply? }
 
+pub spec fn BidReply.shows(self, bid: Bid) -> Bool {
+  @price == bid.price
+    and (if bid.bidder is :rival(name) { @rival == name.text } else { @rival is none })
+    and @disqualification?.announced_on == bid.disqualification?.announced_on
+    and @disqualification?.reason == bid.disqualification?.reason
+}
+
 pub fn BidReply.new(bid: Bid) -> BidReply {
+  claim result.shows(bid)
+
   BidReply {
     rival: bid.bidder.rival_name(),
     price: bid.price,

@@ -16,29 +16,20 @@ pub data Paging is http.Query { cursor: Text = "", limit: PageSize = 50 }
 // Returns a page of the selected jobs, latest first. `to_item` returns none to leave one out.
 pub fn page<Item: Owned>(
   state: State,
-  selection: Selection,
+  filter: Filter,
   paging: Paging,
   to_item: fn(Text, Job) -> Item?,
 ) -> store.Page<Item> {
-  filter = Filter(selection)
   jobs = state.jobs.all_by(it => it.bids_due).reversed()
   jobs.page(paging.cursor, paging.limit, (id, job) => {
     if filter.has(job) { to_item(id, job) } else { none }
   })
 }
 
-// Calls `on_job` for every selected job.
-pub fn visit(state: State, selection: Selection, on_job: fn(Text, Job)) {
-  filter = Filter(selection)
-  for row in state.jobs.all() {
-    job = row.value()
-    if filter.has(job) { on_job(row.key(), job) }
-  }
-}
+// A Selection that has been checked.
+pub data Filter { type_key: Text?, from: Date?, to: Date? }
 
-type Filter { type_key: Text?, from: Date?, to: Date? }
-
-fn Filter.new(selection: Selection) -> Filter {
+pub fn Filter.new(selection: Selection) -> Filter {
   Selection { job_type, from, to } = selection
   if from is some(first) and to is some(last) {
     error.check(first <= last, "`from` is after `to`", code: "empty_range")
@@ -47,7 +38,13 @@ fn Filter.new(selection: Selection) -> Filter {
   Filter { type_key: job_type.map(label => Name(label).key), from, to }
 }
 
-fn Filter.has(self, job: Job) -> Bool {
+pub fn Filter.has(self, job: Job) -> Bool {
+  claim never panics
+  claim result
+    == not ((@type_key is some(key) and key != job.tender.job_type.key)
+      or (@from is some(first) and job.tender.bids_due < first)
+      or (@to is some(last) and job.tender.bids_due > last))
+
   due = job.tender.bids_due
   if @type_key is some(key) and key != job.tender.job_type.key { return false }
   (@from else due) <= due <= (@to else due)

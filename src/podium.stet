@@ -7,6 +7,7 @@ pub data Podium { winner: Size, runner_up: Size?, gap: Money? }
 
 // Returns none if no bid was valid. Of bids that tie, the one that's listed first is placed first.
 pub fn podium_of(bids: [Bid]) -> Podium? {
+  claim never panics
   claim (result is none) == every bid in bids { bid.disqualification is not none }
 
   // The winner's bid is valid, and no valid bid is lower.
@@ -34,7 +35,7 @@ pub fn podium_of(bids: [Bid]) -> Podium? {
   }
 }
 
-spec fn is_lowest_valid(bids: [Bid], place: Int, except: Size?) -> Bool {
+pub spec fn is_lowest_valid(bids: [Bid], place: Int, except: Size?) -> Bool {
   0 <= place < bids.size
     and except != some(place)
     and bids[place].disqualification is none

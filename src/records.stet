@@ -9,7 +9,7 @@ import ./bids { Bid, Bidder, Disqualification }
 import ./calendar
 import ./job { Job, Opening, Tender }
 import ./job_reply { JobReply }
-import ./listing { Paging, Selection }
+import ./listing { Filter, Paging, Selection }
 import ./money { Amount }
 import ./names { Label, Name }
 import ./state { database, State }
@@ -50,7 +50,7 @@ JobList is Json { writes_null = true }
 
 fn list_jobs(_: SignedIn<Text>, request: Request, selection: Selection, paging: Paging) -> JobList {
   database.read(request, state => {
-    page = listing.page<JobReply>(state, selection, paging, (id, job) => JobReply(id, job))
+    page = listing.page<JobReply>(state, Filter(selection), paging, (id, job) => JobReply(id, job))
     JobList { jobs: page.items, next: page.next }
   })
 }

@@ -28,6 +28,14 @@ pub State is store.Tables
 // Every job, in the order that they were posted.
 pub spec fn State.all_jobs(self) -> [Job] { @jobs.entries().map(entry => entry.1) }
 
+// A proof can follow a loop over these more easily than a walk of the table.
+pub fn State.job_ids(self) -> List<Text> {
+  claim result.size == @all_jobs().size
+  claim every at, id in result { @jobs.row(id) == @all_jobs()[at] }
+
+  @jobs.all().keys()
+}
+
 pub fn State.jobs_of_type(self, job_type: Name) -> List<Job> {
   claim result == @all_jobs().filter(job => job.tender.job_type.key == job_type.key)
 

@@ -7,7 +7,7 @@ import server/verbs { Verbs }
 import ./access { Analyst }
 import ./estimating { Range }
 import ./job { Job, Opening, Tender }
-import ./listing { Paging, Selection }
+import ./listing { Filter, Paging, Selection }
 import ./money { Amount, Money }
 import ./odds { Chance }
 import ./state { database }
@@ -77,9 +77,12 @@ fn report(
   markups = range.markups()
   database.read(request, state => {
     limit = min(paging.limit, affordable_trials(state.jobs.size(), markups.size))
-    page = listing.page<PastJob>(state, selection, Paging { ..paging, limit }, (id, job) => {
-      PastJob { id, tender: job.tender, opening: try job.opening }
-    })
+    page = listing.page<PastJob>(
+      state,
+      Filter(selection),
+      Paging { ..paging, limit },
+      (id, job) => { PastJob { id, tender: job.tender, opening: try job.opening } },
+    )
 
     var jobs_by_type = Map<Text, List<Job>>(), page_totals = Totals {}, trials = List<Row>()
     for past in page.items {
