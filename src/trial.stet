@@ -33,6 +33,28 @@ pub proof fn only_public_facts_count(tender: Tender, a: [Job], b: [Job], markups
   history.alike_jobs_teach_the_same(a, b, tender.bids_due)
 }
 
+pub proof fn other_types_are_ignored(
+  tried: Trial,
+  tender: Tender,
+  opening: Opening,
+  jobs: [Job],
+  markups: [Markup],
+) {
+  spec alike = jobs.filter(job => job.tender.job_type.key == tender.job_type.key)
+
+  require tried.is_of(tender, opening, alike, markups)
+
+  claim tried.is_of(tender, opening, jobs, markups)
+
+  prove every given: Advice {
+    if advice.follows_from(given, Question(tender), alike, tender.bids_due, markups) {
+      advice.follows_from(given, Question(tender), jobs, tender.bids_due, markups)
+    }
+  } by {
+    advice.other_types_are_ignored(given, Question(tender), jobs, tender.bids_due, markups)
+  }
+}
+
 // How a bid fared. `profit` is its price less the estimate if it won, and otherwise 0.
 pub data Attempt { price: Money?, outcome: Outcome, profit: Money }
 pub Attempt is Json { writes_null = true }
@@ -46,9 +68,44 @@ fn Attempt.new(price: Money?, outcome: Outcome, estimate: Amount) -> Attempt {
 pub data Trial { results: Int, best: Point?, advised: Attempt, actual: Attempt }
 pub Trial is Json { writes_null = true }
 
+// The trial takes the best markup from what was public about `jobs` when bids were due. That price
+// and the firm's own are both judged against the bids that are valid now.
+pub spec fn Trial.is_of(
+  self,
+  tender: Tender,
+  opening: Opening,
+  jobs: [Job],
+  markups: [Markup],
+) -> Bool {
+  @is_judged_by(opening, tender.estimate) and any given: Advice {
+    advice.follows_from(given, Question(tender), jobs, tender.bids_due, markups)
+      and @results == given.results
+      and @best == given.best
+  }
+}
+
+pub spec fn Trial.is_judged_by(self, opening: Opening, estimate: Amount) -> Bool {
+  @advised.price == @best?.price
+    and (if @best is some(point) {
+      bids.is_outcome_at(@advised.outcome, point.price, opening.bids)
+    } else {
+      @advised.outcome is :no_bid
+    })
+    and @advised.has_right_profit(estimate)
+    and @actual.price?.units == bids.our_bid(opening.bids)?.price.units
+    and @actual.outcome == bids.our_outcome(opening.bids)
+    and @actual.has_right_profit(estimate)
+}
+
+spec fn Attempt.has_right_profit(self, estimate: Amount) -> Bool {
+  if @outcome is not :won { return @profit == 0 }
+  @price is some(price) and @profit.units == price.units - estimate.units
+}
+
 // The advice is judged by all that's known now, including disqualifications that came later.
 pub fn run(tender: Tender, opening: Opening, jobs: [Job], markups: [Markup]) -> Trial {
   claim result.best == advice_at_the_time(tender, jobs, markups).best
+  claim result.is_of(tender, opening, jobs, markups)
 
   Advice { results, best, .. } = advice_at_the_time(tender, jobs, markups)
   outcome = if best is some(point) { bids.outcome_at(point.price, opening.bids) } else { :no_bid }

@@ -8,9 +8,9 @@ import ./access { Analyst }
 import ./estimating { Range }
 import ./job { Job, Opening, Tender }
 import ./listing { Filter, Paging, Selection }
-import ./money { Amount, Money }
+import ./money { Amount, Markup, Money }
 import ./odds { Chance }
-import ./state { database }
+import ./state { database, State }
 import ./trial { Trial }
 
 pub fn add_routes(edit router: http.Router<Text>) { router.read("GET /trials", report) }
@@ -22,6 +22,16 @@ data Row is Json {
   estimate: Amount,
   bids_due: Date,
   trial: format.Flat<Trial>,
+}
+
+spec fn Row.is_trial_of(self, job: Job, jobs: [Job], markups: [Markup]) -> Bool {
+  tender = job.tender
+  @reference == tender.reference.text
+    and @job_type == tender.job_type.text
+    and @estimate == tender.estimate
+    and @bids_due == tender.bids_due
+    and job.opening is some(opening)
+    and @trial.value.is_of(tender, opening, jobs, markups)
 }
 
 data Score is Json { wins: Int = 0, profit: Money = 0 }
@@ -53,6 +63,30 @@ fn Totals.add(edit self, tried: Trial) {
   @actual.add(tried.actual)
 }
 
+spec fn Totals.add_up(self, rows: [Row]) -> Bool {
+  counted = rows.map(row => row.trial.value).filter(tried => tried.results != 0)
+  @jobs == counted.size
+    and @expected_wins.units == counted.sum(tried => tried.best?.chance.units else 0)
+    and @expected_profit.units == counted.sum(tried => tried.best?.expected_profit.units else 0)
+    and @advised.wins == counted.count(tried => tried.advised.outcome is :won)
+    and @advised.profit.units == counted.sum(tried => tried.advised.profit.units)
+    and @actual.wins == counted.count(tried => tried.actual.outcome is :won)
+    and @actual.profit.units == counted.sum(tried => tried.actual.profit.units)
+}
+
+fn totals_of(rows: [Row]) -> Totals {
+  claim result.add_up(rows)
+
+  var totals = Totals {}
+  for done, row in rows {
+    invariant totals.add_up(rows[..done])
+
+    totals.add(row.trial.value)
+  }
+
+  totals
+}
+
 // Each trial reads the whole history of its type of job, so the totals cover only this page.
 data Report { page_totals: Totals, trials: List<Row>, next: Text? }
 Report is Json { writes_null = true }
@@ -67,6 +101,61 @@ expect affordable_trials(2_000, 61) >= 100 and affordable_trials(20_000, 301) ==
 
 data PastJob { id: Text, tender: Tender, opening: Opening }
 
+fn Row.new(past: PastJob, jobs: [Job], markups: [Markup]) -> Row {
+  PastJob { id, tender, opening } = past
+  Row {
+    id,
+    reference: tender.reference.text,
+    job_type: tender.job_type.text,
+    estimate: tender.estimate,
+    bids_due: tender.bids_due,
+    trial: format.Flat(trial.run(tender, opening, jobs, markups)),
+  }
+}
+
+fn report_of(state: State, filter: Filter, paging: Paging, markups: [Markup]) -> Report {
+  claim result.page_totals.add_up(result.trials)
+
+  // Each trial learns from all of the stored jobs, whichever of them were selected.
+  claim every row in result.trials {
+    state.jobs.row(row.id) is some(job)
+      and filter.has(job)
+      and row.is_trial_of(job, state.all_jobs(), markups)
+  }
+
+  limit = min(paging.limit, affordable_trials(state.jobs.size(), markups.size))
+  page = listing.page<PastJob>(state, filter, Paging { ..paging, limit }, (id, job) => {
+    PastJob { id, tender: job.tender, opening: try job.opening }
+  })
+
+  var jobs_by_type = Map<Text, List<Job>>(), trials = List<Row>()
+  for past in page.items {
+    invariant every key, jobs in jobs_by_type {
+      jobs == state.all_jobs().filter(job => job.tender.job_type.key == key)
+    }
+
+    invariant every row in trials {
+      state.jobs.row(row.id) is some(job)
+        and filter.has(job)
+        and row.is_trial_of(job, state.all_jobs(), markups)
+    }
+
+    job_type = past.tender.job_type
+    jobs = jobs_by_type.get_or_insert_by(job_type.key, () => state.jobs_of_type(job_type))
+    row = Row(past, jobs, markups)
+    proof trial.other_types_are_ignored(
+      row.trial.value,
+      past.tender,
+      past.opening,
+      state.all_jobs(),
+      markups,
+    )
+    trials.push(row)
+  }
+
+  Report { page_totals: totals_of(trials), trials, next: page.next }
+}
+
 fn report(
   _: Analyst,
   request: Request,
@@ -75,34 +164,5 @@ fn report(
   range: Range,
 ) -> Report {
   markups = range.markups()
-  database.read(request, state => {
-    limit = min(paging.limit, affordable_trials(state.jobs.size(), markups.size))
-    page = listing.page<PastJob>(
-      state,
-      Filter(selection),
-      Paging { ..paging, limit },
-      (id, job) => { PastJob { id, tender: job.tender, opening: try job.opening } },
-    )
-
-    var jobs_by_type = Map<Text, List<Job>>(), page_totals = Totals {}, trials = List<Row>()
-    for past in page.items {
-      PastJob { id, tender, opening } = past
-      jobs = jobs_by_type.get_or_insert_by(
-        tender.job_type.key,
-        () => state.jobs_of_type(tender.job_type),
-      )
-      tried = trial.run(tender, opening, jobs, markups)
-      page_totals.add(tried)
-      trials.push(Row {
-        id,
-        reference: tender.reference.text,
-        job_type: tender.job_type.text,
-        estimate: tender.estimate,
-        bids_due: tender.bids_due,
-        trial: format.Flat(tried),
-      })
-    }
-
-    Report { page_totals, trials, next: page.next }
-  })
+  database.read(request, state => report_of(state, Filter(selection), paging, markups))
 }
