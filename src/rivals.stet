@@ -1,4 +1,6 @@
 // Each rival's record of prices relative to the firm's estimates, by job type and size.
+part rivals_proof
+
 import codec
 import error
 import json { Json }
@@ -6,8 +8,9 @@ import time { Date }
 import server/http { Request, WithSlashes }
 import server/verbs { Verbs }
 import ./access { Analyst }
-import ./bids { Bidder }
+import ./bids { Bid }
 import ./calendar
+import ./job { Job }
 import ./listing { Paging }
 import ./money { Amount }
 import ./names { Name }
@@ -45,12 +48,21 @@ fn list(_: Analyst, request: Request, paging: Paging) -> RivalList {
   })
 }
 
+type FourPlaces = Decimal(4)
+
 // A price divided by the firm's estimate.
-type Ratio = Decimal(4)
+type Ratio = FourPlaces where it >= 0
 
 fn ratio_of(price: Amount, estimate: Amount) -> Ratio {
-  Ratio.from_ratio(price.units, estimate.units, :half_up) else panic("an Amount's range allows it")
+  claim never panics
+  claim is_nearest(result.units, price.units * 10_000, estimate.units)
+
+  FourPlaces.from_ratio(price.units, estimate.units, :half_up)
+    else panic("an Amount's range allows it")
 }
+
+// The key of a job type, and a size.
+type Group = (Text, JobSize)
 
 // One rival's bids on jobs of one type and size.
 type Tally {
@@ -76,6 +88,11 @@ data Record {
 Record is Json { writes_null = true }
 
 fn Tally.to_record(self, size: JobSize) -> Record {
+  claim result.size == size
+    and result.job_type == @job_type
+    and result.last_opened_on == @last_opened_on
+  claim result.disqualified_bids == @disqualified and result.sums_up(@valid)
+
   ratios = @valid.map(((ratio, _)) => ratio)
   Record {
     job_type: @job_type,
@@ -91,42 +108,92 @@ fn Tally.to_record(self, size: JobSize) -> Record {
 }
 
 fn weighted_mean(ratios: [(Ratio, Weight)]) -> Ratio? {
+  claim is_mean_of(result, ratios)
+
   if ratios.is_empty() { return none }
   total = i128(ratios.sum(((_, weight)) => weight))
   weighted = ratios.sum(((ratio, weight)) => i128(ratio.units) * i128(weight))
-  Ratio.units(Int((weighted + total / 2) / total))
+  FourPlaces.units(Int((weighted + total / 2) / total))
 }
 
 data RivalRecords is Json { name: Text, records: List<Record> }
 
 // Returns none if the rival has never bid.
 fn records_of(state: State, rival: Name, today: Date) -> RivalRecords? {
-  wanted = Bidder.rival(rival)
-  var tallies = Map<(Text, JobSize), Tally>(), spelling: Text? = none
-  for row in state.jobs.all() {
-    job = row.value()
-    opening = job.opening else continue
-    bid = opening.bids.first_where(bid => bid.bidder.is_same(wanted)) else continue
-    if spelling is none { spelling = bid.bidder.rival_name() }
-
-    (job_type, estimate, opened_on) = (job.tender.job_type, job.tender.estimate, opening.opened_on)
-    edit tally = tallies.get_or_insert_by(
-      (job_type.key, JobSize.for_estimate(estimate)),
-      () => Tally { job_type: job_type.text, last_opened_on: opened_on },
-    )
-    tally.last_opened_on = max(tally.last_opened_on, opened_on)
-    if bid.is_valid() {
-      tally.valid.push((ratio_of(bid.price, estimate), weights.faded_since(opened_on, today)))
-    } else {
-      tally.disqualified += 1
-    }
+  claim (result is none) == every job in state.all_jobs() { bid_of(rival, job) is none }
+  claim if result is some(found) {
+    are_records_of(found.records, rival, state.all_jobs(), today)
   }
 
-  entries = tallies.entry_list().sorted_by(entry => (entry.key.0[..], Int(entry.key.1)))
+  var tallies = Map<Group, Tally>(), spelling: Text? = none
+  for done, id in state.job_ids() {
+    invariant (spelling is none)
+      == every job in state.all_jobs()[..done] { bid_of(rival, job) is none }
+    invariant are_tallies_of(tallies, rival, state.all_jobs()[..done], today)
+
+    job = state.jobs.get(id) else panic("it was just listed")
+    if spelling is none { spelling = bid_of(rival, job)?.bidder.rival_name() }
+    prove state.all_jobs()[..done + 1] == state.all_jobs()[..done] + [job]
+    add_job(edit tallies, rival, job, today, proof_only(state.all_jobs()[..done]))
+  }
+
   RivalRecords {
     name: try spelling,
-    records: entries.map(entry => entry.value.to_record(entry.key.1)),
+    records: in_order(tallies, rival, today, proof_only(state.all_jobs())),
   }
+}
+
+fn bid_of(rival: Name, job: Job) -> read Bid? {
+  job.bids().first_where(bid => bid.bidder is :rival(name) and name.key == rival.key)
+}
+
+fn add_job(
+  edit tallies: Map<Group, Tally>,
+  rival: Name,
+  job: Job,
+  today: Date,
+  earlier: ProofOnly<[Job]>,
+) {
+  proved require are_tallies_of(tallies, rival, earlier, today)
+
+  claim are_tallies_of(tallies, rival, earlier + [job], today)
+
+  proof one_more_job(rival, earlier, job)
+  opening = job.opening else return
+  bid = bid_of(rival, job) else return
+  (job_type, estimate, opened_on) = (job.tender.job_type, job.tender.estimate, opening.opened_on)
+  group = (job_type.key, JobSize.for_estimate(estimate))
+  prove group == group_of(job)
+  prove tallies.has(group) or jobs_in(group, rival, earlier).size == 0
+  edit tally = tallies.get_or_insert_by(group, () => Tally {
+    job_type: job_type.text,
+    last_opened_on: opened_on,
+  })
+
+  tally.last_opened_on = max(tally.last_opened_on, opened_on)
+  if bid.is_valid() {
+    tally.valid.push((ratio_of(bid.price, estimate), weights.faded_since(opened_on, today)))
+  } else {
+    tally.disqualified += 1
+  }
+
+  prove tally.counts(rival, jobs_in(group, rival, earlier) + [job], today)
+}
+
+fn in_order(
+  tallies: Map<Group, Tally>,
+  rival: Name,
+  today: Date,
+  jobs: ProofOnly<[Job]>,
+) -> List<Record> {
+  proved require are_tallies_of(tallies, rival, jobs, today)
+
+  claim are_records_of(result, rival, jobs, today)
+
+  groups = tallies.keys().sorted_by(group => (group.0[..], Int(group.1)))
+  records = groups.map(group => tallies[group].to_record(group.1))
+  prove are_records_by(groups, records, rival, jobs, today)
+  records
 }
 
 fn show(_: Analyst, request: Request, name: WithSlashes) -> RivalRecords {

@@ -22,6 +22,8 @@ fn faded(age_days: Int) -> Weight {
 // The weight on `day` of a result that was opened on `opened_on`. That can only be after `day` if
 // the server's clock has been set back, and then the result is as fresh as any.
 pub fn faded_since(opened_on: Date, day: Date) -> Weight {
+  claim never panics
+
   if opened_on > day { full_weight } else { faded(time.days_between(opened_on, day)) }
 }
 
