@@ -19,6 +19,11 @@ import ./state { database }
 import ./trials
 
 fn add_routes(edit router: http.Router<Text>) {
+  // The estimates are secret, so every route but these two is only for those who have signed in.
+  claim before http.Router.adds(_, route, _) {
+    route.entry is :credential or route.text == "POST /login" or route.text.ends_with("/healthz")
+  }
+
   staff.add_routes(edit router)
   records.add_routes(edit router)
 

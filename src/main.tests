@@ -5,6 +5,7 @@ import time { Date }
 import server/access_test { Customer }
 import server/request_search
 import server/scenarios { Reply, TestClient, anonymous, as_user, kill, start, wait }
+import server/two_worlds
 import ./ledger { Cash, Details, Entry, Filter, Ledger, Notice, Offer }
 import ./reports { Point, Record }
 
@@ -579,6 +580,23 @@ fn set_up_staff(name: Str) -> Customer {
 test "each route refuses strangers, and the roles that it isn't for" {
   set_time_limit(5m)
   access_test.run(with_server, set_up_staff, [:shared("/*")])
+}
+
+test "a stranger, or someone who has left, can't tell what the firm has estimated" {
+  set_time_limit(5m)
+  two_worlds.run(with_server, worlds => {
+    (dora, esme) = (log_in("dora"), hire("esme", "estimator"))
+    job = add_result(dora, "T1", "2027-02-01", [("us", "101000"), ("Acme", "104000")])
+    expect esme.get(job).status() == 200
+    expect dora.delete("/staff/{dora.get("/staff").text_at("staff.1.id")}").status() == 204
+
+    _ = worlds.secretly_either(
+      owner: dora,
+      outsiders: [anonymous(), esme],
+      () => dora.put(job, tender("T1", "2027-02-01", estimate: "91000")),
+      () => dora.put(job, tender("T1", "2027-02-01", estimate: "97000")),
+    )
+  })
 }
 
 test "no sequence of requests breaks a rule or causes a panic" (seed: request_search.Seed) {
