@@ -260,9 +260,7 @@ fn best_of(curve: [Point]) -> Point? {
   claim is_best(result, curve)
 
   var best: Point? = none
-  for done, point in curve {
-    invariant is_best(best, curve[..done])
-
+  for point in curve {
     if point.expected_profit > (best?.expected_profit else 0) { best = point }
   }
 

@@ -94,7 +94,8 @@ pub fn Job.open(edit self, take opening: Opening, today: Date) {
   check_opened_when_due(@tender, opening)
   if @opening is some(earlier) {
     for done, bid in earlier.bids {
-      invariant has_same_prices(opening, old opening) and opening.is_dated_in_order()
+      // The new bids have just the disqualifications of the earlier ones that have been seen so
+      // far.
       invariant bids.has_disqualifications_of(earlier.bids[..done], opening.bids)
       invariant if bids.are_by_different_bidders(earlier.bids) {
         bids.has_disqualifications_of(opening.bids, earlier.bids[..done])

@@ -127,13 +127,13 @@ fn records_of(state: State, rival: Name, today: Date) -> RivalRecords? {
 
   var tallies = Map<Group, Tally>(), spelling: Text? = none
   for done, id in state.job_ids() {
+    // The tallies count just the jobs that have been seen so far.
+    invariant are_tallies_of(tallies, rival, state.all_jobs()[..done], today)
     invariant (spelling is none)
       == every job in state.all_jobs()[..done] { bid_of(rival, job) is none }
-    invariant are_tallies_of(tallies, rival, state.all_jobs()[..done], today)
 
     job = state.jobs.get(id) else panic("it was just listed")
     if spelling is none { spelling = bid_of(rival, job)?.bidder.rival_name() }
-    prove state.all_jobs()[..done + 1] == state.all_jobs()[..done] + [job]
     add_job(edit tallies, rival, job, today, proof_only(state.all_jobs()[..done]))
   }
 
