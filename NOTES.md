@@ -14,6 +14,9 @@
 4. A trial of the advice on a past job uses only results that were public before that job's bids were due.
 5. Only the firm's staff see its estimates, and only clerks and directors change the records.
 6. A record that was acknowledged is never lost, and no job or bid is counted twice.
+7. A bidder has one bid on a job, and no bid is disqualified before it's opened.
+8. A correction never loses a disqualification.
+9. The advice uses every rival's bid on a job of its type that was public and valid on its day, or with no rivals named, the lowest of them on each job.
 
 ## Other rules
 - One server holds one firm's data, in one currency.

@@ -60,12 +60,43 @@ Advice says how many `results` it rests on, and how many fresh ones they're wort
 
 ## What's proved, and what's tested
 
-Proved for every input, of the functions that work these out:
-- A higher markup never has a better chance, with or without named rivals.
-- The price to beat is the lowest price of a rival's bid that wasn't disqualified. The price of a bid that had been disqualified by the day of the advice has no effect on that advice.
-- The winner and the runner-up are the two lowest valid bids, and the gap is exactly their difference in cents.
-- The advice in a trial is the same with or without any job that was opened on or after the due date, and any disqualification that was announced on or after it.
+### Proved
 
-Checked on every change: only a clerk or a director changes a job, no two jobs share a reference, and no bids are opened before they're due.
+**Of the saved data,** whichever route changes it. These are also checked on every change.
+- A bidder has one bid on a job, and no bid is disqualified before it's opened.
+- While a job exists, a disqualification is removed or altered only by a change that does nothing else.
 
-Only tested: that the chances follow the account above (against a separate model), prices and profits, rivals' records, the reports' totals, that a correction keeps its disqualifications, that the routes pass the right jobs and dates to the proved functions and send their answers, who may read what, and that acknowledged records survive crashes and disk faults. test/largest.stet runs each report on a full server.
+**Of the functions that change a job:**
+- A correction keeps every disqualification and makes none up. A corrected opening has the prices and date that it was given.
+- Disqualifying or reinstating a bidder sets that one bid's disqualification, and leaves the other bids as they were.
+- Each of those accepts a change just when NOTES.md's rules on dates and disqualifications allow it.
+
+**Of the replies,** as they're worked out from any stored jobs:
+- **Jobs.** The price to beat is the lowest price of a rival's bid that wasn't disqualified.
+- **Advice.**
+  - A higher markup never has a better chance, with or without named rivals.
+  - It rests on the rivals' bids on jobs of the same type that were public, and not yet disqualified, on the day of the advice. With no rivals named, it uses the lowest on each job, which is the job's own price to beat once its disqualifications are public. With rivals named, it uses each bid once for the market, and once for its rival if they're named. No other bid has any effect.
+  - If there's such a bid, the curve has a point for each markup. Its price and expected profit are right to the cent, and `best` is the first with the most expected profit, if that's over 0.
+  - With no rivals named, a chance is the weighted share of past jobs that would have been won, to four places. With rivals named, it's 1 if the markup beats every price, and 0 if it beats none. The formula in between is only tested.
+- **Trials.**
+  - Each row takes the best markup from that advice on its job's due date. That's the same with or without any job that was opened on or after that date, and any disqualification that was announced on or after it.
+  - The advised price and the firm's own win, tie or lose against the rivals' bids that are valid now. A profit is the price less the estimate for a win, and otherwise 0. A page's totals add up its rows that had earlier results.
+- **Gaps.** Each row shows its job's two lowest valid bids, and the gap is exactly their difference in cents. The totals count each selected job that has a winner once.
+- **A rival's record.** It has one entry for each type and size of job that they bid on, which counts each of those bids once. The ratios are of valid bids only, and the mean is their weighted mean, to four places.
+
+Every route but `/login` and `/healthz` is also proved to require a sign-in.
+
+### Where the proofs stop
+- They cover the calls that return, and take the store and the server library on trust.
+- They run from the stored jobs to a reply's record. Reading a request, telling which names are the same, finding today's date, passing those and a job's expected rivals to the proved functions, and sending the record as JSON are only tested.
+- They say that each row on a page is right. That the pages have every selected job, once and in order, is only tested.
+- They take each result's weight and each job's size from src/weights.stet, whose fading and size bands are only tested.
+
+### Checked on every change, but not proved
+Only a clerk or a director changes a job, no two jobs share a reference, no bids are opened before they're due, and there are at most 20,000 jobs.
+
+### Only tested
+- What the proofs leave out above, `effective_results`, the list of rivals, and the rest of a job's reply. One test takes drawn postings, corrections, disqualifications, deletions, days and power losses on both the server and a separate model (src/ledger.tests and src/reports.tests), and compares the jobs and every report after each.
+- Which role may use which route, and that a stranger or someone who has left is sent nothing that depends on an estimate.
+- That any bid that's recorded can be disqualified, whatever its rival's name.
+- That acknowledged records survive crashes and disk faults. test/largest.stet runs each report on a full server.

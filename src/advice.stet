@@ -9,7 +9,7 @@ import ./job { Job, Tender }
 import ./money { Amount, Markup, Money }
 import ./names { Name }
 import ./odds { Chance, Observation, Odds, Sample }
-import ./weights { EffectiveCount, JobSize, Weight }
+import ./weights { EffectiveCount, Weight }
 
 // The job to be priced. With no `rivals`, it isn't known who will bid.
 pub data Question { job_type: Name, estimate: Amount, rivals: List<Name> }

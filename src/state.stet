@@ -86,8 +86,8 @@ pub State is saved_state.Stored {
     by_recorder = jobs.all_changes(before.jobs, (_, _, _) => access.may(tx.role, :keep_records))
     tx.guard_rule("only a clerk or a director can change a job", by_recorder)
 
-    // A proof starts from any rows at all, so these two say that no change spoils a sound one. The
-    // store begins empty, and so every row is sound.
+    // A proof starts from any rows at all, so the next three rules excuse one that was already
+    // unsound. The store begins empty, and so there's never such a row.
     one_bid_each = jobs.all_changes(before.jobs, (_, was, now) => {
       has_one_bid_each(now?.opening) or not has_one_bid_each(was?.opening)
     })
