@@ -403,6 +403,17 @@ test "a posted job is advised on against its expected rivals, from before its bi
   })
 }
 
+test "a disqualification on the day that a job is due changes the advice on that job" {
+  with_server(() => {
+    dora = log_in("dora")
+    past = add_result(dora, "T1", "2027-02-20", [("Acme", "104000"), ("Birch", "112000")])
+    advice = "{add_job(dora, tender("T2", "2027-03-01"))}/advice"
+    expect dora.get(advice).json_at("best.markup") == "3.50"
+    expect disqualify(dora, past, "Acme", "2027-03-01").status() == 200
+    expect dora.get(advice).json_at("best.markup") == "11.50"
+  })
+}
+
 test "a bad range of markups, or a rival who is named twice, is refused" {
   with_server(() => {
     (dora, path) = (log_in("dora"), "/advice?job_type=roads&estimate=1")
