@@ -53,28 +53,38 @@ fn advise_now(_: Analyst, request: Request, asked: Asked, range: Range) -> Advic
 }
 
 fn advise_on_job(_: Analyst, request: Request, id: Str, range: Range) -> Advice {
-  (markups, tomorrow) = (range.markups(), calendar.tomorrow(Clock.now()))
-  database.read(request, state => advice_on_job(state, id, tomorrow, markups))
+  (markups, now) = (range.markups(), Clock.now())
+  database.read(request, state => advice_on_job(state, id, now, markups))
 }
 
-// Once a job's bids are due, later results no longer change its advice.
-fn advice_on_job(state: State, id: Str, tomorrow: Date, markups: [Markup]) -> Advice {
-  claim if state.jobs.row(id) is some(job) {
-    succeeds
-      and advice.never_rises(result.curve)
-      and advice.follows_from(
+fn advice_on_job(state: State, id: Str, now: Moment, markups: [Markup]) -> Advice {
+  claim succeeds == (state.jobs.row(id) is not none)
+  claim if succeeds { advice.never_rises(result.curve) }
+
+  // While the firm could still bid, the advice uses all the news, including today's. After that,
+  // it's what a trial would give.
+  claim if succeeds and state.jobs.row(id) is some(job) {
+    if job.opening is none and not calendar.has_ended(job.tender.bids_due, now) {
+      advice.follows_from(
         result,
         Question(job.tender),
         state.all_jobs(),
-        min(job.tender.bids_due, tomorrow),
+        calendar.tomorrow(now),
         markups,
       )
-  } else {
-    fails
+    } else {
+      advice.follows_from(
+        result,
+        Question(job.tender),
+        state.all_jobs(),
+        job.tender.bids_due,
+        markups,
+      )
+    }
   }
 
   tender = error.found(state.jobs.get(id)).tender
-  advice_from(state, Question(tender), min(tender.bids_due, tomorrow), markups)
+  advice_from(state, Question(tender), min(tender.bids_due, calendar.tomorrow(now)), markups)
 }
 
 fn advice_from(state: State, question: Question, day: Date, markups: [Markup]) -> Advice {

@@ -414,6 +414,32 @@ test "a disqualification on the day that a job is due changes the advice on that
   })
 }
 
+type Zone = Int where -12 <= it <= 14
+type Hour = Int where 0 <= it <= 23
+
+test "in any time zone, a job's advice has its due day's news until its bids are opened" (
+  zone: Zone,
+  hour: Hour,
+) {
+  with_server(() => {
+    (dora, due) = (log_in("dora"), "2027-03-02")
+    past = add_result(dora, "T1", "2027-02-20", [("Acme", "104000"), ("Birch", "112000")])
+    job = add_job(dora, tender("T2", due))
+
+    // The server starts at 09:00 UTC on the day before, so it's now `hour` on the firm's clocks.
+    wait(1h * (15 + hour - zone))
+    expect disqualify(dora, past, "Acme", due).status() == 200
+    _ = add_result(dora, "T3", due, [("Birch", "112000")])
+    advice = dora.get("{job}/advice")
+    expect advice.int_at("results") == 2 and advice.json_at("best.markup") == "11.50"
+    expect advice.body == dora.get("/advice?job_type=roads&estimate=100000").body
+
+    expect dora.put("{job}/opening", opening(due, [("Birch", "120000")])).status() == 200
+    in_hindsight = dora.get("{job}/advice")
+    expect in_hindsight.int_at("results") == 1 and in_hindsight.json_at("best.markup") == "3.50"
+  })
+}
+
 test "a bad range of markups, or a rival who is named twice, is refused" {
   with_server(() => {
     (dora, path) = (log_in("dora"), "/advice?job_type=roads&estimate=1")
