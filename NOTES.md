@@ -2,7 +2,7 @@
 
 ## Open questions
 - **Jobs "usually" go to the lowest valid bid. What about the others?** Clerks post no awards, so the lowest valid bid always counts as the winner. A job that was awarded on other grounds is reported as if it hadn't been.
-- **Is a result public at the time if it came out on the day that bids were due?** Only dates are kept, so the safer answer is taken: it isn't.
+- **Is a result public at the time if it came out on the day that bids were due?** Only dates are kept, so a trial takes the safer answer: it isn't. An estimator who asks on that day does get that day's news, so their advice may differ from the trial's.
 - **Should a trial see corrections?** It does. A correction is taken to mend a clerk's copy of what was already public, so a trial goes by the day that a fact was published, and not the day that it was typed in. So a job whose estimate or expected rivals are rewritten with hindsight is tried as rewritten.
 - **What about a disqualification that's overturned on appeal?** It can only be deleted, as if it had never been announced, so trials then see the bid as valid throughout.
 - **How fast should results fade, and where do the sizes divide?** The spec doesn't say. README.md gives the figures that were chosen.
@@ -23,6 +23,7 @@
 - References, job types and rivals' names ignore case and spacing. Any other difference, such as "Acme" and "Acme Ltd", makes another name.
 - An opening is refused if a rival's name couldn't go in a path, since their bid could then never be disqualified. That's a name with a control character, or with a part between `/`, `\` or `;` that's just `.` or `..`.
 - An opening can't be dated before its bids were due, nor a disqualification before its opening, nor either after today. Today is the date at UTC+14, so that it's right in any time zone.
+- Advice on a posted job uses everything that's recorded, until the job is opened or its due day has ended in every time zone.
 - A correction to an opening keeps its disqualifications, and is refused if it leaves out a disqualified bidder. To rename one, delete the disqualification first, and post it again afterward.
 - A tie for lowest is a gap of 0.00, and isn't a win for the firm. The row shows the firm's bid first, and then rivals' in the order posted.
 - A job with one valid bid has no gap, and one with none isn't in the gaps report.

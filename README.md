@@ -38,7 +38,7 @@ Money is a JSON number with at most two places, a markup is a percentage of the 
 | `PUT` or `DELETE /jobs/:id/disqualifications/rivals/:name`, or `…/disqualifications/ours` | clerks | Records a disqualification's `announced_on` and `reason`, or removes it |
 | `GET /rivals`, `GET /rivals/:name` | estimators | A rival's prices as ratios to the estimates, by job type and size |
 | `GET /advice?job_type=&estimate=` | estimators | The price, chance and expected profit at each markup, and the best of them. Add `&rival=` for each one that's expected |
-| `GET /jobs/:id/advice` | estimators | The same for a posted job and its expected rivals, from what was public before its bids were due |
+| `GET /jobs/:id/advice` | estimators | The same for a posted job and its expected rivals. Once it's opened or its due day is over, that's from what was public before that day |
 | `GET /trials` | estimators | For each opened job, the best markup at the time and how it would have fared, beside the firm's real bid |
 | `GET /gaps` | directors | Each winner, runner-up and gap, with totals for all winners and for the firm |
 | `GET /healthz` | anyone | Whether the server is ready |

@@ -6,6 +6,7 @@ import server/verbs { Verbs }
 import ./access { Analyst }
 import ./advice { Advice, Question }
 import ./calendar
+import ./job { Job }
 import ./money { Amount, Markup, Percent }
 import ./names { Label, Name }
 import ./state { database, State }
@@ -83,8 +84,10 @@ fn advice_on_job(state: State, id: Str, now: Moment, markups: [Markup]) -> Advic
     }
   }
 
-  tender = error.found(state.jobs.get(id)).tender
-  advice_from(state, Question(tender), min(tender.bids_due, calendar.tomorrow(now)), markups)
+  Job { tender, opening } = error.found(state.jobs.get(id))
+  is_past = opening is not none or calendar.has_ended(tender.bids_due, now)
+  day = if is_past { tender.bids_due } else { calendar.tomorrow(now) }
+  advice_from(state, Question(tender), day, markups)
 }
 
 fn advice_from(state: State, question: Question, day: Date, markups: [Markup]) -> Advice {

@@ -875,7 +875,11 @@ fn Ledger.compare_trials(self, reader: TestClient, filter: Filter) {
 
 fn Ledger.compare_job_advice(self, reader: TestClient, job: Entry) -> (Int, Point?) {
   reply = reader.get("/jobs/{job.id}/advice?{markups_query}")
-  @compare_advice(reply, job.details, min(job.details.bids_due, later(@today, 1)))
+
+  // The steps are taken at 09:00 UTC, when it's still yesterday in the far west.
+  is_being_priced = job.opened_on is none and job.details.bids_due >= later(@today, -1)
+  day = if is_being_priced { later(@today, 1) } else { job.details.bids_due }
+  @compare_advice(reply, job.details, day)
 }
 
 // Returns how many results the advice rests on, and its best point. A chance has four places, so
