@@ -657,12 +657,12 @@ test "a bid is recorded only under a name by which it can be disqualified" {
     dora = log_in("dora")
     job = add_job(dora, tender("T1", "2027-02-01"))
     record = "{job}/opening"
-    for name in [`Acme\u0002Ltd`, `Acme\u007f`, ".", " .. ", "A/./S", `A\\..`, "Acme;."] {
+    for name in [`Acme\u0002Ltd`, `Acme\u007f`, ".", " .. ", "A/./S", `A\\..`, "Acme;.", `\ufffd`] {
       expect dora.put(record, opening("2027-02-01", [(name, "90")])).text_at("error")
         == "unusable_name"
     }
 
-    for name in ["...", "J. Dahl A./S.", "Acme; ."] {
+    for name in ["...", "J. Dahl A./S.", "Acme; .", "M\u{fffd}ller"] {
       expect dora.put(record, opening("2027-02-01", [(name, "90")])).status() == 200
       expect disqualify(dora, job, name, "2027-02-01").json_at("opening.price_to_beat") == "null"
       expect dora.delete("{job}/disqualifications/rivals/{name.percent_encode()}").status() == 200
