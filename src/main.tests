@@ -2,6 +2,7 @@
 import json { Json }
 import tasks
 import time { Date }
+import unicode
 import server/access_test { Customer }
 import server/request_search
 import server/scenarios { Reply, TestClient, anonymous, as_user, kill, start, wait }
@@ -670,18 +671,44 @@ test "a bid is recorded only under a name by which it can be disqualified" {
   })
 }
 
+// Leaves the job without a disqualification, so that it can be used again.
+fn expect_refused_or_open_to_disqualification(clerk: TestClient, job: Str, name: Str) {
+  quoted = json.quote(name)
+  opened = clerk.put("{job}/opening", opening("2027-02-01", [(quoted[1..quoted.size - 1], "90")]))
+  if opened.status() == 400 { return }
+  shown = opened.text_at("opening.rival_bids.0.rival")
+  expect disqualify(clerk, job, shown, "2027-02-01").json_at("opening.price_to_beat") == "null"
+  expect clerk.delete("{job}/disqualifications/rivals/{shown.percent_encode()}").status() == 200
+}
+
 type NameChars = List<Size> where it.size <= 8
 
 test "any rival whose bid is recorded can be disqualified" (picks: NameChars) {
   pieces = [".", "..", "/", `\`, ";", "a", " ", "%2e", "?", "\t", "\u{1}", "\u{85}", "\u{200b}"]
-  name = json.quote(picks.map(pick => pieces[pick % pieces.size]).join(""))
+  name = picks.map(pick => pieces[pick % pieces.size]).join("")
   with_server(() => {
     dora = log_in("dora")
     job = add_job(dora, tender("T1", "2027-02-01"))
-    opened = dora.put("{job}/opening", opening("2027-02-01", [(name[1..name.size - 1], "90")]))
-    if opened.status() == 400 { return }
-    shown = opened.text_at("opening.rival_bids.0.rival")
-    expect disqualify(dora, job, shown, "2027-02-01").json_at("opening.price_to_beat") == "null"
+    expect_refused_or_open_to_disqualification(dora, job, name)
+  })
+}
+
+test "a rival can be disqualified whatever kind of character is in their name" {
+  set_time_limit(5m)
+
+  // The first and last of each run of controls, formats, separators, punctuation and symbols.
+  edges = ["Cc", "Cf", "Co", "Z", "P", "S"].flat_map(category => {
+    unicode.category_ranges(category) else panic("it's a category")
+  })
+
+  with_server(() => {
+    dora = log_in("dora")
+    job = add_job(dora, tender("T1", "2027-02-01"))
+    for code in Set.of(edges + List.filled_by(128, ascii => ascii)) {
+      char = Char(u32(code))
+      expect_refused_or_open_to_disqualification(dora, job, "{char}")
+      expect_refused_or_open_to_disqualification(dora, job, "A{char}S")
+    }
   })
 }
 
