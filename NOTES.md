@@ -21,7 +21,7 @@
 ## Other rules
 - One server holds one firm's data, in one currency.
 - References, job types and rivals' names ignore case and spacing. Any other difference, such as "Acme" and "Acme Ltd", makes another name.
-- An opening is refused if a rival's name couldn't go in a path, since their bid could then never be disqualified. That's a name with a control character, or with a part between `/`, `\` or `;` that's just `.` or `..`.
+- An opening is refused if a rival's name couldn't go in a path, since their bid could then never be disqualified. That's a name that's just the replacement character U+FFFD, has a control character, or has a part between `/`, `\` or `;` that's just `.` or `..`.
 - An opening can't be dated before its bids were due, nor a disqualification before its opening, nor either after today. Today is the date at UTC+14, so that it's right in any time zone.
 - Advice on a posted job uses everything that's recorded, until the job is opened or its due day has ended in every time zone.
 - A correction to an opening keeps its disqualifications, and is refused if it leaves out a disqualified bidder. To rename one, delete the disqualification first, and post it again afterward.

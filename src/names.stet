@@ -26,9 +26,11 @@ expect Name("MÜLLER Bau").key == Name("Müller bau").key
 
 const path_separators = ascii_set(`/\;`)
 
-// The server refuses a path that has a control character, or a part that's just one or two dots.
+// The server refuses a path that has a control character, or a part that's just one or two dots. It
+// takes a lone replacement character for a name that couldn't be read.
 pub fn Name.fits_in_path(self) -> Bool {
-  @text.bytes.all(byte => byte >= 0x20 and byte != 0x7f)
+  @text != "\u{fffd}"
+    and @text.bytes.all(byte => byte >= 0x20 and byte != 0x7f)
     and @text.split_in(path_separators).all(piece => piece != "." and piece != "..")
 }
 

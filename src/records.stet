@@ -100,7 +100,7 @@ fn PostedOpening.to_opening(self) -> Opening {
     // A disqualification names its rival in the path, and every bid has to be open to one.
     error.check(
       rival.fits_in_path(),
-      "a rival's name has a control character, or a part that's only dots",
+      "a rival's name is unreadable, or has a control character or a part that's only dots",
       code: "unusable_name",
     )
     opened.push(Bid { bidder: :rival(rival), price: @rival_bids[at].price })
