@@ -84,7 +84,7 @@ Advice says how many `results` it rests on, and how many fresh ones they're wort
 - **Gaps.** Each row shows its job's two lowest valid bids, and the gap is exactly their difference in cents. The totals count each selected job that has a winner once.
 - **A rival's record.** It has one entry for each type and size of job that they bid on, which counts each of those bids once. The ratios are of valid bids only, and the mean is their weighted mean, to four places.
 
-Every route but `/login` and `/healthz` is also proved to require a sign-in.
+Every route but `/login` and `/healthz` is also proved to require a sign-in. So is which roles may keep records, see the advice and direct, but which of those a route asks for is only tested.
 
 ### Where the proofs stop
 - They cover the calls that return, and take the store and the server library on trust.

@@ -24,6 +24,13 @@ table role_may(role: Role, action: Action) -> Bool {
 }
 
 pub fn may(role_number: Int, action: Action) -> Bool {
+  // The numbers are written out, since renumbering a role would give saved staff another's rights.
+  claim result == match action {
+    :keep_records => role_number == 1 or role_number == 3
+    :analyze => role_number == 2 or role_number == 3
+    :direct => role_number == 3
+  }
+
   Role.from_number(role_number) is some(role) and role_may(role, action)
 }
 

@@ -21,7 +21,7 @@ import ./trials
 fn add_routes(edit router: http.Router<Text>) {
   // The estimates are secret, so every route but these two is only for those who have signed in.
   claim before http.Router.adds(_, route, _) {
-    route.entry is :credential or route.text == "POST /login" or route.text.ends_with("/healthz")
+    route.entry is :credential or route.text == "POST /login" or route.text == "GET /healthz"
   }
 
   staff.add_routes(edit router)
