@@ -24,6 +24,9 @@ pub data Range is http.Query { min_markup: Markup = 0, max_markup: Markup = 30, 
 const max_markups = 301
 
 pub fn Range.markups(self) -> List<Markup> {
+  // A range is refused only if it's empty, or has room for a 302nd markup.
+  claim succeeds == (0 <= @max_markup.units - @min_markup.units < 301 * @step.units)
+
   // They rise by `step` from the least, and stop only when the next would be too high.
   claim if succeeds {
     result.size > 0

@@ -144,6 +144,11 @@ fn records_of(state: State, rival: Name, today: Date) -> RivalRecords? {
 }
 
 fn bid_of(rival: Name, job: Job) -> read Bid? {
+  claim (result is none) == every bid in job.bids() { not bid.bidder.is_same(:rival(rival)) }
+  claim if result is some(found) {
+    job.bids().has(found) and found.bidder.is_same(:rival(rival))
+  }
+
   job.bids().first_where(bid => bid.bidder is :rival(name) and name.key == rival.key)
 }
 
