@@ -3,8 +3,10 @@
 ## Open questions
 - **Jobs "usually" go to the lowest valid bid. What about the others?** Clerks post no awards, so the lowest valid bid always counts as the winner. A job that was awarded on other grounds is reported as if it hadn't been.
 - **Is a result public at the time if it came out on the day that bids were due?** Only dates are kept, so a trial takes the safer answer: it isn't. An estimator who asks on that day does get that day's news, so their advice may differ from the trial's.
-- **Should a trial see corrections?** It does. A correction is taken to mend a clerk's copy of what was already public, so a trial goes by the day that a fact was published, and not the day that it was typed in. So a job whose estimate or expected rivals are rewritten with hindsight is tried as rewritten.
-- **What about a disqualification that's overturned on appeal?** It can only be deleted, as if it had never been announced, so trials then see the bid as valid throughout.
+- **Should a trial see corrections?** It does. A correction is taken to mend a clerk's copy of what was already public, so a trial goes by the day that a fact was published, and not the day that it was typed in. So a job whose estimate or expected rivals are rewritten with hindsight is tried as rewritten. The alternative is to freeze them for trials once bids are due, and typing mistakes with them.
+- **What about a disqualification that's overturned on appeal?** It can only be deleted, as if it had never been announced, so trials then see the bid as valid throughout. A second notice likewise replaces the first one's date. The alternative is to keep each notice and reinstatement with its own date.
+- **Should a job with no valid rival bid count as a win at any markup?** It's left out of the advice, since counting it would always favor the highest markup. So a chance assumes that some rival bids, though a trial counts such a job as won.
+- **Should names that only look alike be the same?** They aren't. A pasted zero-width space or soft hyphen, or a curly apostrophe for a straight one, makes another rival, job type or reference. Joining them would mean converting the saved names, and deciding about those that then collide.
 - **How fast should results fade, and where do the sizes divide?** The spec doesn't say. README.md gives the figures that were chosen.
 
 ## What must always hold
@@ -20,17 +22,17 @@
 
 ## Other rules
 - One server holds one firm's data, in one currency.
-- References, job types and rivals' names ignore case and spacing. Any other difference, such as "Acme" and "Acme Ltd", makes another name.
+- References, job types and rivals' names ignore case and extra spaces. Any other difference, as between "T1" and "T 1" or "Acme" and "Acme Ltd", makes another name.
 - An opening is refused if a rival's name couldn't go in a path, since their bid could then never be disqualified. That's a name that's just the replacement character U+FFFD, has a control character, or has a part between `/`, `\` or `;` that's just `.` or `..`.
 - An opening can't be dated before its bids were due, nor a disqualification before its opening, nor either after today. Today is the date at UTC+14, so that it's right in any time zone.
 - Advice on a posted job uses everything that's recorded, until the job is opened or its due day has ended in every time zone.
 - A correction to an opening keeps its disqualifications, and is refused if it leaves out a disqualified bidder. To rename one, delete the disqualification first, and post it again afterward.
 - A tie for lowest is a gap of 0.00, and isn't a win for the firm. The row shows the firm's bid first, and then rivals' in the order posted.
 - A job with one valid bid has no gap, and one with none isn't in the gaps report.
-- A past job with no valid rival bid is left out of the advice. With no usable results, the curve is empty.
+- With no usable results, the curve is empty.
 - A price at a markup is rounded down to the cent. The best markup is the lowest of those with the most expected profit, and there's none if no markup is expected to make anything.
 - A trial uses the job's expected rivals, and never who really bid. It's judged by every disqualification known today.
 - The totals of gaps cover the whole selection. Those of trials cover one page, and leave out jobs that had no earlier results.
-- A page of trials may be shorter than its `limit` once there are hundreds of jobs, so that it takes only seconds.
+- A page may be shorter than its `limit` if its jobs are large, and a page of trials also once there are hundreds of jobs.
 - A director can't remove themselves. To change someone's role or replace a forgotten password, remove them and add them again. Their records stay.
 - The limits are 20,000 jobs, 50 rivals on a job, 200 bytes in a name, 1,000 bytes in a reason, amounts from 0.01 to 100,000,000,000, markups from -50% to 100%, and 301 markups in a request.

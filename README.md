@@ -9,6 +9,8 @@ An HTTP service that keeps public bid results beside one builder's own cost esti
 
 To ship it, build with `stet release`, which writes to out/. Those two settings add the first director, who adds everyone else. It listens on `HOST` and `PORT` (127.0.0.1:8080), and keeps its data in the folder `DATA` (data/). If it's called by a domain name, list that in `HOSTS`.
 
+Each request for advice or trials copies the jobs of its type. With 20,000 jobs of one type and 50 rivals on each, allow 1 GB of memory and 0.5 GB for each such request that runs at once, or they may get 503 or 507. A page of trials then takes about 4 seconds on an idle server. With the longest names, allow four or five times as much of both.
+
 This records one result, and asks for advice on the next job:
 
     field() { sed -E "s/.*\"$1\":\"([^\"]*)\".*/\1/"; }
@@ -50,7 +52,7 @@ Money is a JSON number with at most two places, a markup is a percentage of the 
 ## How the chances are worked out
 
 - **What counts.** Rivals' valid prices on jobs of the same type, each relative to the firm's estimate for that job. A markup beats a price only if it's strictly under it.
-- **Fading.** A result's weight halves every 365 days, falling in a straight line in between.
+- **Fading.** A result's weight halves every 365 days, falling in a straight line in between. Weights are rounded up to a millionth, so results over about 14 years old begin to count alike.
 - **Size.** By its estimate, a job is small, medium (from 250,000), large (from 1,000,000) or major (from 5,000,000). A result counts a quarter as much for each size that it's away.
 - **With no rivals named,** the chance is the weighted share of past jobs whose price to beat the markup would have beaten.
 - **With rivals named,** the chance against each is the weighted share of their own prices that it beats, blended with two fresh results' worth of all rivals' prices. Gates's formula combines those: 1 / (1 + the sum of the odds against).
@@ -76,8 +78,10 @@ Advice says how many `results` it rests on, and how many fresh ones they're wort
 - **Advice.**
   - A higher markup never has a better chance, with or without named rivals.
   - It rests on the rivals' bids on jobs of the same type that were public, and not yet disqualified, on the day of the advice. With no rivals named, it uses the lowest on each job, which is the job's own price to beat once its disqualifications are public. With rivals named, it uses each bid once for the market, and once for its rival if they're named. No other bid has any effect.
-  - If there's such a bid, the curve has a point for each markup. Its price and expected profit are right to the cent, and `best` is the first with the most expected profit, if that's over 0.
-  - With no rivals named, a chance is the weighted share of past jobs that would have been won, to four places. With rivals named, it's 1 if the markup beats every price, and 0 if it beats none. The formula in between is only tested.
+  - A posted job's advice includes today's results and disqualifications, until the job is opened or its due day has ended.
+  - A range of markups is refused only if it's empty or has more than 301.
+  - If there's a bid to rest on, the curve has a point for each markup. Its price and expected profit are right to the cent, and `best` is the first with the most expected profit, if that's over 0.
+  - With no rivals named, a chance is the weighted share that would have been won of the past jobs with such a bid, to four places. With rivals named, it's 1 if the markup beats every price, and 0 if it beats none. The formula in between is only tested.
 - **Trials.**
   - Each row takes the best markup from that advice on its job's due date. That's the same with or without any job that was opened on or after that date, and any disqualification that was announced on or after it.
   - The advised price and the firm's own win, tie or lose against the rivals' bids that are valid now. A profit is the price less the estimate for a win, and otherwise 0. A page's totals add up its rows that had earlier results.
@@ -88,7 +92,7 @@ Every route but `/login` and `/healthz` is also proved to require a sign-in. So 
 
 ### Where the proofs stop
 - They cover the calls that return, and take the store and the server library on trust.
-- They run from the stored jobs to a reply's record. Reading a request, telling which names are the same, finding today's date, passing those and a job's expected rivals to the proved functions, and sending the record as JSON are only tested.
+- They run from the stored jobs to a reply's record. Reading a request, telling which names are the same, finding today's date and whether a day has ended, passing those and a job's expected rivals to the proved functions, and sending the record as JSON are only tested.
 - They say that each row on a page is right. That the pages have every selected job, once and in order, is only tested.
 - They take each result's weight and each job's size from src/weights.stet, whose fading and size bands are only tested.
 
