@@ -209,9 +209,15 @@ test "prices are refused if they can't be public yet, or a rival has two" {
   })
 }
 
-fn disqualify(clerk: TestClient, job: Str, bidder: Str, announced_on: Str) -> Reply {
+fn disqualify(
+  clerk: TestClient,
+  job: Str,
+  bidder: Str,
+  announced_on: Str,
+  reason: Str = "no bond",
+) -> Reply {
   whose = if bidder == "us" { "ours" } else { "rivals/{bidder.percent_encode()}" }
-  notice = json.object().put("announced_on", announced_on).put("reason", "no bond").finish()
+  notice = json.object().put("announced_on", announced_on).put("reason", reason).finish()
   clerk.put("{job}/disqualifications/{whose}", notice)
 }
 
@@ -546,6 +552,39 @@ test "correcting a job's type, estimate or dates moves it in the advice and the 
     expect latest.text_at("trials.0.reference") == "T1" and latest.int_at("trials.0.results") == 1
     expect latest.json_at("trials.0.advised")
       == `{"price":114400.00,"outcome":"lost","profit":0.00}`
+  })
+}
+
+const disputed_prices = [("us", "106000"), ("Acme", "104000"), ("Birch", "112000")]
+
+// Posts job A, on which Acme was disqualified on 9 March, and four later jobs that learn from it.
+// Returns A's path.
+fn add_dispute(clerk: TestClient) -> Text {
+  job = add_result(clerk, "A", "2026-03-02", disputed_prices)
+  for (reference, day) in [("B", "04-01"), ("C", "05-04"), ("D", "06-01"), ("E", "07-01")] {
+    _ = add_result(clerk, reference, "2026-{day}", [])
+  }
+
+  expect disqualify(clerk, job, "Acme", "2026-03-09").status() == 200
+  job
+}
+
+// The best markups in the trials of B, C, D and E.
+fn tried_markups(reader: TestClient) -> Text {
+  report = reader.get("/trials")
+  List.filled_by(4, i => report.json_at("trials.{3 - i}.best.markup")).join(" ")
+}
+
+test "a second notice gives a disqualification its reason, and the earlier date" {
+  with_server(() => {
+    dora = log_in("dora")
+    (job, notice) = (add_dispute(dora), "opening.rival_bids.0.disqualification")
+    later = disqualify(dora, job, "Acme", "2026-04-20", "late")
+    expect tried_markups(dora) == "11.50 11.50 11.50 11.50"
+    expect later.json_at(notice) == `{"announced_on":"2026-03-09","reason":"late"}`
+
+    earlier = disqualify(dora, job, "Acme", "2026-03-05", "unsigned")
+    expect earlier.json_at(notice) == `{"announced_on":"2026-03-05","reason":"unsigned"}`
   })
 }
 
