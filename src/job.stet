@@ -2,6 +2,7 @@
 import error
 import time { Date }
 import ./bids { Bid, Bidder, Disqualification }
+import ./history
 import ./money { Amount }
 import ./names { Name }
 
@@ -118,6 +119,11 @@ pub fn Job.disqualify(edit self, bidder: Bidder, notice: Disqualification, today
       and any bid in opening.bids { bid.bidder.is_same(bidder) })
   claim if succeeds { sets_notice(old self, self, bidder, notice) }
   claim if succeeds { changes_only_one_notice(old self, self) }
+
+  // News never changes what had been public before it, which is all that a trial learns from.
+  claim every day: Date {
+    if day <= notice.announced_on { history.were_alike(old self, self, day) }
+  }
 
   check_has_happened(notice.announced_on, today)
   @set_disqualification(bidder, notice)

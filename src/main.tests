@@ -588,6 +588,26 @@ test "a second notice gives a disqualification its reason, and the earlier date"
   })
 }
 
+type DayOfApril = Int where 1 <= it <= 5
+data News { is_about_acme: Bool, day: DayOfApril }
+type DrawnNews = List<News> where it.size <= 12
+
+test "news never changes the advice in the trial of a job that was due by then" (drawn: DrawnNews) {
+  with_server(() => {
+    dora = log_in("dora")
+    job = add_result(dora, "A", "2026-03-02", disputed_prices)
+    for day in 1..=5 { _ = add_result(dora, "T{day}", "2026-04-0{day}", []) }
+
+    for news in drawn {
+      (bidder, day) = (if news.is_about_acme { "Acme" } else { "Birch" }, "2026-04-0{news.day}")
+      trials = "/trials?from=2026-04-01&to={day}&step=5"
+      before = dora.get(trials)
+      expect disqualify(dora, job, bidder, day).status() == 200
+      expect dora.get(trials).body == before.body
+    }
+  })
+}
+
 // One of a clerk's three kinds of write, each with an idempotency key.
 fn post_news(clerk: TestClient, job: Str, unopened: Str, i: Int) -> Reply {
   keyed = clerk.with_header("idempotency-key", "key-{i}")
