@@ -4,7 +4,7 @@
 - **Jobs "usually" go to the lowest valid bid. What about the others?** Clerks post no awards, so the lowest valid bid always counts as the winner. A job that was awarded on other grounds is reported as if it hadn't been.
 - **Is a result public at the time if it came out on the day that bids were due?** Only dates are kept, so a trial takes the safer answer: it isn't. An estimator who asks on that day does get that day's news, so their advice may differ from the trial's.
 - **Should a trial see corrections?** It does. A correction is taken to mend a clerk's copy of what was already public, so a trial goes by the day that a fact was published, and not the day that it was typed in. So a job whose estimate or expected rivals are rewritten with hindsight is tried as rewritten. The alternative is to freeze them for trials once bids are due, and typing mistakes with them.
-- **What about a disqualification that's overturned on appeal?** It can only be deleted, as if it had never been announced, so trials then see the bid as valid throughout. A second notice likewise replaces the first one's date. The alternative is to keep each notice and reinstatement with its own date.
+- **What about a disqualification that's overturned on appeal?** It can only be deleted, as if it had never been announced, so trials then see the bid as valid throughout. The alternative is to keep each notice and reinstatement with its own date.
 - **Should a job with no valid rival bid count as a win at any markup?** It's left out of the advice, since counting it would always favor the highest markup. So a chance assumes that some rival bids, though a trial counts such a job as won.
 - **Should names that only look alike be the same?** They aren't. A pasted zero-width space or soft hyphen, or a curly apostrophe for a straight one, makes another rival, job type or reference. Joining them would mean converting the saved names, and deciding about those that then collide.
 - **How fast should results fade, and where do the sizes divide?** The spec doesn't say. README.md gives the figures that were chosen.
@@ -19,6 +19,7 @@
 7. A bidder has one bid on a job, and no bid is disqualified before it's opened.
 8. A correction never loses a disqualification.
 9. The advice uses every rival's bid on a job of its type that was public and valid on its day, or with no rivals named, the lowest of them on each job.
+10. Posting a ruling never changes the markup or chance in the trial of a job that was due on or before its date.
 
 ## Other rules
 - One server holds one firm's data, in one currency.
@@ -27,6 +28,7 @@
 - An opening can't be dated before its bids were due, nor a disqualification before its opening, nor either after today. Today is the date at UTC+14, so that it's right in any time zone.
 - Advice on a posted job uses everything that's recorded, until the job is opened or its due day has ended in every time zone.
 - A correction to an opening keeps its disqualifications, and is refused if it leaves out a disqualified bidder. To rename one, delete the disqualification first, and post it again afterward.
+- A second notice of a disqualification replaces the first, with the new reason and the earlier of the two dates.
 - A tie for lowest is a gap of 0.00, and isn't a win for the firm. The row shows the firm's bid first, and then rivals' in the order posted.
 - A job with one valid bid has no gap, and one with none isn't in the gaps report.
 - With no usable results, the curve is empty.

@@ -117,7 +117,10 @@ pub fn Job.disqualify(edit self, bidder: Bidder, notice: Disqualification, today
     == ((old @opening) is some(opening)
       and opening.opened_on <= notice.announced_on <= today
       and any bid in opening.bids { bid.bidder.is_same(bidder) })
-  claim if succeeds { sets_notice(old self, self, bidder, notice) }
+  claim if succeeds {
+    sets_notice(old self, self, bidder, (old self).merged(bidder, notice))
+  }
+
   claim if succeeds { changes_only_one_notice(old self, self) }
 
   // News never changes what had been public before it, which is all that a trial learns from.
@@ -126,7 +129,14 @@ pub fn Job.disqualify(edit self, bidder: Bidder, notice: Disqualification, today
   }
 
   check_has_happened(notice.announced_on, today)
-  @set_disqualification(bidder, notice)
+  @set_disqualification(bidder, @merged(bidder, notice))
+}
+
+// A second notice brings a new reason, but the news has been public since the earlier of the two.
+fn Job.merged(self, bidder: Bidder, notice: Disqualification) -> Disqualification {
+  first =
+    @bids().first_where(bid => bid.bidder.is_same(bidder))?.disqualification else return notice
+  Disqualification { ..notice, announced_on: min(first.announced_on, notice.announced_on) }
 }
 
 pub fn Job.reinstate(edit self, bidder: Bidder) {

@@ -67,7 +67,11 @@ pub fn Entry.set_notice(edit self, rival: Text?, notice: Notice?, today: Date) -
     return "409 disqualified_before_opened"
   }
 
-  @offers[at].disqualification = notice
+  @offers[at].disqualification = notice.map(given => {
+    dates = [given.announced_on, @offers[at].disqualification?.announced_on else given.announced_on]
+    Notice { announced_on: dates.sorted()[0], reason: given.reason }
+  })
+
   none
 }
 
