@@ -9,6 +9,7 @@ import ./job { Job, Tender }
 import ./money { Amount, Markup, Money }
 import ./names { Name }
 import ./odds { Chance, Observation, Odds, Sample }
+import ./rulings
 import ./weights { EffectiveCount, Weight }
 
 // The job to be priced. With no `rivals`, it isn't known who will bid.
@@ -87,7 +88,7 @@ pub spec fn prices_that_count(
 spec fn stood(bid: Bid, day: Date, rival: Text?) -> Bool {
   bid.bidder is :rival(name)
     and (rival is none or rival == name.key)
-    and not (bid.disqualification is some(notice) and notice.announced_on < day)
+    and not rulings.were_against(bid.rulings, day)
 }
 
 pub spec fn lowest_of(prices: [Observation]) -> Observation? {

@@ -4,11 +4,11 @@ part of advice
 import ./history { RivalPrice }
 
 // The advice works out a job's price to beat for itself, as it stood on the day. Once the job's
-// disqualifications are all public, that's the one that the job shows.
+// rulings are all public, that's the one that the job shows.
 pub proof fn price_to_beat_is_the_jobs(job: Job, question: Question, day: Date) {
   require history.was_opened(job, day) and job.tender.job_type.key == question.job_type.key
   require every bid in job.bids() {
-    if bid.disqualification is some(notice) { notice.announced_on < day }
+    every ruling in bid.rulings { ruling.announced_on < day }
   }
 
   claim lowest_of(prices_that_count(job, question, day, none))?.price

@@ -1,7 +1,9 @@
 // The bids on one job, once they've been opened in public.
-import time { Date }
+import server/store
 import ./money { Amount, Money }
 import ./names { Name }
+import ./old_data { BidV1 }
+import ./rulings { Ruling, Rulings }
 
 pub type Bidder = us | rival(Name)
 
@@ -24,12 +26,32 @@ pub fn Bidder.rival_name(self) -> Text? {
   if self is :rival(name) { name.text } else { none }
 }
 
-pub data Disqualification { announced_on: Date, reason: Text }
+pub data Bid { bidder: Bidder, price: Amount, rulings: Rulings = [] }
 
-pub data Bid { bidder: Bidder, price: Amount, disqualification: Disqualification? = none }
+pub Bid is store.Row {
+  version = 2
+  fn upgrade(take old: BidV1) -> Bid {
+    Bid { bidder: old.bidder, price: old.price, rulings: old.rulings() }
+  }
+}
 
 pub fn Bid.is_ours(self) -> Bool { @bidder is :us }
-pub fn Bid.is_valid(self) -> Bool { @disqualification is none }
+
+// The disqualification that stands now, if there is one.
+pub fn Bid.disqualification(self) -> read Ruling? {
+  latest = try @rulings.last()
+  if latest.kind is :disqualified { latest } else { none }
+}
+
+pub fn Bid.is_valid(self) -> Bool {
+  claim result == @stands()
+
+  @disqualification() is none
+}
+
+pub spec fn Bid.stands(self) -> Bool {
+  @rulings.size == 0 or @rulings[@rulings.size - 1].kind is :reinstated
+}
 
 pub fn are_by_different_bidders(bids: [Bid]) -> Bool {
   every at in 0..bids.size {
@@ -37,29 +59,27 @@ pub fn are_by_different_bidders(bids: [Bid]) -> Bool {
   }
 }
 
-// Whether each bidder who is disqualified in `others` has the same disqualification in `bids`.
-pub fn has_disqualifications_of(bids: [Bid], others: [Bid]) -> Bool {
+// Whether each bidder who has rulings in `others` has the same ones in `bids`.
+pub fn has_rulings_of(bids: [Bid], others: [Bid]) -> Bool {
   others.all(
-    other => other.disqualification is none or bids.any(bid => {
-      bid.bidder.is_same(other.bidder) and bid.disqualification == other.disqualification
+    other => other.rulings.is_empty() or bids.any(bid => {
+      bid.bidder.is_same(other.bidder) and bid.rulings == other.rulings
     })
   )
 }
 
 // The price that the firm had to be under to win. It's none if no rival's bid was valid.
 pub fn price_to_beat(bids: [Bid]) -> Amount? {
-  // It's the price of a rival's bid that wasn't disqualified,
+  // It's the price of a rival's bid whose latest ruling doesn't disqualify it,
   claim if result is some(price) {
     any bid in bids {
-      bid.price == price and bid.bidder is :rival(_) and bid.disqualification is none
+      bid.price == price and bid.bidder is :rival(_) and bid.stands()
     }
   }
 
   // and no such bid was lower.
   claim every bid in bids {
-    if bid.bidder is :rival(_) and bid.disqualification is none {
-      result is some(price) and price <= bid.price
-    }
+    if bid.bidder is :rival(_) and bid.stands() { result is some(price) and price <= bid.price }
   }
 
   bids.filter(bid => bid.is_valid() and not bid.is_ours()).map(bid => bid.price).min()
@@ -69,12 +89,10 @@ pub fn price_to_beat(bids: [Bid]) -> Amount? {
 pub type Outcome = won | tied | lost | disqualified | no_bid
 
 pub spec fn is_outcome_at(outcome: Outcome, price: Money, bids: [Bid]) -> Bool {
-  is_under_all = every bid in bids {
-    bid.bidder is :us or bid.disqualification is not none or price < bid.price
-  }
+  is_under_all = every bid in bids { bid.bidder is :us or not bid.stands() or price < bid.price }
 
   is_over_one = any bid in bids {
-    bid.bidder is :rival(_) and bid.disqualification is none and bid.price < price
+    bid.bidder is :rival(_) and bid.stands() and bid.price < price
   }
 
   outcome == if is_under_all { :won } else if is_over_one { :lost } else { :tied }
@@ -99,7 +117,7 @@ pub fn our_outcome(bids: [Bid]) -> Outcome {
   claim never panics
   claim match our_bid(bids) {
     none => result is :no_bid
-    some(ours) if ours.disqualification is none => is_outcome_at(result, ours.price, bids)
+    some(ours) if ours.stands() => is_outcome_at(result, ours.price, bids)
     some(_) => result is :disqualified
   }
 

@@ -44,9 +44,7 @@ spec fn Gap.describes(self, job: Job) -> Bool {
           some(shown) => any second in 0..opened.size {
             podium.is_lowest_valid(opened, second, except: first) and shown.shows(opened[second])
           }
-          none => every at in 0..opened.size {
-            at == first or opened[at].disqualification is not none
-          }
+          none => every at in 0..opened.size { at == first or not opened[at].stands() }
         }
     }
 }
@@ -98,7 +96,7 @@ fn Totals.add(edit self, id: Str, job: Job) {
 }
 
 spec fn has_winner(job: Job) -> Bool {
-  any bid in job.bids() { bid.disqualification is none }
+  any bid in job.bids() { bid.stands() }
 }
 
 spec fn is_our_win(job: Job) -> Bool { bids.our_outcome(job.bids()) is :won }

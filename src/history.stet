@@ -6,6 +6,7 @@ import time { Date }
 import ./bids { Bid }
 import ./job { Job }
 import ./money { Amount }
+import ./rulings
 
 // `rival` is the key of their name.
 pub data RivalPrice { rival: Str, price: Amount }
@@ -34,13 +35,13 @@ pub fn lesson_before(job: Job, day: Date) -> Lesson? {
 }
 
 pub fn standing_prices(bids: [Bid], day: Date) -> List<RivalPrice> {
-  // Every price is from a rival's bid whose disqualification, if it has one, was still to come.
+  // Every price is from a rival's bid whose last ruling before that day didn't disqualify it.
   claim every standing in result {
     any bid in bids {
       bid.price == standing.price
         and bid.bidder is :rival(name)
         and name.key == standing.rival
-        and not (bid.disqualification is some(notice) and notice.announced_on < day)
+        and not rulings.were_against(bid.rulings, day)
     }
   }
 
@@ -48,7 +49,7 @@ pub fn standing_prices(bids: [Bid], day: Date) -> List<RivalPrice> {
 }
 
 fn standing_price(bid: Bid, day: Date) -> RivalPrice? {
-  if bid.disqualification is some(notice) and notice.announced_on < day { return none }
+  if rulings.had_disqualified(bid.rulings, day) { return none }
   :rival(name) = bid.bidder else return none
   RivalPrice { rival: name.key, price: bid.price }
 }

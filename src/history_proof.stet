@@ -5,17 +5,13 @@ pub spec fn was_opened(job: Job, day: Date) -> Bool {
   job.opening is some(opening) and opening.opened_on < day
 }
 
-spec fn was_thrown_out(bid: Bid, day: Date) -> Bool {
-  bid.disqualification is some(notice) and notice.announced_on < day
-}
-
 // Two bids that had been thrown out are alike whatever their prices. Two that hadn't are alike
-// whatever happened to them later.
+// whatever happened to them before or later.
 spec fn bids_were_alike(a: Bid, b: Bid, day: Date) -> Bool {
-  if was_thrown_out(a, day) {
-    was_thrown_out(b, day)
+  if rulings.were_against(a.rulings, day) {
+    rulings.were_against(b.rulings, day)
   } else {
-    not was_thrown_out(b, day) and a.bidder == b.bidder and a.price == b.price
+    not rulings.were_against(b.rulings, day) and a.bidder == b.bidder and a.price == b.price
   }
 }
 

@@ -1,10 +1,11 @@
 // A job that was put out to tender.
 import error
 import time { Date }
-import ./bids { Bid, Bidder, Disqualification }
+import ./bids { Bid, Bidder }
 import ./history
 import ./money { Amount }
 import ./names { Name }
+import ./rulings { Ruling }
 
 // What the firm knows about a job before it bids.
 pub data Tender {
@@ -18,28 +19,27 @@ pub data Tender {
 pub data Opening { opened_on: Date, bids: List<Bid> }
 
 pub fn Opening.is_dated_in_order(self) -> Bool {
-  @bids.all(bid => (bid.disqualification?.announced_on else @opened_on) >= @opened_on)
+  @bids.all(bid => bid.rulings.all(ruling => ruling.announced_on >= @opened_on))
 }
 
-// Whether two openings differ in nothing but their disqualifications.
+// Whether two openings differ in nothing but their rulings.
 fn has_same_prices(a: Opening, b: Opening) -> Bool {
   a.opened_on == b.opened_on and a.bids.size == b.bids.size and every at in 0..a.bids.size {
     a.bids[at].bidder == b.bids[at].bidder and a.bids[at].price == b.bids[at].price
   }
 }
 
-// Sets or clears the disqualification of a bid. Returns false if that bidder has no bid.
-fn Opening.set_disqualification(edit self, bidder: Bidder, notice: Disqualification?) -> Bool {
-  at = @bids.find_where(bid => bid.bidder.is_same(bidder)) else return false
-  if notice is some(given) and given.announced_on < @opened_on {
+fn Opening.place_of(self, bidder: Bidder) -> Size? {
+  @bids.find_where(bid => bid.bidder.is_same(bidder))
+}
+
+fn Opening.check_was_open(self, ruling: Ruling) {
+  if ruling.announced_on < @opened_on {
     fail error.conflict(
-      "a bid can't be disqualified before it's opened",
+      "a bid can't be ruled on before it's opened",
       code: "disqualified_before_opened",
     )
   }
-
-  @bids[at].disqualification = notice
-  true
 }
 
 // Bids are never opened before they're due, so a job's own result is never public in time to advise
@@ -62,10 +62,10 @@ pub fn Job.correct_tender(edit self, take tender: Tender) {
 }
 
 // Records the opening, or corrects the one that was recorded. A correction keeps every
-// disqualification. If it could drop one, mending a rival's spelling would make their bid valid.
+// ruling. If it could drop one, mending a rival's spelling would make their bid valid.
 pub fn Job.open(edit self, take opening: Opening, today: Date) {
   proved require bids.are_by_different_bidders(opening.bids)
-  proved require every bid in opening.bids { bid.disqualification is none }
+  proved require every bid in opening.bids { bid.rulings.is_empty() }
 
   claim @tender == old @tender
   claim if fails { self == old self }
@@ -75,18 +75,18 @@ pub fn Job.open(edit self, take opening: Opening, today: Date) {
 
   claim if succeeds { @opening is some(saved) and saved.is_dated_in_order() }
 
-  // Each disqualification is kept, and none is made up.
+  // Each ruling is kept, and none is made up.
   claim if succeeds and bids.are_by_different_bidders((old self).bids()) {
-    bids.has_disqualifications_of(@bids(), (old self).bids())
+    bids.has_rulings_of(@bids(), (old self).bids())
   }
 
-  claim if succeeds { bids.has_disqualifications_of((old self).bids(), @bids()) }
+  claim if succeeds { bids.has_rulings_of((old self).bids(), @bids()) }
 
   // A correction is refused only for a reason that NOTES.md gives.
   claim succeeds
     == (@tender.bids_due <= (old opening).opened_on <= today and every bid in (old self).bids() {
-      if bid.disqualification is some(notice) {
-        notice.announced_on >= (old opening).opened_on
+      if not bid.rulings.is_empty() {
+        every ruling in bid.rulings { ruling.announced_on >= (old opening).opened_on }
           and any posted in (old opening).bids { posted.bidder.is_same(bid.bidder) }
       }
     })
@@ -95,90 +95,91 @@ pub fn Job.open(edit self, take opening: Opening, today: Date) {
   check_opened_when_due(@tender, opening)
   if @opening is some(earlier) {
     for done, bid in earlier.bids {
-      // The new bids have just the disqualifications of the earlier ones that have been seen so
-      // far.
-      invariant bids.has_disqualifications_of(earlier.bids[..done], opening.bids)
+      // The new bids have just the rulings of the earlier ones that have been seen so far.
+      invariant bids.has_rulings_of(earlier.bids[..done], opening.bids)
       invariant if bids.are_by_different_bidders(earlier.bids) {
-        bids.has_disqualifications_of(opening.bids, earlier.bids[..done])
+        bids.has_rulings_of(opening.bids, earlier.bids[..done])
       }
 
-      if bid.is_valid() { continue }
-      if not opening.set_disqualification(bid.bidder, bid.disqualification) {
-        fail error.conflict("that leaves out a disqualified bid", code: "drops_disqualification")
-      }
+      first = bid.rulings.first() else continue
+      at = opening.place_of(bid.bidder) else fail error.conflict(
+        "that leaves out a bid that was disqualified",
+        code: "drops_disqualification",
+      )
+
+      opening.check_was_open(first)
+      opening.bids[at].rulings = bid.rulings
     }
   }
 
   @opening = opening
 }
 
-pub fn Job.disqualify(edit self, bidder: Bidder, notice: Disqualification, today: Date) {
+pub fn Job.add_ruling(edit self, bidder: Bidder, ruling: Ruling, today: Date) {
   claim succeeds
     == ((old @opening) is some(opening)
-      and opening.opened_on <= notice.announced_on <= today
+      and opening.opened_on <= ruling.announced_on <= today
       and any bid in opening.bids { bid.bidder.is_same(bidder) })
-  claim if succeeds {
-    sets_notice(old self, self, bidder, (old self).merged(bidder, notice))
+  claim if succeeds { changes_only_one_ruling(old self, self) }
+  claim if succeeds and bids.are_by_different_bidders((old self).bids()) {
+    every at, bid in (old self).bids() {
+      if bid.bidder.is_same(bidder) {
+        rulings.is_added(bid.rulings, ruling, @bids()[at].rulings)
+      } else {
+        @bids()[at] == bid
+      }
+    }
   }
-
-  claim if succeeds { changes_only_one_notice(old self, self) }
 
   // News never changes what had been public before it, which is all that a trial learns from.
   claim every day: Date {
-    if day <= notice.announced_on { history.were_alike(old self, self, day) }
+    if day <= ruling.announced_on { history.were_alike(old self, self, day) }
   }
 
-  check_has_happened(notice.announced_on, today)
-  @set_disqualification(bidder, @merged(bidder, notice))
+  check_has_happened(ruling.announced_on, today)
+  var opening = @opened()
+  at = opening.place_of(bidder) else fail no_such_bid()
+  opening.check_was_open(ruling)
+  opening.bids[at].rulings = rulings.with_added(opening.bids[at].rulings, ruling)
+  @opening = opening
 }
 
-// A second notice brings a new reason, but the news has been public since the earlier of the two.
-fn Job.merged(self, bidder: Bidder, notice: Disqualification) -> Disqualification {
-  first =
-    @bids().first_where(bid => bid.bidder.is_same(bidder))?.disqualification else return notice
-  Disqualification { ..notice, announced_on: min(first.announced_on, notice.announced_on) }
-}
-
-pub fn Job.reinstate(edit self, bidder: Bidder) {
+// Takes back a clerk's mistake, as if that ruling had never been announced.
+pub fn Job.delete_ruling(edit self, bidder: Bidder) {
   claim succeeds == any bid in (old self).bids() { bid.bidder.is_same(bidder) }
-  claim if succeeds { sets_notice(old self, self, bidder, none) }
-  claim if succeeds { changes_only_one_notice(old self, self) }
+  claim if succeeds { changes_only_one_ruling(old self, self) }
+  claim if succeeds and bids.are_by_different_bidders((old self).bids()) {
+    every at, bid in (old self).bids() {
+      if bid.bidder.is_same(bidder) and bid.rulings.size > 0 {
+        @bids()[at].rulings == bid.rulings[..bid.rulings.size - 1]
+      } else {
+        @bids()[at] == bid
+      }
+    }
+  }
 
-  @set_disqualification(bidder, none)
+  var opening = @opened()
+  at = opening.place_of(bidder) else fail no_such_bid()
+  opening.bids[at].rulings = rulings.without_latest(opening.bids[at].rulings)
+  @opening = opening
 }
 
-// This is how a disqualification is deleted or reworded on purpose.
-pub fn changes_only_one_notice(was: Job, now: Job) -> Bool {
+// This is how a ruling is added, deleted or reworded on purpose.
+pub fn changes_only_one_ruling(was: Job, now: Job) -> Bool {
   (earlier, later) = (was.opening else return false, now.opening else return false)
   was.tender == now.tender
     and has_same_prices(earlier, later)
     and any changed in 0..later.bids.size {
-      every at in 0..later.bids.size { at == changed or earlier.bids[at] == later.bids[at] }
+      rulings.differ_only_in_latest(earlier.bids[changed].rulings, later.bids[changed].rulings)
+        and every at in 0..later.bids.size { at == changed or earlier.bids[at] == later.bids[at] }
     }
 }
 
-// That bidder's bid has the notice, and every other bid has what it had.
-spec fn sets_notice(was: Job, now: Job, bidder: Bidder, notice: Disqualification?) -> Bool {
-  was.opening is some(earlier)
-    and now.opening is some(later)
-    and has_same_prices(earlier, later)
-    and if bids.are_by_different_bidders(earlier.bids) {
-      every at, bid in earlier.bids {
-        later.bids[at].disqualification
-          == if bid.bidder.is_same(bidder) { notice } else { bid.disqualification }
-      }
-    }
+fn Job.opened(self) -> Opening {
+  @opening else fail error.conflict("the bids haven't been opened", code: "not_opened")
 }
 
-fn Job.set_disqualification(edit self, bidder: Bidder, notice: Disqualification?) {
-  var opening =
-    @opening else fail error.conflict("the bids haven't been opened", code: "not_opened")
-  if not opening.set_disqualification(bidder, notice) {
-    fail error.not_found("there's no such bid")
-  }
-
-  @opening = opening
-}
+fn no_such_bid() -> error.Error { error.not_found("there's no such bid") }
 
 fn check_has_happened(day: Date, today: Date) {
   error.check(day <= today, "that date hasn't come yet", code: "not_public_yet")

@@ -4,6 +4,7 @@ import time { Date }
 import ./bids { Bid }
 import ./job { Job, Opening }
 import ./money { Amount }
+import ./rulings { Ruling }
 
 pub data JobReply {
   id: Text,
@@ -54,14 +55,29 @@ fn OpeningReply.new(opening: Opening) -> OpeningReply {
 
 pub data DisqualificationReply is Json { announced_on: Date, reason: Text }
 
-// The firm's own bid has no `rival`, and a valid one has no `disqualification`.
-pub data BidReply is Json { rival: Text?, price: Amount, disqualification: DisqualificationReply? }
+// The firm's own bid has no `rival`, and a valid one has no `disqualification`. `rulings` is left
+// out if there are none.
+pub data BidReply is Json {
+  rival: Text?,
+  price: Amount,
+  disqualification: DisqualificationReply?,
+  rulings: List<Ruling>?,
+}
 
 pub spec fn BidReply.shows(self, bid: Bid) -> Bool {
   @price == bid.price
     and (if bid.bidder is :rival(name) { @rival == name.text } else { @rival is none })
-    and @disqualification?.announced_on == bid.disqualification?.announced_on
-    and @disqualification?.reason == bid.disqualification?.reason
+    and (if @rulings is some(shown) {
+      shown.size > 0 and shown == bid.rulings
+    } else {
+      bid.rulings.size == 0
+    })
+    and if bid.stands() {
+      @disqualification is none
+    } else {
+      @disqualification?.announced_on == bid.rulings.last()?.announced_on
+        and @disqualification?.reason == bid.rulings.last()?.reason
+    }
 }
 
 pub fn BidReply.new(bid: Bid) -> BidReply {
@@ -70,9 +86,10 @@ pub fn BidReply.new(bid: Bid) -> BidReply {
   BidReply {
     rival: bid.bidder.rival_name(),
     price: bid.price,
-    disqualification: bid.disqualification.map(notice => DisqualificationReply {
+    disqualification: bid.disqualification().map(notice => DisqualificationReply {
       announced_on: notice.announced_on,
       reason: notice.reason,
     }),
+    rulings: if bid.rulings.is_empty() { none } else { bid.rulings },
   }
 }

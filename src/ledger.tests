@@ -7,8 +7,24 @@ pub type Cash = Decimal(2)
 
 pub data Notice is Json { announced_on: Date, reason: Text }
 
+pub data Ruling is Json { kind: Text, announced_on: Date, reason: Text }
+
 // The firm's own offer has no `rival`.
-pub data Offer is Json { rival: Text?, price: Cash, disqualification: Notice? = none }
+pub data Offer is Json {
+  rival: Text?,
+  price: Cash,
+  disqualification: Notice? = none,
+  rulings: List<Ruling>? = none,
+}
+
+pub fn Offer.history(self) -> List<Ruling> { @rulings else [] }
+
+fn Offer.set_history(edit self, history: [Ruling]) {
+  (@disqualification, @rulings) = (none, none)
+  Ruling { kind, announced_on, reason } = history.last() else return
+  @rulings = copy history
+  if kind == "disqualified" { @disqualification = Notice { announced_on, reason } }
+}
 
 pub fn Offer.is_by(self, rival: Text?) -> Bool {
   @rival.map(name => name.lower_ascii()) == rival.map(name => name.lower_ascii())
@@ -51,7 +67,7 @@ pub fn Entry.open(edit self, day: Date, take offers: List<Offer>, today: Date) -
     at = offers.find_where(offer => offer.is_by(earlier.rival))
       else return "409 drops_disqualification"
     if notice.announced_on < day { return "409 disqualified_before_opened" }
-    offers[at].disqualification = notice
+    offers[at].set_history(earlier.history())
   }
 
   @opened_on = day
@@ -67,11 +83,15 @@ pub fn Entry.set_notice(edit self, rival: Text?, notice: Notice?, today: Date) -
     return "409 disqualified_before_opened"
   }
 
-  @offers[at].disqualification = notice.map(given => {
-    dates = [given.announced_on, @offers[at].disqualification?.announced_on else given.announced_on]
-    Notice { announced_on: dates.sorted()[0], reason: given.reason }
-  })
+  given = notice else {
+    @offers[at].set_history([])
+    return none
+  }
 
+  dates = [given.announced_on] + @offers[at].history().map(ruling => ruling.announced_on)
+  @offers[at].set_history([
+    Ruling { kind: "disqualified", announced_on: dates.sorted()[0], reason: given.reason },
+  ])
   none
 }
 

@@ -12,9 +12,9 @@ import ./reports { Point, Record }
 
 with scenarios
 
-fn with_server(scene: fn()) {
-  scenarios.run(main, settings: ["DIRECTOR_NAME=dora", "DIRECTOR_PASSWORD=dora password"], scene)
-}
+const first_director = ["DIRECTOR_NAME=dora", "DIRECTOR_PASSWORD=dora password"]
+
+fn with_server(scene: fn()) { scenarios.run(main, settings: first_director, scene) }
 
 fn log_in(name: Str) -> TestClient {
   as_user(name)
@@ -582,6 +582,8 @@ test "a second notice gives a disqualification its reason, and the earlier date"
     later = disqualify(dora, job, "Acme", "2026-04-20", "late")
     expect tried_markups(dora) == "11.50 11.50 11.50 11.50"
     expect later.json_at(notice) == `{"announced_on":"2026-03-09","reason":"late"}`
+    expect later.json_at("opening.rival_bids.0.rulings")
+      == `[{"kind":"disqualified","announced_on":"2026-03-09","reason":"late"}]`
 
     earlier = disqualify(dora, job, "Acme", "2026-03-05", "unsigned")
     expect earlier.json_at(notice) == `{"announced_on":"2026-03-05","reason":"unsigned"}`
@@ -605,6 +607,33 @@ test "news never changes the advice in the trial of a job that was due by then" 
       expect disqualify(dora, job, bidder, day).status() == 200
       expect dora.get(trials).body == before.body
     }
+  })
+}
+
+// The first release saved this folder. It has these jobs, each of `roads` unless it says otherwise:
+// - "T-1". O'Neil bid 104,000 and was disqualified, and O<U+2019>Neil bid 112,000.
+// - "T<U+2013>1", of ro<U+00AD>ads, which expected both spellings and Birch. O<U+2019>Neil bid.
+// - "<U+200B>", of <U+FEFF>, which expected <U+00AD>. They bid, and the firm was disqualified.
+// - "T<U+2013>2", which hasn't been opened.
+const first_release = embed "../test/first_release/"
+
+fn with_old_data(scene: fn()) {
+  scenarios.run(main, autostart: false, settings: first_director, () => {
+    for (name, bytes) in first_release { scenarios.write_file("data/{name}", bytes) }
+    scene()
+  })
+}
+
+test "a disqualification that the first release saved is its bid's one ruling" {
+  with_old_data(() => {
+    start([])
+    jobs = log_in("dora").get("/jobs")
+    expect jobs.json_at("jobs.3.opening.price_to_beat") == "112000.00"
+    expect jobs.json_at("jobs.3.opening.rival_bids.0.rulings")
+      == `[{"kind":"disqualified","announced_on":"2026-03-09","reason":"no bond"}]`
+    expect jobs.json_at("jobs.1.opening.our_bid.rulings")
+      == `[{"kind":"disqualified","announced_on":"2026-05-05","reason":"late"}]`
+    expect jobs.json_at("jobs.2.opening.our_bid") == `{"price":106000.00}`
   })
 }
 

@@ -8,7 +8,7 @@ pub data Podium { winner: Size, runner_up: Size?, gap: Money? }
 // Returns none if no bid was valid. Of bids that tie, the one that's listed first is placed first.
 pub fn podium_of(bids: [Bid]) -> Podium? {
   claim never panics
-  claim (result is none) == every bid in bids { bid.disqualification is not none }
+  claim (result is none) == every bid in bids { not bid.stands() }
 
   // The winner's bid is valid, and no valid bid is lower.
   claim if result is some(podium) { is_lowest_valid(bids, podium.winner, except: none) }
@@ -22,8 +22,7 @@ pub fn podium_of(bids: [Bid]) -> Podium? {
   }
 
   claim if result is some(podium) and podium.runner_up is none {
-    podium.gap is none
-      and every at in 0..bids.size { at == podium.winner or bids[at].disqualification is not none }
+    podium.gap is none and every at in 0..bids.size { at == podium.winner or not bids[at].stands() }
   }
 
   winner = try lowest_valid(bids, except: none)
@@ -38,11 +37,9 @@ pub fn podium_of(bids: [Bid]) -> Podium? {
 pub spec fn is_lowest_valid(bids: [Bid], place: Int, except: Size?) -> Bool {
   0 <= place < bids.size
     and except != some(place)
-    and bids[place].disqualification is none
+    and bids[place].stands()
     and every at in 0..bids.size {
-      except == some(at)
-        or bids[at].disqualification is not none
-        or bids[place].price <= bids[at].price
+      except == some(at) or not bids[at].stands() or bids[place].price <= bids[at].price
     }
 }
 

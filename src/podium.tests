@@ -1,16 +1,16 @@
 import time
-import ./bids { Disqualification }
 import ./money { Amount }
 import ./names { Name }
+import ./rulings { Ruling }
 
 type FewPrices = Amount where it <= 0.04  // so that bids often tie
 
 test "the gap is the difference of the two lowest valid prices" (offers: List<(FewPrices, Bool)>) {
-  notice = Disqualification { announced_on: time.date(Moment.epoch()), reason: "late" }
+  notice = Ruling { kind: :disqualified, announced_on: time.date(Moment.epoch()), reason: "late" }
   opened = offers.map(((price, is_valid)) => Bid {
     bidder: :rival(Name("Acme")),
     price,
-    disqualification: if is_valid { none } else { notice },
+    rulings: if is_valid { [] } else { [notice] },
   })
 
   cents = offers.filter(offer => offer.1).map(offer => offer.0.units).sorted()

@@ -5,13 +5,14 @@ import time { Date }
 import server/http { Created, Reply, Request, Response, SignedIn, WithSlashes }
 import server/verbs { Verbs }
 import ./access { Recorder }
-import ./bids { Bid, Bidder, Disqualification }
+import ./bids { Bid, Bidder }
 import ./calendar
 import ./job { Job, Opening, Tender }
 import ./job_reply { JobReply }
 import ./listing { Filter, Paging, Selection }
 import ./money { Amount }
 import ./names { Label, Name }
+import ./rulings { Kind, Ruling }
 import ./state { database, State }
 
 pub fn add_routes(edit router: http.Router<Text>) {
@@ -22,9 +23,9 @@ pub fn add_routes(edit router: http.Router<Text>) {
   router.write("DELETE /jobs/:id", delete_job)
   router.write("PUT /jobs/:id/opening", record_opening)
   router.write("PUT /jobs/:id/disqualifications/ours", disqualify_us)
-  router.write("DELETE /jobs/:id/disqualifications/ours", reinstate_us)
+  router.write("DELETE /jobs/:id/disqualifications/ours", delete_our_disqualification)
   router.write("PUT /jobs/:id/disqualifications/rivals/:rival*", disqualify_rival)
-  router.write("DELETE /jobs/:id/disqualifications/rivals/:rival*", reinstate_rival)
+  router.write("DELETE /jobs/:id/disqualifications/rivals/:rival*", delete_rivals_disqualification)
 }
 
 data PostedTender is Json {
@@ -91,7 +92,7 @@ data PostedOpening is Json { opened_on: Date, our_price: Amount? = none, rival_b
 fn PostedOpening.to_opening(self) -> Opening {
   claim if succeeds { bids.are_by_different_bidders(result.bids) }
   claim if succeeds {
-    every bid in result.bids { bid.disqualification is none }
+    every bid in result.bids { bid.rulings.is_empty() }
   }
 
   var opened = List<Bid>()
@@ -121,13 +122,13 @@ fn record_opening(
 type Reason = Text where 1 <= it.size <= 1_000
 data PostedNotice is Json { announced_on: Date, reason: Reason }
 
-fn PostedNotice.to_disqualification(self) -> Disqualification {
-  Disqualification { announced_on: @announced_on, reason: @reason }
+fn PostedNotice.to_ruling(self, kind: Kind) -> Ruling {
+  Ruling { kind, announced_on: @announced_on, reason: @reason }
 }
 
 fn disqualify_us(recorder: Recorder, request: Request, id: Str, posted: PostedNotice) -> Response {
-  notice = posted.to_disqualification()
-  change_job(recorder, request, id, (job, today) => job.disqualify(:us, notice, today))
+  ruling = posted.to_ruling(:disqualified)
+  change_job(recorder, request, id, (job, today) => job.add_ruling(:us, ruling, today))
 }
 
 fn disqualify_rival(
@@ -137,16 +138,21 @@ fn disqualify_rival(
   rival: WithSlashes,
   posted: PostedNotice,
 ) -> Response {
-  (bidder, notice) = (Bidder.rival(Name(rival.text)), posted.to_disqualification())
-  change_job(recorder, request, id, (job, today) => job.disqualify(bidder, notice, today))
+  (bidder, ruling) = (Bidder.rival(Name(rival.text)), posted.to_ruling(:disqualified))
+  change_job(recorder, request, id, (job, today) => job.add_ruling(bidder, ruling, today))
 }
 
-fn reinstate_us(recorder: Recorder, request: Request, id: Str) -> Response {
-  change_job(recorder, request, id, (job, _) => job.reinstate(:us))
+fn delete_our_disqualification(recorder: Recorder, request: Request, id: Str) -> Response {
+  change_job(recorder, request, id, (job, _) => job.delete_ruling(:us))
 }
 
-fn reinstate_rival(recorder: Recorder, request: Request, id: Str, rival: WithSlashes) -> Response {
-  change_job(recorder, request, id, (job, _) => job.reinstate(:rival(Name(rival.text))))
+fn delete_rivals_disqualification(
+  recorder: Recorder,
+  request: Request,
+  id: Str,
+  rival: WithSlashes,
+) -> Response {
+  change_job(recorder, request, id, (job, _) => job.delete_ruling(:rival(Name(rival.text))))
 }
 
 // Edits a job in one change, and replies with the whole of it. `change` is also given today's date.

@@ -46,7 +46,7 @@ spec fn is_heading_of(job_type: Text, last_opened_on: Date, jobs: [Job]) -> Bool
 }
 
 spec fn disqualified_count(rival: Name, jobs: [Job]) -> Int {
-  jobs.count(job => bid_of(rival, job)?.disqualification is not none)
+  jobs.count(job => bid_of(rival, job) is some(bid) and not bid.stands())
 }
 
 spec fn valid_ratios(rival: Name, jobs: [Job], today: Date) -> [(Ratio, Weight)] {
@@ -56,7 +56,7 @@ spec fn valid_ratios(rival: Name, jobs: [Job], today: Date) -> [(Ratio, Weight)]
 spec fn valid_ratio(rival: Name, job: Job, today: Date) -> (Ratio, Weight)? {
   opening = job.opening else return none
   bid = bid_of(rival, job) else return none
-  if bid.disqualification is not none { return none }
+  if not bid.stands() { return none }
   (ratio_of(bid.price, job.tender.estimate), weights.faded_since(opening.opened_on, today))
 }
 

@@ -1,9 +1,10 @@
 // Helpers that build jobs for tests. Days are counted from 1970.
 import time { Date }
-import ./bids { Bid, Disqualification }
+import ./bids { Bid }
 import ./job { Job, Opening, Tender }
 import ./money { Amount }
 import ./names { Name }
+import ./rulings { Ruling }
 
 pub fn day(number: Int) -> Date { Date.from_day_number(number) }
 
@@ -12,10 +13,11 @@ pub fn bid(bidder: Str, price: Amount, disqualified_on: Int? = none) -> Bid {
   Bid {
     bidder: if bidder == "us" { :us } else { :rival(Name(bidder)) },
     price,
-    disqualification: disqualified_on.map(on => Disqualification {
-      announced_on: day(on),
-      reason: "late",
-    }),
+    rulings: if disqualified_on is some(on) {
+      [Ruling { kind: :disqualified, announced_on: day(on), reason: "late" }]
+    } else {
+      []
+    },
   }
 }
 

@@ -102,15 +102,15 @@ pub State is saved_state.Stored {
     kept_dated_in_order = tx.keeps_rule("no bid is disqualified before it's opened", dated_in_order)
     proved require kept_dated_in_order
 
-    keeps_notices = jobs.all_changes(before.jobs, (_, was, now) => {
+    keeps_rulings = jobs.all_changes(before.jobs, (_, was, now) => {
       (earlier, later) = (was else return true, now else return true)
-      bids.has_disqualifications_of(later.bids(), earlier.bids())
-        or job.changes_only_one_notice(earlier, later)
+      bids.has_rulings_of(later.bids(), earlier.bids())
+        or job.changes_only_one_ruling(earlier, later)
         or not has_one_bid_each(earlier.opening)
     })
 
-    kept_notices = tx.keeps_rule("a correction keeps its disqualifications", keeps_notices)
-    proved require kept_notices
+    kept_rulings = tx.keeps_rule("a correction keeps its rulings", keeps_rulings)
+    proved require kept_rulings
 
     tx.guard_rule(
       "there are at most 20,000 jobs",

@@ -62,7 +62,7 @@ test "no bid is disqualified before it's opened" {
     == "no bid is disqualified before it's opened"
 }
 
-test "a correction keeps its disqualifications" {
+test "a correction keeps its rulings" {
   (acme, birch) = (bid("Acme", 1, disqualified_on: 6), bid("Birch", 2, disqualified_on: 7))
   was = opened_job(5, [acme, birch])
   expect rule_broken_by(was, opened_job(4, [birch, bid("ACME", 3, disqualified_on: 6)])) is none
@@ -78,6 +78,6 @@ test "a correction keeps its disqualifications" {
     opened_job(5, [bid("Acme", 1), birch], estimate: 101),
     Job { tender: was.tender },
   ] {
-    expect rule_broken_by(was, spoiled) == "a correction keeps its disqualifications"
+    expect rule_broken_by(was, spoiled) == "a correction keeps its rulings"
   }
 }

@@ -22,7 +22,7 @@ pub proof fn later_results_are_ignored(tender: Tender, jobs: [Job], at: Int, mar
   history.unopened_job_teaches_nothing(jobs, at, tender.bids_due)
 }
 
-// Nor does a later disqualification change the advice, or the price of a bid that had already been
+// Nor does a later ruling change the advice, or the price of a bid that had already been
 // disqualified.
 pub proof fn only_public_facts_count(tender: Tender, a: [Job], b: [Job], markups: [Markup]) {
   require a.size == b.size
@@ -102,7 +102,7 @@ spec fn Attempt.has_right_profit(self, estimate: Amount) -> Bool {
   @price is some(price) and @profit.units == price.units - estimate.units
 }
 
-// The advice is judged by all that's known now, including disqualifications that came later.
+// The advice is judged by all that's known now, including rulings that came later.
 pub fn run(tender: Tender, opening: Opening, jobs: [Job], markups: [Markup]) -> Trial {
   claim result.best == advice_at_the_time(tender, jobs, markups).best
   claim result.is_of(tender, opening, jobs, markups)

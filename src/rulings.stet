@@ -1,0 +1,63 @@
+// The buyer's rulings on one bid. Each keeps its own date, so that a trial can tell how the bid
+// stood on an earlier day.
+import time { Date }
+
+pub type Kind = disqualified | reinstated
+
+pub data Ruling { kind: Kind, announced_on: Date, reason: Text }
+
+// Oldest first.
+pub type Rulings = List<Ruling> where are_in_turn(it)
+
+// The first disqualifies the bid. Each of the others overturns the one before, and isn't older.
+fn are_in_turn(rulings: [Ruling]) -> Bool {
+  (rulings.is_empty() or rulings[0].kind is :disqualified) and every at in 1..rulings.size {
+    rulings[at].kind != rulings[at - 1].kind
+      and rulings[at].announced_on >= rulings[at - 1].announced_on
+  }
+}
+
+// Whether the last ruling that was announced before `day` disqualified the bid.
+pub spec fn were_against(rulings: [Ruling], day: Date) -> Bool {
+  any at in 0..rulings.size {
+    rulings[at].kind is :disqualified
+      and rulings[at].announced_on < day
+      and every later in at + 1..rulings.size { rulings[later].announced_on >= day }
+  }
+}
+
+pub fn had_disqualified(rulings: [Ruling], day: Date) -> Bool {
+  claim result == were_against(rulings, day)
+
+  rulings.last_where(ruling => ruling.announced_on < day)?.kind == :disqualified
+}
+
+// A ruling of the same kind as the latest takes its place. Any other comes after it.
+pub spec fn is_added(was: [Ruling], ruling: Ruling, now: [Ruling]) -> Bool {
+  if was.last() is some(latest) and latest.kind == ruling.kind {
+    announced_on = min(latest.announced_on, ruling.announced_on)
+    now == was[..was.size - 1] + [Ruling { ..ruling, announced_on }]
+  } else {
+    now == was + [ruling]
+  }
+}
+
+pub fn with_added(rulings: Rulings, take ruling: Ruling) -> Rulings {
+  claim if succeeds { is_added(rulings, old ruling, result) }
+
+  var kept: List<Ruling> = copy rulings
+  if rulings.last() is some(latest) and latest.kind == ruling.kind {
+    // This is a second notice, so the news has been public since the earlier of the two.
+    ruling.announced_on = min(latest.announced_on, ruling.announced_on)
+    kept.pop()
+  }
+
+  kept + [ruling]
+}
+
+pub fn without_latest(rulings: Rulings) -> Rulings { copy rulings[..max(rulings.size - 1, 0)] }
+
+// Whether the two are the same, but for one that's added, deleted or replaced at the end.
+pub fn differ_only_in_latest(a: [Ruling], b: [Ruling]) -> Bool {
+  (a.size - b.size).abs() <= 1 and every at in 0..max(a.size, b.size) - 1 { a[at] == b[at] }
+}
