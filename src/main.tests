@@ -209,6 +209,15 @@ test "prices are refused if they can't be public yet, or a rival has two" {
   })
 }
 
+// `route` is "disqualifications" or "reinstatements".
+fn ruling_path(job: Str, route: Str, bidder: Str) -> Text {
+  "{job}/{route}/{if bidder == "us" { "ours" } else { "rivals/{bidder.percent_encode()}" }}"
+}
+
+fn notice_body(announced_on: Str, reason: Str) -> Text {
+  json.object().put("announced_on", announced_on).put("reason", reason).finish()
+}
+
 fn disqualify(
   clerk: TestClient,
   job: Str,
@@ -216,9 +225,11 @@ fn disqualify(
   announced_on: Str,
   reason: Str = "no bond",
 ) -> Reply {
-  whose = if bidder == "us" { "ours" } else { "rivals/{bidder.percent_encode()}" }
-  notice = json.object().put("announced_on", announced_on).put("reason", reason).finish()
-  clerk.put("{job}/disqualifications/{whose}", notice)
+  clerk.put(ruling_path(job, "disqualifications", bidder), notice_body(announced_on, reason))
+}
+
+fn reinstate(clerk: TestClient, job: Str, bidder: Str, announced_on: Str) -> Reply {
+  clerk.put(ruling_path(job, "reinstatements", bidder), notice_body(announced_on, "appeal"))
 }
 
 // Posts a job whose bids were due and opened on the same day, and returns its path.
@@ -587,6 +598,53 @@ test "a second notice gives a disqualification its reason, and the earlier date"
 
     earlier = disqualify(dora, job, "Acme", "2026-03-05", "unsigned")
     expect earlier.json_at(notice) == `{"announced_on":"2026-03-05","reason":"unsigned"}`
+  })
+}
+
+// What job A and the reports say once Acme has won its appeal on 4 May.
+fn expect_acme_is_back(reader: TestClient, job: Str) {
+  expect tried_markups(reader) == "11.50 11.50 3.50 3.50"
+  shown = reader.get(job)
+  expect shown.json_at("opening.price_to_beat") == "104000.00"
+  expect shown.json_at("opening.rival_bids.0")
+    == `{"rival":"Acme","price":104000.00,"rulings":[`
+      + `{"kind":"disqualified","announced_on":"2026-03-09","reason":"no bond"},`
+      + `{"kind":"reinstated","announced_on":"2026-05-04","reason":"appeal"}]}`
+  expect podium_of_a(reader) == "Acme, then us by 2000.00"
+
+  record = reader.get("/rivals/Acme")
+  expect record.int_at("records.0.valid_bids") == 1
+  expect record.int_at("records.0.disqualified_bids") == 0
+}
+
+// Who the gaps report says won job A, and who came second.
+fn podium_of_a(reader: TestClient) -> Text {
+  row = json.decode<reports.GapRow>(reader.get("/gaps").json_at("gaps.0"))
+  winner = row.winner.rival else "us"
+  (second, gap) = (row.runner_up else return "{winner} alone", row.gap else panic("there are two"))
+  "{winner}, then {second.rival else "us"} by {gap}"
+}
+
+test "an appeal changes only the trials of jobs that were due after it" {
+  with_server(() => {
+    dora = log_in("dora")
+    job = add_dispute(dora)
+    expect reinstate(dora, job, "Acme", "2026-05-04").status() == 200
+    expect_acme_is_back(dora, job)
+
+    kill()
+    start([])
+    expect_acme_is_back(dora, job)
+
+    path = "{job}/opening"
+    expect dora.put(path, opening("2026-03-02", disputed_prices)).status() == 200
+    without_acme = opening("2026-03-02", [("us", "106000"), ("Birch", "112000")])
+    expect_refusal(dora.put(path, without_acme), "409 drops_disqualification")
+    expect_refusal(
+      dora.put(path, opening("2026-03-10", disputed_prices)),
+      "409 disqualified_before_opened",
+    )
+    expect_acme_is_back(dora, job)
   })
 }
 
