@@ -52,7 +52,7 @@ pub fn Entry.price_to_beat(self) -> Cash? {
   @ranking().filter(offer => offer.rival is not none).map(offer => offer.price).first()
 }
 
-// Each of the next three changes a job, or else returns the status and code of the refusal.
+// Each of the next four changes a job, or else returns the status and code of the refusal.
 pub fn Entry.correct(edit self, details: Details) -> Text? {
   if @opened_on is some(day) and day < details.bids_due { return "409 opened_before_due" }
   @details = details
@@ -63,10 +63,13 @@ pub fn Entry.open(edit self, day: Date, take offers: List<Offer>, today: Date) -
   if day > today { return "400 not_public_yet" }
   if day < @details.bids_due { return "409 opened_before_due" }
   for earlier in @offers {
-    notice = earlier.disqualification else continue
+    if earlier.rulings is none { continue }
     at = offers.find_where(offer => offer.is_by(earlier.rival))
       else return "409 drops_disqualification"
-    if notice.announced_on < day { return "409 disqualified_before_opened" }
+    if earlier.history().any(ruling => ruling.announced_on < day) {
+      return "409 disqualified_before_opened"
+    }
+
     offers[at].set_history(earlier.history())
   }
 
@@ -75,23 +78,38 @@ pub fn Entry.open(edit self, day: Date, take offers: List<Offer>, today: Date) -
   none
 }
 
-pub fn Entry.set_notice(edit self, rival: Text?, notice: Notice?, today: Date) -> Text? {
-  if notice is some(given) and given.announced_on > today { return "400 not_public_yet" }
+pub fn Entry.rule(edit self, rival: Text?, ruling: Ruling, today: Date) -> Text? {
+  if ruling.announced_on > today { return "400 not_public_yet" }
   opened_on = @opened_on else return "409 not_opened"
   at = @offers.find_where(offer => offer.is_by(rival)) else return "404 not_found"
-  if notice is some(given) and given.announced_on < opened_on {
-    return "409 disqualified_before_opened"
+  if ruling.announced_on < opened_on { return "409 disqualified_before_opened" }
+
+  var history = @offers[at].history()
+  if history.is_empty() and ruling.kind == "reinstated" { return "409 not_disqualified" }
+  if history.any(other => other.kind != ruling.kind and other.announced_on > ruling.announced_on) {
+    return "409 ruling_out_of_order"
   }
 
-  given = notice else {
-    @offers[at].set_history([])
-    return none
+  if history.last()?.kind == ruling.kind {
+    edit latest = history[history.size - 1]
+    latest.reason = ruling.reason
+    if ruling.announced_on < latest.announced_on { latest.announced_on = ruling.announced_on }
+  } else {
+    history.push(ruling)
   }
 
-  dates = [given.announced_on] + @offers[at].history().map(ruling => ruling.announced_on)
-  @offers[at].set_history([
-    Ruling { kind: "disqualified", announced_on: dates.sorted()[0], reason: given.reason },
-  ])
+  if history.size == 10 { return "409 too_many_rulings" }
+  @offers[at].set_history(history)
+  none
+}
+
+pub fn Entry.delete_ruling(edit self, rival: Text?, kind: Str) -> Text? {
+  if @opened_on is none { return "409 not_opened" }
+  at = @offers.find_where(offer => offer.is_by(rival)) else return "404 not_found"
+  history = @offers[at].history()
+  last = history.find_last_where(ruling => ruling.kind == kind) else return none
+  if last != history.size - 1 { return "409 not_latest_ruling" }
+  @offers[at].set_history(history[..last])
   none
 }
 

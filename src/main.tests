@@ -7,7 +7,7 @@ import server/access_test { Customer }
 import server/request_search
 import server/scenarios { Reply, TestClient, anonymous, as_user, kill, start, wait }
 import server/two_worlds
-import ./ledger { Cash, Details, Entry, Filter, Ledger, Notice, Offer }
+import ./ledger { Cash, Details, Entry, Filter, Ledger, Offer, Ruling }
 import ./reports { Point, Record }
 
 with scenarios
@@ -649,7 +649,7 @@ test "an appeal changes only the trials of jobs that were due after it" {
 }
 
 type DayOfApril = Int where 1 <= it <= 5
-data News { is_about_acme: Bool, day: DayOfApril }
+data News { is_about_acme: Bool, is_appeal: Bool, day: DayOfApril }
 type DrawnNews = List<News> where it.size <= 12
 
 test "news never changes the advice in the trial of a job that was due by then" (drawn: DrawnNews) {
@@ -662,7 +662,14 @@ test "news never changes the advice in the trial of a job that was due by then" 
       (bidder, day) = (if news.is_about_acme { "Acme" } else { "Birch" }, "2026-04-0{news.day}")
       trials = "/trials?from=2026-04-01&to={day}&step=5"
       before = dora.get(trials)
-      expect disqualify(dora, job, bidder, day).status() == 200
+      reply = if news.is_appeal {
+        reinstate(dora, job, bidder, day)
+      } else {
+        disqualify(dora, job, bidder, day)
+      }
+
+      expect reply.status() == 200
+        or reply.text_at("error") is "not_disqualified" | "ruling_out_of_order" | "too_many_rulings"
       expect dora.get(trials).body == before.body
     }
   })
@@ -862,6 +869,12 @@ test "a rival can be disqualified whatever kind of character is in their name" {
 // only a few values, so that steps often meet the same job, rival, price or day.
 type Firm = us | acme | birch | cedar
 type Trade = roads | schools
+
+table Verdict  | route: Str {
+  disqualified | "disqualifications"
+  reinstated   | "reinstatements"
+}
+
 type Pick = Int where 0 <= it <= 4
 
 const estimates: List<Cash> = [100_000, 249_999.99, 250_000, 1_234_567.89, 5_000_000]
@@ -877,8 +890,8 @@ type Step =
   | post(DrawnJob)
   | correct(job: Pick, details: DrawnJob)
   | open(job: Pick, delay: Pick, bids: Map<Firm, DrawnBid>)
-  | disqualify(job: Pick, firm: Firm, delay: Pick)
-  | reinstate(job: Pick, firm: Firm)
+  | rule(job: Pick, firm: Firm, verdict: Verdict, delay: Pick)
+  | delete_ruling(job: Pick, firm: Firm, verdict: Verdict)
   | delete(job: Pick)
   | next_day
   | crash
@@ -914,10 +927,6 @@ fn Move.offers(self, drawn: Map<Firm, DrawnBid>, estimate: Cash) -> List<Offer> 
   })
 
   offers.sorted_by(offer => offer.rival is not none)
-}
-
-fn notice_path(job: Entry, rival: Text?) -> Text {
-  "/jobs/{job.id}/disqualifications/{rival.map(name => "rivals/{name}") else "ours"}"
 }
 
 fn Ledger.has_other(self, id: Str, details: Details) -> Bool {
@@ -970,17 +979,16 @@ fn Ledger.take_step(edit self, clerk: TestClient, move: Move) {
 
       (job.open(day, offers, today), clerk.put("/jobs/{job.id}/opening", body))
     })
-    :disqualify(pick, firm, delay) => @change(pick, job => {
-      announced_on = later(job.opened_on else today, delays[delay])
-      (rival, notice) = (move.rival(firm), Notice { announced_on, reason: "reason {delay}" })
-      (
-        job.set_notice(rival, notice, today),
-        clerk.put(notice_path(job, rival), json.encode(notice)),
-      )
+    :rule(pick, firm, verdict, delay) => @change(pick, job => {
+      (announced_on, reason) = (later(job.opened_on else today, delays[delay]), "reason {delay}")
+      (rival, ruling) = (move.rival(firm), Ruling { kind: verdict.name, announced_on, reason })
+      path = ruling_path("/jobs/{job.id}", verdict.route, rival else "us")
+      (job.rule(rival, ruling, today), clerk.put(path, notice_body("{announced_on}", reason)))
     })
-    :reinstate(pick, firm) => @change(pick, job => {
+    :delete_ruling(pick, firm, verdict) => @change(pick, job => {
       rival = move.rival(firm)
-      (job.set_notice(rival, none, today), clerk.delete(notice_path(job, rival)))
+      path = ruling_path("/jobs/{job.id}", verdict.route, rival else "us")
+      (job.delete_ruling(rival, verdict.name), clerk.delete(path))
     })
     :delete(pick) => if not @jobs.is_empty() {
       expect clerk.delete("/jobs/{@jobs.remove(pick % @jobs.size).id}").status() == 204
@@ -1134,7 +1142,7 @@ fn first_moves() -> List<Move> {
     steps.push(:open(number, 0, bids))
   }
 
-  steps.append([:disqualify(1, :acme, 2), :disqualify(2, :us, 3)])
+  steps.append([:rule(1, :acme, :disqualified, 2), :rule(2, :us, :disqualified, 3)])
   steps.map(step => Move { step })
 }
 
@@ -1156,6 +1164,42 @@ test "the routes agree with a plain model after any changes" (
     edge = later(model.today, days_from_today[day])
     for filter in [Filter { job_type: trade.name }, Filter { from: edge }, Filter { to: edge }] {
       model.compare_lists(dora, filter)
+    }
+  })
+}
+
+// The steps above seldom meet on one bid, so these are all about one.
+type Turn = rule(Verdict, delay: Pick) | delete_ruling(Verdict) | correct(delay: Pick)
+type Turns = List<Turn> where it.size <= 16
+
+test "the routes agree with the model after any rulings on one bid" (firm: Firm, turns: Turns) {
+  set_time_limit(5m)
+  with_server(() => {
+    dora = log_in("dora")
+    var model = Ledger { today: Date { year: 2027, month: 3, day: 1 } }
+
+    // A job is opened on each of four days, and the first has the bids.
+    bids = Map.of(Firm.all, it => (it, DrawnBid { percent: Int(it) + 1, has_odd_cent: false }))
+    for number in 0..4 {
+      job = DrawnJob { reference: number, trade: :roads, estimate: 0, due: 3, expected: Set() }
+      for step in [
+        Step.post(job),
+        :open(number, 0, if number == 0 { bids } else { Map() }),
+        :next_day,
+      ] {
+        model.take_step(dora, Move { step })
+      }
+    }
+
+    for turn in [Turn.rule(:disqualified, 2)] + turns {
+      step: Step = match turn {
+        :rule(verdict, delay) => :rule(0, firm, verdict, delay)
+        :delete_ruling(verdict) => :delete_ruling(0, firm, verdict)
+        :correct(delay) => :open(0, delay, bids)
+      }
+
+      model.take_step(dora, Move { step })
+      model.compare_everything(dora)
     }
   })
 }

@@ -137,7 +137,8 @@ pub fn evidence(model: Ledger, asked: Details, day: Date) -> List<Seen> {
     var is_lowest = true
     for offer in job.offers.sorted_by(offer => offer.price) {
       rival = (offer.rival else continue).lower_ascii()
-      if offer.disqualification is some(notice) and notice.announced_on < day { continue }
+      known = offer.history().filter(ruling => ruling.announced_on < day)
+      if known.last()?.kind == "disqualified" { continue }
       seen.push(Seen {
         rival,
         price: offer.price,
