@@ -37,7 +37,8 @@ Money is a JSON number with at most two places, a markup is a percentage of the 
 | `GET /jobs`, `GET /jobs/:id` | staff | Jobs, with their bids and the price to beat |
 | `POST /jobs`, `PUT /jobs/:id`, `DELETE /jobs/:id` | clerks | A job has a `reference`, `job_type`, `estimate`, `bids_due`, and may list `expected_rivals` |
 | `PUT /jobs/:id/opening` | clerks | Records or corrects `opened_on`, `rival_bids` and, if the firm bid, `our_price` |
-| `PUT` or `DELETE /jobs/:id/disqualifications/rivals/:name`, or `…/disqualifications/ours` | clerks | Records a disqualification's `announced_on` and `reason`, or removes it |
+| `PUT` or `DELETE /jobs/:id/disqualifications/rivals/:name`, or `…/disqualifications/ours` | clerks | Records a disqualification's `announced_on` and `reason`, or removes one that was posted by mistake |
+| `PUT` or `DELETE /jobs/:id/reinstatements/rivals/:name`, or `…/reinstatements/ours` | clerks | The same for a reinstatement, as after an appeal |
 | `GET /rivals`, `GET /rivals/:name` | estimators | A rival's prices as ratios to the estimates, by job type and size |
 | `GET /advice?job_type=&estimate=` | estimators | The price, chance and expected profit at each markup, and the best of them. Add `&rival=` for each one that's expected |
 | `GET /jobs/:id/advice` | estimators | The same for a posted job and its expected rivals. Once it's opened or its due day is over, that's from what was public before that day |
@@ -48,6 +49,17 @@ Money is a JSON number with at most two places, a markup is a percentage of the 
 - `/jobs`, `/gaps` and `/trials` take `job_type`, and `from` and `to` for the day that bids were due. They list the latest first.
 - Those and `/rivals` take `limit` (50, and at most 200). Pass a reply's `next` as `cursor` until it's null.
 - Advice and trials take `min_markup`, `max_markup` and `step`, which are 0, 30 and 0.5 by default.
+
+## Rulings
+
+A bid keeps its disqualifications and reinstatements in turn. If it has any, it shows them as `rulings`, oldest first, each with a `kind` (`disqualified` or `reinstated`), `announced_on` and `reason`. It shows a `disqualification` only while one stands.
+
+- Trials, and advice on a past job, take each earlier bid as its last ruling before the due day left it. Everything else goes by the latest ruling, including how a trial fared.
+- A ruling of the same kind as the latest replaces it, with the new reason and the earlier of the two dates.
+- Reinstating a bid that has no rulings gets 409 `not_disqualified`. A ruling that's dated before the one that it overturns gets 409 `ruling_out_of_order`, though the same day is allowed. A tenth gets 409 `too_many_rulings`.
+- `DELETE` removes the latest ruling if it's of the route's kind, and changes nothing if the bid has none of that kind. Otherwise it gets 409 `not_latest_ruling`.
+
+**Don't rewrite a job with hindsight.** A correction of its prices, dates, estimate or expected rivals is taken to mend a typing mistake, so it reaches the trials as if the job had always said that. So does deleting a ruling. If a rival wins an appeal, post a reinstatement.
 
 ## How the chances are worked out
 

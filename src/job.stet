@@ -5,7 +5,7 @@ import ./bids { Bid, Bidder }
 import ./history
 import ./money { Amount }
 import ./names { Name }
-import ./rulings { Ruling }
+import ./rulings { Kind, Ruling }
 
 // What the firm knows about a job before it bids.
 pub data Tender {
@@ -116,10 +116,15 @@ pub fn Job.open(edit self, take opening: Opening, today: Date) {
 }
 
 pub fn Job.add_ruling(edit self, bidder: Bidder, ruling: Ruling, today: Date) {
-  claim succeeds
-    == ((old @opening) is some(opening)
-      and opening.opened_on <= ruling.announced_on <= today
-      and any bid in opening.bids { bid.bidder.is_same(bidder) })
+  claim if bids.are_by_different_bidders((old self).bids()) {
+    succeeds
+      == ((old @opening) is some(opening)
+        and opening.opened_on <= ruling.announced_on <= today
+        and any bid in opening.bids {
+          bid.bidder.is_same(bidder) and rulings.may_be_added(bid.rulings, ruling)
+        })
+  }
+
   claim if succeeds { changes_only_one_ruling(old self, self) }
   claim if succeeds and bids.are_by_different_bidders((old self).bids()) {
     every at, bid in (old self).bids() {
@@ -145,13 +150,18 @@ pub fn Job.add_ruling(edit self, bidder: Bidder, ruling: Ruling, today: Date) {
 }
 
 // Takes back a clerk's mistake, as if that ruling had never been announced.
-pub fn Job.delete_ruling(edit self, bidder: Bidder) {
-  claim succeeds == any bid in (old self).bids() { bid.bidder.is_same(bidder) }
+pub fn Job.delete_ruling(edit self, bidder: Bidder, kind: Kind) {
+  claim if bids.are_by_different_bidders((old self).bids()) {
+    succeeds == any bid in (old self).bids() {
+      bid.bidder.is_same(bidder) and rulings.may_be_deleted(bid.rulings, kind)
+    }
+  }
+
   claim if succeeds { changes_only_one_ruling(old self, self) }
   claim if succeeds and bids.are_by_different_bidders((old self).bids()) {
     every at, bid in (old self).bids() {
-      if bid.bidder.is_same(bidder) and bid.rulings.size > 0 {
-        @bids()[at].rulings == bid.rulings[..bid.rulings.size - 1]
+      if bid.bidder.is_same(bidder) {
+        rulings.is_deleted(bid.rulings, kind, @bids()[at].rulings)
       } else {
         @bids()[at] == bid
       }
@@ -160,7 +170,7 @@ pub fn Job.delete_ruling(edit self, bidder: Bidder) {
 
   var opening = @opened()
   at = opening.place_of(bidder) else fail no_such_bid()
-  opening.bids[at].rulings = rulings.without_latest(opening.bids[at].rulings)
+  opening.bids[at].rulings = rulings.without_latest(opening.bids[at].rulings, kind)
   @opening = opening
 }
 

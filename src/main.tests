@@ -246,7 +246,7 @@ fn add_result(
   job
 }
 
-test "a disqualified bid isn't the price to beat, until it's reinstated" {
+test "a disqualified bid isn't the price to beat, until that's deleted" {
   with_server(() => {
     cleo = hire("cleo", "clerk")
     job = add_result(cleo, "T1", "2027-02-01", [("us", "80"), ("Dahl A/S", "90"), ("Birch", "110")])
@@ -255,8 +255,8 @@ test "a disqualified bid isn't the price to beat, until it's reinstated" {
     expect one_left.text_at("opening.rival_bids.0.disqualification.reason") == "no bond"
     expect disqualify(cleo, job, "Birch", "2027-02-01").json_at("opening.price_to_beat") == "null"
 
-    reinstated = cleo.delete("{job}/disqualifications/rivals/Dahl%20A%2FS")
-    expect reinstated.json_at("opening.price_to_beat") == "90.00"
+    deleted = cleo.delete("{job}/disqualifications/rivals/Dahl%20A%2FS")
+    expect deleted.json_at("opening.price_to_beat") == "90.00"
 
     ours = disqualify(cleo, job, "us", "2027-02-02")
     expect ours.text_at("opening.our_bid.disqualification.announced_on") == "2027-02-02"
@@ -648,6 +648,88 @@ test "an appeal changes only the trials of jobs that were due after it" {
   })
 }
 
+test "a reinstated bid can be disqualified again, and only its latest ruling can be deleted" {
+  with_server(() => {
+    dora = log_in("dora")
+    job = add_dispute(dora)
+    expect reinstate(dora, job, "Acme", "2026-05-04").status() == 200
+    again = disqualify(dora, job, "Acme", "2026-06-01")
+    expect again.int_at("opening.rival_bids.0.rulings.size") == 3
+    expect again.text_at("opening.rival_bids.0.disqualification.announced_on") == "2026-06-01"
+    expect tried_markups(dora) == "11.50 11.50 3.50 11.50"
+    expect podium_of_a(dora) == "us, then Birch by 6000.00"
+
+    expect_refusal(dora.delete("{job}/reinstatements/rivals/Acme"), "409 not_latest_ruling")
+    expect dora.delete("{job}/disqualifications/rivals/Acme").status() == 200
+    expect_refusal(dora.delete("{job}/disqualifications/rivals/Acme"), "409 not_latest_ruling")
+    expect_acme_is_back(dora, job)
+  })
+}
+
+test "a reinstatement needs a clerk, a disqualification, and a date from that to today" {
+  with_server(() => {
+    (dora, esme) = (log_in("dora"), hire("esme", "estimator"))
+    job = add_dispute(dora)
+    before = dora.get(job).body
+    expect_refusal(reinstate(dora, job, "Birch", "2026-05-04"), "409 not_disqualified")
+    expect_refusal(reinstate(dora, job, "Acme", "2026-03-08"), "409 ruling_out_of_order")
+    expect_refusal(reinstate(dora, job, "Acme", "2027-03-02"), "400 not_public_yet")
+    expect_refusal(reinstate(esme, job, "Acme", "2026-05-04"), "403 not_allowed")
+    expect dora.delete("{job}/reinstatements/rivals/Acme").body == before
+    expect dora.get(job).body == before
+
+    expect reinstate(dora, job, "Acme", "2026-03-09").status() == 200
+    expect tried_markups(dora) == "3.50 3.50 3.50 3.50"
+  })
+}
+
+test "the firm's own bid can be reinstated" {
+  with_server(() => {
+    dora = log_in("dora")
+    job = add_dispute(dora)
+    expect disqualify(dora, job, "us", "2026-03-10").status() == 200
+    expect podium_of_a(dora) == "Birch alone"
+    expect reinstate(dora, job, "us", "2026-03-20").status() == 200
+    expect podium_of_a(dora) == "us, then Birch by 6000.00"
+    expect dora.delete("{job}/reinstatements/ours").status() == 200
+    expect podium_of_a(dora) == "Birch alone"
+  })
+}
+
+test "a tenth ruling is refused, but the ninth can be replaced" {
+  with_server(() => {
+    dora = log_in("dora")
+    job = add_dispute(dora)
+    for month in 4..8 {
+      expect reinstate(dora, job, "Acme", "2026-0{month}-01").status() == 200
+      expect disqualify(dora, job, "Acme", "2026-0{month}-02").status() == 200
+    }
+
+    expect_refusal(reinstate(dora, job, "Acme", "2026-08-01"), "409 too_many_rulings")
+    expect_refusal(disqualify(dora, job, "Acme", "2026-06-30"), "409 ruling_out_of_order")
+    replaced = disqualify(dora, job, "Acme", "2026-07-01", "late")
+    expect replaced.int_at("opening.rival_bids.0.rulings.size") == 9
+    expect replaced.json_at("opening.rival_bids.0.rulings.8")
+      == `{"kind":"disqualified","announced_on":"2026-07-01","reason":"late"}`
+  })
+}
+
+test "two notices of an appeal and a correction that arrive together are all kept" {
+  with_server(() => {
+    dora = log_in("dora")
+    job = add_dispute(dora)
+    _ = simulate(only: [], () => tasks.map_index(3, i => match i {
+      0 => reinstate(dora, job, "Acme", "2026-05-04")
+      1 => reinstate(dora, job, "Acme", "2026-06-15")
+      else =>
+        dora.put("{job}/opening", opening("2026-03-02", disputed_prices + [("Cedar", "120000")]))
+    }))
+
+    expect dora.get(job).int_at("opening.rival_bids.size") == 3
+    expect_acme_is_back(dora, job)
+  })
+}
+
 type DayOfApril = Int where 1 <= it <= 5
 data News { is_about_acme: Bool, is_appeal: Bool, day: DayOfApril }
 type DrawnNews = List<News> where it.size <= 12
@@ -748,6 +830,8 @@ fn set_up_staff(name: Str) -> Customer {
   _ = add_result(clerk, "{name} 2", "2027-02-08", [("us", "101000"), (rival, "104000")])
   for bidder in ["us", rival] {
     expect disqualify(clerk, job, bidder, "2027-02-02").status() == 200
+    expect reinstate(clerk, job, bidder, "2027-02-02").status() == 200
+    expect disqualify(clerk, job, bidder, "2027-02-02").status() == 200
   }
 
   expect estimator.get("/rivals/{rival.percent_encode()}").status() == 200
@@ -780,6 +864,9 @@ test "a stranger, or someone who has left, can't tell what the firm has estimate
     job = add_result(dora, "T1", "2027-02-01", [("us", "101000"), ("Acme", "104000")])
     expect esme.get(job).status() == 200
     expect dora.delete("/staff/{dora.get("/staff").text_at("staff.1.id")}").status() == 204
+    for outsider in [anonymous(), esme] {
+      expect reinstate(outsider, job, "Acme", "2027-02-02").status() == 401
+    }
 
     _ = worlds.secretly_either(
       owner: dora,

@@ -23,9 +23,13 @@ pub fn add_routes(edit router: http.Router<Text>) {
   router.write("DELETE /jobs/:id", delete_job)
   router.write("PUT /jobs/:id/opening", record_opening)
   router.write("PUT /jobs/:id/disqualifications/ours", disqualify_us)
-  router.write("DELETE /jobs/:id/disqualifications/ours", delete_our_disqualification)
   router.write("PUT /jobs/:id/disqualifications/rivals/:rival*", disqualify_rival)
+  router.write("PUT /jobs/:id/reinstatements/ours", reinstate_us)
+  router.write("PUT /jobs/:id/reinstatements/rivals/:rival*", reinstate_rival)
+  router.write("DELETE /jobs/:id/disqualifications/ours", delete_our_disqualification)
   router.write("DELETE /jobs/:id/disqualifications/rivals/:rival*", delete_rivals_disqualification)
+  router.write("DELETE /jobs/:id/reinstatements/ours", delete_our_reinstatement)
+  router.write("DELETE /jobs/:id/reinstatements/rivals/:rival*", delete_rivals_reinstatement)
 }
 
 data PostedTender is Json {
@@ -98,7 +102,7 @@ fn PostedOpening.to_opening(self) -> Opening {
   var opened = List<Bid>()
   if @our_price is some(price) { opened.push(Bid { bidder: :us, price }) }
   for at, rival in names.distinct_rivals(@rival_bids.map(bid => bid.rival)) {
-    // A disqualification names its rival in the path, and every bid has to be open to one.
+    // A ruling names its rival in the path, and every bid has to be open to one.
     error.check(
       rival.fits_in_path(),
       "a rival's name is unreadable, or has a control character or a part that's only dots",
@@ -127,8 +131,7 @@ fn PostedNotice.to_ruling(self, kind: Kind) -> Ruling {
 }
 
 fn disqualify_us(recorder: Recorder, request: Request, id: Str, posted: PostedNotice) -> Response {
-  ruling = posted.to_ruling(:disqualified)
-  change_job(recorder, request, id, (job, today) => job.add_ruling(:us, ruling, today))
+  add_ruling(recorder, request, id, :us, posted.to_ruling(:disqualified))
 }
 
 fn disqualify_rival(
@@ -138,12 +141,35 @@ fn disqualify_rival(
   rival: WithSlashes,
   posted: PostedNotice,
 ) -> Response {
-  (bidder, ruling) = (Bidder.rival(Name(rival.text)), posted.to_ruling(:disqualified))
+  add_ruling(recorder, request, id, bidder_named(rival), posted.to_ruling(:disqualified))
+}
+
+fn reinstate_us(recorder: Recorder, request: Request, id: Str, posted: PostedNotice) -> Response {
+  add_ruling(recorder, request, id, :us, posted.to_ruling(:reinstated))
+}
+
+fn reinstate_rival(
+  recorder: Recorder,
+  request: Request,
+  id: Str,
+  rival: WithSlashes,
+  posted: PostedNotice,
+) -> Response {
+  add_ruling(recorder, request, id, bidder_named(rival), posted.to_ruling(:reinstated))
+}
+
+fn add_ruling(
+  recorder: Recorder,
+  request: Request,
+  id: Str,
+  bidder: Bidder,
+  ruling: Ruling,
+) -> Response {
   change_job(recorder, request, id, (job, today) => job.add_ruling(bidder, ruling, today))
 }
 
 fn delete_our_disqualification(recorder: Recorder, request: Request, id: Str) -> Response {
-  change_job(recorder, request, id, (job, _) => job.delete_ruling(:us))
+  delete_ruling(recorder, request, id, :us, :disqualified)
 }
 
 fn delete_rivals_disqualification(
@@ -152,8 +178,33 @@ fn delete_rivals_disqualification(
   id: Str,
   rival: WithSlashes,
 ) -> Response {
-  change_job(recorder, request, id, (job, _) => job.delete_ruling(:rival(Name(rival.text))))
+  delete_ruling(recorder, request, id, bidder_named(rival), :disqualified)
 }
+
+fn delete_our_reinstatement(recorder: Recorder, request: Request, id: Str) -> Response {
+  delete_ruling(recorder, request, id, :us, :reinstated)
+}
+
+fn delete_rivals_reinstatement(
+  recorder: Recorder,
+  request: Request,
+  id: Str,
+  rival: WithSlashes,
+) -> Response {
+  delete_ruling(recorder, request, id, bidder_named(rival), :reinstated)
+}
+
+fn delete_ruling(
+  recorder: Recorder,
+  request: Request,
+  id: Str,
+  bidder: Bidder,
+  kind: Kind,
+) -> Response {
+  change_job(recorder, request, id, (job, _) => job.delete_ruling(bidder, kind))
+}
+
+fn bidder_named(rival: WithSlashes) -> Bidder { :rival(Name(rival.text)) }
 
 // Edits a job in one change, and replies with the whole of it. `change` is also given today's date.
 fn change_job(

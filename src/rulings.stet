@@ -1,5 +1,6 @@
 // The buyer's rulings on one bid. Each keeps its own date, so that a trial can tell how the bid
 // stood on an earlier day.
+import error
 import time { Date }
 
 pub type Kind = disqualified | reinstated
@@ -42,7 +43,21 @@ pub spec fn is_added(was: [Ruling], ruling: Ruling, now: [Ruling]) -> Bool {
   }
 }
 
+// The first ruling has to disqualify the bid. A later one can't be older than the one that it
+// overturns, or be the tenth.
+pub spec fn may_be_added(was: [Ruling], ruling: Ruling) -> Bool {
+  latest = was.last() else return ruling.kind is :disqualified
+  if latest.kind == ruling.kind {
+    was.size == 1 or was[was.size - 2].announced_on <= ruling.announced_on
+  } else {
+    latest.announced_on <= ruling.announced_on and was.size < 9
+  }
+}
+
+const max_rulings = 9
+
 pub fn with_added(rulings: Rulings, take ruling: Ruling) -> Rulings {
+  claim succeeds == may_be_added(rulings, old ruling)
   claim if succeeds { is_added(rulings, old ruling, result) }
 
   var kept: List<Ruling> = copy rulings
@@ -52,10 +67,41 @@ pub fn with_added(rulings: Rulings, take ruling: Ruling) -> Rulings {
     kept.pop()
   }
 
+  if kept.is_empty() and ruling.kind is :reinstated {
+    fail error.conflict("that bid hasn't been disqualified", code: "not_disqualified")
+  }
+
+  if kept.last() is some(overturned) and ruling.announced_on < overturned.announced_on {
+    fail error.conflict("that's before the ruling that it overturns", code: "ruling_out_of_order")
+  }
+
+  if kept.size >= max_rulings {
+    fail error.conflict("a bid can have at most 9 rulings", code: "too_many_rulings")
+  }
+
   kept + [ruling]
 }
 
-pub fn without_latest(rulings: Rulings) -> Rulings { copy rulings[..max(rulings.size - 1, 0)] }
+pub spec fn may_be_deleted(was: [Ruling], kind: Kind) -> Bool {
+  was.last()?.kind == kind or every ruling in was { ruling.kind != kind }
+}
+
+pub spec fn is_deleted(was: [Ruling], kind: Kind, now: [Ruling]) -> Bool {
+  now == if was.last()?.kind == kind { was[..was.size - 1] } else { was }
+}
+
+// Leaves out the latest ruling, if it's of that kind. One that has been overturned has to stay.
+pub fn without_latest(rulings: Rulings, kind: Kind) -> Rulings {
+  claim succeeds == may_be_deleted(rulings, kind)
+  claim if succeeds { is_deleted(rulings, kind, result) }
+
+  at = rulings.find_last_where(ruling => ruling.kind == kind) else return rulings
+  if at < rulings.size - 1 {
+    fail error.conflict("a later ruling has overturned that one", code: "not_latest_ruling")
+  }
+
+  copy rulings[..at]
+}
 
 // Whether the two are the same, but for one that's added, deleted or replaced at the end.
 pub fn differ_only_in_latest(a: [Ruling], b: [Ruling]) -> Bool {

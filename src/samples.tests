@@ -4,7 +4,7 @@ import ./bids { Bid }
 import ./job { Job, Opening, Tender }
 import ./money { Amount }
 import ./names { Name }
-import ./rulings { Ruling }
+import ./rulings { Kind, Ruling }
 
 pub fn day(number: Int) -> Date { Date.from_day_number(number) }
 
@@ -19,6 +19,13 @@ pub fn bid(bidder: Str, price: Amount, disqualified_on: Int? = none) -> Bid {
       []
     },
   }
+}
+
+// Adds a ruling that overturns the bid's latest.
+pub fn overturned(take ruled: Bid, on: Int) -> Bid {
+  kind: Kind = if ruled.is_valid() { :disqualified } else { :reinstated }
+  ruled.rulings = ruled.rulings + [Ruling { kind, announced_on: day(on), reason: "appeal" }]
+  ruled
 }
 
 // A job whose bids were due and opened on the same day.

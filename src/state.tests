@@ -4,7 +4,7 @@ import time
 import ./access { Role }
 import ./job { Tender }
 import ./names { Name }
-import ./samples { bid, opened_job }
+import ./samples { bid, opened_job, overturned }
 
 // Returns whether the rules let this role make the edit, starting from a State with one job.
 fn is_allowed(role: Role, make_edit: fn(edit State)) -> Bool {
@@ -79,5 +79,17 @@ test "a correction keeps its rulings" {
     Job { tender: was.tender },
   ] {
     expect rule_broken_by(was, spoiled) == "a correction keeps its rulings"
+  }
+}
+
+test "a ruling that has been overturned can't be changed" {
+  acme = bid("Acme", 1, disqualified_on: 6)
+  was = opened_job(5, [overturned(acme, 8)])
+  for latest_changed in [acme, overturned(acme, 7), overturned(overturned(acme, 8), 9)] {
+    expect rule_broken_by(was, opened_job(5, [latest_changed])) is none
+  }
+
+  for spoiled in [[bid("Acme", 1)], [overturned(bid("Acme", 1, disqualified_on: 7), 8)]] {
+    expect rule_broken_by(was, opened_job(5, spoiled)) == "a correction keeps its rulings"
   }
 }
