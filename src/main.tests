@@ -757,6 +757,40 @@ test "news never changes the advice in the trial of a job that was due by then" 
   })
 }
 
+test "a job isn't saved again under a reference that only looks different" {
+  with_server(() => {
+    dora = log_in("dora")
+    _ = add_job(dora, tender("T-1", "2026-03-02"))
+    for alike in ["T-\u{200b}1", "T\u{2013}1"] {
+      expect_refusal(dora.post("/jobs", tender(alike, "2026-03-02")), "409 reference_taken")
+    }
+
+    expect dora.post("/jobs", tender("T1", "2026-03-02")).status() == 201
+    expect dora.post("/jobs", tender("\u{200b}", "2026-03-02")).status() == 400
+  })
+}
+
+test "spellings that look alike are one rival, and one type of job" {
+  with_server(() => {
+    (dora, straight, curly) = (log_in("dora"), "O'Neil", "O\u{2019}Neil")
+    first = add_result(dora, "A", "2026-03-02", [(straight, "104000")])
+    second = add_result(dora, "B", "2026-04-01", [(curly, "112000")], job_type: "ro\u{ad}ads")
+    expect dora.get("/rivals").json_at("rivals") == `[{"name":"O'Neil","bids":2}]`
+    expect dora.get("/advice?job_type=roads&estimate=100000").int_at("results") == 2
+    expect dora.get(second).text_at("opening.rival_bids.0.rival") == curly
+
+    for job in [first, second] {
+      for name in [straight, curly] {
+        expect disqualify(dora, job, name, "2026-05-04").json_at("opening.price_to_beat") == "null"
+        expect reinstate(dora, job, name, "2026-05-04").status() == 200
+      }
+    }
+
+    both = opening("2026-03-02", [(straight, "104000"), (curly, "112000")])
+    expect_refusal(dora.put("{first}/opening", both), "400 duplicate_rival")
+  })
+}
+
 // The first release saved this folder. It has these jobs, each of `roads` unless it says otherwise:
 // - "T-1". O'Neil bid 104,000 and was disqualified, and O<U+2019>Neil bid 112,000.
 // - "T<U+2013>1", of ro<U+00AD>ads, which expected both spellings and Birch. O<U+2019>Neil bid.
