@@ -5,6 +5,12 @@ import time { Date }
 
 pub type Cash = Decimal(2)
 
+// A name as it's compared. The tests type only these look-alikes.
+pub fn plain(name: Str) -> Text {
+  visible = name.replace("\u{ad}", "").replace("\u{feff}", "")
+  visible.replace("\u{2013}", "-").trim().lower_ascii()
+}
+
 pub data Notice is Json { announced_on: Date, reason: Text }
 
 pub data Ruling is Json { kind: Text, announced_on: Date, reason: Text }
@@ -27,7 +33,7 @@ fn Offer.set_history(edit self, history: [Ruling]) {
 }
 
 pub fn Offer.is_by(self, rival: Text?) -> Bool {
-  @rival.map(name => name.lower_ascii()) == rival.map(name => name.lower_ascii())
+  @rival.map(name => plain(name)) == rival.map(name => plain(name))
 }
 
 pub data Details is Json {
@@ -136,14 +142,14 @@ pub data Filter { job_type: Text? = none, from: Date? = none, to: Date? = none }
 
 pub fn Filter.query(self) -> Text {
   (from, to) = (@from.map(day => "{day}") else "", @to.map(day => "{day}") else "")
-  "job_type={@job_type else ""}&from={from}&to={to}"
+  "job_type={(@job_type else "").percent_encode()}&from={from}&to={to}"
 }
 
 // Latest first.
 pub fn Ledger.select(self, filter: Filter) -> List<Entry> {
   var jobs = copy @jobs
   if filter.job_type is some(wanted) {
-    jobs.retain(job => job.details.job_type.equals_no_case_ascii(wanted))
+    jobs.retain(job => plain(job.details.job_type) == plain(wanted))
   }
 
   if filter.from is some(from) { jobs.retain(job => job.details.bids_due >= from) }

@@ -7,7 +7,7 @@ import server/access_test { Customer }
 import server/request_search
 import server/scenarios { Reply, TestClient, anonymous, as_user, kill, start, wait }
 import server/two_worlds
-import ./ledger { Cash, Details, Entry, Filter, Ledger, Offer, Ruling }
+import ./ledger { Cash, Details, Entry, Filter, Ledger, Offer, Ruling, plain }
 import ./reports { Point, Record }
 
 with scenarios
@@ -791,6 +791,33 @@ test "spellings that look alike are one rival, and one type of job" {
   })
 }
 
+test "a name that would look blank gets 400, wherever it's given" {
+  with_server(() => {
+    (dora, day) = (log_in("dora"), "2026-03-02")
+    job = add_result(dora, "A", day, disputed_prices)
+    for blank in [" ", "\u{200b}", "\u{feff} \u{ad}\u{a0}"] {
+      escaped = blank.percent_encode()
+      for reply in [
+        dora.post("/jobs", tender(blank, day)),
+        dora.post("/jobs", tender("B", day, job_type: blank)),
+        dora.put(
+          job,
+          tender("A", day).replace("}", `,"expected_rivals":["NAME"]}`.replace("NAME", blank)),
+        ),
+        dora.put("{job}/opening", opening(day, [(blank, "90")])),
+        dora.get("/jobs?job_type={escaped}"),
+        dora.get("/advice?estimate=1&job_type={escaped}"),
+        dora.get("/advice?estimate=1&job_type=roads&rival={escaped}"),
+        dora.get("/rivals/{escaped}"),
+        disqualify(dora, job, blank, day),
+        dora.delete(ruling_path(job, "reinstatements", blank)),
+      ] {
+        expect reply.status() == 400
+      }
+    }
+  })
+}
+
 // The first release saved this folder. It has these jobs, each of `roads` unless it says otherwise:
 // - "T-1". O'Neil bid 104,000 and was disqualified, and O<U+2019>Neil bid 112,000.
 // - "T<U+2013>1", of ro<U+00AD>ads, which expected both spellings and Birch. O<U+2019>Neil bid.
@@ -1017,24 +1044,29 @@ type Step =
   | next_day
   | crash
 
-// The same name is sometimes typed in capitals.
-data Move { step: Step, is_in_capitals: Bool = false }
+// The same name is sometimes typed in capitals, or pasted with look-alike characters.
+type Spelling = usual | capitals | pasted
+data Move { step: Step, spelling: Spelling = :usual }
 type Moves = List<Move> where it.size <= 16
 
 fn later(day: Date, days: Int) -> Date { Date.from_day_number(day.day_number() + days) }
 
-fn Move.spell(self, name: Str) -> Text {
-  if @is_in_capitals { name.upper_ascii() } else { name }
+fn Spelling.of(self, name: Str) -> Text {
+  match self {
+    :usual => name
+    :capitals => name.upper_ascii()
+    :pasted => "{name[..1]}\u{ad}{name[1..].replace("-", "\u{2013}")} \u{feff}"
+  }
 }
 
 fn Move.rival(self, firm: Firm) -> Text? {
-  if firm is :us { none } else { @spell(firm.name) }
+  if firm is :us { none } else { @spelling.of(firm.name) }
 }
 
 fn Move.details(self, drawn: DrawnJob, today: Date) -> Details {
   Details {
-    reference: @spell("t{drawn.reference}"),
-    job_type: @spell(drawn.trade.name),
+    reference: @spelling.of("t-{drawn.reference}"),
+    job_type: @spelling.of(drawn.trade.name),
     estimate: estimates[drawn.estimate],
     bids_due: later(today, days_from_today[drawn.due]),
     expected_rivals: drawn.expected.filter_map(firm => @rival(firm)),
@@ -1051,7 +1083,7 @@ fn Move.offers(self, drawn: Map<Firm, DrawnBid>, estimate: Cash) -> List<Offer> 
 }
 
 fn Ledger.has_other(self, id: Str, details: Details) -> Bool {
-  @jobs.any(job => job.id != id and job.details.reference.equals_no_case_ascii(details.reference))
+  @jobs.any(job => job.id != id and plain(job.details.reference) == plain(details.reference))
 }
 
 fn expect_refusal(reply: Reply, refusal: Str) {
@@ -1212,8 +1244,9 @@ fn Ledger.compare_rivals(self, reader: TestClient) {
   expect listed == known.map(rival => json.encode(rival))
 
   for firm in Firm.all {
-    reply = reader.get("/rivals/{firm.name}")
-    rival = known.first_where(it => it.name.lower_ascii() == firm.name) else {
+    spelling = Spelling.all[Int(firm) % 3]
+    reply = reader.get("/rivals/{spelling.of(firm.name).percent_encode()}")
+    rival = known.first_where(it => plain(it.name) == firm.name) else {
       expect reply.status() == 404
       continue
     }
@@ -1237,8 +1270,9 @@ fn Ledger.compare_everything(self, reader: TestClient) {
     if job.opened_on is none { _ = @compare_job_advice(reader, job) }
 
     asked = job.details
-    named = asked.expected_rivals.map(name => "&rival={name}").join("")
-    query = "job_type={asked.job_type}&estimate={asked.estimate}{named}&{markups_query}"
+    named = asked.expected_rivals.map(name => "&rival={name.percent_encode()}").join("")
+    query =
+      "job_type={asked.job_type.percent_encode()}&estimate={asked.estimate}{named}&{markups_query}"
     _ = @compare_advice(reader.get("/advice?{query}"), asked, later(@today, 1))
   }
 }
@@ -1270,6 +1304,7 @@ fn first_moves() -> List<Move> {
 test "the routes agree with a plain model after any changes" (
   moves: Moves,
   trade: Trade,
+  spelling: Spelling,
   day: Pick,
 ) {
   set_time_limit(5m)
@@ -1283,7 +1318,11 @@ test "the routes agree with a plain model after any changes" (
     }
 
     edge = later(model.today, days_from_today[day])
-    for filter in [Filter { job_type: trade.name }, Filter { from: edge }, Filter { to: edge }] {
+    for filter in [
+      Filter { job_type: spelling.of(trade.name) },
+      Filter { from: edge },
+      Filter { to: edge },
+    ] {
       model.compare_lists(dora, filter)
     }
   })

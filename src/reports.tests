@@ -2,7 +2,7 @@
 // Weights and chances are in floating point, and everything else is exact.
 import json { Json }
 import time { Date }
-import ./ledger { Cash, Details, Entry, Ledger, Offer }
+import ./ledger { Cash, Details, Entry, Ledger, Offer, plain }
 
 fn Entry.outcome_at(self, price: Cash) -> Text {
   lowest = @price_to_beat() else return "won"
@@ -72,10 +72,10 @@ pub data Rival is Json { name: Text, bids: Int }
 // Each has the spelling of the first job that they bid on.
 pub fn rivals(model: Ledger) -> List<Rival> {
   names = model.jobs.flat_map(job => job.offers.filter_map(offer => offer.rival))
-  groups = names.group_by(name => name.lower_ascii())
+  groups = names.group_by(name => plain(name))
   groups
     .map((_, typed) => Rival { name: typed[0], bids: typed.size })
-    .sorted_by(rival => rival.name.lower_ascii())
+    .sorted_by(rival => plain(rival.name))
 }
 
 pub data Record is Json {
@@ -92,7 +92,7 @@ pub data Record is Json {
 
 pub fn records(model: Ledger, rival: Text) -> List<Record> {
   jobs = model.jobs.filter(job => job.offers.any(offer => offer.is_by(rival)))
-  groups = jobs.group_by(job => (job.details.job_type.lower_ascii(), job.details.size()))
+  groups = jobs.group_by(job => (plain(job.details.job_type), job.details.size()))
   groups.keys().sorted().map(key => record(groups[key], rival, model.today))
 }
 
@@ -121,7 +121,7 @@ fn record(jobs: [Entry], rival: Text, today: Date) -> Record {
   }
 }
 
-// A rival's price that was public and still stood. `rival` is in lower case.
+// A rival's price that was public and still stood. `rival` is their plain name.
 pub data Seen { rival: Text, price: Cash, estimate: Cash, weight: F64, is_lowest: Bool }
 
 // What the advice on a job rests on, if it's given as `day` begins.
@@ -129,14 +129,12 @@ pub fn evidence(model: Ledger, asked: Details, day: Date) -> List<Seen> {
   var seen = List<Seen>()
   for job in model.jobs {
     opened_on = job.opened_on else continue
-    if opened_on >= day or not job.details.job_type.equals_no_case_ascii(asked.job_type) {
-      continue
-    }
+    if opened_on >= day or plain(job.details.job_type) != plain(asked.job_type) { continue }
 
     weight = fading(opened_on, day) * F64(0.25).powi((job.details.size() - asked.size()).abs())
     var is_lowest = true
     for offer in job.offers.sorted_by(offer => offer.price) {
-      rival = (offer.rival else continue).lower_ascii()
+      rival = plain(offer.rival else continue)
       known = offer.history().filter(ruling => ruling.announced_on < day)
       if known.last()?.kind == "disqualified" { continue }
       seen.push(Seen {
@@ -165,7 +163,7 @@ pub fn chance(seen: [Seen], named: [Text], markup: Int) -> F64 {
   if named.is_empty() or beaten == 0.0 { return beaten / total }
   1.0 / (
     1.0 + named.sum(name => {
-      (own_beaten, own_total) = weigh(seen.filter(it => it.rival == name.lower_ascii()), markup)
+      (own_beaten, own_total) = weigh(seen.filter(it => it.rival == plain(name)), markup)
       (own_total + 2.0) / (own_beaten + 2.0 * beaten / total) - 1.0
     })
   )
