@@ -2,7 +2,6 @@
 
 ## Open questions
 - **Which refusal comes first when two apply?** The ticket doesn't say. Those that disqualifications already had come first, so a reinstatement that's dated before the opening gets `disqualified_before_opened`, and not `not_disqualified` or `ruling_out_of_order`. `too_many_rulings` comes last.
-- **Should names that only look alike be the same?** They aren't. A pasted zero-width space or soft hyphen, or a curly apostrophe for a straight one, makes another rival, job type or reference. Joining them would mean converting the saved names, and deciding about those that then collide.
 
 ## What must always hold
 1. A higher markup never shows a better chance of winning.
@@ -18,7 +17,7 @@
 
 ## Other rules
 - One server holds one firm's data, in one currency.
-- References, job types and rivals' names ignore case and extra spaces. Any other difference, as between "T1" and "T 1" or "Acme" and "Acme Ltd", makes another name.
+- A blank rival's name in a path gets 400, as it does in a body or a query.
 - An opening is refused if a rival's name couldn't go in a path, since their bid could then never be disqualified. That's a name that's just the replacement character U+FFFD, has a control character, or has a part between `/`, `\` or `;` that's just `.` or `..`.
 - An opening can't be dated before its bids were due, nor a ruling before its opening, nor either after today. Today is the date at UTC+14, so that it's right in any time zone.
 - Advice on a posted job uses everything that's recorded, until the job is opened or its due day has ended in every time zone.

@@ -50,6 +50,16 @@ Money is a JSON number with at most two places, a markup is a percentage of the 
 - Those and `/rivals` take `limit` (50, and at most 200). Pass a reply's `next` as `cursor` until it's null.
 - Advice and trials take `min_markup`, `max_markup` and `step`, which are 0, 30 and 0.5 by default.
 
+## Names
+
+References, job types and rivals' names are shown as they were typed, less any extra spaces. When they're compared:
+
+- Invisible characters are ignored, and then case and extra spaces. Those are Unicode's default-ignorable ones, such as U+00AD, U+200B and U+FEFF.
+- U+2018 and U+2019 count as `'`. U+2010 to U+2015 and U+2212 count as `-`.
+- Any other difference makes another name, as between `T1` and `T-1`, or `Acme` and `Acme Ltd`.
+
+A name with nothing but invisible characters and spaces is blank, and gets 400.
+
 ## Rulings
 
 A bid keeps its disqualifications and reinstatements in turn. If it has any, it shows them as `rulings`, oldest first, each with a `kind` (`disqualified` or `reinstated`), `announced_on` and `reason`. It shows a `disqualification` only while one stands.

@@ -1,23 +1,43 @@
 // Names that people type, such as a rival's. Two spellings are the same name if they differ only in
-// case or spacing, so that "ACME  Ltd" and "Acme Ltd" build one record.
+// case, spacing, invisible characters or the kind of apostrophe or dash, so that "ACME  Ltd" and
+// "Acme Ltd" build one record.
 import error
 import unicode
 
 pub type Label = Text
-  where it.size <= 200 and not unicode.trim(it).is_empty(), "must be 1 to 200 bytes, and not blank"
+  where it.size <= 200 and not is_blank(it), "must be 1 to 200 bytes, and not blank"
 
-// Show `text`, and compare by `key`.
+fn is_blank(typed: Str) -> Bool {
+  typed.chars.all(char => char.is_space() or unicode.is_default_ignorable(char))
+}
+
+// Show `text`, and compare by `key`. Keys are saved, so changing how they're made takes an upgrade.
 pub data Name { text: Text, key: Text }
 
 pub fn Name.new(typed: Str) -> Name {
-  // A name that's pasted from a document often has no-break spaces.
-  var spaced = ""
+  // A name that's pasted from a document often has no-break spaces, soft hyphens and the like.
+  var spaced = "", plain = ""
   for char in typed.chars {
-    spaced.push_char(if char.is_space() { ' ' } else { char })
+    shown = if char.is_space() { ' ' } else { char }
+    spaced.push_char(shown)
+    if not unicode.is_default_ignorable(char) { plain.push_char(plain_form(shown)) }
   }
 
-  text = spaced.words().list().join(" ")
-  Name { text, key: unicode.name_key(text) }
+  Name { text: without_extra_spaces(spaced), key: unicode.name_key(without_extra_spaces(plain)) }
+}
+
+table plain_form(char: Char) -> Char {
+  '\u{2018}' or '\u{2019}'              => '\''
+  '\u{2010}'..='\u{2015}' or '\u{2212}' => '-'
+  else                                  => char
+}
+
+fn without_extra_spaces(text: Str) -> Text { text.words().list().join(" ") }
+
+// A rival's name as it's given in a path. Fails with 400 if it's blank.
+pub fn from_path(typed: Str) -> Name {
+  error.check(not is_blank(typed), "a rival's name can't be blank")
+  Name(typed)
 }
 
 expect Name(" Acme \t Ltd ") == Name { text: "Acme Ltd", key: "acme ltd" }

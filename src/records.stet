@@ -204,7 +204,7 @@ fn delete_ruling(
   change_job(recorder, request, id, (job, _) => job.delete_ruling(bidder, kind))
 }
 
-fn bidder_named(rival: WithSlashes) -> Bidder { :rival(Name(rival.text)) }
+fn bidder_named(rival: WithSlashes) -> Bidder { :rival(names.from_path(rival.text)) }
 
 // Edits a job in one change, and replies with the whole of it. `change` is also given today's date.
 fn change_job(
