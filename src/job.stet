@@ -1,10 +1,12 @@
 // A job that was put out to tender.
 import error
 import time { Date }
+import server/store
 import ./bids { Bid, Bidder }
 import ./history
 import ./money { Amount }
 import ./names { Name }
+import ./old_data { JobV1 }
 import ./rulings { Kind, Ruling }
 
 // What the firm knows about a job before it bids.
@@ -46,6 +48,11 @@ fn Opening.check_was_open(self, ruling: Ruling) {
 // on it.
 pub data Job { tender: Tender, opening: Opening? = none }
   where (opening?.opened_on else tender.bids_due) >= tender.bids_due
+
+pub Job is store.Row {
+  version = 2
+  fn upgrade(take old: JobV1) -> Job { old.with_new_keys() }
+}
 
 // A job has no bids until they're opened.
 pub fn Job.bids(self) -> [Bid] {

@@ -845,6 +845,43 @@ test "a disqualification that the first release saved is its bid's one ruling" {
   })
 }
 
+test "saved bidders who look alike are both kept, and each can be ruled on by the name shown" {
+  with_old_data(() => {
+    start([])
+    dora = log_in("dora")
+    job = "/jobs/{dora.get("/jobs").text_at("jobs.3.id")}"
+    shown = [("O'Neil", "104000"), ("O\u{2019}Neil (look-alike 2)", "112000")]
+    before = dora.get(job).body
+    expect dora.put("{job}/opening", opening("2026-03-02", [("us", "106000")] + shown)).body
+      == before
+
+    for at, (name, _) in shown {
+      bid = "opening.rival_bids.{at}"
+      expect disqualify(dora, job, name, "2026-04-01", "late")
+          .text_at("{bid}.disqualification.reason")
+        == "late"
+      expect reinstate(dora, job, name, "2026-04-02").int_at("{bid}.rulings.size") == 2
+    }
+  })
+}
+
+test "saved rivals and types that look alike are joined, and blank ones get a name" {
+  with_old_data(() => {
+    start([])
+    dora = log_in("dora")
+    rivals = json.decode<List<reports.Rival>>(dora.get("/rivals").json_at("rivals"))
+    expect rivals.map(rival => "{rival.name}: {rival.bids}")
+      == ["\u{ad} (blank): 1", "O'Neil: 2", "O\u{2019}Neil (look-alike 2): 1"]
+    expect dora.get("/advice?job_type=roads&estimate=100000").int_at("results") == 2
+    expect json.decode<List<Text>>(dora.get("/jobs").json_at("jobs.2.expected_rivals"))
+      == ["O\u{2019}Neil", "Birch"]
+
+    blank = dora.get("/jobs?job_type=(blank)")
+    expect blank.text_at("jobs.0.job_type") == "\u{feff} (blank)"
+    expect blank.text_at("jobs.0.expected_rivals.0") == "\u{ad} (blank)"
+  })
+}
+
 // One of a clerk's three kinds of write, each with an idempotency key.
 fn post_news(clerk: TestClient, job: Str, unopened: Str, i: Int) -> Reply {
   keyed = clerk.with_header("idempotency-key", "key-{i}")

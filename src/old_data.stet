@@ -2,7 +2,9 @@
 import time { Date }
 import server/store
 import ./bids { Bidder }
+import ./job { Job, Opening, Tender }
 import ./money { Amount }
+import ./names { Name }
 import ./rulings { Ruling, Rulings }
 
 // A bid that could have only one ruling.
@@ -14,4 +16,70 @@ pub data Disqualification { announced_on: Date, reason: Text }
 pub fn BidV1.rulings(self) -> Rulings {
   Disqualification { announced_on, reason } = @disqualification else return []
   [Ruling { kind: :disqualified, announced_on, reason }]
+}
+
+// A job whose names were keyed without regard to look-alike characters.
+pub data JobV1 { tender: Tender, opening: Opening? = none }
+  where (opening?.opened_on else tender.bids_due) >= tender.bids_due
+
+pub JobV1 is store.Row
+
+// The reference keeps its old key, since it takes the other jobs to tell whether its new one is
+// free.
+pub fn JobV1.with_new_keys(take self) -> Job {
+  JobV1 { tender, opening } = take self
+  var expected = List<Name>(), keys = Set<Text>()
+  for saved in tender.expected_rivals {
+    rival = renewed(saved)
+    if keys.add(rival.key) { expected.push(rival) }
+  }
+
+  Job {
+    tender: Tender { ..tender, job_type: renewed(tender.job_type), expected_rivals: expected },
+    opening: opening.map(saved => with_bidders_told_apart(saved)),
+  }
+}
+
+fn with_bidders_told_apart(take opening: Opening) -> Opening {
+  saved = opening.bids.filter_map(bid => if bid.bidder is :rival(name) { name } else { none })
+  var rivals = told_apart(saved).reversed()
+  for edit bid in opening.bids {
+    if not bid.is_ours() and rivals.pop() is some(name) { bid.bidder = :rival(name) }
+  }
+
+  opening
+}
+
+// The name with today's key, and with a suffix if it would be blank.
+fn renewed(saved: Name) -> Name {
+  if saved.text.is_ascii() { return saved }  // Its key hasn't changed.
+  name = Name(saved.text)
+  if name.key.is_empty() { Name("{stem_of(name)} (blank)") } else { name }
+}
+
+// Leaves room for a suffix, since a clerk who corrects the job has to post the whole name.
+fn stem_of(name: Name) -> Str { name.text.first_bytes(180) }
+
+// Renews names that have to stay different. Of those that would be the same, one that has no
+// look-alike characters is kept, or else the first. Each of the others gets a number.
+fn told_apart(saved: [Name]) -> List<Name> {
+  var renamed = saved.map(name => renewed(name)), owners = Map<Text, Size>()
+  for at, name in renamed {
+    if saved.get(at) == name or not owners.has(name.key) { owners[name.key] = at }
+  }
+
+  var next_numbers = Map<Text, Int>()
+  for at, edit name in renamed {
+    if owners.get(name.key) == at { continue }
+    stem = Name(stem_of(name))
+    for number in (next_numbers.get(stem.key) else 2)..Int.max_value() {
+      name = Name("{stem.text} (look-alike {number})")
+      next_numbers[stem.key] = number + 1
+      if not owners.has(name.key) { break }
+    }
+
+    owners[name.key] = at
+  }
+
+  renamed
 }
