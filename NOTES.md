@@ -8,7 +8,7 @@
 2. A bid whose latest ruling disqualifies it never sets the price to beat, and is never the winner or the runner-up.
 3. The gap between a winning bid and the runner-up is exact to the cent.
 4. A trial of the advice on a past job uses only results that were public before that job's bids were due.
-5. Only the firm's staff see its estimates, and only clerks and directors change the records.
+5. Only the firm's staff see its estimates, and only clerks and directors change the records, apart from an upgrade of saved names.
 6. A job, bid or ruling that was acknowledged is never lost, even by an upgrade, and no job or bid is counted twice.
 7. A bidder has one bid on a job, and no bid is ruled on before it's opened.
 8. A correction never loses a ruling.

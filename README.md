@@ -64,12 +64,12 @@ A name with nothing but invisible characters and spaces is blank, and gets 400.
 
 Earlier releases told look-alikes apart. Their data follows these rules once this release starts on it, and no record is dropped. Take a backup first, since they can't open it again.
 
-- Where two bidders on one job would be the same, one keeps its name. That's the one with no look-alike characters, or else the first. The others end in ` (look-alike 2)`, ` (look-alike 3)` and so on, skipping a number that's in use.
+- Where two references, or two bidders on one job, would be the same, one keeps its name. That's the one with no look-alike characters, or else the first. The others end in ` (look-alike 2)`, ` (look-alike 3)` and so on, skipping a number that's in use.
 - A name that would be blank ends in ` (blank)`.
 - A name of over 180 bytes is cut to that before it gets a suffix, so that it can still be posted.
 - Expected rivals that would be the same are kept once.
 
-A suffix is part of the name, so a bidder who has one counts as a separate rival until a clerk corrects the opening.
+A suffix is part of the name, so a bidder who has one counts as a separate rival until a clerk corrects the opening. A job that has one may have been posted twice, and counts twice until a clerk deletes it.
 
 ## Rulings
 

@@ -882,6 +882,30 @@ test "saved rivals and types that look alike are joined, and blank ones get a na
   })
 }
 
+test "saved references that look alike are told apart once, whatever fails as the server starts" {
+  with_old_data(() => {
+    simulate(() => start([]))
+
+    // In some orders of tasks, that returns before the server is listening.
+    expect scenarios.becomes_true(10s, () => anonymous().get("/healthz").end is :status(200))
+    keys = scenarios.stored_rows("jobs").map(row => {
+      copy json.parse(row.value).at("tender").at("reference").at("key").text()
+    })
+
+    expect keys == ["t-1", "t-1 (look-alike 2)", "(blank)", "t-2"]
+
+    // Another start changes no name. It adds Dora, if a full disk kept her out.
+    start([])
+    dora = log_in("dora")
+    jobs = dora.get("/jobs")
+    expect List.filled_by(4, i => jobs.text_at("jobs.{i}.reference"))
+      == ["T\u{2013}2", "\u{200b} (blank)", "T\u{2013}1 (look-alike 2)", "T-1"]
+    for taken in ["T-2", "(blank)", "T-1 (look-alike 2)", "T\u{2013}1"] {
+      expect_refusal(dora.post("/jobs", tender(taken, "2026-03-02")), "409 reference_taken")
+    }
+  })
+}
+
 // One of a clerk's three kinds of write, each with an idempotency key.
 fn post_news(clerk: TestClient, job: Str, unopened: Str, i: Int) -> Reply {
   keyed = clerk.with_header("idempotency-key", "key-{i}")

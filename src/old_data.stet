@@ -24,8 +24,8 @@ pub data JobV1 { tender: Tender, opening: Opening? = none }
 
 pub JobV1 is store.Row
 
-// The reference keeps its old key, since it takes the other jobs to tell whether its new one is
-// free.
+// The reference is left for `state.renew_references`, since it takes the other jobs to tell whether
+// its new key is free.
 pub fn JobV1.with_new_keys(take self) -> Job {
   JobV1 { tender, opening } = take self
   var expected = List<Name>(), keys = Set<Text>()
@@ -62,7 +62,7 @@ fn stem_of(name: Name) -> Str { name.text.first_bytes(180) }
 
 // Renews names that have to stay different. Of those that would be the same, one that has no
 // look-alike characters is kept, or else the first. Each of the others gets a number.
-fn told_apart(saved: [Name]) -> List<Name> {
+pub fn told_apart(saved: [Name]) -> List<Name> {
   var renamed = saved.map(name => renewed(name)), owners = Map<Text, Size>()
   for at, name in renamed {
     if saved.get(at) == name or not owners.has(name.key) { owners[name.key] = at }
@@ -82,4 +82,12 @@ fn told_apart(saved: [Name]) -> List<Name> {
   }
 
   renamed
+}
+
+// Whether the change does nothing but replace a reference that still has its old key.
+pub fn only_renews_reference(was: Job, now: Job) -> Bool {
+  reference = was.tender.reference
+  renewed(reference) != reference
+    and was.tender == Tender { ..now.tender, reference }
+    and was.opening == now.opening
 }

@@ -1,11 +1,13 @@
 // The stored data, and the rules that every change follows.
 import time { Date }
+import server/rules
 import server/saved_state { Tx }
 import server/store
 import ./access
 import ./bids
 import ./job { Job, Opening }
 import ./names { Name }
+import ./old_data
 
 pub data JobIndexes {
   reference: store.Index<Text>,
@@ -75,6 +77,27 @@ proof fn filters_jobs(entries: [(Text, Job)], job_type: Name) {
 
 pub const database = saved_state.Database<State>.new()
 
+// Gives new keys to the references that an earlier release saved. Call it before serving. If it's
+// cut short, the next start finishes it.
+pub fn renew_references() {
+  saved = database.state().jobs.all().map(row => (row.key(), row.value().tender.reference))
+  renewed = old_data.told_apart(saved.map(((_, reference)) => reference))
+  var changes = List<(Text, Name)>()
+  for at, (id, reference) in saved {
+    if renewed[at] != reference { changes.push((id, renewed[at])) }
+  }
+
+  // A change rewrites each of its jobs, and can't be larger than 64 MiB.
+  for batch in changes.chunks(100) {
+    database.change(rules.no_caller(), (state, tx) => {
+      tx.allow_when_full()
+      for (id, reference) in batch {
+        _ = state.jobs.update(id, job => { job.tender.reference = reference })
+      }
+    })
+  }
+}
+
 const max_jobs = 20_000
 
 pub State is saved_state.Stored {
@@ -83,7 +106,11 @@ pub State is saved_state.Stored {
   fn rules(before: State, after: State, edit tx: Tx) {
     State { jobs } = after
 
-    by_recorder = jobs.all_changes(before.jobs, (_, _, _) => access.may(tx.role, :keep_records))
+    by_recorder = jobs.all_changes(before.jobs, (_, was, now) => {
+      if access.may(tx.role, :keep_records) { return true }
+      old_data.only_renews_reference(was else return false, now else return false)
+    })
+
     tx.guard_rule("only a clerk or a director can change a job", by_recorder)
 
     // A proof starts from any rows at all, so the next three rules excuse one that was already

@@ -3,6 +3,7 @@
 import time
 import ./access { Role }
 import ./job { Tender }
+import ./money { Amount }
 import ./names { Name }
 import ./samples { bid, opened_job, overturned }
 
@@ -31,6 +32,25 @@ test "only a clerk or a director can change a job" {
   role = each(Role.all)
   expect is_allowed(role, state => add_job(edit state, 1)) == (role is not :estimator)
   expect is_allowed(role, state => state.jobs.remove("0")) == (role is not :estimator)
+}
+
+test "without a clerk, a job can only have a reference with an old key replaced" {
+  var before = State {}
+  for number in 0..2 { add_job(edit before, number) }
+  _ = before.jobs.update("0", job => {
+    job.tender.reference = Name { text: "T\u{2013}0", key: "t\u{2013}0" }
+  })
+
+  (id, estimate, is_opened) = (each("0", "1"), each(100, 101), each(false, true))
+  var after = copy before, tx = saved_state.fake_tx("", Moment.epoch(), 0)
+  _ = after.jobs.update(id, job => {
+    job.tender.reference = Name("T-0")
+    job.tender.estimate = Amount(estimate)
+    if is_opened { job.opening = opened_job(5, []).opening }
+  })
+
+  saved_state.run_rules(before, after, edit tx)
+  expect (tx.broken_rule is none) == (id == "0" and estimate == 100 and not is_opened)
 }
 
 test "there are at most 20,000 jobs" {
