@@ -7,8 +7,10 @@ pub type Kind = disqualified | reinstated
 
 pub data Ruling { kind: Kind, announced_on: Date, reason: Text }
 
+const max_rulings = 9
+
 // Oldest first.
-pub type Rulings = List<Ruling> where are_in_turn(it)
+pub type Rulings = List<Ruling> where it.size <= max_rulings and are_in_turn(it)
 
 // The first disqualifies the bid. Each of the others overturns the one before, and isn't older.
 fn are_in_turn(rulings: [Ruling]) -> Bool {
@@ -53,8 +55,6 @@ pub spec fn may_be_added(was: [Ruling], ruling: Ruling) -> Bool {
     latest.announced_on <= ruling.announced_on and was.size < 9
   }
 }
-
-const max_rulings = 9
 
 pub fn with_added(rulings: Rulings, take ruling: Ruling) -> Rulings {
   claim succeeds == may_be_added(rulings, old ruling)
