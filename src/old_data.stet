@@ -14,6 +14,12 @@ pub BidV1 is store.Row
 pub data Disqualification { announced_on: Date, reason: Text }
 
 pub fn BidV1.rulings(self) -> Rulings {
+  claim match @disqualification {
+    some(Disqualification { announced_on, reason }) =>
+      result == [Ruling { kind: :disqualified, announced_on, reason }]
+    none => result.is_empty()
+  }
+
   Disqualification { announced_on, reason } = @disqualification else return []
   [Ruling { kind: :disqualified, announced_on, reason }]
 }
@@ -27,6 +33,11 @@ pub JobV1 is store.Row
 // The reference is left for `state.renew_references`, since it takes the other jobs to tell whether
 // its new key is free.
 pub fn JobV1.with_new_keys(take self) -> Job {
+  claim match ((old self).opening, result.opening) {
+    (some(was), some(now)) => differ_only_in_names(was, now)
+    (was, now) => was is none and now is none
+  }
+
   JobV1 { tender, opening } = take self
   var expected = List<Name>(), keys = Set<Text>()
   for saved in tender.expected_rivals {
@@ -40,7 +51,17 @@ pub fn JobV1.with_new_keys(take self) -> Job {
   }
 }
 
+spec fn differ_only_in_names(was: Opening, now: Opening) -> Bool {
+  was.opened_on == now.opened_on and was.bids.size == now.bids.size and every at, bid in was.bids {
+    now.bids[at].price == bid.price
+      and now.bids[at].rulings == bid.rulings
+      and (now.bids[at].bidder is :us) == (bid.bidder is :us)
+  }
+}
+
 fn with_bidders_told_apart(take opening: Opening) -> Opening {
+  claim differ_only_in_names(old opening, result)
+
   saved = opening.bids.filter_map(bid => if bid.bidder is :rival(name) { name } else { none })
   var rivals = told_apart(saved).reversed()
   for edit bid in opening.bids {
