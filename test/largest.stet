@@ -1,5 +1,6 @@
 // Fills the built server to its limits, with 20,000 jobs of one type and 50 rivals on each. Then it
-// kills the server, starts it again, and asks for every report at its largest.
+// kills the server, starts it again, and asks for every report at its largest. Last, it gives
+// every bid on one job all the rulings that it can have.
 import exec
 import json { Json }
 import settings
@@ -13,6 +14,7 @@ const clerk_count = 16
 
 data Session is Json { token: Text }
 data Added is Json { id: Text }
+data Listed is Json { jobs: List<Added> }
 data RivalBid is Json { rival: Text, price: Int }
 
 // Starts the server, and waits until it says that it's ready.
@@ -56,6 +58,18 @@ fn add_result(api: web.Client, number: Int) {
   })
 }
 
+fn add_every_ruling(api: web.Client, id: Str) {
+  notice = json.object().put("announced_on", "2026-01-01").put("reason", "\u{1}".repeat(1_000))
+  request = web.Request { method: "PUT", body: :json(notice.finish()) }
+  for turn in 0..9 {
+    route = if turn % 2 == 0 { "disqualifications" } else { "reinstatements" }
+    _ = api.request("/jobs/{id}/{route}/ours", request)
+    for i in 0..rival_count {
+      _ = api.request("/jobs/{id}/{route}/rivals/rival-{i}", request)
+    }
+  }
+}
+
 fn check(api: web.Client, path: Url, wanted: Str) {
   if not api.get(path).body.contains(wanted) { panic("a reply lacks {wanted}") }
 }
@@ -78,6 +92,12 @@ fn main() {
   check(api, "/rivals/rival-0", `"valid_bids":20000`)
   check(api, "/advice?job_type=roads&estimate=100000&step=0.1", `"best":{"markup":9.90,`)
   check(api, "/trials?limit=200&step=0.1", `"advised":{"wins":4,"profit":39600.00}`)
+
+  add_every_ruling(api, api.get_json<Listed>("/jobs?limit=1").jobs[0].id)
+  check(api, "/jobs?limit=200", `"price_to_beat":null`)
+  check(api, "/gaps?limit=200", `"our_wins":19999,`)
+  check(api, "/rivals/rival-0", `"disqualified_bids":1,`)
+  check(api, "/advice?job_type=roads&estimate=100000", `"results":19999,`)
 
   if exec.stop(server, :term, 10s) is not :exited(0) { panic("the server didn't stop cleanly") }
 }
