@@ -30,9 +30,7 @@ pub data Bid { bidder: Bidder, price: Amount, rulings: Rulings = [] }
 
 pub Bid is store.Row {
   version = 2
-  fn upgrade(take old: BidV1) -> Bid {
-    Bid { bidder: old.bidder, price: old.price, rulings: old.rulings() }
-  }
+  fn upgrade(take old: BidV1) -> Bid { old.with_rulings() }
 }
 
 pub fn Bid.is_ours(self) -> Bool { @bidder is :us }

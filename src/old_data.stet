@@ -1,11 +1,11 @@
 // What earlier releases saved, and how it's brought up to date.
 import time { Date }
 import server/store
-import ./bids { Bidder }
+import ./bids { Bid, Bidder }
 import ./job { Job, Opening, Tender }
 import ./money { Amount }
 import ./names { Name }
-import ./rulings { Ruling, Rulings }
+import ./rulings { Ruling }
 
 // A bid that could have only one ruling.
 pub data BidV1 { bidder: Bidder, price: Amount, disqualification: Disqualification? = none }
@@ -13,15 +13,20 @@ pub BidV1 is store.Row
 
 pub data Disqualification { announced_on: Date, reason: Text }
 
-pub fn BidV1.rulings(self) -> Rulings {
+pub fn BidV1.with_rulings(self) -> Bid {
+  claim result.bidder == @bidder and result.price == @price
   claim match @disqualification {
     some(Disqualification { announced_on, reason }) =>
-      result == [Ruling { kind: :disqualified, announced_on, reason }]
-    none => result.is_empty()
+      result.rulings == [Ruling { kind: :disqualified, announced_on, reason }]
+    none => result.rulings.is_empty()
   }
 
-  Disqualification { announced_on, reason } = @disqualification else return []
-  [Ruling { kind: :disqualified, announced_on, reason }]
+  var bid = Bid { bidder: @bidder, price: @price }
+  if @disqualification is some(Disqualification { announced_on, reason }) {
+    bid.rulings = [Ruling { kind: :disqualified, announced_on, reason }]
+  }
+
+  bid
 }
 
 // A job whose names were keyed without regard to look-alike characters.
