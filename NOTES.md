@@ -2,6 +2,7 @@
 
 ## Open questions
 - **Which refusal comes first when two apply?** The ticket doesn't say. Those that disqualifications already had come first, so a reinstatement that's dated before the opening gets `disqualified_before_opened`, and not `not_disqualified` or `ruling_out_of_order`. `too_many_rulings` comes last.
+- **Is a saved job that got a look-alike suffix a duplicate?** The ticket says to keep each record, and only a clerk can tell. So it still counts, as a separate job, until one deletes it.
 
 ## What must always hold
 1. A higher markup never shows a better chance of winning.

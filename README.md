@@ -9,7 +9,7 @@ An HTTP service that keeps public bid results beside one builder's own cost esti
 
 To ship it, build with `stet release`, which writes to out/. Those two settings add the first director, who adds everyone else. It listens on `HOST` and `PORT` (127.0.0.1:8080), and keeps its data in the folder `DATA` (data/). If it's called by a domain name, list that in `HOSTS`.
 
-Each request for advice or trials copies the jobs of its type. With 20,000 jobs of one type and 50 rivals on each, allow 1 GB of memory and 0.5 GB for each such request that runs at once, or they may get 503 or 507. A page of trials then takes about 4 seconds on an idle server. With the longest names, allow four or five times as much of both.
+Each request for advice or trials copies the jobs of its type. With 20,000 jobs of one type and 50 rivals on each, allow 1 GB of memory and 0.5 GB for each such request that runs at once, or they may get 503 or 507. A page of trials then takes about 4 seconds on an idle server. With the longest names, allow four or five times as much of both. Rulings are copied too, and can add 460 KB to a job, while one request can't use over 2 GiB.
 
 This records one result, and asks for advice on the next job:
 
@@ -62,7 +62,7 @@ A name with nothing but invisible characters and spaces is blank, and gets 400.
 
 ### Names that an earlier release saved
 
-Earlier releases told look-alikes apart. Their data follows these rules once this release starts on it, and no record is dropped. Take a backup first, since they can't open it again.
+Earlier releases told look-alikes apart. Their data follows these rules once this release starts on it, and no record is dropped. Take a backup first, since they can't open it again. On a full server that start takes about a second, or about a minute if every name is as long as it can be and has look-alikes.
 
 - Where two references, or two bidders on one job, would be the same, one keeps its name. That's the one with no look-alike characters, or else the first. The others end in ` (look-alike 2)`, ` (look-alike 3)` and so on, skipping a number that's in use.
 - A name that would be blank ends in ` (blank)`.
@@ -98,27 +98,29 @@ Advice says how many `results` it rests on, and how many fresh ones they're wort
 ### Proved
 
 **Of the saved data,** whichever route changes it. These are also checked on every change.
-- A bidder has one bid on a job, and no bid is disqualified before it's opened.
-- While a job exists, a disqualification is removed or altered only by a change that does nothing else.
+- A bidder has one bid on a job, and no bid is ruled on before it's opened.
+- While a job exists, a ruling is removed or altered only if it's its bid's latest, and by a change that does nothing else.
 
 **Of the functions that change a job:**
-- A correction keeps every disqualification and makes none up. A corrected opening has the prices and date that it was given.
-- Disqualifying or reinstating a bidder sets that one bid's disqualification, and leaves the other bids as they were.
-- Each of those accepts a change just when NOTES.md's rules on dates and disqualifications allow it.
+- A correction keeps every ruling and makes none up. A corrected opening has the prices and date that it was given.
+- Posting a ruling adds it to that one bid, or replaces the latest as described above. Deleting one removes just the latest, if it's of that kind. Both leave the other bids as they were.
+- Each of those accepts a change just when the rules on dates and rulings, above and in NOTES.md, allow it.
+- Posting a ruling never changes what was public before its date, so it never changes the markup or chance in the trial of a job that was due on or before that date.
+- Upgrading a saved job keeps its opening's date, each bid's price and any disqualification. The names that it gives are only tested.
 
 **Of the replies,** as they're worked out from any stored jobs:
-- **Jobs.** The price to beat is the lowest price of a rival's bid that wasn't disqualified.
+- **Jobs.** The price to beat is the lowest price of a rival's bid whose latest ruling doesn't disqualify it.
 - **Advice.**
   - A higher markup never has a better chance, with or without named rivals.
-  - It rests on the rivals' bids on jobs of the same type that were public, and not yet disqualified, on the day of the advice. With no rivals named, it uses the lowest on each job, which is the job's own price to beat once its disqualifications are public. With rivals named, it uses each bid once for the market, and once for its rival if they're named. No other bid has any effect.
-  - A posted job's advice includes today's results and disqualifications, until the job is opened or its due day has ended.
+  - It rests on the rivals' bids on jobs of the same type that were public before the day of the advice, leaving out those whose last ruling before that day disqualified them. With no rivals named, it uses the lowest on each job, which is the job's own price to beat once its rulings are public. With rivals named, it uses each bid once for the market, and once for its rival if they're named. No other bid has any effect.
+  - A posted job's advice includes today's results and rulings, until the job is opened or its due day has ended.
   - A range of markups is refused only if it's empty or has more than 301.
   - If there's a bid to rest on, the curve has a point for each markup. Its price and expected profit are right to the cent, and `best` is the first with the most expected profit, if that's over 0.
   - With no rivals named, a chance is the weighted share that would have been won of the past jobs with such a bid, to four places. With rivals named, it's 1 if the markup beats every price, and 0 if it beats none. The formula in between is only tested.
 - **Trials.**
-  - Each row takes the best markup from that advice on its job's due date. That's the same with or without any job that was opened on or after that date, and any disqualification that was announced on or after it.
+  - Each row takes the best markup from that advice on its job's due date. That's the same with or without any job that was opened on or after that date, and any ruling that was announced on or after it.
   - The advised price and the firm's own win, tie or lose against the rivals' bids that are valid now. A profit is the price less the estimate for a win, and otherwise 0. A page's totals add up its rows that had earlier results.
-- **Gaps.** Each row shows its job's two lowest valid bids, and the gap is exactly their difference in cents. The totals count each selected job that has a winner once.
+- **Gaps.** Each row shows its job's two lowest valid bids with their rulings, and the gap is exactly their difference in cents. The totals count each selected job that has a winner once.
 - **A rival's record.** It has one entry for each type and size of job that they bid on, which counts each of those bids once. The ratios are of valid bids only, and the mean is their weighted mean, to four places.
 
 Every route but `/login` and `/healthz` is also proved to require a sign-in. So is which roles may keep records, see the advice and direct, but which of those a route asks for is only tested.
@@ -130,10 +132,12 @@ Every route but `/login` and `/healthz` is also proved to require a sign-in. So 
 - They take each result's weight and each job's size from src/weights.stet, whose fading and size bands are only tested.
 
 ### Checked on every change, but not proved
-Only a clerk or a director changes a job, no two jobs share a reference, no bids are opened before they're due, and there are at most 20,000 jobs.
+Only a clerk or a director changes a job, apart from an upgrade of its reference. No two jobs share a reference, no bids are opened before they're due, a bid has at most nine rulings, in turn and in order of date, and there are at most 20,000 jobs.
 
 ### Only tested
-- What the proofs leave out above, `effective_results`, the list of rivals, and the rest of a job's reply. One test takes drawn postings, corrections, disqualifications, deletions, days and power losses on both the server and a separate model (src/ledger.tests and src/reports.tests), and compares the jobs and every report after each.
+- What the proofs leave out above, `effective_results`, the list of rivals, and the rest of a job's reply. One test takes drawn postings, corrections, rulings, deletions, days and power losses on both the server and a separate model (src/ledger.tests and src/reports.tests), and compares the jobs and every report after each.
 - Which role may use which route, and that a stranger or someone who has left is sent nothing that depends on an estimate.
+- Which names are the same, for every Unicode character.
+- That an earlier release's data opens with every job, and with names that differ, whatever fails as the server starts. test/first_release is a small data folder that the first release wrote.
 - That any bid that's recorded can be disqualified, whatever its rival's name.
 - That acknowledged records survive crashes and disk faults. test/largest.stet runs each report on a full server.
