@@ -1,11 +1,11 @@
 # Notes
 
 ## Open questions
-- **Which refusal comes first when two apply?** The ticket doesn't say. Those that disqualifications already had come first, so a reinstatement that's dated before the opening gets `disqualified_before_opened`, and not `not_disqualified` or `ruling_out_of_order`. `too_many_rulings` comes last.
-- **Is a saved job that got a look-alike suffix a duplicate?** The ticket says to keep each record, and only a clerk can tell. So it still counts, as a separate job, until one deletes it.
+- **What day does a setting get if the server's clock has been set back?** The ticket says today, but that could change the trial of an opened job, or come before an earlier setting. So `set_on` is then the day of its type's latest setting, or the due day of that type's latest opened job, if either is after today.
+- **Is the limit of 10,000 settings for each type, or for all?** It's taken to be for all types together.
 
 ## What must always hold
-1. A higher markup never shows a better chance of winning.
+1. A higher markup never shows a better chance of winning, at any spread.
 2. A bid whose latest ruling disqualifies it never sets the price to beat, and is never the winner or the runner-up.
 3. The gap between a winning bid and the runner-up is exact to the cent.
 4. A trial of the advice on a past job uses only results that were public before that job's bids were due.
@@ -15,13 +15,17 @@
 8. A correction never loses a ruling.
 9. The advice uses every rival's bid on a job of its type that was public and valid on its day, or with no rivals named, the lowest of them on each job.
 10. Posting a ruling never changes the markup or chance in the trial of a job that was due on or before its date.
+11. Setting the firm's spread never changes the trial of a job that has already been opened.
+12. At a spread of 0, a markup beats all of a price that it's strictly under, and none of any other, so every chance is as it was before there were spreads.
+13. Only a director sets the firm's spread. A setting is never backdated or deleted, and is replaced only on its own day.
 
 ## Other rules
 - One server holds one firm's data, in one currency.
 - A blank rival's name in a path gets 400, as it does in a body or a query.
 - An opening is refused if a rival's name couldn't go in a path, since their bid could then never be disqualified. That's a name that's just the replacement character U+FFFD, has a control character, or has a part between `/`, `\` or `;` that's just `.` or `..`.
 - An opening can't be dated before its bids were due, nor a ruling before its opening, nor either after today. Today is the date at UTC+14, so that it's right in any time zone.
-- Advice on a posted job uses everything that's recorded, until the job is opened or its due day has ended in every time zone.
+- Advice on a posted job uses everything that's recorded, until the job is opened or its due day has ended in every time zone. Until then it also uses its type's latest spread.
+- When two refusals of a ruling apply, one that disqualifications have always had comes first. So a reinstatement that's dated before the opening gets `disqualified_before_opened`. `too_many_rulings` comes last.
 - A correction to an opening keeps its rulings, and is refused if it leaves out a bidder who has any, or is dated after one. To rename such a bidder, delete their rulings first, and post them again afterward.
 - The lowest valid bid counts as the winner, even if the job was awarded on other grounds.
 - A tie for lowest is a gap of 0.00, and isn't a win for the firm. The row shows the firm's bid first, and then rivals' in the order posted.
@@ -32,5 +36,8 @@
 - A trial uses the job's expected rivals, and never who really bid. News from its due day comes too late for it, so it may differ from the advice that was given on that day.
 - The totals of gaps cover the whole selection. Those of trials cover one page, and leave out jobs that had no earlier results.
 - A page may be shorter than its `limit` if its jobs are large, and a page of trials also once there are hundreds of jobs.
+- An empty `spread=` gets 400.
+- A setting shows its job type as it was typed in that setting. Those of one day are listed in reverse order of their types.
+- The track record's latest jobs are those that the trials list first. It always tries at least one, and a band's `wins` are the advice's, and not the firm's own.
 - A director can't remove themselves. To change someone's role or replace a forgotten password, remove them and add them again. Their records stay.
 - The limits are 20,000 jobs, 50 rivals on a job, 200 bytes in a name, 1,000 bytes in a reason, amounts from 0.01 to 100,000,000,000, markups from -50% to 100%, and 301 markups in a request.
