@@ -6,23 +6,29 @@ import time { Date }
 import ./bids { Bid }
 import ./history { Lesson }
 import ./job { Job, Tender }
-import ./money { Amount, Markup, Money }
+import ./money { Amount, Markup, Money, Spread }
 import ./names { Name }
 import ./odds { Chance, Observation, Odds, Sample }
 import ./rulings
 import ./weights { EffectiveCount, Weight }
 
 // The job to be priced. With no `rivals`, it isn't known who will bid.
-pub data Question { job_type: Name, estimate: Amount, rivals: List<Name> }
+pub data Question { job_type: Name, estimate: Amount, rivals: List<Name>, spread: Spread }
 
-pub fn Question.new(tender: Tender) -> Question {
-  Question { job_type: tender.job_type, estimate: tender.estimate, rivals: tender.expected_rivals }
+pub fn Question.new(tender: Tender, spread: Spread) -> Question {
+  Question {
+    job_type: tender.job_type,
+    estimate: tender.estimate,
+    rivals: tender.expected_rivals,
+    spread,
+  }
 }
 
 pub data Point is Json { markup: Markup, price: Money, chance: Chance, expected_profit: Money }
 
 // `results` is how many past jobs it rests on. If that's 0, the curve is empty.
 pub data Advice {
+  spread: Spread,
   results: Int,
   effective_results: EffectiveCount,
   best: Point?,
@@ -50,13 +56,14 @@ pub spec fn follows_from(
   markups: [Markup],
 ) -> Bool {
   to_beat = jobs.filter_map(job => lowest_of(prices_that_count(job, question, day, none)))
-  advice.results == to_beat.size
+  advice.spread == question.spread
+    and advice.results == to_beat.size
     and is_best(advice.best, advice.curve)
     and if to_beat.size == 0 {
       advice.curve.size == 0
     } else {
       any field: Odds {
-        is_curve_of(advice.curve, field, question.estimate, markups) and match field {
+        is_curve_of(advice.curve, field, question, markups) and match field {
           :open_field(sample) => question.rivals.is_empty() and sample == to_beat
           :named_field(market, records) => not question.rivals.is_empty()
             and market == jobs.flat_map(job => prices_that_count(job, question, day, none))
@@ -82,7 +89,7 @@ pub spec fn prices_that_count(
   weight = weights.of_result(opening.opened_on, estimate, day, question.estimate)
   opening.bids
     .filter(bid => stood(bid, day, rival))
-    .map(bid => Observation { price: bid.price, estimate, weight })
+    .map(bid => Observation(bid.price, estimate, weight))
 }
 
 spec fn stood(bid: Bid, day: Date, rival: Text?) -> Bool {
@@ -104,24 +111,25 @@ pub spec fn lowest_of(prices: [Observation]) -> Observation? {
 
 fn advise_from(question: Question, lessons: [Lesson], day: Date, markups: [Markup]) -> Advice {
   claim never_rises(result.curve)
-  claim is_best(result.best, result.curve)
+  claim result.spread == question.spread and is_best(result.best, result.curve)
   claim result.results == prices_to_beat(lessons, question, day).size
   claim if result.results == 0 {
     result.curve.size == 0
   } else {
     any field: Odds {
-      is_curve_of(result.curve, field, question.estimate, markups)
+      is_curve_of(result.curve, field, question, markups)
         and is_taught_by(field, lessons, question, day)
     }
   }
 
   lowest_prices = lessons.filter_map(lesson => lowest_price(lesson, question, day))
   curve = match odds_for(question, lessons, lowest_prices, day) {
-    some(field) => curve_for(field, question.estimate, markups)
+    some(field) => curve_for(field, question, markups)
     none => []
   }
 
   Advice {
+    spread: question.spread,
     results: lowest_prices.size,
     effective_results: weights.effective_count(odds.total_weight(lowest_prices)),
     best: best_of(curve),
@@ -142,7 +150,7 @@ fn lowest_price(lesson: Lesson, question: Question, day: Date) -> Observation? {
 
   weight = try weight_of(lesson, question, day)
   lowest = try lesson.prices.min_by(standing => standing.price)
-  Observation { price: lowest.price, estimate: lesson.estimate, weight }
+  Observation(lowest.price, lesson.estimate, weight)
 }
 
 fn odds_for(
@@ -179,7 +187,7 @@ fn odds_for(
             + observed(lesson.prices[..at], lesson.estimate, weight, key)
       }
 
-      seen = Observation { price: standing.price, estimate: lesson.estimate, weight }
+      seen = Observation(standing.price, lesson.estimate, weight)
       market.push(seen)
       if edit records.get(standing.rival) is some(record) { record.push(seen) }
     }
@@ -197,11 +205,16 @@ pub spec fn never_rises(curve: [Point]) -> Bool {
   }
 }
 
-pub spec fn is_curve_of(curve: [Point], field: Odds, estimate: Amount, markups: [Markup]) -> Bool {
+pub spec fn is_curve_of(
+  curve: [Point],
+  field: Odds,
+  question: Question,
+  markups: [Markup],
+) -> Bool {
   curve.size == markups.size and every at, point in curve {
     point.markup == markups[at]
-      and point.chance == field.chance(point.markup)
-      and is_priced_from(point, estimate)
+      and point.chance == field.chance(point.markup, question.spread)
+      and is_priced_from(point, question.estimate)
   }
 }
 
@@ -213,15 +226,15 @@ pub spec fn is_priced_from(point: Point, estimate: Amount) -> Bool {
     and -5_000 <= exact_profit - point.expected_profit.units * 10_000 <= 5_000
 }
 
-fn curve_for(field: Odds, estimate: Amount, markups: [Markup]) -> List<Point> {
+fn curve_for(field: Odds, question: Question, markups: [Markup]) -> List<Point> {
   claim never_rises(result)
-  claim is_curve_of(result, field, estimate, markups)
+  claim is_curve_of(result, field, question, markups)
 
   var curve = List<Point>()
   for done, markup in markups {
-    invariant is_curve_of(curve, field, estimate, markups[..done])
+    invariant is_curve_of(curve, field, question, markups[..done])
 
-    curve.push(point_at(markup, estimate, field.chance(markup)))
+    curve.push(point_at(markup, question.estimate, field.chance(markup, question.spread)))
   }
 
   prove every low in curve {
@@ -230,7 +243,7 @@ fn curve_for(field: Odds, estimate: Amount, markups: [Markup]) -> List<Point> {
     }
   } by {
     if low.markup <= high.markup {
-      odds.higher_markup_is_no_likelier(field, low.markup, high.markup)
+      odds.higher_markup_is_no_likelier(field, low.markup, high.markup, question.spread)
     }
   }
 

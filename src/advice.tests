@@ -1,7 +1,7 @@
 import ./samples { bid, day, opened_job }
 
-fn question_for(estimate: Amount, rivals: [Str] = []) -> Question {
-  Question { job_type: Name("Roads"), estimate, rivals: rivals.map(rival => Name(rival)) }
+fn question_for(estimate: Amount, rivals: [Str] = [], spread: Spread = 0) -> Question {
+  Question { job_type: Name("Roads"), estimate, rivals: rivals.map(rival => Name(rival)), spread }
 }
 
 fn chance_at(markup: Markup, question: Question, jobs: [Job]) -> Chance {
@@ -28,7 +28,7 @@ test "there's no advice without a rival's valid bid on a job of the same type" {
     opened_job(1, [bid("us", 105), bid("Acme", 110, disqualified_on: 1)]),
   ]
   advice = advise(question_for(100, each([], ["Acme"])), jobs, day(2), [5])
-  expect advice == Advice { results: 0, effective_results: 0, best: none, curve: [] }
+  expect advice == Advice { spread: 0, results: 0, effective_results: 0, best: none, curve: [] }
 }
 
 test "a result counts for half after a year, and for a quarter at the next size" {
@@ -76,11 +76,21 @@ fn Past.to_job(self) -> Job {
   opened_job(@day, opened, Amount(estimate), if @is_road { "roads" } else { "schools" })
 }
 
-// Adds up the weight of the prices that were over 100% plus `markup`, and the weight of them all.
+// How much of a past price, which was `past` percent over its estimate, a markup beats.
+fn share_of(past: Int, markup: Int, spread: Spread) -> F64 {
+  if spread == 0 {
+    return if markup < past { 1.0 } else { 0.0 }
+  }
+
+  ((F64(past - markup) + F64(spread)) / (2.0 * F64(spread))).clamp(0.0, 1.0)
+}
+
+// Adds up the weight of the shares of the prices that `markup` beats, and the weight of them all.
 fn weigh(
   past: [Past],
   scale: Scale,
   markup: Int,
+  spread: Spread,
   prices_of: fn([PastBid]) -> List<Int>,
 ) -> (F64, F64) {
   var beaten = 0.0, total = 0.0
@@ -95,15 +105,15 @@ fn weigh(
 
     for percent in prices_of(standing) {
       total += weight
-      if percent > 100 + markup { beaten += weight }
+      beaten += weight * share_of(percent - 100, markup, spread)
     }
   }
 
   (beaten, total)
 }
 
-fn model_chance(past: [Past], scale: Scale, rivals: [Firm], markup: Int) -> F64? {
-  (beaten, total) = weigh(past, scale, markup, standing => {
+fn model_chance(past: [Past], scale: Scale, rivals: [Firm], markup: Int, spread: Spread) -> F64? {
+  (beaten, total) = weigh(past, scale, markup, spread, standing => {
     percents = standing.map(it => Int(it.percent)).sorted()
     if rivals.is_empty() { copy percents.first_items(1) } else { percents }
   })
@@ -113,7 +123,7 @@ fn model_chance(past: [Past], scale: Scale, rivals: [Firm], markup: Int) -> F64?
 
   var against = 0.0
   for rival in rivals {
-    (own_beaten, own_total) = weigh(past, scale, markup, standing => {
+    (own_beaten, own_total) = weigh(past, scale, markup, spread, standing => {
       standing.filter(it => it.firm == rival).map(it => Int(it.percent))
     })
 
@@ -125,13 +135,19 @@ fn model_chance(past: [Past], scale: Scale, rivals: [Firm], markup: Int) -> F64?
   1.0 / (1.0 + against)
 }
 
-test "the chances agree with a plain model" (past: List<Past>, scale: Scale, named: Set<Firm>) {
+test "the chances agree with a plain model" (
+  past: List<Past>,
+  scale: Scale,
+  named: Set<Firm>,
+  drawn: Spread,
+) {
   rivals = named.keys()
-  question = question_for(Amount(estimates[scale]), rivals.map(firm => firm.name))
+  spread: Spread = each(0, drawn)
+  question = question_for(Amount(estimates[scale]), rivals.map(firm => firm.name), spread)
   jobs = past.map(it => it.to_job())
   for markup in -6..=26 by 4 {
     curve = advise(question, jobs, day(asked_on), [Markup(markup)]).curve
-    expected = model_chance(past, scale, rivals, markup)
+    expected = model_chance(past, scale, rivals, markup, spread)
     expect curve.is_empty() == (expected is none)
 
     // A Chance has four places, and the lightest weight here is rounded by 1 part in 2,000.

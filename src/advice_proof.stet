@@ -59,7 +59,7 @@ spec fn observed(
 ) -> [Observation] {
   prices
     .filter(standing => rival is none or rival == standing.rival)
-    .map(standing => Observation { price: standing.price, estimate, weight })
+    .map(standing => Observation(standing.price, estimate, weight))
 }
 
 spec fn prices_in(lesson: Lesson, question: Question, day: Date, rival: Text?) -> [Observation] {
@@ -144,7 +144,7 @@ proof fn same_for_bids(opened: [Bid], day: Date, estimate: Amount, weight: Weigh
   claim observed(history.standing_prices(opened, day), estimate, weight, rival)
     == opened
       .filter(bid => stood(bid, day, rival))
-      .map(bid => Observation { price: bid.price, estimate, weight })
+      .map(bid => Observation(bid.price, estimate, weight))
 
   if opened.size > 0 {
     same_for_bids(opened[..opened.size - 1], day, estimate, weight, rival)

@@ -7,7 +7,7 @@ import ./access { Analyst }
 import ./advice { Advice, Question }
 import ./calendar
 import ./job { Job }
-import ./money { Amount, Markup, Percent }
+import ./money { Amount, Markup, Percent, Spread }
 import ./names { Label, Name }
 import ./state { database, State }
 
@@ -41,27 +41,50 @@ pub fn Range.markups(self) -> List<Markup> {
   List.filled_by(count, i => Markup(@min_markup + @step * i))
 }
 
+// An empty `spread` gets 400, like any other that isn't a number.
+pub data Override { spread: Spread? = none }
+pub Override is http.Query { null_is_none = false }
+
 // `rival` may be repeated.
 data Asked is http.Query { job_type: Label, estimate: Amount, rival: names.Rivals = [] }
 
 // Advises on a job that needn't have been posted, from everything that's public now.
-fn advise_now(_: Analyst, request: Request, asked: Asked, range: Range) -> Advice {
+fn advise_now(
+  _: Analyst,
+  request: Request,
+  asked: Asked,
+  range: Range,
+  override: Override,
+) -> Advice {
   question = Question {
     job_type: Name(asked.job_type),
     estimate: asked.estimate,
     rivals: names.distinct_rivals(asked.rival),
+    spread: override.spread else 0,
   }
 
   (markups, tomorrow) = (range.markups(), calendar.tomorrow(Clock.now()))
   database.read(request, state => advice_from(state, question, tomorrow, markups))
 }
 
-fn advise_on_job(_: Analyst, request: Request, id: Str, range: Range) -> Advice {
+fn advise_on_job(
+  _: Analyst,
+  request: Request,
+  id: Str,
+  range: Range,
+  override: Override,
+) -> Advice {
   (markups, now) = (range.markups(), Clock.now())
-  database.read(request, state => advice_on_job(state, id, now, markups))
+  database.read(request, state => advice_on_job(state, id, now, markups, override.spread))
 }
 
-fn advice_on_job(state: State, id: Str, now: Moment, markups: [Markup]) -> Advice {
+fn advice_on_job(
+  state: State,
+  id: Str,
+  now: Moment,
+  markups: [Markup],
+  override: Spread?,
+) -> Advice {
   claim succeeds == (state.jobs.row(id) is not none)
   claim if succeeds { advice.never_rises(result.curve) }
 
@@ -71,7 +94,7 @@ fn advice_on_job(state: State, id: Str, now: Moment, markups: [Markup]) -> Advic
     if job.opening is none and not calendar.has_ended(job.tender.bids_due, now) {
       advice.follows_from(
         result,
-        Question(job.tender),
+        Question(job.tender, override else 0),
         state.all_jobs(),
         calendar.tomorrow(now),
         markups,
@@ -79,7 +102,7 @@ fn advice_on_job(state: State, id: Str, now: Moment, markups: [Markup]) -> Advic
     } else {
       advice.follows_from(
         result,
-        Question(job.tender),
+        Question(job.tender, override else 0),
         state.all_jobs(),
         job.tender.bids_due,
         markups,
@@ -90,7 +113,7 @@ fn advice_on_job(state: State, id: Str, now: Moment, markups: [Markup]) -> Advic
   Job { tender, opening } = error.found(state.jobs.get(id))
   is_past = opening is not none or calendar.has_ended(tender.bids_due, now)
   day = if is_past { tender.bids_due } else { calendar.tomorrow(now) }
-  advice_from(state, Question(tender), day, markups)
+  advice_from(state, Question(tender, override else 0), day, markups)
 }
 
 fn advice_from(state: State, question: Question, day: Date, markups: [Markup]) -> Advice {

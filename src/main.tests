@@ -391,7 +391,8 @@ test "advice follows each result and disqualification as soon as it's posted" {
   with_server(() => {
     (cleo, esme) = (hire("cleo", "clerk"), hire("esme", "estimator"))
     path = "/advice?job_type=Roads&estimate=200000"
-    expect esme.get(path).body == `{"results":0,"effective_results":0.00,"best":null,"curve":[]}`
+    expect esme.get(path).body
+      == `{"spread":0.00,"results":0,"effective_results":0.00,"best":null,"curve":[]}`
 
     job = add_result(cleo, "T1", "2027-03-01", [("Acme", "104000"), ("Birch", "112000")])
     advice = esme.get(path)
@@ -814,6 +815,67 @@ test "a name that would look blank gets 400, wherever it's given" {
       ] {
         expect reply.status() == 400
       }
+    }
+  })
+}
+
+const roads_advice = "/advice?job_type=roads&estimate=100000"
+
+// Posts the one result that the tests of spreads start from, and returns its path.
+fn add_job_a(clerk: TestClient) -> Text {
+  add_result(clerk, "A", "2025-03-02", [("Acme", "110000"), ("Birch", "114000")])
+}
+
+fn chance_at(advice: Reply, markup: Cash) -> reports.FourPlaces? {
+  json.decode<List<Point>>(advice.json_at("curve")).first_where(it => it.markup == markup)?.chance
+}
+
+test "with a spread, one result doesn't promise a sure win" {
+  with_server(() => {
+    dora = log_in("dora")
+    job = add_job_a(dora)
+    spread = dora.get("{roads_advice}&spread=4")
+    asked: List<Cash> = [6, 8, 10, 13.5, 14]
+    expect asked.filter_map(markup => chance_at(spread, markup)) == [1, 0.75, 0.5, 0.0625, 0]
+    expect spread.json_at("spread") == "4.00"
+    expect spread.json_at("best")
+      == `{"markup":7.00,"price":107000.00,"chance":0.8750,"expected_profit":6125.00}`
+
+    sharp = dora.get(roads_advice)
+    expect sharp.json_at("spread") == "0.00" and sharp.json_at("best.markup") == "9.50"
+    expect chance_at(sharp, 9.5) == 1 and chance_at(sharp, 10) == 0
+
+    expect disqualify(dora, job, "Acme", "2025-03-09").status() == 200
+    without_acme = dora.get("{roads_advice}&spread=4")
+    expect chance_at(without_acme, 10) == 1 and chance_at(without_acme, 14) == 0.5
+    expect without_acme.json_at("best.markup") == "10.00"
+  })
+}
+
+test "a spread applies to a named rival's prices and to the market's" {
+  with_server(() => {
+    dora = log_in("dora")
+    _ = add_job_a(dora)
+    chances = [`"Birch"`, `"Acme"`, `"Acme","Birch"`].filter_map(rivals => {
+      expecting = tender("B", "2026-03-02").replace("}", ",\"expected_rivals\":[{rivals}]}")
+      job = add_job(dora, expecting)
+      advice = dora.get("{job}/advice?spread=4")
+      expect dora.delete(job).status() == 204
+      chance_at(advice, 12)
+    })
+
+    expect chances == [0.55, 0.45, 0.3289]
+  })
+}
+
+const bad_spreads = ["-1", "20.01", "1.005", "wide", "", "4&spread=4"]
+
+test "a spread is from 0 to 20, with at most two places" {
+  with_server(() => {
+    dora = log_in("dora")
+    for path in ["{roads_advice}&", "{add_job_a(dora)}/advice?"] {
+      for bad in bad_spreads { expect dora.get("{path}spread={bad}").status() == 400 }
+      for good in ["0", "0.01", "20"] { expect dora.get("{path}spread={good}").status() == 200 }
     }
   })
 }

@@ -11,6 +11,9 @@ pub type Percent = Decimal(2)
 // What a bid adds to the estimate. Below 0, it's a bid at a loss.
 pub type Markup = Percent where -50 <= it <= 100
 
+// How far a rival's next price is taken to stray to either side of a past one, in points of markup.
+pub type Spread = Percent where 0 <= it <= 20
+
 // The units of a Percent that make 100%.
 pub const whole_percent = 10_000
 

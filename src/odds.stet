@@ -2,21 +2,52 @@
 // whole numbers, so that rounding can't give a higher markup a better chance.
 part odds_proof
 
-import ./money { Amount, Markup, whole_percent }
+import ./money { Amount, Markup, Spread, whole_percent }
 import ./weights { Weight, full_weight }
 
-// A price that was bid on a past job, beside the firm's estimate for that job.
-pub data Observation { price: Amount, estimate: Amount, weight: Weight }
+// A level is a price relative to its estimate, in billionths of a Percent's units. That's far finer
+// than a chance shows, even at the narrowest spread.
+const levels_per_unit = 1_000_000_000
+const level_of_estimate = whole_percent * levels_per_unit
 
-// Whether the firm would have been under that price at this markup. A tie doesn't count.
-fn Observation.is_beaten_at(self, markup: Markup) -> Bool {
-  @estimate.units * (whole_percent + markup.units) < @price.units * whole_percent
+// Every markup beats the whole of a price that's three times its estimate, at any spread.
+const top_level = 3 * level_of_estimate
+type Level = Int where 0 <= it <= top_level
+
+// It's rounded up, so a markup is under the level just when it's under the exact price.
+fn level_of(price: Amount, estimate: Amount) -> Level {
+  if price.units >= 3 * estimate.units { return top_level }
+  Level((i128(price.units) * level_of_estimate + estimate.units - 1) / estimate.units)
 }
 
-fn beaten_weight(sample: [Observation], markup: Markup) -> Int {
-  claim 0 <= result <= total_weight(sample)
+// A price that was bid on a past job, beside the firm's estimate for that job. It keeps its level,
+// since dividing again for each markup would be too slow.
+pub type Observation { pub readonly price: Amount, estimate: Amount, level: Level, weight: Weight }
+  claim @level == level_of(@price, @estimate)
 
-  sample.sum(seen => if seen.is_beaten_at(markup) { seen.weight } else { 0 })
+pub Observation is Equal
+
+pub fn Observation.new(price: Amount, estimate: Amount, weight: Weight) -> Observation {
+  Observation { price, estimate, level: level_of(price, estimate), weight }
+}
+
+// How many levels the firm would have been under that price at this markup. A tie is 0.
+fn Observation.lead_at(self, markup: Markup) -> Int {
+  @level - (whole_percent + markup.units) * levels_per_unit
+}
+
+// Each price counts for its weight times the millionths of it that the markup beats.
+fn beaten_weight(sample: [Observation], markup: Markup, spread: Spread) -> Int {
+  claim 0 <= result <= total_weight(sample) * certain
+
+  if spread == 0 {
+    return sample.sum(seen => if seen.lead_at(markup) > 0 { seen.weight } else { 0 }) * certain
+  }
+
+  reach = spread.units * levels_per_unit
+  beaten =
+    sample.sum(seen => i128(seen.weight * (seen.lead_at(markup) + reach).clamp(0, 2 * reach)))
+  Int(beaten * certain / (2 * reach))
 }
 
 pub fn total_weight(sample: [Observation]) -> Int { sample.sum(seen => seen.weight) }
@@ -35,27 +66,33 @@ pub type Chance = Decimal(4)
 const certain = 1_000_000
 type Millionths = Int where 0 <= it <= certain
 
-pub fn Odds.chance(self, markup: Markup) -> Chance {
+pub fn Odds.chance(self, markup: Markup, spread: Spread) -> Chance {
   claim 0 <= result <= 1
 
   millionths = match self {
-    :open_field(lowest_prices) => share_beaten(lowest_prices, markup)
-    :named_field(market, rivals) => chance_against_all(rivals, share_beaten(market, markup), markup)
+    :open_field(lowest_prices) => share_beaten(lowest_prices, markup, spread)
+    :named_field(market, rivals) =>
+      chance_against_all(rivals, share_beaten(market, markup, spread), markup, spread)
   }
 
   Chance.units((millionths + 50) / 100)
 }
 
-fn share_beaten(sample: Sample, markup: Markup) -> Millionths {
-  beaten_weight(sample, markup) * certain / total_weight(sample)
+fn share_beaten(sample: Sample, markup: Markup, spread: Spread) -> Millionths {
+  beaten_weight(sample, markup, spread) / total_weight(sample)
 }
 
 // A rival's record is blended with two fresh results' worth of the market's, so that a newcomer is
 // taken to be typical, and one odd bid doesn't decide everything.
 const market_weight = 2 * full_weight
 
-fn chance_against(rival: [Observation], market: Millionths, markup: Markup) -> Millionths {
-  (beaten_weight(rival, markup) * certain + market * market_weight)
+fn chance_against(
+  rival: [Observation],
+  market: Millionths,
+  markup: Markup,
+  spread: Spread,
+) -> Millionths {
+  (beaten_weight(rival, markup, spread) + market * market_weight)
     / (total_weight(rival) + market_weight)
 }
 
@@ -66,8 +103,9 @@ fn chance_against_all(
   rivals: [List<Observation>],
   market: Millionths,
   markup: Markup,
+  spread: Spread,
 ) -> Millionths {
-  against = rivals.sum(rival => odds_against(chance_against(rival, market, markup)))
+  against = rivals.sum(rival => odds_against(chance_against(rival, market, markup, spread)))
   certain * certain / (certain + against)
 }
 

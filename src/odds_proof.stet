@@ -2,24 +2,31 @@
 // then what the chances come to.
 part of odds
 
-pub proof fn higher_markup_is_no_likelier(odds: Odds, low: Markup, high: Markup) {
+pub proof fn higher_markup_is_no_likelier(odds: Odds, low: Markup, high: Markup, spread: Spread) {
   require low <= high
 
-  claim odds.chance(high) <= odds.chance(low)
+  claim odds.chance(high, spread) <= odds.chance(low, spread)
 
   match odds {
-    :open_field(lowest_prices) => share_falls(lowest_prices, low, high)
+    :open_field(lowest_prices) => share_falls(lowest_prices, low, high, spread)
     :named_field(market, rivals) => {
-      share_falls(market, low, high)
-      all_fall(rivals, share_beaten(market, low), share_beaten(market, high), low, high)
+      share_falls(market, low, high, spread)
+      all_fall(
+        rivals,
+        share_beaten(market, low, spread),
+        share_beaten(market, high, spread),
+        low,
+        high,
+        spread,
+      )
     }
   }
 }
 
-proof fn share_falls(sample: Sample, low: Markup, high: Markup) {
+proof fn share_falls(sample: Sample, low: Markup, high: Markup, spread: Spread) {
   require low <= high
 
-  claim share_beaten(sample, high) <= share_beaten(sample, low)
+  claim share_beaten(sample, high, spread) <= share_beaten(sample, low, spread)
 }
 
 proof fn one_falls(
@@ -28,10 +35,11 @@ proof fn one_falls(
   at_high: Millionths,
   low: Markup,
   high: Markup,
+  spread: Spread,
 ) {
   require low <= high and at_high <= at_low
 
-  claim chance_against(rival, at_high, high) <= chance_against(rival, at_low, low)
+  claim chance_against(rival, at_high, high, spread) <= chance_against(rival, at_low, low, spread)
 }
 
 proof fn all_fall(
@@ -40,16 +48,18 @@ proof fn all_fall(
   at_high: Millionths,
   low: Markup,
   high: Markup,
+  spread: Spread,
 ) {
   require low <= high and at_high <= at_low
 
-  claim chance_against_all(rivals, at_high, high) <= chance_against_all(rivals, at_low, low)
+  claim chance_against_all(rivals, at_high, high, spread)
+    <= chance_against_all(rivals, at_low, low, spread)
 
   prove every rival in rivals {
-    odds_against(chance_against(rival, at_low, low))
-      <= odds_against(chance_against(rival, at_high, high))
+    odds_against(chance_against(rival, at_low, low, spread))
+      <= odds_against(chance_against(rival, at_high, high, spread))
   } by {
-    one_falls(rival, at_low, at_high, low, high)
+    one_falls(rival, at_low, at_high, low, high, spread)
   }
 }
 
@@ -63,7 +73,7 @@ pub proof fn open_field_is_the_share_won(to_beat: Sample, markup: Markup) {
   spec total = to_beat.sum(seen => seen.weight)
   spec won = to_beat.sum(seen => if is_under(markup, seen) { seen.weight } else { 0 })
 
-  claim 2 * (Odds.open_field(to_beat).chance(markup).units * total - won * 10_000).abs() <= total
+  claim 2 * (Odds.open_field(to_beat).chance(markup, 0).units * total - won * 10_000).abs() <= total
 }
 
 // However the rivals' records are blended, a markup that would have beaten every price is certain,
@@ -80,11 +90,12 @@ pub proof fn named_field_runs_from_certain_to_hopeless(
     every seen in record { is_under(markup, seen) == is_won }
   }
 
-  claim Odds.named_field(market, rivals).chance(markup) == if is_won { 1 } else { 0 }
+  claim Odds.named_field(market, rivals).chance(markup, 0) == if is_won { 1 } else { 0 }
 
   spec share = if is_won { certain } else { 0 }
-  prove share_beaten(market, markup) == share
-  prove every record in rivals { chance_against(record, share, markup) == share } by {
-    prove beaten_weight(record, markup) == if is_won { total_weight(record) } else { 0 }
+  prove share_beaten(market, markup, 0) == share
+  prove every record in rivals { chance_against(record, share, markup, 0) == share } by {
+    prove beaten_weight(record, markup, 0)
+      == if is_won { total_weight(record) * certain } else { 0 }
   }
 }

@@ -9,7 +9,7 @@ import ./money { Amount, Markup, Money }
 // The advice on the day that a job's bids were due. It's given the tender and not the job, since
 // even who bid wasn't public yet. `jobs` may include that job, and later ones.
 pub fn advice_at_the_time(tender: Tender, jobs: [Job], markups: [Markup]) -> Advice {
-  advice.advise(Question(tender), jobs, tender.bids_due, markups)
+  advice.advise(Question(tender, 0), jobs, tender.bids_due, markups)
 }
 
 // A job that was opened on or after the due date might as well not exist.
@@ -47,11 +47,11 @@ pub proof fn other_types_are_ignored(
   claim tried.is_of(tender, opening, jobs, markups)
 
   prove every given: Advice {
-    if advice.follows_from(given, Question(tender), alike, tender.bids_due, markups) {
-      advice.follows_from(given, Question(tender), jobs, tender.bids_due, markups)
+    if advice.follows_from(given, Question(tender, 0), alike, tender.bids_due, markups) {
+      advice.follows_from(given, Question(tender, 0), jobs, tender.bids_due, markups)
     }
   } by {
-    advice.other_types_are_ignored(given, Question(tender), jobs, tender.bids_due, markups)
+    advice.other_types_are_ignored(given, Question(tender, 0), jobs, tender.bids_due, markups)
   }
 }
 
@@ -78,7 +78,7 @@ pub spec fn Trial.is_of(
   markups: [Markup],
 ) -> Bool {
   @is_judged_by(opening, tender.estimate) and any given: Advice {
-    advice.follows_from(given, Question(tender), jobs, tender.bids_due, markups)
+    advice.follows_from(given, Question(tender, 0), jobs, tender.bids_due, markups)
       and @results == given.results
       and @best == given.best
   }
