@@ -48,7 +48,7 @@ Money is a JSON number with at most two places, a markup is a percentage of the 
 
 - `/jobs`, `/gaps` and `/trials` take `job_type`, and `from` and `to` for the day that bids were due. They list the latest first.
 - Those and `/rivals` take `limit` (50, and at most 200). Pass a reply's `next` as `cursor` until it's null.
-- Advice and trials take `min_markup`, `max_markup` and `step`, which are 0, 30 and 0.5 by default.
+- Advice and trials take `min_markup`, `max_markup` and `step`, which are 0, 30 and 0.5 by default. They also take a `spread`, and show the one that they used.
 
 ## Names
 
@@ -84,14 +84,15 @@ A bid keeps its disqualifications and reinstatements in turn. If it has any, it 
 
 ## How the chances are worked out
 
-- **What counts.** Rivals' valid prices on jobs of the same type, each relative to the firm's estimate for that job. A markup beats a price only if it's strictly under it.
+- **What counts.** Rivals' valid prices on jobs of the same type, each relative to the firm's estimate for that job. With a spread of 0, a markup beats a price only if it's strictly under it.
+- **Spread.** Rivals seldom repeat a price, so a `spread` smears each one over that many points of markup to either side. It's from 0 to 20, with at most two places. If a past price was a markup of x, then with a spread of s, a markup m beats the share (x + s − m) / 2s of it, but at least 0 and at most 1. A trial still wins, ties or loses against the real prices.
 - **Fading.** A result's weight halves every 365 days, falling in a straight line in between. Weights are rounded up to a millionth, so results over about 14 years old begin to count alike.
 - **Size.** By its estimate, a job is small, medium (from 250,000), large (from 1,000,000) or major (from 5,000,000). A result counts a quarter as much for each size that it's away.
 - **With no rivals named,** the chance is the weighted share of past jobs whose price to beat the markup would have beaten.
 - **With rivals named,** the chance against each is the weighted share of their own prices that it beats, blended with two fresh results' worth of all rivals' prices. Gates's formula combines those: 1 / (1 + the sum of the odds against).
 - **Expected profit** is the chance times the price less the estimate.
 
-Advice says how many `results` it rests on, and how many fresh ones they're worth (`effective_results`). With only a few, a chance of 0 or 1 means little.
+Advice says how many `results` it rests on, and how many fresh ones they're worth (`effective_results`). With only a few, a chance of 0 or 1 means little, above all with no spread.
 
 ## What's proved, and what's tested
 

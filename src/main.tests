@@ -868,12 +868,35 @@ test "a spread applies to a named rival's prices and to the market's" {
   })
 }
 
+// Posts a job that's tried on what was learned from job A, and returns its path.
+fn add_job_b(clerk: TestClient) -> Text {
+  add_result(clerk, "B", "2026-03-02", [("us", "107500"), ("Acme", "108000")])
+}
+
+// The spread and the best markup in the latest trial, and how that fared.
+fn latest_trial(reader: TestClient, query: Str = "") -> Text {
+  report = reader.get("/trials?{query}")
+  ["spread", "best.markup", "advised.outcome", "advised.profit"]
+    .map(field => report.json_at("trials.0.{field}"))
+    .join(" ")
+}
+
+test "a trial is advised with a spread, and still judged against the real prices" {
+  with_server(() => {
+    dora = log_in("dora")
+    _ = (add_job_a(dora), add_job_b(dora))
+    expect latest_trial(dora) == `0.00 9.50 "lost" 0.00`
+    expect latest_trial(dora, "spread=4") == `4.00 7.00 "won" 7000.00`
+    expect latest_trial(dora, "spread=2") == `2.00 8.00 "tied" 0.00`
+  })
+}
+
 const bad_spreads = ["-1", "20.01", "1.005", "wide", "", "4&spread=4"]
 
 test "a spread is from 0 to 20, with at most two places" {
   with_server(() => {
     dora = log_in("dora")
-    for path in ["{roads_advice}&", "{add_job_a(dora)}/advice?"] {
+    for path in ["{roads_advice}&", "{add_job_a(dora)}/advice?", "/trials?"] {
       for bad in bad_spreads { expect dora.get("{path}spread={bad}").status() == 400 }
       for good in ["0", "0.01", "20"] { expect dora.get("{path}spread={good}").status() == 200 }
     }
@@ -1307,20 +1330,27 @@ fn Ledger.compare_lists(self, reader: TestClient, filter: Filter) {
     expect page.json_at("totals") == json.encode(reports.gap_totals(gaps))
   }
 
-  @compare_trials(reader, filter)
+  for override in overrides { @compare_trials(reader, filter, override) }
 }
 
 const markups = [-4, 3, 10, 17]
 const markups_query = "min_markup=-4&max_markup=17&step=7"
 
-fn Ledger.compare_trials(self, reader: TestClient, filter: Filter) {
+// The spreads that a request asks for.
+const overrides: List<Cash?> = [none, 7.25]
+
+fn advice_query(override: Cash?) -> Text {
+  markups_query + (override.map(spread => "&spread={spread}") else "")
+}
+
+fn Ledger.compare_trials(self, reader: TestClient, filter: Filter, override: Cash?) {
   trials = @select(filter).filter(job => job.opened_on is not none).map(job => {
-    (results, best) = @compare_job_advice(reader, job)
-    reports.trial_row(job, results, best)
+    (results, best) = @compare_job_advice(reader, job, override)
+    reports.trial_row(job, override else 0, results, best)
   })
 
   var done = 0
-  for page in pages_of(reader, "/trials?{filter.query()}&{markups_query}") {
+  for page in pages_of(reader, "/trials?{filter.query()}&{advice_query(override)}") {
     expected = trials[done..].first_items(2)
     expect items_of(page, "trials") == expected.map(row => json.encode(row))
     expect page.json_at("page_totals") == json.encode(reports.trial_totals(expected))
@@ -1330,18 +1360,30 @@ fn Ledger.compare_trials(self, reader: TestClient, filter: Filter) {
   expect done == trials.size
 }
 
-fn Ledger.compare_job_advice(self, reader: TestClient, job: Entry) -> (Int, Point?) {
-  reply = reader.get("/jobs/{job.id}/advice?{markups_query}")
+fn Ledger.compare_job_advice(
+  self,
+  reader: TestClient,
+  job: Entry,
+  override: Cash?,
+) -> (Int, Point?) {
+  reply = reader.get("/jobs/{job.id}/advice?{advice_query(override)}")
 
   // The steps are taken at 09:00 UTC, when it's still yesterday in the far west.
   is_being_priced = job.opened_on is none and job.details.bids_due >= later(@today, -1)
   day = if is_being_priced { later(@today, 1) } else { job.details.bids_due }
-  @compare_advice(reply, job.details, day)
+  @compare_advice(reply, job.details, day, override else 0)
 }
 
 // Returns how many results the advice rests on, and its best point. A chance has four places, so
 // it's checked to within its rounding, and the rest is worked out exactly from what was sent.
-fn Ledger.compare_advice(self, reply: Reply, asked: Details, day: Date) -> (Int, Point?) {
+fn Ledger.compare_advice(
+  self,
+  reply: Reply,
+  asked: Details,
+  day: Date,
+  spread: Cash,
+) -> (Int, Point?) {
+  expect reply.json_at("spread") == "{spread}"
   seen = reports.evidence(self, asked, day)
   lowest = seen.filter(it => it.is_lowest)
   expect reply.int_at("results") == lowest.size
@@ -1351,7 +1393,7 @@ fn Ledger.compare_advice(self, reply: Reply, asked: Details, day: Date) -> (Int,
   curve = json.decode<List<Point>>(reply.json_at("curve"))
   expect curve.size == if seen.is_empty() { 0 } else { markups.size }
   for at, point in curve {
-    chance = reports.chance(seen, asked.expected_rivals, markups[at])
+    chance = reports.chance(seen, asked.expected_rivals, markups[at], spread)
     expect (F64(point.chance) - chance).abs() < 0.0002
     expect point == reports.point(asked.estimate, markups[at], point.chance)
   }
@@ -1390,13 +1432,14 @@ fn Ledger.compare_everything(self, reader: TestClient) {
   @compare_lists(reader, Filter {})
   @compare_rivals(reader)
   for job in @jobs {
-    if job.opened_on is none { _ = @compare_job_advice(reader, job) }
-
     asked = job.details
     named = asked.expected_rivals.map(name => "&rival={name.percent_encode()}").join("")
-    query =
-      "job_type={asked.job_type.percent_encode()}&estimate={asked.estimate}{named}&{markups_query}"
-    _ = @compare_advice(reader.get("/advice?{query}"), asked, later(@today, 1))
+    query = "job_type={asked.job_type.percent_encode()}&estimate={asked.estimate}{named}"
+    for override in overrides {
+      if job.opened_on is none { _ = @compare_job_advice(reader, job, override) }
+      reply = reader.get("/advice?{query}&{advice_query(override)}")
+      _ = @compare_advice(reply, asked, later(@today, 1), override else 0)
+    }
   }
 }
 

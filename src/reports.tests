@@ -152,18 +152,27 @@ pub fn evidence(model: Ledger, asked: Details, day: Date) -> List<Seen> {
   seen
 }
 
-// The weight of the prices that a markup is strictly under, and the weight of them all.
-fn weigh(seen: [Seen], markup: Int) -> (F64, F64) {
-  beaten = seen.filter(it => it.estimate * (100 + markup) < it.price * 100)
-  (beaten.sum(it => it.weight), seen.sum(it => it.weight))
+// The share of that price that a markup beats.
+fn Seen.share(self, markup: Int, spread: Cash) -> F64 {
+  if spread == 0 {
+    return if @estimate * (100 + markup) < @price * 100 { 1.0 } else { 0.0 }
+  }
+
+  past = 100.0 * F64(@price - @estimate) / F64(@estimate)
+  ((past + F64(spread) - F64(markup)) / (2.0 * F64(spread))).clamp(0.0, 1.0)
 }
 
-pub fn chance(seen: [Seen], named: [Text], markup: Int) -> F64 {
-  (beaten, total) = weigh(seen.filter(it => it.is_lowest or not named.is_empty()), markup)
+// The weight of the shares that a markup beats, and the weight of all the prices.
+fn weigh(seen: [Seen], markup: Int, spread: Cash) -> (F64, F64) {
+  (seen.sum(it => it.weight * it.share(markup, spread)), seen.sum(it => it.weight))
+}
+
+pub fn chance(seen: [Seen], named: [Text], markup: Int, spread: Cash) -> F64 {
+  (beaten, total) = weigh(seen.filter(it => it.is_lowest or not named.is_empty()), markup, spread)
   if named.is_empty() or beaten == 0.0 { return beaten / total }
   1.0 / (
     1.0 + named.sum(name => {
-      (own_beaten, own_total) = weigh(seen.filter(it => it.rival == plain(name)), markup)
+      (own_beaten, own_total) = weigh(seen.filter(it => it.rival == plain(name)), markup, spread)
       (own_total + 2.0) / (own_beaten + 2.0 * beaten / total) - 1.0
     })
   )
@@ -196,6 +205,7 @@ pub data TrialRow {
   job_type: Text,
   estimate: Cash,
   bids_due: Date,
+  spread: Cash,
   results: Int,
   best: Point?,
   advised: Attempt,
@@ -204,7 +214,7 @@ pub data TrialRow {
 
 pub TrialRow is Json { writes_null = true }
 
-pub fn trial_row(job: Entry, results: Int, advised: Point?) -> TrialRow {
+pub fn trial_row(job: Entry, spread: Cash, results: Int, advised: Point?) -> TrialRow {
   Details { reference, job_type, estimate, bids_due, .. } = job.details
   outcome = advised.map(point => job.outcome_at(point.price)) else "no_bid"
   TrialRow {
@@ -213,6 +223,7 @@ pub fn trial_row(job: Entry, results: Int, advised: Point?) -> TrialRow {
     job_type,
     estimate,
     bids_due,
+    spread,
     results,
     best: advised,
     advised: job.attempt(advised?.price, outcome),

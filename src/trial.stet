@@ -4,31 +4,49 @@ import ./advice { Advice, Point, Question }
 import ./bids { Outcome }
 import ./history
 import ./job { Job, Opening, Tender }
-import ./money { Amount, Markup, Money }
+import ./money { Amount, Markup, Money, Spread }
 
 // The advice on the day that a job's bids were due. It's given the tender and not the job, since
 // even who bid wasn't public yet. `jobs` may include that job, and later ones.
-pub fn advice_at_the_time(tender: Tender, jobs: [Job], markups: [Markup]) -> Advice {
-  advice.advise(Question(tender, 0), jobs, tender.bids_due, markups)
+pub fn advice_at_the_time(
+  tender: Tender,
+  jobs: [Job],
+  markups: [Markup],
+  spread: Spread,
+) -> Advice {
+  advice.advise(Question(tender, spread), jobs, tender.bids_due, markups)
 }
 
 // A job that was opened on or after the due date might as well not exist.
-pub proof fn later_results_are_ignored(tender: Tender, jobs: [Job], at: Int, markups: [Markup]) {
+pub proof fn later_results_are_ignored(
+  tender: Tender,
+  jobs: [Job],
+  at: Int,
+  markups: [Markup],
+  spread: Spread,
+) {
   require 0 <= at < jobs.size and not history.was_opened(jobs[at], tender.bids_due)
 
-  claim advice_at_the_time(tender, jobs, markups)
-    == advice_at_the_time(tender, jobs.without(at), markups)
+  claim advice_at_the_time(tender, jobs, markups, spread)
+    == advice_at_the_time(tender, jobs.without(at), markups, spread)
 
   history.unopened_job_teaches_nothing(jobs, at, tender.bids_due)
 }
 
 // Nor does a later ruling change the advice, or the price of a bid that had already been
 // disqualified.
-pub proof fn only_public_facts_count(tender: Tender, a: [Job], b: [Job], markups: [Markup]) {
+pub proof fn only_public_facts_count(
+  tender: Tender,
+  a: [Job],
+  b: [Job],
+  markups: [Markup],
+  spread: Spread,
+) {
   require a.size == b.size
   require every at in 0..a.size { history.were_alike(a[at], b[at], tender.bids_due) }
 
-  claim advice_at_the_time(tender, a, markups) == advice_at_the_time(tender, b, markups)
+  claim advice_at_the_time(tender, a, markups, spread)
+    == advice_at_the_time(tender, b, markups, spread)
 
   history.alike_jobs_teach_the_same(a, b, tender.bids_due)
 }
@@ -39,19 +57,20 @@ pub proof fn other_types_are_ignored(
   opening: Opening,
   jobs: [Job],
   markups: [Markup],
+  spread: Spread,
 ) {
   spec alike = jobs.filter(job => job.tender.job_type.key == tender.job_type.key)
 
-  require tried.is_of(tender, opening, alike, markups)
+  require tried.is_of(tender, opening, alike, markups, spread)
 
-  claim tried.is_of(tender, opening, jobs, markups)
+  claim tried.is_of(tender, opening, jobs, markups, spread)
 
   prove every given: Advice {
-    if advice.follows_from(given, Question(tender, 0), alike, tender.bids_due, markups) {
-      advice.follows_from(given, Question(tender, 0), jobs, tender.bids_due, markups)
+    if advice.follows_from(given, Question(tender, spread), alike, tender.bids_due, markups) {
+      advice.follows_from(given, Question(tender, spread), jobs, tender.bids_due, markups)
     }
   } by {
-    advice.other_types_are_ignored(given, Question(tender, 0), jobs, tender.bids_due, markups)
+    advice.other_types_are_ignored(given, Question(tender, spread), jobs, tender.bids_due, markups)
   }
 }
 
@@ -65,7 +84,7 @@ fn Attempt.new(price: Money?, outcome: Outcome, estimate: Amount) -> Attempt {
 }
 
 // `results` is how many earlier jobs the advice rested on. With no `best` markup, it wouldn't bid.
-pub data Trial { results: Int, best: Point?, advised: Attempt, actual: Attempt }
+pub data Trial { spread: Spread, results: Int, best: Point?, advised: Attempt, actual: Attempt }
 pub Trial is Json { writes_null = true }
 
 // The trial takes the best markup from what was public about `jobs` when bids were due. That price
@@ -76,9 +95,11 @@ pub spec fn Trial.is_of(
   opening: Opening,
   jobs: [Job],
   markups: [Markup],
+  spread: Spread,
 ) -> Bool {
   @is_judged_by(opening, tender.estimate) and any given: Advice {
-    advice.follows_from(given, Question(tender, 0), jobs, tender.bids_due, markups)
+    advice.follows_from(given, Question(tender, spread), jobs, tender.bids_due, markups)
+      and @spread == given.spread
       and @results == given.results
       and @best == given.best
   }
@@ -103,14 +124,21 @@ spec fn Attempt.has_right_profit(self, estimate: Amount) -> Bool {
 }
 
 // The advice is judged by all that's known now, including rulings that came later.
-pub fn run(tender: Tender, opening: Opening, jobs: [Job], markups: [Markup]) -> Trial {
-  claim result.best == advice_at_the_time(tender, jobs, markups).best
-  claim result.is_of(tender, opening, jobs, markups)
+pub fn run(
+  tender: Tender,
+  opening: Opening,
+  jobs: [Job],
+  markups: [Markup],
+  spread: Spread,
+) -> Trial {
+  claim result.best == advice_at_the_time(tender, jobs, markups, spread).best
+  claim result.is_of(tender, opening, jobs, markups, spread)
 
-  Advice { results, best, .. } = advice_at_the_time(tender, jobs, markups)
+  Advice { results, best, .. } = advice_at_the_time(tender, jobs, markups, spread)
   outcome = if best is some(point) { bids.outcome_at(point.price, opening.bids) } else { :no_bid }
   our_price = bids.our_bid(opening.bids).map(bid => Money(bid.price))
   Trial {
+    spread,
     results,
     best,
     advised: Attempt(best?.price, outcome, tender.estimate),

@@ -5,10 +5,10 @@ import time { Date }
 import server/http { Request }
 import server/verbs { Verbs }
 import ./access { Analyst }
-import ./estimating { Range }
+import ./estimating { Override, Range }
 import ./job { Job, Opening, Tender }
 import ./listing { Filter, Paging, Selection }
-import ./money { Amount, Markup, Money }
+import ./money { Amount, Markup, Money, Spread }
 import ./odds { Chance }
 import ./state { database, State }
 import ./trial { Trial }
@@ -24,14 +24,14 @@ data Row is Json {
   trial: format.Flat<Trial>,
 }
 
-spec fn Row.is_trial_of(self, job: Job, jobs: [Job], markups: [Markup]) -> Bool {
+spec fn Row.is_trial_of(self, job: Job, jobs: [Job], markups: [Markup], spread: Spread) -> Bool {
   tender = job.tender
   @reference == tender.reference.text
     and @job_type == tender.job_type.text
     and @estimate == tender.estimate
     and @bids_due == tender.bids_due
     and job.opening is some(opening)
-    and @trial.value.is_of(tender, opening, jobs, markups)
+    and @trial.value.is_of(tender, opening, jobs, markups, spread)
 }
 
 data Score is Json { wins: Int = 0, profit: Money = 0 }
@@ -101,7 +101,7 @@ expect affordable_trials(2_000, 61) >= 100 and affordable_trials(20_000, 301) ==
 
 data PastJob { id: Text, tender: Tender, opening: Opening }
 
-fn Row.new(past: PastJob, jobs: [Job], markups: [Markup]) -> Row {
+fn Row.new(past: PastJob, jobs: [Job], markups: [Markup], spread: Spread) -> Row {
   PastJob { id, tender, opening } = past
   Row {
     id,
@@ -109,18 +109,24 @@ fn Row.new(past: PastJob, jobs: [Job], markups: [Markup]) -> Row {
     job_type: tender.job_type.text,
     estimate: tender.estimate,
     bids_due: tender.bids_due,
-    trial: format.Flat(trial.run(tender, opening, jobs, markups)),
+    trial: format.Flat(trial.run(tender, opening, jobs, markups, spread)),
   }
 }
 
-fn report_of(state: State, filter: Filter, paging: Paging, markups: [Markup]) -> Report {
+fn report_of(
+  state: State,
+  filter: Filter,
+  paging: Paging,
+  markups: [Markup],
+  override: Spread?,
+) -> Report {
   claim result.page_totals.add_up(result.trials)
 
   // Each trial learns from all of the stored jobs, whichever of them were selected.
   claim every row in result.trials {
     state.jobs.row(row.id) is some(job)
       and filter.has(job)
-      and row.is_trial_of(job, state.all_jobs(), markups)
+      and row.is_trial_of(job, state.all_jobs(), markups, override else 0)
   }
 
   limit = min(paging.limit, affordable_trials(state.jobs.size(), markups.size))
@@ -137,18 +143,20 @@ fn report_of(state: State, filter: Filter, paging: Paging, markups: [Markup]) ->
     invariant every row in trials {
       state.jobs.row(row.id) is some(job)
         and filter.has(job)
-        and row.is_trial_of(job, state.all_jobs(), markups)
+        and row.is_trial_of(job, state.all_jobs(), markups, override else 0)
     }
 
     job_type = past.tender.job_type
     jobs = jobs_by_type.get_or_insert_by(job_type.key, () => state.jobs_of_type(job_type))
-    row = Row(past, jobs, markups)
+    spread = override else 0
+    row = Row(past, jobs, markups, spread)
     proof trial.other_types_are_ignored(
       row.trial.value,
       past.tender,
       past.opening,
       state.all_jobs(),
       markups,
+      spread,
     )
     trials.push(row)
   }
@@ -162,7 +170,11 @@ fn report(
   selection: Selection,
   paging: Paging,
   range: Range,
+  override: Override,
 ) -> Report {
   markups = range.markups()
-  database.read(request, state => report_of(state, Filter(selection), paging, markups))
+  database.read(
+    request,
+    state => report_of(state, Filter(selection), paging, markups, override.spread),
+  )
 }
