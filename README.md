@@ -43,11 +43,13 @@ Money is a JSON number with at most two places, a markup is a percentage of the 
 | `GET /advice?job_type=&estimate=` | estimators | The price, chance and expected profit at each markup, and the best of them. Add `&rival=` for each one that's expected |
 | `GET /jobs/:id/advice` | estimators | The same for a posted job and its expected rivals. Once it's opened or its due day is over, that's from what was public before that day |
 | `GET /trials` | estimators | For each opened job, the best markup at the time and how it would have fared, beside the firm's real bid |
+| `PUT /spreads` | directors | Sets the firm's `spread` for a `job_type`, and gives those and `set_on` |
+| `GET /spreads` | estimators | Those settings, latest day first. It takes `job_type` |
 | `GET /gaps` | directors | Each winner, runner-up and gap, with totals for all winners and for the firm |
 | `GET /healthz` | anyone | Whether the server is ready |
 
 - `/jobs`, `/gaps` and `/trials` take `job_type`, and `from` and `to` for the day that bids were due. They list the latest first.
-- Those and `/rivals` take `limit` (50, and at most 200). Pass a reply's `next` as `cursor` until it's null.
+- Those, `/rivals` and `/spreads` take `limit` (50, and at most 200). Pass a reply's `next` as `cursor` until it's null.
 - Advice and trials take `min_markup`, `max_markup` and `step`, which are 0, 30 and 0.5 by default. They also take a `spread`, and show the one that they used.
 
 ## Names
@@ -93,6 +95,10 @@ A bid keeps its disqualifications and reinstatements in turn. If it has any, it 
 - **Expected profit** is the chance times the price less the estimate.
 
 Advice says how many `results` it rests on, and how many fresh ones they're worth (`effective_results`). With only a few, a chance of 0 or 1 means little, above all with no spread.
+
+## The firm's spread
+
+Directors choose a spread for each job type, which needn't have jobs yet. A setting is dated today, and can't be backdated or deleted. Earlier ones are kept, but a second for that type on the same day replaces the first. The firm's 10,001st gets 409 `too_many_spreads`.
 
 ## What's proved, and what's tested
 

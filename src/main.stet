@@ -14,6 +14,7 @@ import ./estimating
 import ./gaps
 import ./records
 import ./rivals
+import ./spreads
 import ./staff
 import ./state { database }
 import ./trials
@@ -26,6 +27,7 @@ fn add_routes(edit router: http.Router<Text>) {
 
   staff.add_routes(edit router)
   records.add_routes(edit router)
+  spreads.add_routes(edit router)
 
   // These read the whole history, which at its largest is a million bids.
   router.with(http.Options { memory: 2 << 30, slow: :finish }, group => {

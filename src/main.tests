@@ -807,6 +807,7 @@ test "a name that would look blank gets 400, wherever it's given" {
         ),
         dora.put("{job}/opening", opening(day, [(blank, "90")])),
         dora.get("/jobs?job_type={escaped}"),
+        dora.get("/spreads?job_type={escaped}"),
         dora.get("/advice?estimate=1&job_type={escaped}"),
         dora.get("/advice?estimate=1&job_type=roads&rival={escaped}"),
         dora.get("/rivals/{escaped}"),
@@ -899,6 +900,67 @@ test "a spread is from 0 to 20, with at most two places" {
     for path in ["{roads_advice}&", "{add_job_a(dora)}/advice?", "/trials?"] {
       for bad in bad_spreads { expect dora.get("{path}spread={bad}").status() == 400 }
       for good in ["0", "0.01", "20"] { expect dora.get("{path}spread={good}").status() == 200 }
+    }
+  })
+}
+
+fn set_spread(director: TestClient, job_type: Str, spread: Str) -> Reply {
+  director.put("/spreads", "\{\"job_type\":\"{job_type}\",\"spread\":{spread}}")
+}
+
+const no_settings = `{"spreads":[],"next":null}`
+
+test "a day's second setting replaces its first, and earlier days' are kept" {
+  with_server(() => {
+    (dora, esme) = (log_in("dora"), hire("esme", "estimator"))
+    expect set_spread(dora, "roads", "6").status() == 200
+    first = set_spread(dora, "ROADS", "4").body
+    expect first == `{"job_type":"ROADS","spread":4.00,"set_on":"2027-03-01"}`
+    expect esme.get("/spreads").json_at("spreads") == "[{first}]"
+
+    wait(24h)
+    second = set_spread(dora, "bridges", "20").body
+    wait(24h)
+    third = set_spread(dora, "ro\u{ad}ads", "0").body
+    expect pages_of(esme, "/spreads?").map(page => items_of(page, "spreads"))
+      == [[third, second], [first]]
+    expect items_of(esme.get("/spreads?job_type=Roads"), "spreads") == [third, first]
+    expect esme.get("/spreads?job_type=schools").body == no_settings
+  })
+}
+
+test "a setting needs a director and a good spread, and can't be given a date" {
+  with_server(() => {
+    (dora, cleo, esme) = (log_in("dora"), hire("cleo", "clerk"), hire("esme", "estimator"))
+    for bad in ["-1", "20.01", "1.005", "null", `"wide"`, `4,"set_on":"2027-03-01"`] {
+      expect set_spread(dora, "roads", bad).status() == 400
+    }
+
+    expect set_spread(dora, "\u{200b}", "4").status() == 400
+    for other in [cleo, esme] { expect set_spread(other, "roads", "4").status() == 403 }
+    expect cleo.get("/spreads").status() == 403 and dora.delete("/spreads").status() == 405
+    expect dora.get("/spreads").body == no_settings
+  })
+}
+
+test "when two directors set a spread at once, one setting is kept" {
+  with_server(() => {
+    directors = [log_in("dora"), hire("dina", "director")]
+    replies = simulate(
+      only: [],
+      () => tasks.map_index(2, i => set_spread(directors[i], "roads", "{i + 1}")),
+    )
+    [kept] = items_of(directors[0].get("/spreads"), "spreads") else panic("there isn't just one")
+    expect replies.all(reply => reply.status() == 200) and replies.any(reply => reply.body == kept)
+  })
+}
+
+test "whatever fails, an acknowledged setting is kept" {
+  with_server(() => {
+    dora = log_in("dora")
+    reply = simulate(() => set_spread(dora, "roads", "4"))
+    if reply.end is :status(200) {
+      expect items_of(dora.get("/spreads"), "spreads") == [reply.body]
     }
   })
 }
@@ -1044,6 +1106,8 @@ fn set_up_staff(name: Str) -> Customer {
   expect estimator.get("/rivals/{rival.percent_encode()}").status() == 200
   expect estimator.get("/advice?job_type=roads&estimate=100000").status() == 200
 
+  expect set_spread(director, "roads", "4").status() == 200
+
   spare_id = director.post("/staff", new_person("{name}-spare", "director")).text_at("id")
   Customer {
     people: [director, clerk, estimator],
@@ -1051,6 +1115,7 @@ fn set_up_staff(name: Str) -> Customer {
       (clerk, "/* except /jobs/* /login /logout /me/* /healthz"),
       (clerk, "/jobs/:id/advice"),
       (estimator, "POST PUT DELETE /jobs/*"),
+      (estimator, "PUT /spreads"),
       (estimator, "/gaps"),
       (estimator, "/staff/*"),
     ],

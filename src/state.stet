@@ -5,7 +5,9 @@ import server/saved_state { Tx }
 import server/store
 import ./access
 import ./bids
+import ./calendar
 import ./job { Job, Opening }
+import ./money { Spread }
 import ./names { Name }
 import ./old_data
 
@@ -24,7 +26,23 @@ pub JobIndexes is store.Indexes<Text, Job> {
   }
 }
 
-pub type State { pub jobs: store.Table<Text, Job, store.InMemory, JobIndexes> = store.Table() }
+// The spread that a director chose for a type of job. `job_type` is as they typed it.
+pub data Setting { job_type: Text, spread: Spread }
+
+// The key of a job type, and the day that its spread was set.
+pub type SettingKey = (Text, Date)
+
+pub data SettingIndexes { set_on: store.Index<Date> }
+
+pub SettingIndexes is store.Indexes<SettingKey, Setting> {
+  fn add_keys(edit self, key: SettingKey, _setting: Setting) { @set_on.add(key.1) }
+}
+
+pub type State {
+  pub jobs: store.Table<Text, Job, store.InMemory, JobIndexes> = store.Table(),
+  pub spreads: store.Table<SettingKey, Setting, store.InMemory, SettingIndexes> = store.Table(),
+}
+
 pub State is store.Tables
 
 // Every job, in the order that they were posted.
@@ -99,12 +117,13 @@ pub fn renew_references() {
 }
 
 const max_jobs = 20_000
+pub const max_settings = 10_000
 
 pub State is saved_state.Stored {
   keeps_members = true
 
   fn rules(before: State, after: State, edit tx: Tx) {
-    State { jobs } = after
+    State { jobs, spreads } = after
 
     by_recorder = jobs.all_changes(before.jobs, (_, was, now) => {
       if access.may(tx.role, :keep_records) { return true }
@@ -144,6 +163,18 @@ pub State is saved_state.Stored {
       jobs.size() <= max(max_jobs, before.jobs.size()),
       message: "There are too many jobs. Delete some old ones.",
     )
+
+    by_director = spreads.all_changes(before.spreads, (_, _, _) => access.may(tx.role, :direct))
+    tx.guard_rule("only a director can set a spread", by_director)
+
+    leaves_the_past = spreads.all_changes(before.spreads, ((_, set_on), _, now) => {
+      now is not none and set_on >= calendar.today(tx.now)
+    })
+
+    kept_the_past = tx.keeps_rule("a spread is never backdated or deleted", leaves_the_past)
+    proved require kept_the_past
+
+    tx.guard_rule("there are at most 10,000 spreads", spreads.size() <= max_settings)
   }
 }
 

@@ -5,7 +5,7 @@ import ./access { Role }
 import ./job { Tender }
 import ./money { Amount }
 import ./names { Name }
-import ./samples { bid, opened_job, overturned }
+import ./samples { bid, day, opened_job, overturned }
 
 // Returns whether the rules let this role make the edit, starting from a State with one job.
 fn is_allowed(role: Role, make_edit: fn(edit State)) -> Bool {
@@ -112,4 +112,30 @@ test "a ruling that has been overturned can't be changed" {
   for spoiled in [[bid("Acme", 1)], [overturned(bid("Acme", 1, disqualified_on: 7), 8)]] {
     expect rule_broken_by(was, opened_job(5, spoiled)) == "a correction keeps its rulings"
   }
+}
+
+fn set_spread(edit state: State, on: Int, spread: Spread = 4) {
+  state.spreads.put(("roads", day(on)), Setting { job_type: "roads", spread })
+}
+
+test "only a director can set a spread" {
+  role = each(Role.all)
+  expect is_allowed(role, state => set_spread(edit state, 0)) == (role is :director)
+}
+
+test "there are at most 10,000 spreads" {
+  expect is_allowed(:director, state => for on in 0..10_000 { set_spread(edit state, on) })
+  expect not is_allowed(:director, state => for on in 0..10_001 { set_spread(edit state, on) })
+}
+
+test "a spread is never backdated or deleted, and is replaced only on its own day" {
+  var before = State {}
+  for on in [3, 5] { set_spread(edit before, on) }
+
+  (on, is_deleted) = each((3, false), (4, false), (5, false), (3, true), (5, true))
+  var after = copy before
+  var tx = saved_state.fake_tx("someone", Moment.epoch() + 24h * 5, Role.director.number)
+  if is_deleted { after.spreads.remove(("roads", day(on))) } else { set_spread(edit after, on, 2) }
+  saved_state.run_rules(before, after, edit tx)
+  expect (tx.broken_rule is none) == (on == 5 and not is_deleted)
 }
