@@ -100,6 +100,9 @@ Advice says how many `results` it rests on, and how many fresh ones they're wort
 
 Directors choose a spread for each job type, which needn't have jobs yet. A setting is dated today, and can't be backdated or deleted. Earlier ones are kept, but a second for that type on the same day replaces the first. The firm's 10,001st gets 409 `too_many_spreads`.
 
+- Advice uses its type's latest setting. Trials, and advice on a past job, use the last one that was set before the due day. With no such setting, the spread is 0.
+- A `spread` in the request, even 0, overrides the firm's.
+
 ## What's proved, and what's tested
 
 ### Proved

@@ -41,7 +41,7 @@ pub fn Range.markups(self) -> List<Markup> {
   List.filled_by(count, i => Markup(@min_markup + @step * i))
 }
 
-// An empty `spread` gets 400, like any other that isn't a number.
+// A spread to use in place of the firm's. An empty one gets 400.
 pub data Override { spread: Spread? = none }
 pub Override is http.Query { null_is_none = false }
 
@@ -56,15 +56,17 @@ fn advise_now(
   range: Range,
   override: Override,
 ) -> Advice {
-  question = Question {
-    job_type: Name(asked.job_type),
-    estimate: asked.estimate,
-    rivals: names.distinct_rivals(asked.rival),
-    spread: override.spread else 0,
-  }
-
+  (job_type, rivals) = (Name(asked.job_type), names.distinct_rivals(asked.rival))
   (markups, tomorrow) = (range.markups(), calendar.tomorrow(Clock.now()))
-  database.read(request, state => advice_from(state, question, tomorrow, markups))
+  database.read(request, state => {
+    spread = override.spread else state.firm_spread(job_type, until: none)
+    advice_from(
+      state,
+      Question { job_type, estimate: asked.estimate, rivals, spread },
+      tomorrow,
+      markups,
+    )
+  })
 }
 
 fn advise_on_job(
@@ -94,7 +96,7 @@ fn advice_on_job(
     if job.opening is none and not calendar.has_ended(job.tender.bids_due, now) {
       advice.follows_from(
         result,
-        Question(job.tender, override else 0),
+        Question(job.tender, override else state.firm_spread(job.tender.job_type, until: none)),
         state.all_jobs(),
         calendar.tomorrow(now),
         markups,
@@ -102,7 +104,10 @@ fn advice_on_job(
     } else {
       advice.follows_from(
         result,
-        Question(job.tender, override else 0),
+        Question(
+          job.tender,
+          override else state.firm_spread(job.tender.job_type, job.tender.bids_due),
+        ),
         state.all_jobs(),
         job.tender.bids_due,
         markups,
@@ -113,7 +118,8 @@ fn advice_on_job(
   Job { tender, opening } = error.found(state.jobs.get(id))
   is_past = opening is not none or calendar.has_ended(tender.bids_due, now)
   day = if is_past { tender.bids_due } else { calendar.tomorrow(now) }
-  advice_from(state, Question(tender, override else 0), day, markups)
+  spread = override else state.firm_spread(tender.job_type, until: if is_past { day } else { none })
+  advice_from(state, Question(tender, spread), day, markups)
 }
 
 fn advice_from(state: State, question: Question, day: Date, markups: [Markup]) -> Advice {

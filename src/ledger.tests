@@ -135,8 +135,23 @@ pub fn Entry.to_json(self) -> Text {
   "\{\"id\":\"{@id}\",{details[1..details.size - 1]},\"opening\":{opening else "null"}}"
 }
 
-// The jobs are in the order that they were posted.
-pub data Ledger { today: Date, jobs: List<Entry> = [] }
+pub data Setting is Json { job_type: Text, spread: Cash, set_on: Date }
+
+// The jobs and settings are in the order that they were posted.
+pub data Ledger { today: Date, jobs: List<Entry> = [], settings: List<Setting> = [] }
+
+pub fn Ledger.set_spread(edit self, job_type: Str, spread: Cash) -> Setting {
+  (today, setting) = (copy @today, Setting { job_type, spread, set_on: @today })
+  @settings.retain(other => other.set_on != today or plain(other.job_type) != plain(job_type))
+  @settings.push(setting)
+  setting
+}
+
+// The firm's spread as `day` begins.
+pub fn Ledger.spread_on(self, job_type: Str, day: Date) -> Cash {
+  @settings.last_where(it => plain(it.job_type) == plain(job_type) and it.set_on < day)?.spread
+    else 0
+}
 
 pub data Filter { job_type: Text? = none, from: Date? = none, to: Date? = none }
 

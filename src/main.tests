@@ -965,6 +965,62 @@ test "whatever fails, an acknowledged setting is kept" {
   })
 }
 
+test "the firm's spread applies from now on, unless a request has its own" {
+  with_server(() => {
+    dora = log_in("dora")
+    (_, past) = (add_job_a(dora), add_job_b(dora))
+    (next_week, due_today) =
+      (add_job(dora, tender("C", "2027-03-08")), add_job(dora, tender("D", "2027-03-01")))
+    missed = add_job(dora, tender("E", "2027-02-01"))
+    expect set_spread(dora, "roads", "6").status() == 200
+    expect set_spread(dora, "ROADS", "4").status() == 200
+
+    for is_restarted in [false, true] {
+      if is_restarted {
+        kill()
+        start([])
+      }
+
+      expect dora.get("/spreads").json_at("spreads")
+        == `[{"job_type":"ROADS","spread":4.00,"set_on":"2027-03-01"}]`
+      for path in ["{roads_advice}&", "{next_week}/advice?", "{due_today}/advice?"] {
+        expect dora.get(path).json_at("spread") == "4.00"
+        expect dora.get("{path}spread=0").json_at("spread") == "0.00"
+      }
+
+      expect dora.get("/advice?job_type=schools&estimate=100000").json_at("spread") == "0.00"
+      expect latest_trial(dora) == `0.00 9.50 "lost" 0.00`
+      advice = dora.get("{past}/advice")
+      expect advice.json_at("spread") == "0.00" and advice.json_at("best.markup") == "9.50"
+      expect dora.get("{missed}/advice").json_at("spread") == "0.00"
+    }
+  })
+}
+
+fn tried_spreads(reader: TestClient, query: Str = "") -> List<Cash> {
+  json.decode<List<reports.TrialRow>>(reader.get("/trials?{query}").json_at("trials"))
+    .reversed()
+    .map(row => row.spread)
+}
+
+test "a trial uses the last spread that was set before its due day" {
+  with_server(() => {
+    dora = log_in("dora")
+    for day in 1..=4 {
+      if day % 2 == 1 {
+        expect set_spread(dora, "roads", "{5 - day}").status() == 200
+      }
+
+      _ = add_result(dora, "T{day}", "2027-03-0{day}", [("Acme", "110000")])
+      wait(24h)
+    }
+
+    expect tried_spreads(dora) == [0, 4, 4, 2] and tried_spreads(dora, "spread=0") == [0, 0, 0, 0]
+    listed = json.decode<List<ledger.Setting>>(dora.get("/spreads").json_at("spreads"))
+    expect listed.map(setting => setting.spread) == [2, 4]
+  })
+}
+
 // The first release saved this folder. It has these jobs, each of `roads` unless it says otherwise:
 // - "T-1". O'Neil bid 104,000 and was disqualified, and O<U+2019>Neil bid 112,000.
 // - "T<U+2013>1", of ro<U+00AD>ads, which expected both spellings and Birch. O<U+2019>Neil bid.
@@ -989,6 +1045,21 @@ test "a disqualification that the first release saved is its bid's one ruling" {
     expect jobs.json_at("jobs.1.opening.our_bid.rulings")
       == `[{"kind":"disqualified","announced_on":"2026-05-05","reason":"late"}]`
     expect jobs.json_at("jobs.2.opening.our_bid") == `{"price":106000.00}`
+  })
+}
+
+test "data from before there were spreads has no settings, and the same chances" {
+  with_old_data(() => {
+    start([])
+    dora = log_in("dora")
+    expect dora.get("/spreads").body == no_settings
+    advice = dora.get(roads_advice)
+    expect advice.json_at("spread") == "0.00"
+
+    // These are what the release before spreads gave.
+    asked: List<Cash> = [10, 12, 14, 16]
+    expect asked.filter_map(markup => chance_at(advice, markup)) == [1, 0.5197, 0.5197, 0]
+    expect set_spread(dora, "roads", "4").status() == 200
   })
 }
 
@@ -1240,6 +1311,7 @@ const estimates: List<Cash> = [100_000, 249_999.99, 250_000, 1_234_567.89, 5_000
 const percents = [96, 103, 104, 110, 117]
 const days_from_today = [-800, -366, -2, 0, 1]
 const delays = [0, 0, 1, 2, -1]
+const firm_spreads: List<Cash> = [0, 0.5, 4, 12.34, 20]
 
 data DrawnJob { reference: Pick, trade: Trade, estimate: Pick, due: Pick, expected: Set<Firm> }
 data DrawnBid { percent: Pick, has_odd_cent: Bool }
@@ -1252,6 +1324,7 @@ type Step =
   | rule(job: Pick, firm: Firm, verdict: Verdict, delay: Pick)
   | delete_ruling(job: Pick, firm: Firm, verdict: Verdict)
   | delete(job: Pick)
+  | set_spread(Trade, spread: Pick)
   | next_day
   | crash
 
@@ -1357,6 +1430,11 @@ fn Ledger.take_step(edit self, clerk: TestClient, move: Move) {
     :delete(pick) => if not @jobs.is_empty() {
       expect clerk.delete("/jobs/{@jobs.remove(pick % @jobs.size).id}").status() == 204
     }
+    :set_spread(trade, pick) => {
+      (job_type, spread) = (move.spelling.of(trade.name), firm_spreads[pick])
+      expect set_spread(clerk, job_type, "{spread}").body
+        == json.encode(@set_spread(job_type, spread))
+    }
     :next_day => {
       wait(24h)
       @today = later(today, 1)
@@ -1395,6 +1473,12 @@ fn Ledger.compare_lists(self, reader: TestClient, filter: Filter) {
     expect page.json_at("totals") == json.encode(reports.gap_totals(gaps))
   }
 
+  settings = @settings
+    .filter(it => plain(it.job_type) == plain(filter.job_type else it.job_type))
+    .sorted_by(it => (it.set_on, plain(it.job_type)))
+  shown = pages_of(reader, "/spreads?{filter.query()}").flat_map(page => items_of(page, "spreads"))
+  expect shown == settings.reversed().map(it => json.encode(it))
+
   for override in overrides { @compare_trials(reader, filter, override) }
 }
 
@@ -1411,7 +1495,8 @@ fn advice_query(override: Cash?) -> Text {
 fn Ledger.compare_trials(self, reader: TestClient, filter: Filter, override: Cash?) {
   trials = @select(filter).filter(job => job.opened_on is not none).map(job => {
     (results, best) = @compare_job_advice(reader, job, override)
-    reports.trial_row(job, override else 0, results, best)
+    spread = override else @spread_on(job.details.job_type, job.details.bids_due)
+    reports.trial_row(job, spread, results, best)
   })
 
   var done = 0
@@ -1436,7 +1521,7 @@ fn Ledger.compare_job_advice(
   // The steps are taken at 09:00 UTC, when it's still yesterday in the far west.
   is_being_priced = job.opened_on is none and job.details.bids_due >= later(@today, -1)
   day = if is_being_priced { later(@today, 1) } else { job.details.bids_due }
-  @compare_advice(reply, job.details, day, override else 0)
+  @compare_advice(reply, job.details, day, override)
 }
 
 // Returns how many results the advice rests on, and its best point. A chance has four places, so
@@ -1446,8 +1531,9 @@ fn Ledger.compare_advice(
   reply: Reply,
   asked: Details,
   day: Date,
-  spread: Cash,
+  override: Cash?,
 ) -> (Int, Point?) {
+  spread = override else @spread_on(asked.job_type, day)
   expect reply.json_at("spread") == "{spread}"
   seen = reports.evidence(self, asked, day)
   lowest = seen.filter(it => it.is_lowest)
@@ -1503,7 +1589,7 @@ fn Ledger.compare_everything(self, reader: TestClient) {
     for override in overrides {
       if job.opened_on is none { _ = @compare_job_advice(reader, job, override) }
       reply = reader.get("/advice?{query}&{advice_query(override)}")
-      _ = @compare_advice(reply, asked, later(@today, 1), override else 0)
+      _ = @compare_advice(reply, asked, later(@today, 1), override)
     }
   }
 }
@@ -1555,6 +1641,49 @@ test "the routes agree with a plain model after any changes" (
       Filter { to: edge },
     ] {
       model.compare_lists(dora, filter)
+    }
+  })
+}
+
+// The steps above seldom open a job after a setting, so each of these days has both.
+data DrawnDay { settings: List<(Trade, Pick)>, is_set_first: Bool }
+type DrawnDays = List<DrawnDay> where it.size <= 5 and it.all(day => day.settings.size <= 3)
+
+test "the routes agree with the model after any settings, which leave opened jobs' trials alone" (
+  days: DrawnDays,
+  spelling: Spelling,
+) {
+  set_time_limit(5m)
+  with_server(() => {
+    dora = log_in("dora")
+    var model = Ledger { today: Date { year: 2027, month: 3, day: 1 } }
+    for number, day in days {
+      job = DrawnJob {
+        reference: Pick(number),
+        trade: :roads,
+        estimate: 0,
+        due: 3,
+        expected: Set(),
+      }
+
+      bids = Map.of(Firm.all, it => (it, DrawnBid { percent: Pick(number), has_odd_cent: false }))
+      opens = [Move { step: :post(job) }, Move { step: :open(Pick(number), 0, bids) }]
+      if not day.is_set_first {
+        for move in opens { model.take_step(dora, move) }
+      }
+
+      before = dora.get("/trials").body
+      for (trade, spread) in day.settings {
+        model.take_step(dora, Move { step: :set_spread(trade, spread), spelling })
+        expect dora.get("/trials").body == before
+      }
+
+      if day.is_set_first {
+        for move in opens { model.take_step(dora, move) }
+      }
+
+      model.compare_everything(dora)
+      model.take_step(dora, Move { step: :next_day })
     }
   })
 }

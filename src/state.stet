@@ -93,6 +93,19 @@ proof fn filters_jobs(entries: [(Text, Job)], job_type: Name) {
     == entries.map(entry => entry.1).filter(job => job.tender.job_type.key == job_type.key)
 }
 
+// The firm's last spread for that type of job that was set before the day `until`, or with no such
+// day, its latest. It's 0 if there wasn't one.
+pub fn State.firm_spread(self, job_type: Name, until: Date?) -> Spread {
+  latest = @last_setting(job_type, until) else return 0
+  latest.1.spread
+}
+
+fn State.last_setting(self, job_type: Name, until: Date?) -> (SettingKey, Setting)? {
+  var settings = @spreads.all().under(job_type.key)
+  if until is some(day) { settings = settings.before((job_type.key, day)) }
+  settings.reversed().limit(1).to_list().first()
+}
+
 pub const database = saved_state.Database<State>.new()
 
 // Gives new keys to the references that an earlier release saved. Call it before serving. If it's

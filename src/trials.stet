@@ -126,7 +126,12 @@ fn report_of(
   claim every row in result.trials {
     state.jobs.row(row.id) is some(job)
       and filter.has(job)
-      and row.is_trial_of(job, state.all_jobs(), markups, override else 0)
+      and row.is_trial_of(
+        job,
+        state.all_jobs(),
+        markups,
+        override else state.firm_spread(job.tender.job_type, job.tender.bids_due),
+      )
   }
 
   limit = min(paging.limit, affordable_trials(state.jobs.size(), markups.size))
@@ -143,12 +148,17 @@ fn report_of(
     invariant every row in trials {
       state.jobs.row(row.id) is some(job)
         and filter.has(job)
-        and row.is_trial_of(job, state.all_jobs(), markups, override else 0)
+        and row.is_trial_of(
+          job,
+          state.all_jobs(),
+          markups,
+          override else state.firm_spread(job.tender.job_type, job.tender.bids_due),
+        )
     }
 
     job_type = past.tender.job_type
     jobs = jobs_by_type.get_or_insert_by(job_type.key, () => state.jobs_of_type(job_type))
-    spread = override else 0
+    spread = override else state.firm_spread(job_type, until: past.tender.bids_due)
     row = Row(past, jobs, markups, spread)
     proof trial.other_types_are_ignored(
       row.trial.value,
