@@ -1021,6 +1021,28 @@ test "a trial uses the last spread that was set before its due day" {
   })
 }
 
+test "a setting isn't backdated, and changes no trial, if the server's clock is set back" {
+  with_server(() => {
+    dora = log_in("dora")
+    _ = add_job_a(dora)
+    expect set_spread(dora, "roads", "4").status() == 200
+    wait(24h)
+    _ = add_result(dora, "B", "2027-03-02", [("Acme", "108000")])
+    _ = add_job(dora, tender("unopened", "2027-03-09"))
+    expect set_spread(dora, "schools", "6").status() == 200
+    before = dora.get("/trials").body
+
+    scenarios.move_clock(-24h)
+    for job_type in ["roads", "schools"] {
+      expect set_spread(dora, job_type, "2").text_at("set_on") == "2027-03-02"
+      expect dora.get("/advice?job_type={job_type}&estimate=1").json_at("spread") == "2.00"
+    }
+
+    expect dora.get("/trials").body == before
+    expect set_spread(dora, "bridges", "2").text_at("set_on") == "2027-03-01"
+  })
+}
+
 // The first release saved this folder. It has these jobs, each of `roads` unless it says otherwise:
 // - "T-1". O'Neil bid 104,000 and was disqualified, and O<U+2019>Neil bid 112,000.
 // - "T<U+2013>1", of ro<U+00AD>ads, which expected both spellings and Birch. O<U+2019>Neil bid.

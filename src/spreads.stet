@@ -51,11 +51,31 @@ fn set(director: Director, request: Request, posted: Posted) -> Response {
 
 // Saves a setting in place of any for that type and day, and returns its day.
 fn save(edit state: State, job_type: Name, spread: Spread, today: Date) -> Date {
-  key = (job_type.key, today)
+  set_on = latest_day_seen(state, job_type, today)
+  key = (job_type.key, set_on)
   if not state.spreads.has(key) and state.spreads.size() >= max_settings {
     fail error.conflict("there are already 10,000 settings", code: "too_many_spreads")
   }
 
   state.spreads.put(key, Setting { job_type: job_type.text, spread })
-  today
+  set_on
+}
+
+// This is today, unless the server's clock has been set back. A setting with that date could then
+// change the trial of an opened job, or come before the setting that it's meant to follow.
+fn latest_day_seen(state: State, job_type: Name, today: Date) -> Date {
+  var latest = today
+  if state.last_setting(job_type, until: none) is some(((_, set_on), _)) {
+    latest = max(latest, set_on)
+  }
+
+  for id in state.jobs.all_by(it => it.bids_due).after(today).keys() {
+    _ = state.jobs.read(id, job => {
+      if job.opening is not none and job.tender.job_type.key == job_type.key {
+        latest = max(latest, job.tender.bids_due)
+      }
+    })
+  }
+
+  latest
 }

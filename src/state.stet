@@ -100,7 +100,7 @@ pub fn State.firm_spread(self, job_type: Name, until: Date?) -> Spread {
   latest.1.spread
 }
 
-fn State.last_setting(self, job_type: Name, until: Date?) -> (SettingKey, Setting)? {
+pub fn State.last_setting(self, job_type: Name, until: Date?) -> (SettingKey, Setting)? {
   var settings = @spreads.all().under(job_type.key)
   if until is some(day) { settings = settings.before((job_type.key, day)) }
   settings.reversed().limit(1).to_list().first()
