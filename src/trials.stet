@@ -8,9 +8,9 @@ import ./access { Analyst }
 import ./estimating { Override, Range }
 import ./job { Job, Opening, Tender }
 import ./listing { Filter, Paging, Selection }
-import ./money { Amount, Markup, Money, Spread }
-import ./odds { Chance }
+import ./money { Amount, Markup, Spread }
 import ./state { database, State }
+import ./totals { Totals, totals_of }
 import ./trial { Trial }
 
 pub fn add_routes(edit router: http.Router<Text>) { router.read("GET /trials", report) }
@@ -32,59 +32,6 @@ spec fn Row.is_trial_of(self, job: Job, jobs: [Job], markups: [Markup], spread: 
     and @bids_due == tender.bids_due
     and job.opening is some(opening)
     and @trial.value.is_of(tender, opening, jobs, markups, spread)
-}
-
-data Score is Json { wins: Int = 0, profit: Money = 0 }
-
-fn Score.add(edit self, attempt: trial.Attempt) {
-  if attempt.outcome is :won { @wins += 1 }
-  @profit += attempt.profit
-}
-
-data Totals is Json {
-  jobs: Int = 0,
-  expected_wins: Chance = 0,
-  expected_profit: Money = 0,
-  advised: Score = Score {},
-  actual: Score = Score {},
-}
-
-// A job with no earlier results is left out, so that the advice and the firm's real bids are
-// compared on the same jobs.
-fn Totals.add(edit self, tried: Trial) {
-  if tried.results == 0 { return }
-  @jobs += 1
-  if tried.best is some(best) {
-    @expected_wins += best.chance
-    @expected_profit += best.expected_profit
-  }
-
-  @advised.add(tried.advised)
-  @actual.add(tried.actual)
-}
-
-spec fn Totals.add_up(self, rows: [Row]) -> Bool {
-  counted = rows.map(row => row.trial.value).filter(tried => tried.results != 0)
-  @jobs == counted.size
-    and @expected_wins.units == counted.sum(tried => tried.best?.chance.units else 0)
-    and @expected_profit.units == counted.sum(tried => tried.best?.expected_profit.units else 0)
-    and @advised.wins == counted.count(tried => tried.advised.outcome is :won)
-    and @advised.profit.units == counted.sum(tried => tried.advised.profit.units)
-    and @actual.wins == counted.count(tried => tried.actual.outcome is :won)
-    and @actual.profit.units == counted.sum(tried => tried.actual.profit.units)
-}
-
-fn totals_of(rows: [Row]) -> Totals {
-  claim result.add_up(rows)
-
-  var totals = Totals {}
-  for done, row in rows {
-    invariant totals.add_up(rows[..done])
-
-    totals.add(row.trial.value)
-  }
-
-  totals
 }
 
 // Each trial reads the whole history of its type of job, so the totals cover only this page.
@@ -120,7 +67,7 @@ fn report_of(
   markups: [Markup],
   override: Spread?,
 ) -> Report {
-  claim result.page_totals.add_up(result.trials)
+  claim result.page_totals.add_up(result.trials.map(row => row.trial.value))
 
   // Each trial learns from all of the stored jobs, whichever of them were selected.
   claim every row in result.trials {
@@ -171,7 +118,7 @@ fn report_of(
     trials.push(row)
   }
 
-  Report { page_totals: totals_of(trials), trials, next: page.next }
+  Report { page_totals: totals_of(trials.map(row => row.trial.value)), trials, next: page.next }
 }
 
 fn report(
