@@ -43,6 +43,7 @@ Money is a JSON number with at most two places, a markup is a percentage of the 
 | `GET /advice?job_type=&estimate=` | estimators | The price, chance and expected profit at each markup, and the best of them. Add `&rival=` for each one that's expected |
 | `GET /jobs/:id/advice` | estimators | The same for a posted job and its expected rivals. Once it's opened or its due day is over, that's from what was public before that day |
 | `GET /trials` | estimators | For each opened job, the best markup at the time and how it would have fared, beside the firm's real bid |
+| `GET /track-record` | estimators | What those trials add up to at each of several spreads |
 | `PUT /spreads` | directors | Sets the firm's `spread` for a `job_type`, and gives those and `set_on` |
 | `GET /spreads` | estimators | Those settings, latest day first. It takes `job_type` |
 | `GET /gaps` | directors | Each winner, runner-up and gap, with totals for all winners and for the firm |
@@ -102,6 +103,15 @@ Directors choose a spread for each job type, which needn't have jobs yet. A sett
 
 - Advice uses its type's latest setting. Trials, and advice on a past job, use the last one that was set before the due day. With no such setting, the spread is 0.
 - A `spread` in the request, even 0, overrides the firm's.
+
+### The track record
+
+`/track-record` helps to choose one. It takes the trials' `job_type`, `from`, `to` and range of markups, and up to six different `spread` values, by default 0, 2, 4, 6 and 8. It gives `spreads`, lowest first, each with:
+
+- `totals`, like those of a page of trials at that `spread`, but over the whole selection.
+- Five `bands`, by the chance that was shown at the best markup, `from` 0, 0.2, 0.4, 0.6 and 0.8. A chance on an edge is in the higher band, and a trial with no best markup is in none. Each has its `jobs`, their `expected_wins`, and the advice's `wins`. If the chances are honest, the last two are close.
+
+**The spread that did best was chosen with hindsight.** Each trial uses only what was public at the time, but picking the best of several spreads uses how they all turned out. Expect it to do somewhat less well on the next jobs.
 
 ## What's proved, and what's tested
 

@@ -17,6 +17,7 @@ import ./rivals
 import ./spreads
 import ./staff
 import ./state { database }
+import ./track_record
 import ./trials
 
 fn add_routes(edit router: http.Router<Text>) {
@@ -35,6 +36,7 @@ fn add_routes(edit router: http.Router<Text>) {
     rivals.add_routes(edit group)
     estimating.add_routes(edit group)
     trials.add_routes(edit group)
+    track_record.add_routes(edit group)
   })
 
   router.health("/healthz", () => true)

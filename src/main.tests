@@ -8,7 +8,7 @@ import server/request_search
 import server/scenarios { Reply, TestClient, anonymous, as_user, kill, start, wait }
 import server/two_worlds
 import ./ledger { Cash, Details, Entry, Filter, Ledger, Offer, Ruling, plain }
-import ./reports { Point, Record }
+import ./reports { Band, Point, Record, TrackRecord, TrialRow }
 
 with scenarios
 
@@ -892,12 +892,12 @@ test "a trial is advised with a spread, and still judged against the real prices
   })
 }
 
-const bad_spreads = ["-1", "20.01", "1.005", "wide", "", "4&spread=4"]
+const bad_spreads = ["-1", "20.01", "1.005", "wide", "", "4&spread=4.00"]
 
 test "a spread is from 0 to 20, with at most two places" {
   with_server(() => {
     dora = log_in("dora")
-    for path in ["{roads_advice}&", "{add_job_a(dora)}/advice?", "/trials?"] {
+    for path in ["{roads_advice}&", "{add_job_a(dora)}/advice?", "/trials?", "/track-record?"] {
       for bad in bad_spreads { expect dora.get("{path}spread={bad}").status() == 400 }
       for good in ["0", "0.01", "20"] { expect dora.get("{path}spread={good}").status() == 200 }
     }
@@ -938,7 +938,8 @@ test "a setting needs a director and a good spread, and can't be given a date" {
 
     expect set_spread(dora, "\u{200b}", "4").status() == 400
     for other in [cleo, esme] { expect set_spread(other, "roads", "4").status() == 403 }
-    expect cleo.get("/spreads").status() == 403 and dora.delete("/spreads").status() == 405
+    for path in ["/spreads", "/track-record"] { expect cleo.get(path).status() == 403 }
+    expect dora.delete("/spreads").status() == 405
     expect dora.get("/spreads").body == no_settings
   })
 }
@@ -998,7 +999,7 @@ test "the firm's spread applies from now on, unless a request has its own" {
 }
 
 fn tried_spreads(reader: TestClient, query: Str = "") -> List<Cash> {
-  json.decode<List<reports.TrialRow>>(reader.get("/trials?{query}").json_at("trials"))
+  json.decode<List<TrialRow>>(reader.get("/trials?{query}").json_at("trials"))
     .reversed()
     .map(row => row.spread)
 }
@@ -1040,6 +1041,53 @@ test "a setting isn't backdated, and changes no trial, if the server's clock is 
 
     expect dora.get("/trials").body == before
     expect set_spread(dora, "bridges", "2").text_at("set_on") == "2027-03-01"
+  })
+}
+
+fn track_record(reader: TestClient, query: Str = "") -> TrackRecord {
+  json.decode<TrackRecord>(reader.get("/track-record?{query}").body)
+}
+
+test "the track record shows how each spread would have done" {
+  with_server(() => {
+    (dora, esme) = (log_in("dora"), hire("esme", "estimator"))
+    _ = (add_job_a(dora), add_job_b(dora))
+    TrackRecord { complete, spreads } = track_record(esme)
+    expect complete and spreads.map(it => it.spread) == [0, 2, 4, 6, 8]
+    expect spreads.all(
+      it => it.totals.jobs == 1 and it.totals.actual == reports.Score { wins: 1, profit: 7_500 }
+    )
+    expect spreads.map(it => it.totals.expected_wins) == [1, 1, 0.875, 0.6667, 0.5625]
+    expect spreads.map(it => it.totals.advised.wins) == [0, 0, 1, 0, 0]
+    expect spreads.flat_map(it => it.bands.filter(band => band.jobs > 0).map(band => band.from))
+      == [0.8, 0.8, 0.8, 0.6, 0.4]
+
+    on_edge = track_record(esme, "spread=5&min_markup=7&max_markup=7").spreads[0]
+    expect on_edge.bands.map(band => band.jobs) == [0, 0, 0, 0, 1]
+    expect on_edge.bands[4] == Band { from: 0.8, jobs: 1, expected_wins: 0.8, wins: 1 }
+
+    no_best = track_record(esme, "spread=5&max_markup=0").spreads[0]
+    expect no_best.totals.jobs == 1 and no_best.bands.all(band => band.jobs == 0)
+
+    nothing = spreads.map(it => reports.spread_record(it.spread, []))
+    expect track_record(esme, "job_type=schools")
+      == TrackRecord { complete: true, spreads: nothing }
+  })
+}
+
+test "the track record takes up to six different spreads, in any order" {
+  with_server(() => {
+    (dora, six) = (log_in("dora"), "spread=20&spread=0.01&spread=10&spread=9&spread=0&spread=4")
+    expect track_record(dora, six).spreads.map(it => it.spread) == [0, 0.01, 4, 9, 10, 20]
+    for bad in [
+      "{six}&spread=5",
+      "spread=4&spread=2&spread=4.00",
+      "spread=4&spread=",
+      "step=0.09",
+      "from=2026-01-02&to=2026-01-01",
+    ] {
+      expect dora.get("/track-record?{bad}").status() == 400
+    }
   })
 }
 
@@ -1501,7 +1549,18 @@ fn Ledger.compare_lists(self, reader: TestClient, filter: Filter) {
   shown = pages_of(reader, "/spreads?{filter.query()}").flat_map(page => items_of(page, "spreads"))
   expect shown == settings.reversed().map(it => json.encode(it))
 
-  for override in overrides { @compare_trials(reader, filter, override) }
+  var records = List<reports.SpreadRecord>()
+  for override in overrides + [some(0)] {
+    trials = @compare_trials(reader, filter, override)
+    if override is some(spread) { records.push(reports.spread_record(spread, trials)) }
+  }
+
+  asked = records.map(record => "&spread={record.spread}").join("")
+  expect reader.get("/track-record?{filter.query()}&{markups_query}{asked}").body
+    == json.encode(TrackRecord {
+      complete: true,
+      spreads: records.sorted_by(record => record.spread),
+    })
 }
 
 const markups = [-4, 3, 10, 17]
@@ -1514,7 +1573,12 @@ fn advice_query(override: Cash?) -> Text {
   markups_query + (override.map(spread => "&spread={spread}") else "")
 }
 
-fn Ledger.compare_trials(self, reader: TestClient, filter: Filter, override: Cash?) {
+fn Ledger.compare_trials(
+  self,
+  reader: TestClient,
+  filter: Filter,
+  override: Cash?,
+) -> List<TrialRow> {
   trials = @select(filter).filter(job => job.opened_on is not none).map(job => {
     (results, best) = @compare_job_advice(reader, job, override)
     spread = override else @spread_on(job.details.job_type, job.details.bids_due)
@@ -1530,6 +1594,7 @@ fn Ledger.compare_trials(self, reader: TestClient, filter: Filter, override: Cas
   }
 
   expect done == trials.size
+  trials
 }
 
 fn Ledger.compare_job_advice(

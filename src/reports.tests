@@ -256,3 +256,22 @@ pub fn trial_totals(rows: [TrialRow]) -> TrialTotals {
     actual: score(counted.map(row => row.actual)),
   }
 }
+
+pub data Band is Json { from: FourPlaces, jobs: Int, expected_wins: FourPlaces, wins: Int }
+pub data SpreadRecord is Json { spread: Cash, totals: TrialTotals, bands: List<Band> }
+pub data TrackRecord is Json { complete: Bool, spreads: List<SpreadRecord> }
+
+const band_starts: List<FourPlaces> = [0, 0.2, 0.4, 0.6, 0.8]
+
+pub fn spread_record(spread: Cash, rows: [TrialRow]) -> SpreadRecord {
+  var bands = band_starts.map(from => Band { from, jobs: 0, expected_wins: 0, wins: 0 })
+  for row in rows {
+    shown = row.best?.chance else continue
+    edit band = bands[band_starts.count(from => from <= shown) - 1]
+    band.jobs += 1
+    band.expected_wins += shown
+    if row.advised.outcome == "won" { band.wins += 1 }
+  }
+
+  SpreadRecord { spread, totals: trial_totals(rows), bands }
+}
