@@ -9,7 +9,7 @@ An HTTP service that keeps public bid results beside one builder's own cost esti
 
 To ship it, build with `stet release`, which writes to out/. Those two settings add the first director, who adds everyone else. It listens on `HOST` and `PORT` (127.0.0.1:8080), and keeps its data in the folder `DATA` (data/). If it's called by a domain name, list that in `HOSTS`.
 
-Each request for advice or trials copies the jobs of its type. With 20,000 jobs of one type and 50 rivals on each, allow 1 GB of memory and 0.5 GB for each such request that runs at once, or they may get 503 or 507. A page of trials then takes about 4 seconds on an idle server. With the longest names, allow four or five times as much of both. Rulings are copied too, and can add 460 KB to a job, while one request can't use over 2 GiB.
+Each request for advice, trials or the track record copies the jobs of its type. With 20,000 jobs of one type and 50 rivals on each, allow 1 GB of memory and 0.5 GB for each such request that runs at once, or they may get 503 or 507. A page of trials then takes about 4 seconds on an idle server. With the longest names, allow four or five times as much of both. Rulings are copied too, and can add 460 KB to a job, while one request can't use over 2 GiB.
 
 This records one result, and asks for advice on the next job:
 
@@ -110,6 +110,16 @@ Directors choose a spread for each job type, which needn't have jobs yet. A sett
 
 - `totals`, like those of a page of trials at that `spread`, but over the whole selection.
 - Five `bands`, by the chance that was shown at the best markup, `from` 0, 0.2, 0.4, 0.6 and 0.8. A chance on an edge is in the higher band, and a trial with no best markup is in none. Each has its `jobs`, their `expected_wins`, and the advice's `wins`. If the chances are honest, the last two are close.
+
+A selection that's too large to answer in about ten seconds is cut to its latest jobs, the same ones for every spread, and `complete` is then false. At least one job is always tried. The limit is 6,000,000,000 steps of work, so the same request gets the same reply however busy the server is. For each spread, a trial takes a step for each markup and each earlier price that it rests on, and more to read those. With the defaults, that comes to:
+
+| Jobs of the type | Rivals on each | Jobs tried, if they expect those rivals | If they expect nobody |
+|-|-|-|-|
+| 600 | 5 | all | all |
+| 3,000 | 5 | about 420 | all |
+| 20,000 | 50 | 7 | 67 |
+
+To cover more, ask for fewer spreads or markups, or for one `job_type` or stretch of dates at a time.
 
 **The spread that did best was chosen with hindsight.** Each trial uses only what was public at the time, but picking the best of several spreads uses how they all turned out. Expect it to do somewhat less well on the next jobs.
 
