@@ -1,6 +1,7 @@
-// Fills the built server to its limits, with 20,000 jobs of one type and 50 rivals on each. Then it
-// kills the server, starts it again, and asks for every report at its largest. Last, it gives
-// every bid on one job all the rulings that it can have.
+// Checks that the built server gives a whole track record of 600 jobs. Then it fills the server to
+// its limits, with 20,000 jobs of one type, 50 rivals on each, and 10,000 spreads. It kills the
+// server, starts it again, and asks for every report at its largest. Last, it gives every bid on
+// one job all the rulings that it can have.
 import exec
 import json { Json }
 import settings
@@ -9,7 +10,8 @@ import time { Date }
 import web
 
 const job_count = 20_000
-const rival_count = 50
+const max_rivals = 50
+const setting_count = 10_000
 const clerk_count = 16
 
 data Session is Json { token: Text }
@@ -34,8 +36,8 @@ fn start() -> exec.Child {
   server
 }
 
-// The firm bids 105,000 on every job, and the lowest rival bids 110,000.
-fn add_result(api: web.Client, number: Int) {
+// The firm bids 105,000 on every job, and the lowest rival bids 110,000. Returns the job's id.
+fn add_result(api: web.Client, number: Int, rival_count: Size) -> Text {
   day = "{Date.from_day_number(16_000 + number / 6)}"
   rivals = List.filled_by(rival_count, i => "rival-{i}")
   tender = json.object()
@@ -56,6 +58,13 @@ fn add_result(api: web.Client, number: Int) {
     method: "PUT",
     body: :json(opening.finish()),
   })
+
+  id
+}
+
+fn set_spread(api: web.Client, job_type: Str) {
+  setting = json.object().put("job_type", job_type).put("spread", 4)
+  _ = api.request("/spreads", web.Request { method: "PUT", body: :json(setting.finish()) })
 }
 
 fn add_every_ruling(api: web.Client, id: Str) {
@@ -64,7 +73,7 @@ fn add_every_ruling(api: web.Client, id: Str) {
   for turn in 0..9 {
     route = if turn % 2 == 0 { "disqualifications" } else { "reinstatements" }
     _ = api.request("/jobs/{id}/{route}/ours", request)
-    for i in 0..rival_count {
+    for i in 0..max_rivals {
       _ = api.request("/jobs/{id}/{route}/rivals/rival-{i}", request)
     }
   }
@@ -79,8 +88,17 @@ fn main() {
   var api = web.Client { site: web.site(url), timeout: 60s }, server = start()
   login = json.object().put("name", "dora").put("password", "a long password").finish()
   api.auth = web.bearer_from_secret(api.post_json<Session>("/login", login).token, url)
+
+  // The six jobs of the first day have nothing to learn from.
+  ids = List.filled_by(600, number => add_result(api, number, rival_count: 5))
+  check(api, "/track-record", `{"complete":true,"spreads":[{"spread":0.00,"totals":{"jobs":594,`)
+  for id in ids {
+    _ = api.request("/jobs/{id}", web.Request { method: "DELETE" })
+  }
+
   _ = tasks.map_index(clerk_count, clerk => {
-    for number in clerk..job_count by clerk_count { add_result(api, number) }
+    for number in clerk..job_count by clerk_count { _ = add_result(api, number, max_rivals) }
+    for number in clerk..setting_count by clerk_count { set_spread(api, "type {number}") }
   })
 
   _ = exec.stop(server, :kill, 0s)
@@ -92,6 +110,14 @@ fn main() {
   check(api, "/rivals/rival-0", `"valid_bids":20000`)
   check(api, "/advice?job_type=roads&estimate=100000&step=0.1", `"best":{"markup":9.90,`)
   check(api, "/trials?limit=200&step=0.1", `"advised":{"wins":4,"profit":39600.00}`)
+  check(api, "/trials?limit=200&step=0.1&spread=20", `"actual":{"wins":4,"profit":20000.00}`)
+  check(api, "/spreads?job_type=type+0", `"job_type":"type 0","spread":4.00,`)
+  check(api, "/advice?job_type=type+9999&estimate=1", `"spread":4.00,`)
+  check(
+    api,
+    "/track-record?step=0.1&spread=1&spread=2&spread=3&spread=4&spread=5&spread=20",
+    `{"complete":false,"spreads":[{"spread":1.00,"totals":{"jobs":1,`,
+  )
 
   add_every_ruling(api, api.get_json<Listed>("/jobs?limit=1").jobs[0].id)
   check(api, "/jobs?limit=200", `"price_to_beat":null`)
