@@ -14,6 +14,9 @@ const level_of_estimate = whole_percent * levels_per_unit
 const top_level = 3 * level_of_estimate
 type Level = Int where 0 <= it <= top_level
 
+// A spread, in levels.
+type Reach = Int where 0 <= it <= 2_000 * levels_per_unit
+
 // It's rounded up, so a markup is under the level just when it's under the exact price.
 fn level_of(price: Amount, estimate: Amount) -> Level {
   if price.units >= 3 * estimate.units { return top_level }
@@ -36,6 +39,13 @@ fn Observation.lead_at(self, markup: Markup) -> Int {
   @level - (whole_percent + markup.units) * levels_per_unit
 }
 
+// With a spread, a price stands for the levels within `reach` of it. This many of those are beaten.
+fn Observation.beaten_levels(self, markup: Markup, reach: Reach) -> Int {
+  claim 0 <= result <= 2 * reach
+
+  (@lead_at(markup) + reach).clamp(0, 2 * reach)
+}
+
 // Each price counts for its weight times the millionths of it that the markup beats.
 fn beaten_weight(sample: [Observation], markup: Markup, spread: Spread) -> Int {
   claim 0 <= result <= total_weight(sample) * certain
@@ -45,8 +55,8 @@ fn beaten_weight(sample: [Observation], markup: Markup, spread: Spread) -> Int {
   }
 
   reach = spread.units * levels_per_unit
-  beaten =
-    sample.sum(seen => i128(seen.weight * (seen.lead_at(markup) + reach).clamp(0, 2 * reach)))
+  beaten = sample.sum(seen => i128(seen.weight * seen.beaten_levels(markup, reach)))
+  proof none_is_beaten_twice(sample, markup, reach)
   Int(beaten * certain / (2 * reach))
 }
 

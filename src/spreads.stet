@@ -6,6 +6,7 @@ import server/http { Request, Response }
 import server/verbs { Verbs }
 import ./access { Analyst, Director }
 import ./calendar
+import ./job { Job }
 import ./listing { Paging }
 import ./money { Spread }
 import ./names { Label, Name }
@@ -51,6 +52,18 @@ fn set(director: Director, request: Request, posted: Posted) -> Response {
 
 // Saves a setting in place of any for that type and day, and returns its day.
 fn save(edit state: State, job_type: Name, spread: Spread, today: Date) -> Date {
+  // The setting is the one that advice uses from now on.
+  claim if succeeds { state.firm_spread(job_type, none) == spread }
+
+  // A trial depends on just the jobs and the spread of its due day, so no opened job's is changed.
+  claim state.all_jobs() == (old state).all_jobs()
+  claim every job in state.all_jobs() {
+    if job.opening is not none {
+      state.firm_spread(job.tender.job_type, job.tender.bids_due)
+        == (old state).firm_spread(job.tender.job_type, job.tender.bids_due)
+    }
+  }
+
   set_on = latest_day_seen(state, job_type, today)
   key = (job_type.key, set_on)
   if not state.spreads.has(key) and state.spreads.size() >= max_settings {
@@ -64,18 +77,35 @@ fn save(edit state: State, job_type: Name, spread: Spread, today: Date) -> Date 
 // This is today, unless the server's clock has been set back. A setting with that date could then
 // change the trial of an opened job, or come before the setting that it's meant to follow.
 fn latest_day_seen(state: State, job_type: Name, today: Date) -> Date {
-  var latest = today
-  if state.last_setting(job_type, until: none) is some(((_, set_on), _)) {
-    latest = max(latest, set_on)
+  claim result >= today and result >= (state.last_set_on(job_type, none) else today)
+  claim every job in state.all_jobs() {
+    if is_opened_of(job, job_type) { job.tender.bids_due <= result }
   }
 
-  for id in state.jobs.all_by(it => it.bids_due).after(today).keys() {
-    _ = state.jobs.read(id, job => {
-      if job.opening is not none and job.tender.job_type.key == job_type.key {
-        latest = max(latest, job.tender.bids_due)
-      }
+  claim result == today
+    or result == state.last_set_on(job_type, none)
+    or any job in state.all_jobs() {
+      is_opened_of(job, job_type) and job.tender.bids_due == result
+    }
+
+  var latest = max(today, state.last_set_on(job_type, until: none) else today)
+  for done, id in state.job_ids() {
+    invariant every job in state.all_jobs()[..done] {
+      if is_opened_of(job, job_type) { job.tender.bids_due <= latest }
+    }
+
+    due = state.jobs.read(id, job => if is_opened_of(job, job_type) {
+      job.tender.bids_due
+    } else {
+      today
     })
+
+    latest = max(latest, due else panic("it was just listed"))
   }
 
   latest
+}
+
+fn is_opened_of(job: Job, job_type: Name) -> Bool {
+  job.opening is not none and job.tender.job_type.key == job_type.key
 }

@@ -96,14 +96,28 @@ proof fn filters_jobs(entries: [(Text, Job)], job_type: Name) {
 // The firm's last spread for that type of job that was set before the day `until`, or with no such
 // day, its latest. It's 0 if there wasn't one.
 pub fn State.firm_spread(self, job_type: Name, until: Date?) -> Spread {
-  latest = @last_setting(job_type, until) else return 0
-  latest.1.spread
+  claim match @last_set_on(job_type, until) {
+    some(day) => @spreads.row((job_type.key, day))?.spread == result
+    none => result == 0
+  }
+
+  day = @last_set_on(job_type, until) else return 0
+  setting = @spreads.get((job_type.key, day)) else panic("it was just found")
+  setting.spread
 }
 
-pub fn State.last_setting(self, job_type: Name, until: Date?) -> (SettingKey, Setting)? {
-  var settings = @spreads.all().under(job_type.key)
-  if until is some(day) { settings = settings.before((job_type.key, day)) }
-  settings.reversed().limit(1).to_list().first()
+pub fn State.last_set_on(self, job_type: Name, until: Date?) -> Date? {
+  claim if result is some(last) { @was_set(job_type, last, until) }
+  claim every day: Date {
+    if @was_set(job_type, day, until) { result is some(last) and day <= last }
+  }
+
+  days = @spreads.all().under(job_type.key).keys().map(key => key.1)
+  days.filter(day => not (until is some(end) and day >= end)).max()
+}
+
+pub spec fn State.was_set(self, job_type: Name, day: Date, until: Date?) -> Bool {
+  @spreads.row((job_type.key, day)) is not none and if until is some(end) { day < end }
 }
 
 pub const database = saved_state.Database<State>.new()
