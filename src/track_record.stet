@@ -18,28 +18,56 @@ pub fn add_routes(edit router: http.Router<Text>) { router.read("GET /track-reco
 const band_count = 5
 const band_width: Chance = 0.2
 
-// The trials whose best markup showed a chance of at least `from`, and under the next band's.
-data Band is Json { from: Chance, jobs: Int, expected_wins: Chance, wins: Int }
+// The trials whose best markup showed a chance of at least `from`, and under any next band's.
+data Band is Json { from: Chance, jobs: Int = 0, expected_wins: Chance = 0, wins: Int = 0 }
 
-fn Band.new(place: Size, trials: [Trial]) -> Band {
-  within = totals_of(trials.filter(tried => band_of(tried) == place))
-  Band {
-    from: band_width * place,
-    jobs: within.jobs,
-    expected_wins: within.expected_wins,
-    wins: within.advised.wins,
-  }
+spec fn Band.sums_up(self, place: Int, trials: [Trial]) -> Bool {
+  within = trials.filter(tried => is_in_band(tried, place))
+  @from.units == 2_000 * place
+    and @jobs == within.size
+    and @expected_wins.units == within.sum(tried => tried.best?.chance.units else 0)
+    and @wins == within.count(tried => tried.advised.outcome is :won)
 }
 
-// A chance of 1 is in the top band.
-fn band_of(tried: Trial) -> Int? {
-  best = try tried.best
-  min(best.chance.units / band_width.units, band_count - 1)
+spec fn is_in_band(tried: Trial, place: Int) -> Bool {
+  tried.best is some(best)
+    and 2_000 * place <= best.chance.units
+    and (place == 4 or best.chance.units < 2_000 * (place + 1))
+}
+
+fn Band.new(place: Int, trials: [Trial]) -> Band {
+  require 0 <= place < band_count
+
+  claim result.sums_up(place, trials)
+
+  var band = Band { from: band_width * place }
+  for done, tried in trials {
+    invariant band.sums_up(place, trials[..done])
+
+    chance = tried.best?.chance else continue
+    if chance < band.from or (chance >= band.from + band_width and place < band_count - 1) {
+      continue
+    }
+
+    band.jobs += 1
+    band.expected_wins += chance
+    if tried.advised.outcome is :won { band.wins += 1 }
+  }
+
+  band
 }
 
 data Record is Json { spread: Spread, totals: Totals, bands: List<Band> }
 
+spec fn Record.sums_up(self, trials: [Trial]) -> Bool {
+  @totals.add_up(trials)
+    and @bands.size == 5
+    and every place, band in @bands { band.sums_up(place, trials) }
+}
+
 fn Record.new(spread: Spread, trials: [Trial]) -> Record {
+  claim result.spread == spread and result.sums_up(trials)
+
   Record {
     spread,
     totals: totals_of(trials),
@@ -49,6 +77,11 @@ fn Record.new(spread: Spread, trials: [Trial]) -> Record {
 
 // The ids of the selected jobs that have been opened, latest first.
 fn selected_ids(state: State, filter: Filter) -> List<Text> {
+  claim every id: Text {
+    result.has(id)
+      == (state.jobs.row(id) is some(job) and job.opening is not none and filter.has(job))
+  }
+
   ids = state.jobs.all_by(it => it.bids_due).reversed().keys()
   ids.filter(id => state.jobs.read(id, job => job.opening is not none and filter.has(job)) == true)
 }
@@ -83,9 +116,76 @@ fn steps_to_try(tender: Tender, jobs: [Job], markup_count: Size) -> Int {
   reading + markup_count * (prices + 20 * (named + 1))
 }
 
+// Each trial learns from all of the stored jobs, whichever of them were selected.
+spec fn are_trials_of(
+  trials: [Trial],
+  state: State,
+  id: Text,
+  markups: [Markup],
+  spreads: [Spread],
+) -> Bool {
+  trials.size == spreads.size
+    and state.jobs.row(id) is some(job)
+    and job.opening is some(opening)
+    and every at, tried in trials {
+      tried.is_of(job.tender, opening, state.all_jobs(), markups, spreads[at])
+    }
+}
+
+// Gives each job's trial at each spread, for as many of `ids` as fit in `budget` steps, but at
+// least one.
+fn try_first(
+  state: State,
+  ids: [Text],
+  markups: [Markup],
+  spreads: [Spread],
+  budget: Int,
+) -> List<List<Trial>> {
+  claim min(ids.size, 1) <= result.size <= ids.size
+  claim every place, trials in result { are_trials_of(trials, state, ids[place], markups, spreads) }
+
+  var jobs_by_type = Map<Text, List<Job>>(), tried = List<List<Trial>>(), steps = 0
+  for done, id in ids {
+    invariant every key, jobs in jobs_by_type {
+      jobs == state.all_jobs().filter(job => job.tender.job_type.key == key)
+    }
+
+    invariant tried.size == done
+    invariant every place, trials in tried {
+      are_trials_of(trials, state, ids[place], markups, spreads)
+    }
+
+    job = state.jobs.get(id) else panic("it was just listed")
+    opening = job.opening else panic("only opened jobs are selected")
+    job_type = job.tender.job_type
+    jobs = jobs_by_type.get_or_insert_by(job_type.key, () => state.jobs_of_type(job_type))
+    steps += spreads.size * steps_to_try(job.tender, jobs, markups.size)
+    if steps > budget and not tried.is_empty() { break }
+
+    var trials = List<Trial>()
+    for at, spread in spreads {
+      invariant are_trials_of(trials, state, id, markups, spreads[..at])
+
+      next = trial.run(job.tender, opening, jobs, markups, spread)
+      proof trial.other_types_are_ignored(
+        next,
+        job.tender,
+        opening,
+        state.all_jobs(),
+        markups,
+        spread,
+      )
+      trials.push(next)
+    }
+
+    tried.push(trials)
+  }
+
+  tried
+}
+
 data Report is Json { complete: Bool, spreads: List<Record> }
 
-// Tries as many of the latest jobs as fit in `budget` steps, but at least one.
 fn report_of(
   state: State,
   filter: Filter,
@@ -93,20 +193,16 @@ fn report_of(
   spreads: [Spread],
   budget: Int,
 ) -> Report {
-  ids = selected_ids(state, filter)
+  spec selected = selected_ids(state, filter)
+  spec by_job = try_first(state, selected, markups, spreads, budget)
 
-  // Each item of `tried` has one job's trial at each spread.
-  var jobs_by_type = Map<Text, List<Job>>(), tried = List<List<Trial>>(), steps = 0
-  for id in ids {
-    job = state.jobs.get(id) else panic("it was just listed")
-    opening = job.opening else panic("only opened jobs are selected")
-    job_type = job.tender.job_type
-    jobs = jobs_by_type.get_or_insert_by(job_type.key, () => state.jobs_of_type(job_type))
-    steps += spreads.size * steps_to_try(job.tender, jobs, markups.size)
-    if steps > budget and not tried.is_empty() { break }
-    tried.push(spreads.map(spread => trial.run(job.tender, opening, jobs, markups, spread)))
+  claim result.complete == (by_job.size == selected.size) and result.spreads.size == spreads.size
+  claim every at, record in result.spreads {
+    record.spread == spreads[at] and record.sums_up(by_job.map(trials => trials[at]))
   }
 
+  ids = selected_ids(state, filter)
+  tried = try_first(state, ids, markups, spreads, budget)
   Report {
     complete: tried.size == ids.size,
     spreads: List.filled_by(
