@@ -99,7 +99,7 @@ Advice says how many `results` it rests on, and how many fresh ones they're wort
 
 ## The firm's spread
 
-Directors choose a spread for each job type, which needn't have jobs yet. A setting is dated today, and can't be backdated or deleted. Earlier ones are kept, but a second for that type on the same day replaces the first. The firm's 10,001st gets 409 `too_many_spreads`.
+Directors choose a spread for each job type, which needn't have jobs yet. A setting is dated today, and can't be backdated or deleted. Earlier ones are kept, but a second for that type on the same day replaces the first. The firm's 10,001st gets 409 `too_many_spreads`. Data from before there were spreads opens with no settings. Take a backup first, since an earlier release can't open it again.
 
 - Advice uses its type's latest setting. Trials, and advice on a past job, use the last one that was set before the due day. With no such setting, the spread is 0.
 - A `spread` in the request, even 0, overrides the firm's.
@@ -130,6 +130,7 @@ To cover more, ask for fewer spreads or markups, or for one `job_type` or stretc
 **Of the saved data,** whichever route changes it. These are also checked on every change.
 - A bidder has one bid on a job, and no bid is ruled on before it's opened.
 - While a job exists, a ruling is removed or altered only if it's its bid's latest, and by a change that does nothing else.
+- A setting of the spread is never deleted, and none that's dated before today is added or altered.
 
 **Of the functions that change a job:**
 - A correction keeps every ruling and makes none up. A corrected opening has the prices and date that it was given.
@@ -138,18 +139,25 @@ To cover more, ask for fewer spreads or markups, or for one `job_type` or stretc
 - Posting a ruling never changes what was public before its date, so it never changes the markup or chance in the trial of a job that was due on or before that date.
 - Upgrading a saved job keeps its opening's date, each bid's price and any disqualification. The names that it gives are only tested.
 
+**Of the function that saves a spread:**
+- It leaves every job alone, and the spread that each opened job's trial uses, so it never changes such a trial. That holds even if the server's clock has been set back.
+- If it's accepted, the new spread is its type's latest. When it's refused is only tested.
+
 **Of the replies,** as they're worked out from any stored jobs:
 - **Jobs.** The price to beat is the lowest price of a rival's bid whose latest ruling doesn't disqualify it.
 - **Advice.**
-  - A higher markup never has a better chance, with or without named rivals.
+  - A higher markup never has a better chance, at any spread, with or without named rivals.
   - It rests on the rivals' bids on jobs of the same type that were public before the day of the advice, leaving out those whose last ruling before that day disqualified them. With no rivals named, it uses the lowest on each job, which is the job's own price to beat once its rulings are public. With rivals named, it uses each bid once for the market, and once for its rival if they're named. No other bid has any effect.
-  - A posted job's advice includes today's results and rulings, until the job is opened or its due day has ended.
+  - A posted job's advice includes today's results and rulings, until the job is opened or its due day has ended. Until then it uses and shows its type's latest spread, and afterward the last that was set before the due day, unless the request has one. That `/advice` picks the latest is only tested.
   - A range of markups is refused only if it's empty or has more than 301.
   - If there's a bid to rest on, the curve has a point for each markup. Its price and expected profit are right to the cent, and `best` is the first with the most expected profit, if that's over 0.
-  - With no rivals named, a chance is the weighted share that would have been won of the past jobs with such a bid, to four places. With rivals named, it's 1 if the markup beats every price, and 0 if it beats none. The formula in between is only tested.
+  - At a spread of 0, a price counts in full if the markup is strictly under it, and otherwise not at all.
+  - With no rivals named, a chance is the weighted mean of the shares that the markup beats of the prices to beat, to four places. With a spread, each past markup is taken to eleven places.
+  - With rivals named, a chance is 1 if the markup beats all of every price, and 0 if it beats none of any. The formula in between is only tested.
 - **Trials.**
-  - Each row takes the best markup from that advice on its job's due date. That's the same with or without any job that was opened on or after that date, and any ruling that was announced on or after it.
+  - Each row takes the best markup from that advice on its job's due date, at the request's spread or else the last that was set before that date. That's the same with or without any job that was opened on or after that date, and any ruling that was announced on or after it.
   - The advised price and the firm's own win, tie or lose against the rivals' bids that are valid now. A profit is the price less the estimate for a win, and otherwise 0. A page's totals add up its rows that had earlier results.
+- **The track record.** Each spread's totals and bands add up the trials at that spread of the same jobs. Those are selected and opened, and there's at least one if any is. It's `complete` only if none was left out. That they're the latest, that none comes twice, and how many fit are only tested.
 - **Gaps.** Each row shows its job's two lowest valid bids with their rulings, and the gap is exactly their difference in cents. The totals count each selected job that has a winner once.
 - **A rival's record.** It has one entry for each type and size of job that they bid on, which counts each of those bids once. The ratios are of valid bids only, and the mean is their weighted mean, to four places.
 
@@ -162,10 +170,10 @@ Every route but `/login` and `/healthz` is also proved to require a sign-in. So 
 - They take each result's weight and each job's size from src/weights.stet, whose fading and size bands are only tested.
 
 ### Checked on every change, but not proved
-Only a clerk or a director changes a job, apart from an upgrade of its reference. No two jobs share a reference, no bids are opened before they're due, a bid has at most nine rulings, in turn and in order of date, and there are at most 20,000 jobs.
+Only a clerk or a director changes a job, apart from an upgrade of its reference. No two jobs share a reference, no bids are opened before they're due, a bid has at most nine rulings, in turn and in order of date, and there are at most 20,000 jobs. Only a director sets a spread, and there are at most 10,000 settings.
 
 ### Only tested
-- What the proofs leave out above, `effective_results`, the list of rivals, and the rest of a job's reply. One test takes drawn postings, corrections, rulings, deletions, days and power losses on both the server and a separate model (src/ledger.tests and src/reports.tests), and compares the jobs and every report after each.
+- What the proofs leave out above, `effective_results`, the lists of rivals and spreads, and the rest of a job's reply. One test takes drawn postings, corrections, rulings, spreads, deletions, days and power losses on both the server and a separate model (src/ledger.tests and src/reports.tests), and compares the jobs and every report after each.
 - Which role may use which route, and that a stranger or someone who has left is sent nothing that depends on an estimate.
 - Which names are the same, for every Unicode character.
 - That an earlier release's data opens with every job, and with names that differ, whatever fails as the server starts. test/first_release is a small data folder that the first release wrote.
