@@ -169,7 +169,6 @@ fn odds_for(
   var market = List<Observation>()
   var records = Map.of(question.rivals, rival => (rival.key, List<Observation>()))
   for done, lesson in lessons {
-    invariant every rival in question.rivals { records.has(rival.key) }
     invariant market == all_prices(lessons[..done], question, day, none)
     invariant every key, record in records {
       record == all_prices(lessons[..done], question, day, key)
@@ -193,6 +192,7 @@ fn odds_for(
     }
   }
 
+  // The market is empty just when no job has a price to beat.
   proof a_price_means_a_price_to_beat(lessons, question, day)
   :named_field(try Sample.of(market), question.rivals.map(rival => records[rival.key]))
 }
