@@ -31,6 +31,8 @@ pub type Observation { pub readonly price: Amount, estimate: Amount, level: Leve
 pub Observation is Equal
 
 pub fn Observation.new(price: Amount, estimate: Amount, weight: Weight) -> Observation {
+  claim result.price == price and result.estimate == estimate and result.weight == weight
+
   Observation { price, estimate, level: level_of(price, estimate), weight }
 }
 
