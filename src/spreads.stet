@@ -78,20 +78,25 @@ fn save(edit state: State, job_type: Name, spread: Spread, today: Date) -> Date 
 // change the trial of an opened job, or come before the setting that it's meant to follow.
 fn latest_day_seen(state: State, job_type: Name, today: Date) -> Date {
   claim result >= today and result >= (state.last_set_on(job_type, none) else today)
-  claim every job in state.all_jobs() {
-    if is_opened_of(job, job_type) { job.tender.bids_due <= result }
+  claim every id: Text {
+    if state.jobs.row(id) is some(job) and is_opened_of(job, job_type) {
+      job.tender.bids_due <= result
+    }
   }
 
-  claim result == today
-    or result == state.last_set_on(job_type, none)
-    or any job in state.all_jobs() {
-      is_opened_of(job, job_type) and job.tender.bids_due == result
-    }
+  claim result == today or result == state.last_set_on(job_type, none) or any id: Text {
+    state.jobs.row(id) is some(job)
+      and is_opened_of(job, job_type)
+      and job.tender.bids_due == result
+  }
 
+  ids = state.jobs.all_with_key(it => it.job_type, job_type.key).keys()
   var latest = max(today, state.last_set_on(job_type, until: none) else today)
-  for done, id in state.job_ids() {
-    invariant every job in state.all_jobs()[..done] {
-      if is_opened_of(job, job_type) { job.tender.bids_due <= latest }
+  for done, id in ids {
+    invariant every seen in ids[..done] {
+      if state.jobs.row(seen) is some(job) and is_opened_of(job, job_type) {
+        job.tender.bids_due <= latest
+      }
     }
 
     due = state.jobs.read(id, job => if is_opened_of(job, job_type) {
