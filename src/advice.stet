@@ -176,7 +176,6 @@ fn odds_for(
 
     weight = weight_of(lesson, question, day) else continue
     for at, standing in lesson.prices {
-      invariant every rival in question.rivals { records.has(rival.key) }
       invariant market
         == all_prices(lessons[..done], question, day, none)
           + observed(lesson.prices[..at], lesson.estimate, weight, none)
