@@ -178,4 +178,8 @@ Only a clerk or a director changes a job, apart from an upgrade of its reference
 - Which names are the same, for every Unicode character.
 - That an earlier release's data opens with every job, and with names that differ, whatever fails as the server starts. test/first_release is a small data folder that the first release wrote.
 - That any bid that's recorded can be disqualified, whatever its rival's name.
-- That acknowledged records survive crashes and disk faults. test/largest.stet runs each report on a full server.
+- That acknowledged records survive crashes and disk faults. test/largest.stet runs each report on a full server, and a whole track record of 600 jobs.
+- The two longest requests, which take too long in the build that a plain `stet test --scripts` makes. After `stet build`, run them with:
+
+      stet build slow/widest.stet --dev -o tmp/widest
+      PROGRAM=$PWD/tmp/main DATA=$(mktemp -d) PORT=8081 URL=http://127.0.0.1:8081 tmp/widest
