@@ -1,8 +1,8 @@
 # Notes
 
 ## Open questions
-- **What day does a setting get if the server's clock has been set back?** The ticket says today, but that could change the trial of an opened job, or come before an earlier setting. So `set_on` is then the day of its type's latest setting, or the due day of that type's latest opened job, if either is after today.
-- **Is the limit of 10,000 settings for each type, or for all?** It's taken to be for all types together.
+- **What if `from` and `to` both bid on one job?** The ticket says that their records become one, but that would give a bidder two bids on the job, or lose one (rules 6 and 7). So the whole rename gets 409 `both_bid`, which names such a job, until a clerk has corrected that opening.
+- **What if a job expects both?** No job can be posted with a rival twice, since they would count twice in its chances. So the rename goes ahead, and the job keeps just the first of the two.
 
 ## What must always hold
 1. A higher markup never shows a better chance of winning, at any spread.
@@ -12,12 +12,14 @@
 5. Only the firm's staff see its estimates, and only clerks and directors change the records, apart from an upgrade of saved names.
 6. A job, bid or ruling that was acknowledged is never lost, even by an upgrade, and no job or bid is counted twice.
 7. A bidder has one bid on a job, and no bid is ruled on before it's opened.
-8. A correction never loses a ruling.
+8. A correction never loses a ruling. A renamed bid keeps its own.
 9. The advice uses every rival's bid on a job of its type that was public and valid on its day, or with no rivals named, the lowest of them on each job.
 10. Posting a ruling never changes the markup or chance in the trial of a job that was due on or before its date.
 11. Setting the firm's spread never changes the trial of a job that has already been opened.
 12. At a spread of 0, a markup beats all of a price that it's strictly under, and none of any other, so every chance is as it was before there were spreads.
 13. Only a director sets the firm's spread. A setting is never backdated or deleted, and is replaced only on its own day.
+14. A rename happens on all of its jobs or on none, even if the server crashes.
+15. After a rename, every report is as if those jobs had been posted with the new name.
 
 ## Other rules
 - One server holds one firm's data, in one currency.
@@ -26,7 +28,9 @@
 - An opening can't be dated before its bids were due, nor a ruling before its opening, nor either after today. Today is the date at UTC+14, so that it's right in any time zone.
 - Advice on a posted job uses everything that's recorded, until the job is opened or its due day has ended in every time zone. Until then it also uses its type's latest spread.
 - When two refusals of a ruling apply, one that disqualifications have always had comes first. So a reinstatement that's dated before the opening gets `disqualified_before_opened`. `too_many_rulings` comes last.
-- A correction to an opening keeps its rulings, and is refused if it leaves out a bidder who has any, or is dated after one. To rename such a bidder, delete their rulings first, and post them again afterward.
+- A correction to an opening keeps its rulings, and is refused if it leaves out a bidder who has any, or is dated after one. To rename such a bidder on just that job, delete their rulings first, and post them again afterward.
+- A rename's `from` only has to be not blank, so it may be a name that an opening wouldn't accept. Its `jobs` counts a job once, even if the name there was already spelled as `to`.
+- A rename leaves the spelling of bids and expected rivals that already had the name `to`, unless that's the same name as `from`. A rival is listed as they're spelled on the first job posted that has their bid.
 - The lowest valid bid counts as the winner, even if the job was awarded on other grounds.
 - A tie for lowest is a gap of 0.00, and isn't a win for the firm. The row shows the firm's bid first, and then rivals' in the order posted.
 - A job with one valid bid has no gap, and one with none isn't in the gaps report.
@@ -37,6 +41,8 @@
 - The totals of gaps cover the whole selection. Those of trials cover one page, and leave out jobs that had no earlier results.
 - A page may be shorter than its `limit` if its jobs are large, and a page of trials also once there are hundreds of jobs.
 - An empty `spread=` gets 400.
+- If the server's clock has been set back, a setting's `set_on` is the day of its type's latest setting, or the due day of that type's latest opened job, if either is after today.
+- The limit of 10,000 settings is for all types together.
 - A setting shows its job type as it was typed in that setting. Those of one day are listed in reverse order of their types.
 - The track record's latest jobs are those that the trials list first. It always tries at least one, and a band's `wins` are the advice's, and not the firm's own.
 - A director can't remove themselves. To change someone's role or replace a forgotten password, remove them and add them again. Their records stay.
