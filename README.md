@@ -39,7 +39,8 @@ Money is a JSON number with at most two places, a markup is a percentage of the 
 | `PUT /jobs/:id/opening` | clerks | Records or corrects `opened_on`, `rival_bids` and, if the firm bid, `our_price` |
 | `PUT` or `DELETE /jobs/:id/disqualifications/rivals/:name`, or `…/disqualifications/ours` | clerks | Records a disqualification's `announced_on` and `reason`, or removes one that was posted by mistake |
 | `PUT` or `DELETE /jobs/:id/reinstatements/rivals/:name`, or `…/reinstatements/ours` | clerks | The same for a reinstatement, as after an appeal |
-| `GET /rivals`, `GET /rivals/:name` | estimators | A rival's prices as ratios to the estimates, by job type and size |
+| `GET /rivals` | staff | Each rival who has bid, and their number of `bids` |
+| `GET /rivals/:name` | estimators | A rival's prices as ratios to the estimates, by job type and size |
 | `GET /advice?job_type=&estimate=` | estimators | The price, chance and expected profit at each markup, and the best of them. Add `&rival=` for each one that's expected |
 | `GET /jobs/:id/advice` | estimators | The same for a posted job and its expected rivals. Once it's opened or its due day is over, that's from what was public before that day |
 | `GET /trials` | estimators | For each opened job, the best markup at the time and how it would have fared, beside the firm's real bid |

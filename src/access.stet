@@ -1,4 +1,5 @@
-// Who may do what. One server holds one firm's data, and any of its staff may read the jobs.
+// Who may do what. One server holds one firm's data, and any of its staff may read the jobs and
+// list the rivals.
 import error
 import server/http { SignedIn }
 import server/verbs { NoDatabase }

@@ -387,6 +387,16 @@ test "a rival's record is kept by job type and size, and last year's bid counts 
   })
 }
 
+test "a clerk can list the rivals, but can't see their records" {
+  with_server(() => {
+    cleo = hire("cleo", "clerk")
+    _ = add_result(cleo, "T1", "2027-03-01", [("Acme", "110000")])
+    expect cleo.get("/rivals").json_at("rivals") == `[{"name":"Acme","bids":1}]`
+    expect cleo.get("/rivals/Acme").status() == 403
+    expect anonymous().get("/rivals").status() == 401
+  })
+}
+
 test "advice follows each result and disqualification as soon as it's posted" {
   with_server(() => {
     (cleo, esme) = (hire("cleo", "clerk"), hire("esme", "estimator"))
@@ -1253,7 +1263,7 @@ fn set_up_staff(name: Str) -> Customer {
   Customer {
     people: [director, clerk, estimator],
     refused: [
-      (clerk, "/* except /jobs/* /login /logout /me/* /healthz"),
+      (clerk, "/* except /jobs/* /rivals /login /logout /me/* /healthz"),
       (clerk, "/jobs/:id/advice"),
       (estimator, "POST PUT DELETE /jobs/*"),
       (estimator, "PUT /spreads"),

@@ -5,7 +5,7 @@ import codec
 import error
 import json { Json }
 import time { Date }
-import server/http { Request, WithSlashes }
+import server/http { Request, SignedIn, WithSlashes }
 import server/verbs { Verbs }
 import ./access { Analyst }
 import ./bids { Bid }
@@ -27,7 +27,7 @@ data RivalList { rivals: List<Rival>, next: Text? }
 RivalList is Json { writes_null = true }
 
 // Lists rivals by name. A cursor is the key of the last one on the page before.
-fn list(_: Analyst, request: Request, paging: Paging) -> RivalList {
+fn list(_: SignedIn<Text>, request: Request, paging: Paging) -> RivalList {
   after = error.check_field("cursor", codec.from_hex(paging.cursor), "isn't a cursor")
   database.read(request, state => {
     var found = Map<Text, Rival>()
