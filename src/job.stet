@@ -192,6 +192,44 @@ pub fn changes_only_one_ruling(was: Job, now: Job) -> Bool {
     }
 }
 
+// Whether the rival bid on this job, or is expected to.
+pub fn Job.has_rival(self, rival: Name) -> Bool {
+  @has_bid_by(rival) or @tender.expected_rivals.any(name => name.key == rival.key)
+}
+
+fn Job.has_bid_by(self, rival: Name) -> Bool {
+  @bids().any(bid => bid.bidder is :rival(name) and name.key == rival.key)
+}
+
+// Two who bid against each other can't become one, since that rival would have two bids on the job.
+pub fn Job.has_bids_by_both(self, a: Name, b: Name) -> Bool {
+  a.key != b.key and @has_bid_by(a) and @has_bid_by(b)
+}
+
+// Gives the name `to` to the bid and the expected rival that are named `from`.
+pub fn Job.rename_rival(edit self, from: Name, to: Name) {
+  require not @has_bids_by_both(from, to)
+
+  @tender.expected_rivals = names.renamed(@tender.expected_rivals, from, to)
+  if edit @opening is some(opening) {
+    for edit bid in opening.bids {
+      if bid.bidder is :rival(name) and name.key == from.key { bid.bidder = :rival(to) }
+    }
+  }
+}
+
+// This is how a bid that has rulings gets another name. The expected rivals may change with it.
+pub fn renames_only_one_bid(was: Job, now: Job) -> Bool {
+  (earlier, later) = (was.opening else return false, now.opening else return false)
+  was.tender == Tender { ..now.tender, expected_rivals: was.tender.expected_rivals }
+    and earlier.opened_on == later.opened_on
+    and earlier.bids.size == later.bids.size
+    and any renamed in 0..later.bids.size {
+      bids.differ_only_in_name(earlier.bids[renamed], later.bids[renamed])
+        and every at in 0..later.bids.size { at == renamed or earlier.bids[at] == later.bids[at] }
+    }
+}
+
 fn Job.opened(self) -> Opening {
   @opening else fail error.conflict("the bids haven't been opened", code: "not_opened")
 }

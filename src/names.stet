@@ -65,3 +65,15 @@ pub fn distinct_rivals(typed: [Label]) -> List<Name> {
   error.check(keys.size == rivals.size, "a rival is named twice", code: "duplicate_rival")
   rivals
 }
+
+// The rivals, with `to` in the place of `from`. If they have both, only the first is kept, since
+// that rival would otherwise count twice.
+pub fn renamed(rivals: [Name], from: Name, to: Name) -> List<Name> {
+  var kept = List<Name>()
+  for rival in rivals {
+    name = if rival.key == from.key { to } else { rival }
+    if name.key != to.key or not kept.any(other => other.key == to.key) { kept.push(name) }
+  }
+
+  kept
+}

@@ -179,6 +179,7 @@ pub State is saved_state.Stored {
       (earlier, later) = (was else return true, now else return true)
       bids.has_rulings_of(later.bids(), earlier.bids())
         or job.changes_only_one_ruling(earlier, later)
+        or job.renames_only_one_bid(earlier, later)
         or not has_one_bid_each(earlier.opening)
     })
 

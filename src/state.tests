@@ -91,12 +91,33 @@ test "a correction keeps its rulings" {
   for spoiled in [
     opened_job(5, [bid("Acme", 3), birch]),
     opened_job(5, [bid("Acme", 3, disqualified_on: 7), birch]),
-    opened_job(5, [bid("Acme Ltd", 1, disqualified_on: 6), birch]),
     opened_job(5, [bid("Acme", 1), bid("Birch", 2)]),
     opened_job(5, [birch]),
     opened_job(4, [bid("Acme", 1), birch]),
     opened_job(5, [bid("Acme", 1), birch], estimate: 101),
     Job { tender: was.tender },
+  ] {
+    expect rule_broken_by(was, spoiled) == "a correction keeps its rulings"
+  }
+}
+
+test "a bid that has rulings is renamed only if its job's prices, dates and rulings all stay" {
+  (acme, birch) = (bid("Acme", 1, disqualified_on: 6), bid("Birch", 2))
+  (was, renamed) = (opened_job(5, [acme, birch]), bid("Acme Ltd", 1, disqualified_on: 6))
+  expect rule_broken_by(was, opened_job(5, [renamed, birch])) is none
+
+  var opened_later = opened_job(5, [renamed, birch])
+  opened_later.opening = Opening { opened_on: day(6), bids: [renamed, birch] }
+  for spoiled in [
+    opened_job(5, [bid("Acme Ltd", 1), birch]),
+    opened_job(5, [bid("Acme Ltd", 1, disqualified_on: 7), birch]),
+    opened_job(5, [bid("Acme Ltd", 3, disqualified_on: 6), birch]),
+    opened_job(5, [bid("us", 1, disqualified_on: 6), birch]),
+    opened_job(5, [bid("Birch", 1, disqualified_on: 6), bid("Acme", 2)]),
+    opened_job(5, [renamed, bid("Birch", 3)]),
+    opened_job(5, [renamed]),
+    opened_job(5, [renamed, birch], estimate: 101),
+    opened_later,
   ] {
     expect rule_broken_by(was, spoiled) == "a correction keeps its rulings"
   }
