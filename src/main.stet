@@ -13,6 +13,7 @@ import ./access { Role }
 import ./estimating
 import ./gaps
 import ./records
+import ./renaming
 import ./rivals
 import ./spreads
 import ./staff
@@ -28,6 +29,7 @@ fn add_routes(edit router: http.Router<Text>) {
 
   staff.add_routes(edit router)
   records.add_routes(edit router)
+  renaming.add_routes(edit router)
   spreads.add_routes(edit router)
 
   // These read the whole history, which at its largest is a million bids.

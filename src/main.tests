@@ -821,6 +821,8 @@ test "a name that would look blank gets 400, wherever it's given" {
         dora.get("/advice?estimate=1&job_type={escaped}"),
         dora.get("/advice?estimate=1&job_type=roads&rival={escaped}"),
         dora.get("/rivals/{escaped}"),
+        rename(dora, blank, "Acme"),
+        rename(dora, "Acme", blank),
         disqualify(dora, job, blank, day),
         dora.delete(ruling_path(job, "reinstatements", blank)),
       ] {
@@ -1101,6 +1103,162 @@ test "the track record takes up to six different spreads, in any order" {
   })
 }
 
+fn rename(clerk: TestClient, from: Str, to: Str) -> Reply {
+  clerk.post("/rename-rival", json.object().put("from", from).put("to", to).finish())
+}
+
+// Posts the three jobs that the tests of renaming start from, and returns their paths.
+fn add_split_record(clerk: TestClient) -> (Text, Text, Text) {
+  a = add_job_a(clerk)
+  b = add_result(clerk, "B", "2025-03-02", [("Acme Ltd", "104000"), ("Birch", "112000")])
+  c = add_job(clerk, tender("C", "2026-03-02").replace("}", `,"expected_rivals":["Acme"]}`))
+  expect clerk.put("{c}/opening", opening("2026-03-02", [("Cole", "111000")])).status() == 200
+  (a, b, c)
+}
+
+// Each rival, and their number of bids.
+fn listed_rivals(reader: TestClient) -> Text {
+  rivals = json.decode<List<reports.Rival>>(reader.get("/rivals").json_at("rivals"))
+  rivals.map(rival => "{rival.name} {rival.bids}").join(", ")
+}
+
+test "a rename joins two rivals' records, and survives a restart" {
+  with_server(() => {
+    (cleo, esme) = (hire("cleo", "clerk"), hire("esme", "estimator"))
+    _ = add_split_record(cleo)
+    expect listed_rivals(cleo) == "Acme 1, Acme Ltd 1, Birch 2, Cole 1"
+    renamed = rename(cleo, "ACME  LTD", "Acme")
+    expect renamed.status() == 200 and renamed.body == `{"jobs":1}`
+
+    if each(false, true) {
+      kill()
+      start([])
+    }
+
+    expect listed_rivals(cleo) == "Acme 2, Birch 2, Cole 1"
+    acme = esme.get("/rivals/Acme")
+    expect acme.int_at("records.0.valid_bids") == 2
+    expect acme.json_at("records.0.lowest_ratio") == "1.0400"
+    expect acme.json_at("records.0.highest_ratio") == "1.1000"
+    expect esme.get("/rivals/Acme%20Ltd").status() == 404
+  })
+}
+
+const joined_best = `{"markup":9.50,"price":109500.00,"chance":0.6667,"expected_profit":6333.65}`
+
+test "a rename reaches the trials and the gaps" {
+  with_server(() => {
+    dora = log_in("dora")
+    _ = add_split_record(dora)
+    split = dora.get("/trials")
+    expect split.json_at("trials.0.best.markup") == "9.50"
+    expect split.json_at("trials.0.best.chance") == "0.8000"
+
+    expect rename(dora, "Acme Ltd", "Acme").status() == 200
+    expect dora.get("/trials").json_at("trials.0.best") == joined_best
+    gaps = dora.get("/gaps")
+    expect gaps.text_at("gaps.1.reference") == "B" and gaps.json_at("gaps.1.gap") == "8000.00"
+    expect gaps.text_at("gaps.1.winner.rival") == "Acme"
+  })
+}
+
+test "a rename reaches expected rivals too" {
+  with_server(() => {
+    dora = log_in("dora")
+    (a, _, c) = add_split_record(dora)
+    expect rename(dora, "Acme", " Acme  Ltd ").int_at("jobs") == 2
+    expect dora.get(a).text_at("opening.rival_bids.0.rival") == "Acme Ltd"
+    expect dora.get(c).json_at("expected_rivals") == `["Acme Ltd"]`
+    expect dora.get("/trials").json_at("trials.0.best") == joined_best
+  })
+}
+
+test "a rename can mend capitals or give a new name, and then changes no chance or gap" {
+  with_server(() => {
+    dora = log_in("dora")
+    _ = add_split_record(dora)
+    paths = ["/jobs", "/trials", "/gaps", roads_advice]
+    before = paths.map(path => dora.get(path).body)
+    for (from, to) in [("birch", "BIRCH"), ("BIRCH", "BIRCH"), ("BIRCH", "Birch/Dunn JV")] {
+      expect rename(dora, from, to).int_at("jobs") == 2
+      expect paths.map(path => dora.get(path).body) == before.map(it => it.replace("Birch", to))
+    }
+  })
+}
+
+test "a rename isn't remembered" {
+  with_server(() => {
+    cleo = hire("cleo", "clerk")
+    _ = add_split_record(cleo)
+    expect rename(cleo, "Acme Ltd", "Acme").status() == 200
+    expect rename(cleo, "Acme Ltd", "Acme").status() == 404
+    _ = add_result(cleo, "D", "2026-04-01", [("Acme Ltd", "120000")])
+    expect listed_rivals(cleo) == "Acme 2, Acme Ltd 1, Birch 2, Cole 1"
+  })
+}
+
+test "a rename needs a clerk, a rival that a job has, and a name that an opening would accept" {
+  with_server(() => {
+    (cleo, esme) = (hire("cleo", "clerk"), hire("esme", "estimator"))
+    _ = add_split_record(cleo)
+    before = cleo.get("/jobs").body
+    for from in ["Nobody", "..", "x".repeat(201)] {
+      expect_refusal(rename(cleo, from, "Acme"), "404 not_found")
+    }
+
+    expect rename(cleo, "", "Acme").status() == 400
+    expect cleo.post("/rename-rival", `{"to":"Acme"}`).status() == 400
+    expect cleo.post("/rename-rival", `{"from":"Acme"}`).status() == 400
+    for to in ["", " ", "..", "A/./S", "A\u{2}", "\u{fffd}", "x".repeat(201)] {
+      expect rename(cleo, "Acme", to).status() == 400
+    }
+
+    expect rename(esme, "Acme Ltd", "Acme").status() == 403
+    expect cleo.get("/jobs").body == before
+    expect rename(cleo, "Acme", "x".repeat(200)).status() == 200
+  })
+}
+
+test "a rival who has only been expected can be renamed, even from a name that couldn't bid" {
+  with_server(() => {
+    cleo = hire("cleo", "clerk")
+    expecting = tender("A", "2027-04-01").replace("}", `,"expected_rivals":["..","Birch","Acme"]}`)
+    job = add_job(cleo, expecting)
+    expect rename(cleo, "..", "Acme").int_at("jobs") == 1
+    expect cleo.get(job).json_at("expected_rivals") == `["Acme","Birch"]`
+  })
+}
+
+test "a renamed bid keeps its rulings, and is ruled on by its new name" {
+  with_server(() => {
+    dora = log_in("dora")
+    job = add_dispute(dora)
+    before = dora.get(job).body
+    expect rename(dora, "Acme", "Acme Ltd").int_at("jobs") == 1
+    expect dora.get(job).body == before.replace("Acme", "Acme Ltd")
+    expect reinstate(dora, job, "Acme", "2026-05-04").status() == 404
+    expect reinstate(dora, job, "Acme Ltd", "2026-05-04").status() == 200
+    expect rename(dora, "Acme Ltd", "Acme").int_at("jobs") == 1
+    expect_acme_is_back(dora, job)
+  })
+}
+
+test "no job is renamed while both rivals have a bid on one" {
+  with_server(() => {
+    cleo = hire("cleo", "clerk")
+    _ = add_split_record(cleo)
+    both = add_result(cleo, "D", "2026-04-01", [("Acme", "120000"), ("Acme Ltd", "120000")])
+    before = cleo.get("/jobs").body
+    refused = rename(cleo, "Acme Ltd", "Acme")
+    expect_refusal(refused, "409 both_bid")
+    expect "/jobs/{refused.text_at("job")}" == both and cleo.get("/jobs").body == before
+
+    corrected = opening("2026-04-01", [("Acme Ltd", "120000")])
+    expect cleo.put("{both}/opening", corrected).status() == 200
+    expect rename(cleo, "Acme Ltd", "Acme").int_at("jobs") == 2
+  })
+}
+
 // The first release saved this folder. It has these jobs, each of `roads` unless it says otherwise:
 // - "T-1". O'Neil bid 104,000 and was disqualified, and O<U+2019>Neil bid 112,000.
 // - "T<U+2013>1", of ro<U+00AD>ads, which expected both spellings and Birch. O<U+2019>Neil bid.
@@ -1258,14 +1416,16 @@ fn set_up_staff(name: Str) -> Customer {
   expect estimator.get("/advice?job_type=roads&estimate=100000").status() == 200
 
   expect set_spread(director, "roads", "4").status() == 200
+  expect rename(clerk, "birch", "Birch").status() == 200
 
   spare_id = director.post("/staff", new_person("{name}-spare", "director")).text_at("id")
   Customer {
     people: [director, clerk, estimator],
     refused: [
-      (clerk, "/* except /jobs/* /rivals /login /logout /me/* /healthz"),
+      (clerk, "/* except /jobs/* /rivals /rename-rival /login /logout /me/* /healthz"),
       (clerk, "/jobs/:id/advice"),
       (estimator, "POST PUT DELETE /jobs/*"),
+      (estimator, "POST /rename-rival"),
       (estimator, "PUT /spreads"),
       (estimator, "/gaps"),
       (estimator, "/staff/*"),

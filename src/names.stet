@@ -34,8 +34,8 @@ table plain_form(char: Char) -> Char {
 
 fn without_extra_spaces(text: Str) -> Text { text.words().list().join(" ") }
 
-// A rival's name as it's given in a path. Fails with 400 if it's blank.
-pub fn from_path(typed: Str) -> Name {
+// A rival's name that's given to find them by, as in a path. Fails with 400 if it's blank.
+pub fn sought(typed: Str) -> Name {
   error.check(not is_blank(typed), "a rival's name can't be blank")
   Name(typed)
 }
@@ -48,10 +48,19 @@ const path_separators = ascii_set(`/\;`)
 
 // The server refuses a path that has a control character, or a part that's just one or two dots. It
 // takes a lone replacement character for a name that couldn't be read.
-pub fn Name.fits_in_path(self) -> Bool {
+fn Name.fits_in_path(self) -> Bool {
   @text != "\u{fffd}"
     and @text.bytes.all(byte => byte >= 0x20 and byte != 0x7f)
     and @text.split_in(path_separators).all(piece => piece != "." and piece != "..")
+}
+
+// A ruling names its rival in the path, and every bid has to be open to one.
+pub fn Name.check_can_bid(self) {
+  error.check(
+    @fits_in_path(),
+    "a rival's name is unreadable, or has a control character or a part that's only dots",
+    code: "unusable_name",
+  )
 }
 
 pub const max_rivals = 50

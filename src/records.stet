@@ -102,12 +102,7 @@ fn PostedOpening.to_opening(self) -> Opening {
   var opened = List<Bid>()
   if @our_price is some(price) { opened.push(Bid { bidder: :us, price }) }
   for at, rival in names.distinct_rivals(@rival_bids.map(bid => bid.rival)) {
-    // A ruling names its rival in the path, and every bid has to be open to one.
-    error.check(
-      rival.fits_in_path(),
-      "a rival's name is unreadable, or has a control character or a part that's only dots",
-      code: "unusable_name",
-    )
+    rival.check_can_bid()
     opened.push(Bid { bidder: :rival(rival), price: @rival_bids[at].price })
   }
 
@@ -204,7 +199,7 @@ fn delete_ruling(
   change_job(recorder, request, id, (job, _) => job.delete_ruling(bidder, kind))
 }
 
-fn bidder_named(rival: WithSlashes) -> Bidder { :rival(names.from_path(rival.text)) }
+fn bidder_named(rival: WithSlashes) -> Bidder { :rival(names.sought(rival.text)) }
 
 // Edits a job in one change, and replies with the whole of it. `change` is also given today's date.
 fn change_job(

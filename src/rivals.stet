@@ -202,6 +202,6 @@ fn in_order(
 }
 
 fn show(_: Analyst, request: Request, name: WithSlashes) -> RivalRecords {
-  (rival, today) = (names.from_path(name.text), calendar.today(Clock.now()))
+  (rival, today) = (names.sought(name.text), calendar.today(Clock.now()))
   database.read(request, state => error.found(records_of(state, rival, today)))
 }
