@@ -147,6 +147,29 @@ pub fn Ledger.set_spread(edit self, job_type: Str, spread: Cash) -> Setting {
   setting
 }
 
+// Returns the status, and the number of jobs or the code of the refusal.
+pub fn Ledger.rename(edit self, from: Text, to: Text) -> Text {
+  var jobs = copy @jobs, count = 0
+  for edit job in jobs {
+    var had_it = false
+    for edit offer in job.offers {
+      if offer.is_by(from) { (offer.rival, had_it) = (to, true) }
+    }
+
+    for edit name in job.details.expected_rivals {
+      if plain(name) == plain(from) { (name, had_it) = (to, true) }
+    }
+
+    if job.offers.count(offer => offer.is_by(to)) > 1 { return "409 both_bid" }
+    spellings = job.details.expected_rivals.group_by(name => plain(name))
+    job.details.expected_rivals = spellings.map((_, typed) => typed[0])
+    if had_it { count += 1 }
+  }
+
+  @jobs = jobs
+  if count == 0 { "404 not_found" } else { "200 {count}" }
+}
+
 // The firm's spread as `day` begins.
 pub fn Ledger.spread_on(self, job_type: Str, day: Date) -> Cash {
   @settings.last_where(it => plain(it.job_type) == plain(job_type) and it.set_on < day)?.spread

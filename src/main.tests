@@ -1259,6 +1259,56 @@ test "no job is renamed while both rivals have a bid on one" {
   })
 }
 
+test "whatever fails, a rename happens on all of its jobs or on none" {
+  with_server(() => {
+    dora = log_in("dora")
+    _ = add_split_record(dora)
+    before = dora.get("/jobs").body
+    after = before.replace(`"Acme"`, `"Dunn"`)
+    keyed = dora.with_header("idempotency-key", "once")
+    reply = simulate(() => rename(keyed, "Acme", "Dunn"))
+    now = dora.get("/jobs").body
+    expect now == after or (now == before and reply.end is not :status(200))
+
+    expect rename(keyed, "Acme", "Dunn").body == `{"jobs":2}`
+    scenarios.power_loss()
+    start([])
+    expect dora.get("/jobs").body == after
+  })
+}
+
+test "of two renames that arrive together, one gets every job" {
+  with_server(() => {
+    (dora, wanted) = (log_in("dora"), ["Dunn", "Eyre"])
+    _ = add_split_record(dora)
+    before = dora.get("/jobs").body
+    statuses =
+      simulate(only: [], () => tasks.map_index(2, i => rename(dora, "Birch", wanted[i]).status()))
+    expect statuses.sorted() == [200, 404]
+    expect dora.get("/jobs").body
+      == before.replace("Birch", wanted[if statuses[0] == 200 { 0 } else { 1 }])
+  })
+}
+
+test "a rename takes effect wholly before or after a ruling or an opening that arrives with it" {
+  with_server(() => {
+    dora = log_in("dora")
+    (_, b, c) = add_split_record(dora)
+    both = opening("2026-03-02", [("Acme", "111000"), ("Acme Ltd", "112000")])
+    [renamed, ruled, opened] = simulate(only: [], () => tasks.map_index(3, i => match i {
+      0 => rename(dora, "Acme Ltd", "Acme").status()
+      1 => disqualify(dora, b, "Acme Ltd", "2025-03-09").status()
+      else => dora.put("{c}/opening", both).status()
+    })) else panic("there are three")
+
+    expect opened == 200 and (renamed, ruled) is (200, 200) | (200, 404) | (409, 200)
+    expect listed_rivals(dora)
+      == if renamed == 200 { "Acme 3, Acme Ltd 1, Birch 2" } else { "Acme 2, Acme Ltd 2, Birch 2" }
+    expect dora.get(b).json_at("opening.price_to_beat")
+      == if ruled == 200 { "112000.00" } else { "104000.00" }
+  })
+}
+
 // The first release saved this folder. It has these jobs, each of `roads` unless it says otherwise:
 // - "T-1". O'Neil bid 104,000 and was disqualified, and O<U+2019>Neil bid 112,000.
 // - "T<U+2013>1", of ro<U+00AD>ads, which expected both spellings and Birch. O<U+2019>Neil bid.
@@ -1564,6 +1614,7 @@ type Step =
   | rule(job: Pick, firm: Firm, verdict: Verdict, delay: Pick)
   | delete_ruling(job: Pick, firm: Firm, verdict: Verdict)
   | delete(job: Pick)
+  | rename(from: Firm, to: Firm)
   | set_spread(Trade, spread: Pick)
   | next_day
   | crash
@@ -1669,6 +1720,14 @@ fn Ledger.take_step(edit self, clerk: TestClient, move: Move) {
     })
     :delete(pick) => if not @jobs.is_empty() {
       expect clerk.delete("/jobs/{@jobs.remove(pick % @jobs.size).id}").status() == 204
+    }
+    // Here "us" is just a rival's name that no job is posted with.
+    :rename(old_firm, new_firm) => {
+      (from, to) =
+        (Spelling.all[Int(new_firm) % 3].of(old_firm.name), move.spelling.of(new_firm.name))
+      reply = rename(clerk, from, to)
+      answer = if reply.status() == 200 { reply.json_at("jobs") } else { reply.text_at("error") }
+      expect "{reply.status()} {answer}" == @rename(from, to)
     }
     :set_spread(trade, pick) => {
       (job_type, spread) = (move.spelling.of(trade.name), firm_spreads[pick])
@@ -1976,6 +2035,36 @@ test "the routes agree with the model after any rulings on one bid" (firm: Firm,
       }
 
       model.take_step(dora, Move { step })
+      model.compare_everything(dora)
+    }
+  })
+}
+
+// In the first of these tests, most rivals have bid against each other, and so can't be joined.
+// Here each job has at most two bids.
+data DrawnResult { expected: Set<Firm>, bids: List<(Firm, Pick)>, disqualified: Firm }
+type DrawnResults = List<DrawnResult> where it.size <= 4 and it.all(job => job.bids.size <= 2)
+type Renames = List<(Firm, Firm, Spelling)> where it.size <= 4
+
+test "the routes agree with the model after any renames" (results: DrawnResults, renames: Renames) {
+  set_time_limit(5m)
+  with_server(() => {
+    dora = log_in("dora")
+    var model = Ledger { today: Date { year: 2027, month: 3, day: 1 } }
+    for number, DrawnResult { expected, bids, disqualified } in results {
+      at = Pick(number)
+      offers = Map.of(bids, ((firm, percent)) => (firm, DrawnBid { percent, has_odd_cent: false }))
+      for step in [
+        Step.post(DrawnJob { reference: at, trade: :roads, estimate: 0, due: at, expected }),
+        :open(at, 0, offers),
+        :rule(at, disqualified, :disqualified, 0),
+      ] {
+        model.take_step(dora, Move { step })
+      }
+    }
+
+    for (from, to, spelling) in renames {
+      model.take_step(dora, Move { step: :rename(from, to), spelling })
       model.compare_everything(dora)
     }
   })
