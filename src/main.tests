@@ -1388,6 +1388,16 @@ test "saved rivals and types that look alike are joined, and blank ones get a na
   })
 }
 
+test "saved bidders who look alike can be renamed, but not joined" {
+  with_old_data(() => {
+    start([])
+    (dora, second) = (log_in("dora"), "O'Neil (look-alike 2)")
+    expect_refusal(rename(dora, second, "O'Neil"), "409 both_bid")
+    expect rename(dora, second, "Dunn").int_at("jobs") == 1
+    expect dora.get("/jobs").text_at("jobs.3.opening.rival_bids.1.rival") == "Dunn"
+  })
+}
+
 test "saved references that look alike are told apart once, whatever fails as the server starts" {
   with_old_data(() => {
     simulate(() => start([]))
