@@ -21,6 +21,9 @@ import ./state { database }
 import ./track_record
 import ./trials
 
+// Enough to rename a rival on 3,000 jobs of five rivals, with the longest names and every ruling.
+const max_change_bytes = 256 << 20
+
 fn add_routes(edit router: http.Router<Text>) {
   // The estimates are secret, so every route but these two is only for those who have signed in.
   claim before http.Router.adds(_, route, _) {
@@ -29,8 +32,10 @@ fn add_routes(edit router: http.Router<Text>) {
 
   staff.add_routes(edit router)
   records.add_routes(edit router)
-  renaming.add_routes(edit router)
   spreads.add_routes(edit router)
+
+  // A rename may rewrite every job in one change.
+  router.with(http.Options { memory: 2 << 30, cpu: 60s }, group => renaming.add_routes(edit group))
 
   // These read the whole history, which at its largest is a million bids.
   router.with(http.Options { memory: 2 << 30, slow: :finish }, group => {
@@ -56,7 +61,7 @@ fn main() {
 
   // Check the settings first, since opening the data may upgrade it, and that can't be undone.
   http_config.validate(host)
-  with saved_state.Store = database.open() {
+  with saved_state.Store = database.open(saved_state.Options { max_change_bytes }) {
     state.renew_references()
     members.add_admin_from_env("DIRECTOR_NAME", "DIRECTOR_PASSWORD", database, Role.director.number)
     cores.each(config.core_count(port), _ => {

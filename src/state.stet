@@ -132,7 +132,7 @@ pub fn renew_references() {
     if renewed[at] != reference { changes.push((id, renewed[at])) }
   }
 
-  // A change rewrites each of its jobs, and can't be larger than 64 MiB.
+  // A change rewrites each of its jobs, and its size is limited.
   for batch in changes.chunks(100) {
     database.change(rules.no_caller(), (state, tx) => {
       tx.allow_when_full()

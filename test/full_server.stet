@@ -13,6 +13,7 @@ const clerk_count = 16
 
 data Session is Json { token: Text }
 pub data Added is Json { id: Text }
+data Renamed is Json { jobs: Int }
 data RivalBid is Json { rival: Text, price: Int }
 
 // Starts the server, and waits until it says that it's ready.
@@ -56,6 +57,24 @@ pub fn add_result(api: web.Client, number: Int, rival_count: Size) -> Text {
   })
 
   id
+}
+
+pub fn add_every_ruling(api: web.Client, id: Str, rival_count: Size) {
+  notice = json.object().put("announced_on", "2026-01-01").put("reason", "\u{1}".repeat(1_000))
+  request = web.Request { method: "PUT", body: :json(notice.finish()) }
+  for turn in 0..9 {
+    route = if turn % 2 == 0 { "disqualifications" } else { "reinstatements" }
+    _ = api.request("/jobs/{id}/{route}/ours", request)
+    for i in 0..rival_count {
+      _ = api.request("/jobs/{id}/{route}/rivals/rival-{i}", request)
+    }
+  }
+}
+
+// Returns the number of jobs that had `from`.
+pub fn rename(api: web.Client, from: Str, to: Str) -> Int {
+  names = json.object().put("from", from).put("to", to).finish()
+  api.post_json<Renamed>("/rename-rival", names).jobs
 }
 
 fn set_spread(api: web.Client, job_type: Str) {
