@@ -194,6 +194,10 @@ pub fn changes_only_one_ruling(was: Job, now: Job) -> Bool {
 
 // Whether the rival bid on this job, or is expected to.
 pub fn Job.has_rival(self, rival: Name) -> Bool {
+  claim result
+    == (any bid in @bids() { bid.bidder.is_same(:rival(rival)) }
+      or any name in @tender.expected_rivals { name.key == rival.key })
+
   @has_bid_by(rival) or @tender.expected_rivals.any(name => name.key == rival.key)
 }
 
@@ -203,6 +207,14 @@ fn Job.has_bid_by(self, rival: Name) -> Bool {
 
 // Two who bid against each other can't become one, since that rival would have two bids on the job.
 pub fn Job.has_bids_by_both(self, a: Name, b: Name) -> Bool {
+  claim result == any first in @bids() {
+    any second in @bids() {
+      first.bidder.is_same(:rival(a))
+        and second.bidder.is_same(:rival(b))
+        and not first.bidder.is_same(second.bidder)
+    }
+  }
+
   a.key != b.key and @has_bid_by(a) and @has_bid_by(b)
 }
 
@@ -210,12 +222,29 @@ pub fn Job.has_bids_by_both(self, a: Name, b: Name) -> Bool {
 pub fn Job.rename_rival(edit self, from: Name, to: Name) {
   require not @has_bids_by_both(from, to)
 
+  claim is_renamed(old self, self, from, to)
+
+  // No bid is lost or made valid again, so the firm has the same price to beat.
+  claim bids.price_to_beat(@bids()) == bids.price_to_beat((old self).bids())
+
   @tender.expected_rivals = names.renamed(@tender.expected_rivals, from, to)
   if edit @opening is some(opening) {
     for edit bid in opening.bids {
       if bid.bidder is :rival(name) and name.key == from.key { bid.bidder = :rival(to) }
     }
   }
+}
+
+// Whether `now` is `was` with the name `to` for `from`, and no other change.
+pub spec fn is_renamed(was: Job, now: Job, from: Name, to: Name) -> Bool {
+  was.tender == Tender { ..now.tender, expected_rivals: was.tender.expected_rivals }
+    and names.are_renamed(was.tender.expected_rivals, now.tender.expected_rivals, from, to)
+    and was.opening?.opened_on == now.opening?.opened_on
+    and was.bids().size == now.bids().size
+    and every at, bid in was.bids() {
+      now.bids()[at]
+        == if bid.bidder.is_same(:rival(from)) { Bid { ..bid, bidder: :rival(to) } } else { bid }
+    }
 }
 
 // This is how a bid that has rulings gets another name. The expected rivals may change with it.

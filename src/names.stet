@@ -78,11 +78,27 @@ pub fn distinct_rivals(typed: [Label]) -> List<Name> {
 // The rivals, with `to` in the place of `from`. If they have both, only the first is kept, since
 // that rival would otherwise count twice.
 pub fn renamed(rivals: [Name], from: Name, to: Name) -> List<Name> {
+  claim are_renamed(rivals, result, from, to)
+
   var kept = List<Name>()
-  for rival in rivals {
+  for done, rival in rivals {
+    invariant are_renamed(rivals[..done], kept, from, to)
+
     name = if rival.key == from.key { to } else { rival }
     if name.key != to.key or not kept.any(other => other.key == to.key) { kept.push(name) }
   }
 
   kept
+}
+
+// The other rivals stay, in order, and the two become one. Unless both were there, that's just a
+// change of `from` to `to`.
+pub spec fn are_renamed(was: [Name], now: [Name], from: Name, to: Name) -> Bool {
+  joined = was.count(name => name.key == from.key or name.key == to.key)
+  now.filter(name => name.key != to.key)
+      == was.filter(name => name.key != from.key and name.key != to.key)
+    and now.count(name => name.key == to.key) == min(joined, 1)
+    and if joined <= 1 {
+      now == was.map(name => if name.key == from.key { to } else { name })
+    }
 }

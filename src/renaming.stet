@@ -4,6 +4,7 @@ import json { Json }
 import server/http { Request, Response }
 import server/verbs { Verbs }
 import ./access { Recorder }
+import ./job
 import ./names { Label, Name }
 import ./state { database, State }
 
@@ -38,15 +39,53 @@ fn rename(recorder: Recorder, request: Request, posted: Posted) -> Response {
 type Outcome = renamed(jobs: Int) | not_found | both_bid(job: Text)
 
 fn rename_everywhere(edit state: State, from: Name, to: Name) -> Outcome {
-  var ids = List<Text>()
-  for id in state.job_ids() {
-    job = state.jobs.get(id) else panic("it was just listed")
-    if job.has_bids_by_both(from, to) { return :both_bid(id) }
-    if job.has_rival(from) { ids.push(id) }
+  // Every job that has `from` is renamed, or else none is. No other job is touched.
+  claim every id: Text {
+    if result is :renamed(_) and (old state).jobs.row(id) is some(was) and was.has_rival(from) {
+      state.jobs.row(id) is some(now) and job.is_renamed(was, now, from, to)
+    } else {
+      state.jobs.row(id) == (old state).jobs.row(id)
+    }
   }
 
+  // It's refused only if no job has `from`, or one has bids by both.
+  claim match result {
+    :renamed(jobs) => jobs > 0
+      and jobs == (old state).all_jobs().count(was => was.has_rival(from))
+      and every was in (old state).all_jobs() { not was.has_bids_by_both(from, to) }
+    :not_found => every was in (old state).all_jobs() { not was.has_rival(from) }
+    :both_bid(id) => (old state).jobs.row(id) is some(was) and was.has_bids_by_both(from, to)
+  }
+
+  ids = jobs_with(state, from)
   if ids.is_empty() { return :not_found }
-  for id in ids { _ = state.jobs.update(id, job => job.rename_rival(from, to)) }
+  in_the_way =
+    ids.first_where(id => state.jobs.read(id, saved => saved.has_bids_by_both(from, to)) == true)
+  if in_the_way is some(id) { return :both_bid(id) }
+
+  for done, id in ids {
+    invariant every other: Text {
+      if ids[..done].has(other) and (old state).jobs.row(other) is some(was) {
+        state.jobs.row(other) is some(now) and job.is_renamed(was, now, from, to)
+      } else {
+        state.jobs.row(other) == (old state).jobs.row(other)
+      }
+    }
+
+    prove not ids[..done].has(id)
+    _ = state.jobs.update(id, saved => saved.rename_rival(from, to))
+  }
 
   :renamed(ids.size)
+}
+
+// The ids of the jobs that the rival bid on, or is expected to.
+fn jobs_with(state: State, rival: Name) -> List<Text> {
+  claim result.size == state.all_jobs().count(saved => saved.has_rival(rival))
+  claim result.strictly_sorted((a, b) => a < b)
+  claim every id: Text {
+    result.has(id) == (state.jobs.row(id) is some(saved) and saved.has_rival(rival))
+  }
+
+  state.jobs.all().keys().filter(id => state.jobs.read(id, saved => saved.has_rival(rival)) == true)
 }
