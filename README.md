@@ -39,6 +39,7 @@ Money is a JSON number with at most two places, a markup is a percentage of the 
 | `PUT /jobs/:id/opening` | clerks | Records or corrects `opened_on`, `rival_bids` and, if the firm bid, `our_price` |
 | `PUT` or `DELETE /jobs/:id/disqualifications/rivals/:name`, or `…/disqualifications/ours` | clerks | Records a disqualification's `announced_on` and `reason`, or removes one that was posted by mistake |
 | `PUT` or `DELETE /jobs/:id/reinstatements/rivals/:name`, or `…/reinstatements/ours` | clerks | The same for a reinstatement, as after an appeal |
+| `POST /rename-rival` | clerks | Gives the rival `from` the name `to` on every job, and says how many `jobs` had them |
 | `GET /rivals` | staff | Each rival who has bid, and their number of `bids` |
 | `GET /rivals/:name` | estimators | A rival's prices as ratios to the estimates, by job type and size |
 | `GET /advice?job_type=&estimate=` | estimators | The price, chance and expected profit at each markup, and the best of them. Add `&rival=` for each one that's expected |
@@ -64,6 +65,20 @@ References, job types and rivals' names are shown as they were typed, less any e
 
 A name with nothing but invisible characters and spaces is blank, and gets 400.
 
+### Renaming a rival
+
+If buyers have printed one firm in two ways, a clerk can find the spellings in `/rivals`, and join them:
+
+    api /rename-rival --json '{"from":"Acme Ltd","to":"Acme"}'
+
+Every bid and expected rival named `from` takes the name `to`, and a bid keeps its price and rulings. `to` may be new, another rival's name, or the same name with other capitals. A rename is a correction, so it reaches the trials. It isn't remembered, so the old name is a separate rival if it's posted again. **Two records that have been joined can only be parted by correcting each job.**
+
+- It gets 404 if no job has `from`, and 400 if `from` is blank or an opening wouldn't accept `to`.
+- If both names have a bid on one job, it gets 409 `both_bid`, with the id of such a `job`. If they really are one firm, correct that opening first.
+- A job that expects both names keeps just the first.
+- It's saved for all of its jobs or for none, and those jobs may come to at most 256 MiB as they're stored. Past that it gets 413, and changes nothing. 3,000 jobs of five rivals always fit, even with the longest names and every ruling. So do 20,000 jobs of 50 rivals, if names average under 50 bytes and few bids have rulings.
+- Other writes wait for it, and so may some reads. It takes under half a second for 3,000 jobs of five rivals. On a full server it takes 1 to 3 seconds, and about triples the memory in use.
+
 ### Names that an earlier release saved
 
 Earlier releases told look-alikes apart. Their data follows these rules once this release starts on it, and no record is dropped. Take a backup first, since they can't open it again. On a full server that start takes about a second, or about a minute if every name is as long as it can be and has look-alikes.
@@ -73,7 +88,7 @@ Earlier releases told look-alikes apart. Their data follows these rules once thi
 - A name of over 180 bytes is cut to that before it gets a suffix, so that it can still be posted.
 - Expected rivals that would be the same are kept once.
 
-A suffix is part of the name, so a bidder who has one counts as a separate rival until a clerk corrects the opening. A job that has one may have been posted twice, and counts twice until a clerk deletes it.
+A suffix is part of the name, so a bidder who has one counts as a separate rival until a clerk corrects the opening or renames them. A job that has one may have been posted twice, and counts twice until a clerk deletes it.
 
 ## Rulings
 
@@ -130,7 +145,7 @@ To cover more, ask for fewer spreads or markups, or for one `job_type` or stretc
 
 **Of the saved data,** whichever route changes it. These are also checked on every change.
 - A bidder has one bid on a job, and no bid is ruled on before it's opened.
-- While a job exists, a ruling is removed or altered only if it's its bid's latest, and by a change that does nothing else.
+- While a job exists, a ruling is removed or altered only if it's its bid's latest, and by a change that does nothing else. A bid that has rulings gets another name only by a change that keeps every price, date and ruling on its job, and the other bidders' names.
 - A setting of the spread is never deleted, and none that's dated before today is added or altered.
 
 **Of the functions that change a job:**
@@ -139,6 +154,10 @@ To cover more, ask for fewer spreads or markups, or for one `job_type` or stretc
 - Each of those accepts a change just when the rules on dates and rulings, above and in NOTES.md, allow it.
 - Posting a ruling never changes what was public before its date, so it never changes the markup or chance in the trial of a job that was due on or before that date.
 - Upgrading a saved job keeps its opening's date, each bid's price and any disqualification. The names that it gives are only tested.
+
+**Of the function that renames a rival:**
+- It renames them on every job that has them, and counts those jobs, or else changes nothing. It's refused just when no job has `from`, or one has bids by both names.
+- Their bids and places among the expected rivals take the name `to`, and nothing else changes, including the price to beat. A job that expected both then expects that rival once. Which of the two it keeps is only tested.
 
 **Of the function that saves a spread:**
 - It leaves every job alone, and the spread that each opened job's trial uses, so it never changes such a trial. That holds even if the server's clock has been set back.
@@ -174,13 +193,14 @@ Every route but `/login` and `/healthz` is also proved to require a sign-in. So 
 Only a clerk or a director changes a job, apart from an upgrade of its reference. No two jobs share a reference, no bids are opened before they're due, a bid has at most nine rulings, in turn and in order of date, and there are at most 20,000 jobs. Only a director sets a spread, and there are at most 10,000 settings.
 
 ### Only tested
-- What the proofs leave out above, `effective_results`, the lists of rivals and spreads, and the rest of a job's reply. One test takes drawn postings, corrections, rulings, spreads, deletions, days and power losses on both the server and a separate model (src/ledger.tests and src/reports.tests), and compares the jobs and every report after each.
+- What the proofs leave out above, `effective_results`, the lists of rivals and spreads, and the rest of a job's reply. One test takes drawn postings, corrections, rulings, renames, spreads, deletions, days and power losses on both the server and a separate model (src/ledger.tests and src/reports.tests), and compares the jobs and every report after each.
 - Which role may use which route, and that a stranger or someone who has left is sent nothing that depends on an estimate.
 - Which names are the same, for every Unicode character.
 - That an earlier release's data opens with every job, and with names that differ, whatever fails as the server starts. test/first_release is a small data folder that the first release wrote.
 - That any bid that's recorded can be disqualified, whatever its rival's name.
-- That acknowledged records survive crashes and disk faults. test/largest.stet runs each report on a full server, and a whole track record of 600 jobs.
+- That acknowledged records survive crashes and disk faults, and that those never leave a rename half done. test/largest.stet runs a rename and each report on a full server, and a whole track record of 600 jobs.
 - The two longest requests, which take too long in the build that a plain `stet test --scripts` makes. After `stet build`, run them with:
 
       stet build slow/widest.stet --dev -o tmp/widest
       PROGRAM=$PWD/tmp/main DATA=$(mktemp -d) PORT=8081 URL=http://127.0.0.1:8081 tmp/widest
+- A rename on 3,000 jobs that have every ruling, which take about a minute to post. Run slow/heaviest_rename.stet in the same way.
