@@ -145,47 +145,58 @@ To cover more, ask for fewer spreads or markups, or for one `job_type` or stretc
 
 **Of the saved data,** whichever route changes it. These are also checked on every change.
 - A bidder has one bid on a job, and no bid is ruled on before it's opened.
-- While a job exists, a ruling is removed or altered only if it's its bid's latest, and by a change that does nothing else. A bid that has rulings gets another name only by a change that keeps every price, date and ruling on its job, and the other bidders' names.
+- Short of deleting the job, only a bid's latest ruling can be removed or altered, and nothing else on the job changes with it.
+- When a bid that has rulings is renamed, every price, date and ruling on its job stays, and so do the other bidders' names.
 - A setting of the spread is never deleted, and none that's dated before today is added or altered.
 
 **Of the functions that change a job:**
 - A correction keeps every ruling and makes none up. A corrected opening has the prices and date that it was given.
 - Posting a ruling adds it to that one bid, or replaces the latest as described above. Deleting one removes just the latest, if it's of that kind. Both leave the other bids as they were.
-- Each of those accepts a change just when the rules on dates and rulings, above and in NOTES.md, allow it.
+- Those functions accept a change if the rules on dates and rulings (above and in NOTES.md) allow it, and otherwise refuse it. A request's other checks, as for a reference that's in use, aren't part of that.
 - Posting a ruling never changes what was public before its date, so it never changes the markup or chance in the trial of a job that was due on or before that date.
 - Upgrading a saved job keeps its opening's date, each bid's price and any disqualification. The names that it gives are only tested.
 
 **Of the function that renames a rival:**
-- It renames them on every job that has them, and counts those jobs, or else changes nothing. It's refused just when no job has `from`, or one has bids by both names.
-- Their bids and places among the expected rivals take the name `to`, and nothing else changes, including the price to beat. A job that expected both then expects that rival once. Which of the two it keeps is only tested.
+- If no job has `from`, or one has bids by both names, it changes nothing. Otherwise it renames the rival on every job that has them, and counts those jobs. The request can still be refused for a bad name or for its size, which the proof doesn't cover.
+- Every bid and expected rival named `from` takes the name `to`. The rest of the job stays as it was, and so does its price to beat. A job that expected both names then expects that rival once. Which of the two it keeps is only tested.
 
 **Of the function that saves a spread:**
-- It leaves every job alone, and the spread that each opened job's trial uses, so it never changes such a trial. That holds even if the server's clock has been set back.
+- It never changes the trial of a job that has been opened, even if the server's clock has been set back.
 - If it's accepted, the new spread is its type's latest. When it's refused is only tested.
 
 **Of the replies,** as they're worked out from any stored jobs:
 - **Jobs.** The price to beat is the lowest price of a rival's bid whose latest ruling doesn't disqualify it.
 - **Advice.**
   - A higher markup never has a better chance, at any spread, with or without named rivals.
-  - It rests on the rivals' bids on jobs of the same type that were public before the day of the advice, leaving out those whose last ruling before that day disqualified them. With no rivals named, it uses the lowest on each job, which is the job's own price to beat once its rulings are public. With rivals named, it uses each bid once for the market, and once for its rival if they're named. No other bid has any effect.
-  - A posted job's advice includes today's results and rulings, until the job is opened or its due day has ended. Until then it uses and shows its type's latest spread, and afterward the last that was set before the due day, unless the request has one. That `/advice` picks the latest is only tested.
-  - A range of markups is refused only if it's empty or has more than 301.
+  - It rests on rivals' bids on jobs of the same type that were opened before the day of the advice. It leaves out a bid that stood disqualified when that day began. No other bid has any effect.
+  - With no rivals named, it uses the lowest of those bids on each job. That's the job's own price to beat, once its rulings are public. With rivals named, each bid goes once into all rivals' prices, and once into its own rival's if they're named.
+  - Until a posted job is opened or its due day has ended, its advice uses today's results and rulings, and its type's latest spread. Afterward it uses only results, rulings and spreads from before the due day. A spread in the request overrides the firm's. That `/advice` also uses today's news and the latest spread is only tested.
+  - A range of allowed markups is refused only if it's empty or has more than 301.
   - If there's a bid to rest on, the curve has a point for each markup. Its price and expected profit are right to the cent, and `best` is the first with the most expected profit, if that's over 0.
   - At a spread of 0, a price counts in full if the markup is strictly under it, and otherwise not at all.
-  - With no rivals named, a chance is the weighted mean of the shares that the markup beats of the prices to beat, to four places. With a spread, each past markup is taken to eleven places.
+  - With no rivals named, a chance is right to four places. It takes the share of each past job's price to beat that the markup beats, and is the weighted mean of those. With a spread, each past markup is taken to eleven places.
   - With rivals named, a chance is 1 if the markup beats all of every price, and 0 if it beats none of any. The formula in between is only tested.
 - **Trials.**
-  - Each row takes the best markup from that advice on its job's due date, at the request's spread or else the last that was set before that date. That's the same with or without any job that was opened on or after that date, and any ruling that was announced on or after it.
-  - The advised price and the firm's own win, tie or lose against the rivals' bids that are valid now. A profit is the price less the estimate for a win, and otherwise 0. A page's totals add up its rows that had earlier results.
-- **The track record.** Each spread's totals and bands add up the trials at that spread of the same jobs. Those are selected and opened, and there's at least one if any is. It's `complete` only if none was left out. That they're the latest, that none comes twice, and how many fit are only tested.
+  - Each row takes the best markup from the advice as of its job's due date. The spread is the request's, or else the last that was set before that date.
+  - No job that was opened on or after that date changes that markup, and nor does any ruling announced on or after it.
+  - The advised price and the firm's real bid are each judged against the rivals' bids that are valid now. A profit is the price less the estimate for a win, and otherwise 0. A page's totals add up its rows that had earlier results.
+- **The track record.** Every spread is tried on the same jobs, and its totals and bands add up those trials. They're opened jobs from the selection, and at least one is tried if there are any. It's `complete` only if none was left out. That those tried are the latest, that none comes twice, and how many fit are only tested.
 - **Gaps.** Each row shows its job's two lowest valid bids with their rulings, and the gap is exactly their difference in cents. The totals count each selected job that has a winner once.
 - **A rival's record.** It has one entry for each type and size of job that they bid on, which counts each of those bids once. The ratios are of valid bids only, and the mean is their weighted mean, to four places.
 
-Every route but `/login` and `/healthz` is also proved to require a sign-in. So is which roles may keep records, see the advice and direct, but which of those a route asks for is only tested.
+**Of who may do what:**
+- Every route but `/login` and `/healthz` requires a sign-in.
+- The table of rights lets only clerks and directors keep records, only estimators and directors see the advice, and only directors see the gaps, set spreads and manage staff. That each route looks up the right entry, and turns other roles away, is only tested.
 
 ### Where the proofs stop
-- They cover the calls that return, and take the store and the server library on trust.
-- They run from the stored jobs to a reply's record. Reading a request, telling which names are the same, finding today's date and whether a day has ended, passing those and a job's expected rivals to the proved functions, and sending the record as JSON are only tested.
+- They say that an answer is right, and not that one always comes. A request may still fail, as when memory runs short. They take the store and the server library on trust.
+- What was public on a day goes by the dates and prices as they're recorded now. So a past trial can change when a clerk posts an old result or ruling late, corrects or deletes a job, deletes a ruling, or renames a rival.
+- The steps around the proved functions are only tested:
+  - reading a request, and telling which names are the same
+  - finding today's date, and whether a day has ended
+  - handing the advice a posted job's type, estimate, expected rivals and chosen spread
+  - applying a request to the right job and bid, and saving the result
+  - sending a reply as JSON
 - They say that each row on a page is right. That the pages have every selected job, once and in order, is only tested.
 - They take each result's weight and each job's size from src/weights.stet, whose fading and size bands are only tested.
 
