@@ -1056,6 +1056,46 @@ test "a setting isn't backdated, and changes no trial, if the server's clock is 
   })
 }
 
+const close_prices = [("Acme", "104000"), ("Birch", "114000")]
+
+// The best markup, its chance, and the number of results that it rests on.
+fn gist_of(advice: Reply) -> Text {
+  ["best.markup", "best.chance", "results"].map(field => advice.json_at(field)).join(" ")
+}
+
+test "advice has every result and disqualification, if the server's clock is set back" {
+  with_server(() => {
+    dora = log_in("dora")
+    past = add_result(dora, "A", "2027-02-20", close_prices)
+    expect disqualify(dora, past, "Acme", "2027-03-01").status() == 200
+    paths = ["{add_job(dora, tender("B", "2027-03-15"))}/advice", roads_advice]
+    trials = dora.get("/trials").body
+
+    (days_back, effective) = each((0, "0.99"), (1, "0.99"), (21, "1.00"))
+    scenarios.move_clock(-24h * days_back)
+    for path in paths {
+      advice = dora.get(path)
+      expect gist_of(advice) == "13.50 1.0000 1"
+      expect advice.json_at("effective_results") == effective
+    }
+
+    expect dora.get("/trials").body == trials
+  })
+}
+
+test "advice has a reinstated bid, if the server's clock is set back" {
+  with_server(() => {
+    dora = log_in("dora")
+    past = add_result(dora, "A", "2027-02-20", close_prices)
+    expect disqualify(dora, past, "Acme", "2027-02-22").status() == 200
+    expect reinstate(dora, past, "Acme", "2027-03-01").status() == 200
+    paths = ["{add_job(dora, tender("B", "2027-03-15"))}/advice", roads_advice]
+
+    scenarios.move_clock(-24h * each(0, 1))
+    for path in paths { expect gist_of(dora.get(path)) == "3.50 1.0000 1" }
+  })
+}
+
 fn track_record(reader: TestClient, query: Str = "") -> TrackRecord {
   json.decode<TrackRecord>(reader.get("/track-record?{query}").body)
 }
