@@ -24,6 +24,24 @@ pub fn Question.new(tender: Tender, spread: Spread) -> Question {
   }
 }
 
+// When the advice is given. Older results fade by their age on that day.
+pub type Vantage =
+  // It knows just what was public when the day began.
+  | past(Date)
+  // It knows all that's recorded. The day comes from the clock, which may be behind the records.
+  | present(Date)
+
+pub fn Vantage.day(self) -> Date {
+  match self {
+    :past(day) | :present(day) => day
+  }
+}
+
+// The first day whose news is left out, if any is.
+pub fn Vantage.until(self) -> Date? {
+  if self is :past(day) { day } else { none }
+}
+
 pub data Point is Json { markup: Markup, price: Money, chance: Chance, expected_profit: Money }
 
 // `results` is how many past jobs it rests on. If that's 0, the curve is empty.
@@ -37,13 +55,13 @@ pub data Advice {
 
 pub Advice is Json { writes_null = true }
 
-// Advises from what was public about `jobs` when `day` began.
-pub fn advise(question: Question, jobs: [Job], day: Date, markups: [Markup]) -> Advice {
+// Advises from what's known about `jobs` from that vantage.
+pub fn advise(question: Question, jobs: [Job], vantage: Vantage, markups: [Markup]) -> Advice {
   claim never_rises(result.curve)
-  claim follows_from(result, question, jobs, day, markups)
+  claim follows_from(result, question, jobs, vantage, markups)
 
-  proof lessons_have_every_price(question, jobs, day)
-  advise_from(question, history.public_before(jobs, day), day, markups)
+  proof lessons_have_every_price(question, jobs, vantage)
+  advise_from(question, history.public_before(jobs, vantage.day()), vantage, markups)
 }
 
 // The advice rests on every price that counts, once each, and on nothing else. If there's such a
@@ -52,10 +70,10 @@ pub spec fn follows_from(
   advice: Advice,
   question: Question,
   jobs: [Job],
-  day: Date,
+  vantage: Vantage,
   markups: [Markup],
 ) -> Bool {
-  to_beat = jobs.filter_map(job => lowest_of(prices_that_count(job, question, day, none)))
+  to_beat = jobs.filter_map(job => lowest_of(prices_that_count(job, question, vantage, none)))
   advice.spread == question.spread
     and advice.results == to_beat.size
     and is_best(advice.best, advice.curve)
@@ -66,10 +84,11 @@ pub spec fn follows_from(
         is_curve_of(advice.curve, field, question, markups) and match field {
           :open_field(sample) => question.rivals.is_empty() and sample == to_beat
           :named_field(market, records) => not question.rivals.is_empty()
-            and market == jobs.flat_map(job => prices_that_count(job, question, day, none))
+            and market == jobs.flat_map(job => prices_that_count(job, question, vantage, none))
             and records.size == question.rivals.size
             and every at, rival in question.rivals {
-              records[at] == jobs.flat_map(job => prices_that_count(job, question, day, rival.key))
+              records[at]
+                == jobs.flat_map(job => prices_that_count(job, question, vantage, rival.key))
             }
         }
       }
@@ -80,22 +99,24 @@ pub spec fn follows_from(
 pub spec fn prices_that_count(
   job: Job,
   question: Question,
-  day: Date,
+  vantage: Vantage,
   rival: Text?,
 ) -> [Observation] {
   opening = job.opening else return []
-  if opening.opened_on >= day or job.tender.job_type.key != question.job_type.key { return [] }
+  if job.tender.job_type.key != question.job_type.key { return [] }
+  if vantage is :past(day) and opening.opened_on >= day { return [] }
   estimate = job.tender.estimate
-  weight = weights.of_result(opening.opened_on, estimate, day, question.estimate)
+  weight = weights.of_result(opening.opened_on, estimate, vantage.day(), question.estimate)
   opening.bids
-    .filter(bid => stood(bid, day, rival))
+    .filter(bid => stood(bid, vantage, rival))
     .map(bid => Observation(bid.price, estimate, weight))
 }
 
-spec fn stood(bid: Bid, day: Date, rival: Text?) -> Bool {
-  bid.bidder is :rival(name)
-    and (rival is none or rival == name.key)
-    and not rulings.were_against(bid.rulings, day)
+spec fn stood(bid: Bid, vantage: Vantage, rival: Text?) -> Bool {
+  bid.bidder is :rival(name) and (rival is none or rival == name.key) and match vantage {
+    :past(day) => not rulings.were_against(bid.rulings, day)
+    :present(_) => bid.stands()
+  }
 }
 
 pub spec fn lowest_of(prices: [Observation]) -> Observation? {
@@ -109,21 +130,26 @@ pub spec fn lowest_of(prices: [Observation]) -> Observation? {
   if last.price < earlier.price { last } else { earlier }
 }
 
-fn advise_from(question: Question, lessons: [Lesson], day: Date, markups: [Markup]) -> Advice {
+fn advise_from(
+  question: Question,
+  lessons: [Lesson],
+  vantage: Vantage,
+  markups: [Markup],
+) -> Advice {
   claim never_rises(result.curve)
   claim result.spread == question.spread and is_best(result.best, result.curve)
-  claim result.results == prices_to_beat(lessons, question, day).size
+  claim result.results == prices_to_beat(lessons, question, vantage).size
   claim if result.results == 0 {
     result.curve.size == 0
   } else {
     any field: Odds {
       is_curve_of(result.curve, field, question, markups)
-        and is_taught_by(field, lessons, question, day)
+        and is_taught_by(field, lessons, question, vantage)
     }
   }
 
-  lowest_prices = lessons.filter_map(lesson => lowest_price(lesson, question, day))
-  curve = match odds_for(question, lessons, lowest_prices, day) {
+  lowest_prices = lessons.filter_map(lesson => lowest_price(lesson, question, vantage))
+  curve = match odds_for(question, lessons, lowest_prices, vantage) {
     some(field) => curve_for(field, question, markups)
     none => []
   }
@@ -138,17 +164,17 @@ fn advise_from(question: Question, lessons: [Lesson], day: Date, markups: [Marku
 }
 
 // Returns none for a job of another type, which says nothing about this one.
-fn weight_of(lesson: Lesson, question: Question, day: Date) -> Weight? {
+fn weight_of(lesson: Lesson, question: Question, vantage: Vantage) -> Weight? {
   if lesson.job_type != question.job_type.key { return none }
-  weights.of_result(lesson.opened_on, lesson.estimate, day, question.estimate)
+  weights.of_result(lesson.opened_on, lesson.estimate, vantage.day(), question.estimate)
 }
 
 // A job on which no rival's bid stood had no price to beat, and is left out. Counting it as a win
 // at any markup would always favor the highest.
-fn lowest_price(lesson: Lesson, question: Question, day: Date) -> Observation? {
-  claim result == lowest_of(prices_in(lesson, question, day, none))
+fn lowest_price(lesson: Lesson, question: Question, vantage: Vantage) -> Observation? {
+  claim result == lowest_of(prices_in(lesson, question, vantage, none))
 
-  weight = try weight_of(lesson, question, day)
+  weight = try weight_of(lesson, question, vantage)
   lowest = try lesson.prices.min_by(standing => standing.price)
   Observation(lowest.price, lesson.estimate, weight)
 }
@@ -157,31 +183,31 @@ fn odds_for(
   question: Question,
   lessons: [Lesson],
   lowest_prices: [Observation],
-  day: Date,
+  vantage: Vantage,
 ) -> Odds? {
-  proved require lowest_prices == prices_to_beat(lessons, question, day)
+  proved require lowest_prices == prices_to_beat(lessons, question, vantage)
 
   claim (result is none) == lowest_prices.is_empty()
-  claim if result is some(field) { is_taught_by(field, lessons, question, day) }
+  claim if result is some(field) { is_taught_by(field, lessons, question, vantage) }
 
   if question.rivals.is_empty() { return :open_field(try Sample.of(lowest_prices)) }
 
   var market = List<Observation>()
   var records = Map.of(question.rivals, rival => (rival.key, List<Observation>()))
   for done, lesson in lessons {
-    invariant market == all_prices(lessons[..done], question, day, none)
+    invariant market == all_prices(lessons[..done], question, vantage, none)
     invariant every key, record in records {
-      record == all_prices(lessons[..done], question, day, key)
+      record == all_prices(lessons[..done], question, vantage, key)
     }
 
-    weight = weight_of(lesson, question, day) else continue
+    weight = weight_of(lesson, question, vantage) else continue
     for at, standing in lesson.prices {
       invariant market
-        == all_prices(lessons[..done], question, day, none)
+        == all_prices(lessons[..done], question, vantage, none)
           + observed(lesson.prices[..at], lesson.estimate, weight, none)
       invariant every key, record in records {
         record
-          == all_prices(lessons[..done], question, day, key)
+          == all_prices(lessons[..done], question, vantage, key)
             + observed(lesson.prices[..at], lesson.estimate, weight, key)
       }
 
@@ -192,7 +218,7 @@ fn odds_for(
   }
 
   // The market is empty just when no job has a price to beat.
-  proof a_price_means_a_price_to_beat(lessons, question, day)
+  proof a_price_means_a_price_to_beat(lessons, question, vantage)
   :named_field(try Sample.of(market), question.rivals.map(rival => records[rival.key]))
 }
 

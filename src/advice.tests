@@ -5,7 +5,7 @@ fn question_for(estimate: Amount, rivals: [Str] = [], spread: Spread = 0) -> Que
 }
 
 fn chance_at(markup: Markup, question: Question, jobs: [Job]) -> Chance {
-  advise(question, jobs, day(1000), [markup]).curve[0].chance
+  advise(question, jobs, :past(day(1000)), [markup]).curve[0].chance
 }
 
 test "the best markup is the one with the most expected profit" {
@@ -13,13 +13,13 @@ test "the best markup is the one with the most expected profit" {
     opened_job(1000, [bid("Acme", 106), bid("Birch", 130)]),
     opened_job(1000, [bid("Acme", 116)]),
   ]
-  advice = advise(question_for(1000.01), jobs, day(1001), [-1, 5, 10, 15, 20])
+  advice = advise(question_for(1000.01), jobs, :past(day(1001)), [-1, 5, 10, 15, 20])
   expect advice.curve.map(point => point.expected_profit) == [-10.01, 50, 50, 75, 0]
   expect advice.best == Point { markup: 15, price: 1150.01, chance: 0.5, expected_profit: 75 }
   expect advice.results == 2 and advice.effective_results == 2
 
-  expect advise(question_for(1000), jobs, day(1001), [5, 10]).best?.markup == 5
-  expect advise(question_for(1000), jobs, day(1001), [-1, 0, 20]).best is none
+  expect advise(question_for(1000), jobs, :past(day(1001)), [5, 10]).best?.markup == 5
+  expect advise(question_for(1000), jobs, :past(day(1001)), [-1, 0, 20]).best is none
 }
 
 test "there's no advice without a rival's valid bid on a job of the same type" {
@@ -27,7 +27,7 @@ test "there's no advice without a rival's valid bid on a job of the same type" {
     opened_job(1, [bid("Acme", 110)], job_type: "schools"),
     opened_job(1, [bid("us", 105), bid("Acme", 110, disqualified_on: 1)]),
   ]
-  advice = advise(question_for(100, each([], ["Acme"])), jobs, day(2), [5])
+  advice = advise(question_for(100, each([], ["Acme"])), jobs, :past(day(2)), [5])
   expect advice == Advice { spread: 0, results: 0, effective_results: 0, best: none, curve: [] }
 }
 
@@ -146,7 +146,7 @@ test "the chances agree with a plain model" (
   question = question_for(Amount(estimates[scale]), rivals.map(firm => firm.name), spread)
   jobs = past.map(it => it.to_job())
   for markup in -6..=26 by 4 {
-    curve = advise(question, jobs, day(asked_on), [Markup(markup)]).curve
+    curve = advise(question, jobs, :past(day(asked_on)), [Markup(markup)]).curve
     expected = model_chance(past, scale, rivals, markup, spread)
     expect curve.is_empty() == (expected is none)
 

@@ -3,15 +3,17 @@ part of advice
 
 import ./history { RivalPrice }
 
-// The advice works out a job's price to beat for itself, as it stood on the day. Once the job's
-// rulings are all public, that's the one that the job shows.
-pub proof fn price_to_beat_is_the_jobs(job: Job, question: Question, day: Date) {
-  require history.was_opened(job, day) and job.tender.job_type.key == question.job_type.key
-  require every bid in job.bids() {
-    every ruling in bid.rulings { ruling.announced_on < day }
+// The advice works out a job's price to beat for itself. That's always the one that the job shows,
+// whatever the clock says, except on a past day when the job's news wasn't all public.
+pub proof fn price_to_beat_is_the_jobs(job: Job, question: Question, vantage: Vantage) {
+  require job.tender.job_type.key == question.job_type.key
+  require if vantage is :past(day) {
+    history.was_opened(job, day) and every bid in job.bids() {
+      every ruling in bid.rulings { ruling.announced_on < day }
+    }
   }
 
-  claim lowest_of(prices_that_count(job, question, day, none))?.price
+  claim lowest_of(prices_that_count(job, question, vantage, none))?.price
     == bids.price_to_beat(job.bids())
 }
 
@@ -20,34 +22,39 @@ pub proof fn other_types_are_ignored(
   advice: Advice,
   question: Question,
   jobs: [Job],
-  day: Date,
+  vantage: Vantage,
   markups: [Markup],
 ) {
   spec alike = jobs.filter(job => job.tender.job_type.key == question.job_type.key)
 
-  require follows_from(advice, question, alike, day, markups)
+  require follows_from(advice, question, alike, vantage, markups)
 
-  claim follows_from(advice, question, jobs, day, markups)
+  claim follows_from(advice, question, jobs, vantage, markups)
 
-  other_types_have_no_prices(question, jobs, day, none)
+  other_types_have_no_prices(question, jobs, vantage, none)
   prove every rival in question.rivals {
-    alike.flat_map(job => prices_that_count(job, question, day, rival.key))
-      == jobs.flat_map(job => prices_that_count(job, question, day, rival.key))
+    alike.flat_map(job => prices_that_count(job, question, vantage, rival.key))
+      == jobs.flat_map(job => prices_that_count(job, question, vantage, rival.key))
   } by {
-    other_types_have_no_prices(question, jobs, day, rival.key)
+    other_types_have_no_prices(question, jobs, vantage, rival.key)
   }
 }
 
-proof fn other_types_have_no_prices(question: Question, jobs: [Job], day: Date, rival: Text?) {
+proof fn other_types_have_no_prices(
+  question: Question,
+  jobs: [Job],
+  vantage: Vantage,
+  rival: Text?,
+) {
   spec alike = jobs.filter(job => job.tender.job_type.key == question.job_type.key)
 
-  claim alike.flat_map(job => prices_that_count(job, question, day, rival))
-    == jobs.flat_map(job => prices_that_count(job, question, day, rival))
-  claim alike.filter_map(job => lowest_of(prices_that_count(job, question, day, none)))
-    == jobs.filter_map(job => lowest_of(prices_that_count(job, question, day, none)))
+  claim alike.flat_map(job => prices_that_count(job, question, vantage, rival))
+    == jobs.flat_map(job => prices_that_count(job, question, vantage, rival))
+  claim alike.filter_map(job => lowest_of(prices_that_count(job, question, vantage, none)))
+    == jobs.filter_map(job => lowest_of(prices_that_count(job, question, vantage, none)))
 
   if jobs.size > 0 {
-    other_types_have_no_prices(question, jobs[..jobs.size - 1], day, rival)
+    other_types_have_no_prices(question, jobs[..jobs.size - 1], vantage, rival)
   }
 }
 
@@ -62,100 +69,112 @@ spec fn observed(
     .map(standing => Observation(standing.price, estimate, weight))
 }
 
-spec fn prices_in(lesson: Lesson, question: Question, day: Date, rival: Text?) -> [Observation] {
+spec fn prices_in(
+  lesson: Lesson,
+  question: Question,
+  vantage: Vantage,
+  rival: Text?,
+) -> [Observation] {
   if lesson.job_type != question.job_type.key { return [] }
-  weight = weights.of_result(lesson.opened_on, lesson.estimate, day, question.estimate)
+  weight = weights.of_result(lesson.opened_on, lesson.estimate, vantage.day(), question.estimate)
   observed(lesson.prices, lesson.estimate, weight, rival)
 }
 
 spec fn all_prices(
   lessons: [Lesson],
   question: Question,
-  day: Date,
+  vantage: Vantage,
   rival: Text?,
 ) -> [Observation] {
-  lessons.flat_map(lesson => prices_in(lesson, question, day, rival))
+  lessons.flat_map(lesson => prices_in(lesson, question, vantage, rival))
 }
 
-spec fn prices_to_beat(lessons: [Lesson], question: Question, day: Date) -> [Observation] {
-  lessons.filter_map(lesson => lowest_of(prices_in(lesson, question, day, none)))
+spec fn prices_to_beat(lessons: [Lesson], question: Question, vantage: Vantage) -> [Observation] {
+  lessons.filter_map(lesson => lowest_of(prices_in(lesson, question, vantage, none)))
 }
 
-spec fn is_taught_by(field: Odds, lessons: [Lesson], question: Question, day: Date) -> Bool {
+spec fn is_taught_by(field: Odds, lessons: [Lesson], question: Question, vantage: Vantage) -> Bool {
   match field {
     :open_field(sample) =>
-      question.rivals.is_empty() and sample == prices_to_beat(lessons, question, day)
+      question.rivals.is_empty() and sample == prices_to_beat(lessons, question, vantage)
     :named_field(market, records) => not question.rivals.is_empty()
-      and market == all_prices(lessons, question, day, none)
+      and market == all_prices(lessons, question, vantage, none)
       and records.size == question.rivals.size
       and every at, rival in question.rivals {
-        records[at] == all_prices(lessons, question, day, rival.key)
+        records[at] == all_prices(lessons, question, vantage, rival.key)
       }
   }
 }
 
-proof fn lessons_have_every_price(question: Question, jobs: [Job], day: Date) {
-  claim prices_to_beat(history.public_before(jobs, day), question, day)
-    == jobs.filter_map(job => lowest_of(prices_that_count(job, question, day, none)))
+proof fn lessons_have_every_price(question: Question, jobs: [Job], vantage: Vantage) {
+  claim prices_to_beat(history.public_before(jobs, vantage.day()), question, vantage)
+    == jobs.filter_map(job => lowest_of(prices_that_count(job, question, vantage, none)))
   claim every rival: Text? {
-    all_prices(history.public_before(jobs, day), question, day, rival)
-      == jobs.flat_map(job => prices_that_count(job, question, day, rival))
+    all_prices(history.public_before(jobs, vantage.day()), question, vantage, rival)
+      == jobs.flat_map(job => prices_that_count(job, question, vantage, rival))
   } by {
-    same_prices(question, jobs, day, rival)
+    same_prices(question, jobs, vantage, rival)
   }
 
-  same_prices_to_beat(question, jobs, day)
+  same_prices_to_beat(question, jobs, vantage)
 }
 
-proof fn same_prices_to_beat(question: Question, jobs: [Job], day: Date) {
-  claim prices_to_beat(history.public_before(jobs, day), question, day)
-    == jobs.filter_map(job => lowest_of(prices_that_count(job, question, day, none)))
+proof fn same_prices_to_beat(question: Question, jobs: [Job], vantage: Vantage) {
+  claim prices_to_beat(history.public_before(jobs, vantage.day()), question, vantage)
+    == jobs.filter_map(job => lowest_of(prices_that_count(job, question, vantage, none)))
 
   if jobs.last() is some(job) {
-    same_prices_to_beat(question, jobs[..jobs.size - 1], day)
-    same_for_job(question, job, day, none)
+    same_prices_to_beat(question, jobs[..jobs.size - 1], vantage)
+    same_for_job(question, job, vantage, none)
   }
 }
 
-proof fn same_prices(question: Question, jobs: [Job], day: Date, rival: Text?) {
-  claim all_prices(history.public_before(jobs, day), question, day, rival)
-    == jobs.flat_map(job => prices_that_count(job, question, day, rival))
+proof fn same_prices(question: Question, jobs: [Job], vantage: Vantage, rival: Text?) {
+  claim all_prices(history.public_before(jobs, vantage.day()), question, vantage, rival)
+    == jobs.flat_map(job => prices_that_count(job, question, vantage, rival))
 
   if jobs.last() is some(job) {
-    same_prices(question, jobs[..jobs.size - 1], day, rival)
-    same_for_job(question, job, day, rival)
+    same_prices(question, jobs[..jobs.size - 1], vantage, rival)
+    same_for_job(question, job, vantage, rival)
   }
 }
 
-proof fn same_for_job(question: Question, job: Job, day: Date, rival: Text?) {
-  claim prices_that_count(job, question, day, rival) == match history.lesson_before(job, day) {
-    some(lesson) => prices_in(lesson, question, day, rival)
-    none => []
-  }
+proof fn same_for_job(question: Question, job: Job, vantage: Vantage, rival: Text?) {
+  claim prices_that_count(job, question, vantage, rival)
+    == match history.lesson_before(job, vantage.day()) {
+      some(lesson) => prices_in(lesson, question, vantage, rival)
+      none => []
+    }
 
   if job.opening is some(opening) {
     estimate = job.tender.estimate
-    weight = weights.of_result(opening.opened_on, estimate, day, question.estimate)
-    same_for_bids(opening.bids, day, estimate, weight, rival)
+    weight = weights.of_result(opening.opened_on, estimate, vantage.day(), question.estimate)
+    same_for_bids(opening.bids, vantage, estimate, weight, rival)
   }
 }
 
-proof fn same_for_bids(opened: [Bid], day: Date, estimate: Amount, weight: Weight, rival: Text?) {
-  claim observed(history.standing_prices(opened, day), estimate, weight, rival)
+proof fn same_for_bids(
+  opened: [Bid],
+  vantage: Vantage,
+  estimate: Amount,
+  weight: Weight,
+  rival: Text?,
+) {
+  claim observed(history.standing_prices(opened, vantage.day()), estimate, weight, rival)
     == opened
-      .filter(bid => stood(bid, day, rival))
+      .filter(bid => stood(bid, vantage, rival))
       .map(bid => Observation(bid.price, estimate, weight))
 
   if opened.size > 0 {
-    same_for_bids(opened[..opened.size - 1], day, estimate, weight, rival)
+    same_for_bids(opened[..opened.size - 1], vantage, estimate, weight, rival)
   }
 }
 
-proof fn a_price_means_a_price_to_beat(lessons: [Lesson], question: Question, day: Date) {
-  claim all_prices(lessons, question, day, none).is_empty()
-    == prices_to_beat(lessons, question, day).is_empty()
+proof fn a_price_means_a_price_to_beat(lessons: [Lesson], question: Question, vantage: Vantage) {
+  claim all_prices(lessons, question, vantage, none).is_empty()
+    == prices_to_beat(lessons, question, vantage).is_empty()
 
   if lessons.size > 0 {
-    a_price_means_a_price_to_beat(lessons[..lessons.size - 1], question, day)
+    a_price_means_a_price_to_beat(lessons[..lessons.size - 1], question, vantage)
   }
 }

@@ -1,10 +1,9 @@
 // The routes that give estimators advice.
 import error
-import time { Date }
 import server/http { Request }
 import server/verbs { Verbs }
 import ./access { Analyst }
-import ./advice { Advice, Question }
+import ./advice { Advice, Question, Vantage }
 import ./calendar
 import ./job { Job }
 import ./money { Amount, Markup, Percent, Spread }
@@ -48,7 +47,7 @@ pub Override is http.Query { null_is_none = false }
 // `rival` may be repeated.
 data Asked is http.Query { job_type: Label, estimate: Amount, rival: names.Rivals = [] }
 
-// Advises on a job that needn't have been posted, from everything that's public now.
+// Advises on a job that needn't have been posted, from everything that's recorded.
 fn advise_now(
   _: Analyst,
   request: Request,
@@ -63,7 +62,7 @@ fn advise_now(
     advice_from(
       state,
       Question { job_type, estimate: asked.estimate, rivals, spread },
-      tomorrow,
+      :present(tomorrow),
       markups,
     )
   })
@@ -90,7 +89,7 @@ fn advice_on_job(
   claim succeeds == (state.jobs.row(id) is not none)
   claim if succeeds { advice.never_rises(result.curve) }
 
-  // While the firm could still bid, the advice uses all the news, including today's. After that,
+  // While the firm could still bid, the advice uses all the news, whatever its date. After that,
   // it's what a trial would give.
   claim if succeeds and state.jobs.row(id) is some(job) {
     if job.opening is none and not calendar.has_ended(job.tender.bids_due, now) {
@@ -98,7 +97,7 @@ fn advice_on_job(
         result,
         Question(job.tender, override else state.firm_spread(job.tender.job_type, until: none)),
         state.all_jobs(),
-        calendar.tomorrow(now),
+        :present(calendar.tomorrow(now)),
         markups,
       )
     } else {
@@ -109,7 +108,7 @@ fn advice_on_job(
           override else state.firm_spread(job.tender.job_type, job.tender.bids_due),
         ),
         state.all_jobs(),
-        job.tender.bids_due,
+        :past(job.tender.bids_due),
         markups,
       )
     }
@@ -117,16 +116,16 @@ fn advice_on_job(
 
   Job { tender, opening } = error.found(state.jobs.get(id))
   is_past = opening is not none or calendar.has_ended(tender.bids_due, now)
-  day = if is_past { tender.bids_due } else { calendar.tomorrow(now) }
-  spread = override else state.firm_spread(tender.job_type, until: if is_past { day } else { none })
-  advice_from(state, Question(tender, spread), day, markups)
+  vantage: Vantage = if is_past { :past(tender.bids_due) } else { :present(calendar.tomorrow(now)) }
+  spread = override else state.firm_spread(tender.job_type, vantage.until())
+  advice_from(state, Question(tender, spread), vantage, markups)
 }
 
-fn advice_from(state: State, question: Question, day: Date, markups: [Markup]) -> Advice {
+fn advice_from(state: State, question: Question, vantage: Vantage, markups: [Markup]) -> Advice {
   claim advice.never_rises(result.curve)
-  claim advice.follows_from(result, question, state.all_jobs(), day, markups)
+  claim advice.follows_from(result, question, state.all_jobs(), vantage, markups)
 
-  given = advice.advise(question, state.jobs_of_type(question.job_type), day, markups)
-  proof advice.other_types_are_ignored(given, question, state.all_jobs(), day, markups)
+  given = advice.advise(question, state.jobs_of_type(question.job_type), vantage, markups)
+  proof advice.other_types_are_ignored(given, question, state.all_jobs(), vantage, markups)
   given
 }

@@ -170,10 +170,16 @@ pub fn Ledger.rename(edit self, from: Text, to: Text) -> Text {
   if count == 0 { "404 not_found" } else { "200 {count}" }
 }
 
-// The firm's spread as `day` begins.
-pub fn Ledger.spread_on(self, job_type: Str, day: Date) -> Cash {
-  @settings.last_where(it => plain(it.job_type) == plain(job_type) and it.set_on < day)?.spread
-    else 0
+// A past day knows only the news from before it. The present knows all of it.
+pub fn is_known(dated: Date, past_day: Date?) -> Bool {
+  day = past_day else return true
+  dated < day
+}
+
+// The firm's spread as a past day began, or else now.
+pub fn Ledger.spread_on(self, job_type: Str, past_day: Date?) -> Cash {
+  known = @settings.filter(it => is_known(it.set_on, past_day))
+  known.last_where(it => plain(it.job_type) == plain(job_type))?.spread else 0
 }
 
 pub data Filter { job_type: Text? = none, from: Date? = none, to: Date? = none }

@@ -1886,8 +1886,8 @@ fn Ledger.compare_job_advice(
 
   // The steps are taken at 09:00 UTC, when it's still yesterday in the far west.
   is_being_priced = job.opened_on is none and job.details.bids_due >= later(@today, -1)
-  day = if is_being_priced { later(@today, 1) } else { job.details.bids_due }
-  @compare_advice(reply, job.details, day, override)
+  past_day = if is_being_priced { none } else { some(job.details.bids_due) }
+  @compare_advice(reply, job.details, past_day, override)
 }
 
 // Returns how many results the advice rests on, and its best point. A chance has four places, so
@@ -1896,12 +1896,12 @@ fn Ledger.compare_advice(
   self,
   reply: Reply,
   asked: Details,
-  day: Date,
+  past_day: Date?,
   override: Cash?,
 ) -> (Int, Point?) {
-  spread = override else @spread_on(asked.job_type, day)
+  spread = override else @spread_on(asked.job_type, past_day)
   expect reply.json_at("spread") == "{spread}"
-  seen = reports.evidence(self, asked, day)
+  seen = reports.evidence(self, asked, past_day)
   lowest = seen.filter(it => it.is_lowest)
   expect reply.int_at("results") == lowest.size
   effective = json.decode<F64>(reply.json_at("effective_results"))
@@ -1955,7 +1955,7 @@ fn Ledger.compare_everything(self, reader: TestClient) {
     for override in overrides {
       if job.opened_on is none { _ = @compare_job_advice(reader, job, override) }
       reply = reader.get("/advice?{query}&{advice_query(override)}")
-      _ = @compare_advice(reply, asked, later(@today, 1), override)
+      _ = @compare_advice(reply, asked, past_day: none, override)
     }
   }
 }
@@ -2007,6 +2007,20 @@ test "the routes agree with a plain model after any changes" (
       Filter { to: edge },
     ] {
       model.compare_lists(dora, filter)
+    }
+  })
+}
+
+test "the routes agree with the model however far the server's clock is set back" (moves: Moves) {
+  set_time_limit(5m)
+  with_server(() => {
+    dora = log_in("dora")
+    var model = Ledger { today: Date { year: 2027, month: 3, day: 1 } }
+    for move in first_moves() + moves { model.take_step(dora, move) }
+    for days in [1, 2, 400, 500] {
+      scenarios.move_clock(-24h * days)
+      model.today = later(model.today, -days)
+      model.compare_everything(log_in("dora"))  // A session ends if the clock goes far enough back.
     }
   })
 }

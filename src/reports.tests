@@ -2,7 +2,7 @@
 // Weights and chances are in floating point, and everything else is exact.
 import json { Json }
 import time { Date }
-import ./ledger { Cash, Details, Entry, Ledger, Offer, plain }
+import ./ledger { Cash, Details, Entry, Ledger, Offer, is_known, plain }
 
 fn Entry.outcome_at(self, price: Cash) -> Text {
   lowest = @price_to_beat() else return "won"
@@ -61,7 +61,7 @@ const size_starts: List<Cash> = [250_000, 1_000_000, 5_000_000]
 fn Details.size(self) -> Int { size_starts.count(start => @estimate >= start) }
 
 fn fading(opened_on: Date, day: Date) -> F64 {
-  age = day.day_number() - opened_on.day_number()
+  age = max(day.day_number() - opened_on.day_number(), 0)
   F64(0.5).powi(age / 365) * (1.0 - F64(age % 365) / 730.0)
 }
 
@@ -124,18 +124,20 @@ fn record(jobs: [Entry], rival: Text, today: Date) -> Record {
 // A rival's price that was public and still stood. `rival` is their plain name.
 pub data Seen { rival: Text, price: Cash, estimate: Cash, weight: F64, is_lowest: Bool }
 
-// What the advice on a job rests on, if it's given as `day` begins.
-pub fn evidence(model: Ledger, asked: Details, day: Date) -> List<Seen> {
+// What the advice on a job rests on. A past job's has only the news from before `past_day`.
+pub fn evidence(model: Ledger, asked: Details, past_day: Date?) -> List<Seen> {
+  day = past_day else Date.from_day_number(model.today.day_number() + 1)
   var seen = List<Seen>()
   for job in model.jobs {
     opened_on = job.opened_on else continue
-    if opened_on >= day or plain(job.details.job_type) != plain(asked.job_type) { continue }
+    if plain(job.details.job_type) != plain(asked.job_type) { continue }
+    if not is_known(opened_on, past_day) { continue }
 
     weight = fading(opened_on, day) * F64(0.25).powi((job.details.size() - asked.size()).abs())
     var is_lowest = true
     for offer in job.offers.sorted_by(offer => offer.price) {
       rival = plain(offer.rival else continue)
-      known = offer.history().filter(ruling => ruling.announced_on < day)
+      known = offer.history().filter(ruling => is_known(ruling.announced_on, past_day))
       if known.last()?.kind == "disqualified" { continue }
       seen.push(Seen {
         rival,

@@ -14,7 +14,7 @@ pub fn advice_at_the_time(
   markups: [Markup],
   spread: Spread,
 ) -> Advice {
-  advice.advise(Question(tender, spread), jobs, tender.bids_due, markups)
+  advice.advise(Question(tender, spread), jobs, :past(tender.bids_due), markups)
 }
 
 // A job that was opened on or after the due date might as well not exist.
@@ -66,11 +66,23 @@ pub proof fn other_types_are_ignored(
   claim tried.is_of(tender, opening, jobs, markups, spread)
 
   prove every given: Advice {
-    if advice.follows_from(given, Question(tender, spread), alike, tender.bids_due, markups) {
-      advice.follows_from(given, Question(tender, spread), jobs, tender.bids_due, markups)
+    if advice.follows_from(
+      given,
+      Question(tender, spread),
+      alike,
+      :past(tender.bids_due),
+      markups,
+    ) {
+      advice.follows_from(given, Question(tender, spread), jobs, :past(tender.bids_due), markups)
     }
   } by {
-    advice.other_types_are_ignored(given, Question(tender, spread), jobs, tender.bids_due, markups)
+    advice.other_types_are_ignored(
+      given,
+      Question(tender, spread),
+      jobs,
+      :past(tender.bids_due),
+      markups,
+    )
   }
 }
 
@@ -98,7 +110,7 @@ pub spec fn Trial.is_of(
   spread: Spread,
 ) -> Bool {
   @is_judged_by(opening, tender.estimate) and any given: Advice {
-    advice.follows_from(given, Question(tender, spread), jobs, tender.bids_due, markups)
+    advice.follows_from(given, Question(tender, spread), jobs, :past(tender.bids_due), markups)
       and @spread == given.spread
       and @results == given.results
       and @best == given.best
