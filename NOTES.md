@@ -20,6 +20,7 @@
 13. Only a director sets the firm's spread. A setting is never backdated or deleted, and is replaced only on its own day.
 14. A rename happens on all of its jobs or on none, even if the server crashes.
 15. After a rename, every report is as if those jobs had been posted with the new name.
+16. Whatever the clock says, `/advice` and advice on a job that's still to come rest on every recorded bid that's valid now.
 
 ## Other rules
 - One server holds one firm's data, in one currency.

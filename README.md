@@ -105,7 +105,7 @@ A bid keeps its disqualifications and reinstatements in turn. If it has any, it 
 
 - **What counts.** Rivals' valid prices on jobs of the same type, each relative to the firm's estimate for that job. With a spread of 0, a markup beats a price only if it's strictly under it.
 - **Spread.** Rivals seldom repeat a price, so a `spread` smears each one over that many points of markup to either side. It's from 0 to 20, with at most two places. If a past price was a markup of x, then with a spread of s, a markup m beats the share (x + s − m) / 2s of it, but at least 0 and at most 1. A trial still wins, ties or loses against the real prices.
-- **Fading.** A result's weight halves every 365 days, falling in a straight line in between. Weights are rounded up to a millionth, so results over about 14 years old begin to count alike.
+- **Fading.** A result's weight halves every 365 days, falling in a straight line in between. Weights are rounded up to a millionth, so results over about 14 years old begin to count alike. If the server's clock is behind, a result that's dated after today counts as fresh.
 - **Size.** By its estimate, a job is small, medium (from 250,000), large (from 1,000,000) or major (from 5,000,000). A result counts a quarter as much for each size that it's away.
 - **With no rivals named,** the chance is the weighted share of past jobs whose price to beat the markup would have beaten.
 - **With rivals named,** the chance against each is the weighted share of their own prices that it beats, blended with two fresh results' worth of all rivals' prices. Gates's formula combines those: 1 / (1 + the sum of the odds against).
@@ -168,9 +168,9 @@ To cover more, ask for fewer spreads or markups, or for one `job_type` or stretc
 - **Jobs.** The price to beat is the lowest price of a rival's bid whose latest ruling doesn't disqualify it.
 - **Advice.**
   - A higher markup never has a better chance, at any spread, with or without named rivals.
-  - It rests on rivals' bids on jobs of the same type that were opened before the day of the advice. It leaves out a bid that stood disqualified when that day began. No other bid has any effect.
-  - With no rivals named, it uses the lowest of those bids on each job. That's the job's own price to beat, once its rulings are public. With rivals named, each bid goes once into all rivals' prices, and once into its own rival's if they're named.
-  - Until a posted job is opened or its due day has ended, its advice uses today's results and rulings, and its type's latest spread. Afterward it uses only results, rulings and spreads from before the due day. A spread in the request overrides the firm's. That `/advice` also uses today's news and the latest spread is only tested.
+  - It rests on rivals' bids on jobs of the same type. For a job that's still to come, those are all that are valid now, whatever the clock says. For a past job, they're those that were opened before its due day, and didn't stand disqualified when that day began. No other bid has any effect.
+  - With no rivals named, it uses the lowest of those bids on each job. That's the job's own price to beat, unless a ruling came too late for a past job's advice. With rivals named, each bid goes once into all rivals' prices, and once into its own rival's if they're named.
+  - Until a posted job is opened or its due day has ended, its advice uses all recorded results and rulings, and its type's latest spread. Afterward it uses only results, rulings and spreads from before the due day. A spread in the request overrides the firm's. That `/advice` also uses all the news and the latest spread is only tested.
   - A range of allowed markups is refused only if it's empty or has more than 301.
   - If there's a bid to rest on, the curve has a point for each markup. Its price and expected profit are right to the cent, and `best` is the first with the most expected profit, if that's over 0.
   - At a spread of 0, a price counts in full if the markup is strictly under it, and otherwise not at all.
@@ -204,7 +204,7 @@ To cover more, ask for fewer spreads or markups, or for one `job_type` or stretc
 Only a clerk or a director changes a job, apart from an upgrade of its reference. No two jobs share a reference, no bids are opened before they're due, a bid has at most nine rulings, in turn and in order of date, and there are at most 20,000 jobs. Only a director sets a spread, and there are at most 10,000 settings.
 
 ### Only tested
-- What the proofs leave out above, `effective_results`, the lists of rivals and spreads, and the rest of a job's reply. One test takes drawn postings, corrections, rulings, renames, spreads, deletions, days and power losses on both the server and a separate model (src/ledger.tests and src/reports.tests), and compares the jobs and every report after each.
+- What the proofs leave out above, `effective_results`, the lists of rivals and spreads, and the rest of a job's reply. One test takes drawn postings, corrections, rulings, renames, spreads, deletions, days and power losses on both the server and a separate model (src/ledger.tests and src/reports.tests), and compares the jobs and every report after each. Another compares them as the clock is set back.
 - Which role may use which route, and that a stranger or someone who has left is sent nothing that depends on an estimate.
 - Which names are the same, for every Unicode character.
 - That an earlier release's data opens with every job, and with names that differ, whatever fails as the server starts. test/first_release is a small data folder that the first release wrote.

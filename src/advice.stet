@@ -61,7 +61,7 @@ pub fn advise(question: Question, jobs: [Job], vantage: Vantage, markups: [Marku
   claim follows_from(result, question, jobs, vantage, markups)
 
   proof lessons_have_every_price(question, jobs, vantage)
-  advise_from(question, history.public_before(jobs, vantage.day()), vantage, markups)
+  advise_from(question, history.lessons_from(jobs, vantage.until()), vantage, markups)
 }
 
 // The advice rests on every price that counts, once each, and on nothing else. If there's such a

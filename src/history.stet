@@ -1,5 +1,5 @@
-// What could be learned from past jobs on a given day. Advice is given only from these lessons, so
-// it can't see anything that they leave out.
+// What can be learned from past jobs, now or on a given day. Advice is given only from these
+// lessons, so it can't see anything that they leave out.
 part history_proof
 
 import time { Date }
@@ -14,42 +14,56 @@ pub data RivalPrice { rival: Str, price: Amount }
 // One job's result. `prices` has the rivals' bids that stood, and `job_type` is a key.
 pub data Lesson { job_type: Str, estimate: Amount, opened_on: Date, prices: List<RivalPrice> }
 
-// The lessons that were public when `day` began.
-pub fn public_before(jobs: [Job], day: Date) -> List<Lesson> {
-  claim every lesson in result { lesson.opened_on < day }
+// The lessons that were public when the day `until` began, or with no such day, all that there are.
+pub fn lessons_from(jobs: [Job], until: Date?) -> List<Lesson> {
+  claim every lesson in result { is_in_time(lesson.opened_on, until) }
 
-  jobs.filter_map(job => lesson_before(job, day))
+  jobs.filter_map(job => lesson_from(job, until))
 }
 
-pub fn lesson_before(job: Job, day: Date) -> Lesson? {
-  claim (result is not none) == (job.opening is some(opening) and opening.opened_on < day)
+spec fn is_in_time(opened_on: Date, until: Date?) -> Bool {
+  if until is some(day) { opened_on < day }
+}
+
+pub fn lesson_from(job: Job, until: Date?) -> Lesson? {
+  claim (result is not none)
+    == (job.opening is some(opening) and is_in_time(opening.opened_on, until))
 
   opening = try job.opening
-  if opening.opened_on >= day { return none }
+  if until is some(day) and opening.opened_on >= day { return none }
   Lesson {
     job_type: job.tender.job_type.key,
     estimate: job.tender.estimate,
     opened_on: opening.opened_on,
-    prices: standing_prices(opening.bids, day),
+    prices: standing_prices(opening.bids, until),
   }
 }
 
-pub fn standing_prices(bids: [Bid], day: Date) -> List<RivalPrice> {
-  // Every price is from a rival's bid whose last ruling before that day didn't disqualify it.
+pub fn standing_prices(bids: [Bid], until: Date?) -> List<RivalPrice> {
+  // Every price is from a rival's bid whose last ruling by then didn't disqualify it.
   claim every standing in result {
     any bid in bids {
       bid.price == standing.price
         and bid.bidder is :rival(name)
         and name.key == standing.rival
-        and not rulings.were_against(bid.rulings, day)
+        and if until is some(day) {
+          not rulings.were_against(bid.rulings, day)
+        } else {
+          bid.stands()
+        }
     }
   }
 
-  bids.filter_map(bid => standing_price(bid, day))
+  bids.filter_map(bid => standing_price(bid, until))
 }
 
-fn standing_price(bid: Bid, day: Date) -> RivalPrice? {
-  if rulings.had_disqualified(bid.rulings, day) { return none }
+fn standing_price(bid: Bid, until: Date?) -> RivalPrice? {
+  is_out = match until {
+    some(day) => rulings.had_disqualified(bid.rulings, day)
+    none => not bid.is_valid()
+  }
+
+  if is_out { return none }
   :rival(name) = bid.bidder else return none
   RivalPrice { rival: name.key, price: bid.price }
 }

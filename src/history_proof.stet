@@ -30,13 +30,13 @@ pub spec fn were_alike(a: Job, b: Job, day: Date) -> Bool {
 pub proof fn unopened_job_teaches_nothing(jobs: [Job], at: Int, day: Date) {
   require 0 <= at < jobs.size and not was_opened(jobs[at], day)
 
-  claim identical(public_before(jobs, day), public_before(jobs.without(at), day))
+  claim identical(lessons_from(jobs, day), lessons_from(jobs.without(at), day))
 }
 
 pub proof fn alike_jobs_teach_the_same(a: [Job], b: [Job], day: Date) {
   require a.size == b.size and every at in 0..a.size { were_alike(a[at], b[at], day) }
 
-  claim identical(public_before(a, day), public_before(b, day))
+  claim identical(lessons_from(a, day), lessons_from(b, day))
 
   if a.size > 0 {
     last = a.size - 1
@@ -48,7 +48,7 @@ pub proof fn alike_jobs_teach_the_same(a: [Job], b: [Job], day: Date) {
 proof fn same_lesson(a: Job, b: Job, day: Date) {
   require were_alike(a, b, day)
 
-  claim identical(lesson_before(a, day), lesson_before(b, day))
+  claim identical(lesson_from(a, day), lesson_from(b, day))
 
   if was_opened(a, day) and a.opening is some(first) and b.opening is some(second) {
     same_prices(first.bids, second.bids, day)
