@@ -612,6 +612,49 @@ test "a second notice gives a disqualification its reason, and the earlier date"
   })
 }
 
+test "a mistaken second notice is refused, so there's no real one to lose in undoing it" {
+  with_server(() => {
+    dora = log_in("dora")
+    job = add_result(dora, "A", "2026-03-02", close_prices)
+    rulings = "opening.rival_bids.0.rulings"
+    real = disqualify(dora, job, "Acme", "2026-03-10", "no bond")
+    expect real.json_at(rulings)
+      == `[{"kind":"disqualified","announced_on":"2026-03-10","reason":"no bond"}]`
+    expect real.json_at("opening.price_to_beat") == "114000.00"
+
+    expect_refusal(disqualify(dora, job, "Acme", "2026-07-10", "late"), "409 already_ruled")
+    expect_refusal(disqualify(dora, job, "Acme", "2027-03-02", "late"), "400 not_public_yet")
+    expect dora.get(job).body == real.body
+
+    expect disqualify(dora, job, "Acme", "2026-03-10", "no bid bond").json_at(rulings)
+      == `[{"kind":"disqualified","announced_on":"2026-03-10","reason":"no bid bond"}]`
+    expect disqualify(dora, job, "Acme", "2026-03-09", "no bid bond").json_at(rulings)
+      == `[{"kind":"disqualified","announced_on":"2026-03-09","reason":"no bid bond"}]`
+
+    // This is how README.md says to move a date later.
+    expect dora.delete("{job}/disqualifications/rivals/Acme").status() == 200
+    expect disqualify(dora, job, "Acme", "2026-03-10", "no bond").body == real.body
+  })
+}
+
+test "a later reinstatement is refused too, but a later ruling of the other kind is added" {
+  with_server(() => {
+    dora = log_in("dora")
+    job = add_result(dora, "A", "2026-03-02", disputed_prices)
+    (bidder, bid) = each(("Acme", "opening.rival_bids.0"), ("us", "opening.our_bid"))
+    expect disqualify(dora, job, bidder, "2026-03-10").status() == 200
+    expect_refusal(disqualify(dora, job, bidder, "2026-03-11"), "409 already_ruled")
+
+    reinstated = reinstate(dora, job, bidder, "2026-04-01")
+    expect_refusal(reinstate(dora, job, bidder, "2026-04-02"), "409 already_ruled")
+    expect dora.get(job).body == reinstated.body
+
+    again = disqualify(dora, job, bidder, "2026-07-10")
+    expect again.int_at("{bid}.rulings.size") == 3
+    expect again.text_at("{bid}.rulings.2.announced_on") == "2026-07-10"
+  })
+}
+
 // What job A and the reports say once Acme has won its appeal on 4 May.
 fn expect_acme_is_back(reader: TestClient, job: Str) {
   expect tried_markups(reader) == "11.50 11.50 3.50 3.50"
