@@ -143,6 +143,13 @@ pub fn Job.add_ruling(edit self, bidder: Bidder, ruling: Ruling, today: Date) {
     }
   }
 
+  // A later notice never overwrites an earlier ruling, on any bid.
+  claim every at, bid in (old self).bids() {
+    every place, earlier in bid.rulings {
+      if earlier.announced_on < ruling.announced_on { @bids()[at].rulings.get(place) == earlier }
+    }
+  }
+
   // News never changes what had been public before it, which is all that a trial learns from.
   claim every day: Date {
     if day <= ruling.announced_on { history.were_alike(old self, self, day) }
