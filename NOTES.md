@@ -21,6 +21,7 @@
 14. A rename happens on all of its jobs or on none, even if the server crashes.
 15. After a rename, every report is as if those jobs had been posted with the new name.
 16. Whatever the clock says, `/advice` and advice on a job that's still to come rest on every recorded bid that's valid now.
+17. A later notice never overwrites an earlier ruling.
 
 ## Other rules
 - One server holds one firm's data, in one currency.
@@ -28,7 +29,7 @@
 - An opening is refused if a rival's name couldn't go in a path, since their bid could then never be disqualified. That's a name that's just the replacement character U+FFFD, has a control character, or has a part between `/`, `\` or `;` that's just `.` or `..`.
 - An opening can't be dated before its bids were due, nor a ruling before its opening, nor either after today. Today is the date at UTC+14, so that it's right in any time zone.
 - Advice on a posted job uses everything that's recorded, until the job is opened or its due day has ended in every time zone. Until then it also uses its type's latest spread.
-- When two refusals of a ruling apply, one that disqualifications have always had comes first. So a reinstatement that's dated before the opening gets `disqualified_before_opened`. `too_many_rulings` comes last.
+- When two refusals of a ruling apply, one that disqualifications have always had comes first. So a reinstatement that's dated before the opening gets `disqualified_before_opened`. `too_many_rulings` and `already_ruled` come last. A later notice of a bid's ninth ruling gets `already_ruled`.
 - A correction to an opening keeps its rulings, and is refused if it leaves out a bidder who has any, or is dated after one. To rename such a bidder on just that job, delete their rulings first, and post them again afterward.
 - A rename's `from` only has to be not blank, so it may be a name that an opening wouldn't accept. Its `jobs` counts a job once, even if the name there was already spelled as `to`.
 - A rename leaves the spelling of bids and expected rivals that already had the name `to`, unless that's the same name as `from`. A rival is listed as they're spelled on the first job posted that has their bid.

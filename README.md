@@ -95,7 +95,7 @@ A suffix is part of the name, so a bidder who has one counts as a separate rival
 A bid keeps its disqualifications and reinstatements in turn. If it has any, it shows them as `rulings`, oldest first, each with a `kind` (`disqualified` or `reinstated`), `announced_on` and `reason`. It shows a `disqualification` only while one stands.
 
 - Trials, and advice on a past job, take each earlier bid as its last ruling before the due day left it. Everything else goes by the latest ruling, including how a trial fared.
-- A ruling of the same kind as the latest replaces it, with the new reason and the earlier of the two dates.
+- A ruling of the same kind as the latest replaces it, if it has the same or an earlier date. With a later date, it gets 409 `already_ruled` and changes nothing. To move a date later, delete the ruling and post it again.
 - Reinstating a bid that has no rulings gets 409 `not_disqualified`. A ruling that's dated before the one that it overturns gets 409 `ruling_out_of_order`, though the same day is allowed. A tenth gets 409 `too_many_rulings`.
 - `DELETE` removes the latest ruling if it's of the route's kind, and changes nothing if the bid has none of that kind. Otherwise it gets 409 `not_latest_ruling`.
 
@@ -151,7 +151,7 @@ To cover more, ask for fewer spreads or markups, or for one `job_type` or stretc
 
 **Of the functions that change a job:**
 - A correction keeps every ruling and makes none up. A corrected opening has the prices and date that it was given.
-- Posting a ruling adds it to that one bid, or replaces the latest as described above. Deleting one removes just the latest, if it's of that kind. Both leave the other bids as they were.
+- Posting a ruling adds it to that one bid, or replaces the latest as described above. It never changes a ruling that's dated before it. Deleting one removes just the latest, if it's of that kind. Both leave the other bids as they were.
 - Those functions accept a change if the rules on dates and rulings (above and in NOTES.md) allow it, and otherwise refuse it. A request's other checks, as for a reference that's in use, aren't part of that.
 - Posting a ruling never changes what was public before its date, so it never changes the markup or chance in the trial of a job that was due on or before that date.
 - Upgrading a saved job keeps its opening's date, each bid's price and any disqualification. The names that it gives are only tested.

@@ -98,8 +98,8 @@ pub fn Entry.rule(edit self, rival: Text?, ruling: Ruling, today: Date) -> Text?
 
   if history.last()?.kind == ruling.kind {
     edit latest = history[history.size - 1]
-    latest.reason = ruling.reason
-    if ruling.announced_on < latest.announced_on { latest.announced_on = ruling.announced_on }
+    if latest.announced_on < ruling.announced_on { return "409 already_ruled" }
+    latest = ruling
   } else {
     history.push(ruling)
   }

@@ -597,14 +597,15 @@ fn tried_markups(reader: TestClient) -> Text {
   List.filled_by(4, i => report.json_at("trials.{3 - i}.best.markup")).join(" ")
 }
 
-test "a second notice gives a disqualification its reason, and the earlier date" {
+test "a second notice replaces a disqualification, unless it has a later date" {
   with_server(() => {
     dora = log_in("dora")
     (job, notice) = (add_dispute(dora), "opening.rival_bids.0.disqualification")
-    later = disqualify(dora, job, "Acme", "2026-04-20", "late")
+    expect_refusal(disqualify(dora, job, "Acme", "2026-04-20", "late"), "409 already_ruled")
+    reworded = disqualify(dora, job, "Acme", "2026-03-09", "late")
     expect tried_markups(dora) == "11.50 11.50 11.50 11.50"
-    expect later.json_at(notice) == `{"announced_on":"2026-03-09","reason":"late"}`
-    expect later.json_at("opening.rival_bids.0.rulings")
+    expect reworded.json_at(notice) == `{"announced_on":"2026-03-09","reason":"late"}`
+    expect reworded.json_at("opening.rival_bids.0.rulings")
       == `[{"kind":"disqualified","announced_on":"2026-03-09","reason":"late"}]`
 
     earlier = disqualify(dora, job, "Acme", "2026-03-05", "unsigned")
@@ -761,6 +762,7 @@ test "a tenth ruling is refused, but the ninth can be replaced" {
 
     expect_refusal(reinstate(dora, job, "Acme", "2026-08-01"), "409 too_many_rulings")
     expect_refusal(disqualify(dora, job, "Acme", "2026-06-30"), "409 ruling_out_of_order")
+    expect_refusal(disqualify(dora, job, "Acme", "2026-07-03"), "409 already_ruled")
     replaced = disqualify(dora, job, "Acme", "2026-07-01", "late")
     expect replaced.int_at("opening.rival_bids.0.rulings.size") == 9
     expect replaced.json_at("opening.rival_bids.0.rulings.8")
@@ -768,7 +770,7 @@ test "a tenth ruling is refused, but the ninth can be replaced" {
   })
 }
 
-test "two notices of an appeal and a correction that arrive together are all kept" {
+test "a correction and the earlier of two notices of an appeal are kept, if all arrive together" {
   with_server(() => {
     dora = log_in("dora")
     job = add_dispute(dora)
@@ -806,6 +808,7 @@ test "news never changes the advice in the trial of a job that was due by then" 
 
       expect reply.status() == 200
         or reply.text_at("error") is "not_disqualified" | "ruling_out_of_order" | "too_many_rulings"
+          | "already_ruled"
       expect dora.get(trials).body == before.body
     }
   })
@@ -1446,7 +1449,7 @@ test "saved bidders who look alike are both kept, and each can be ruled on by th
 
     for at, (name, _) in shown {
       bid = "opening.rival_bids.{at}"
-      expect disqualify(dora, job, name, "2026-04-01", "late")
+      expect disqualify(dora, job, name, "2026-03-09", "late")
           .text_at("{bid}.disqualification.reason")
         == "late"
       expect reinstate(dora, job, name, "2026-04-02").int_at("{bid}.rulings.size") == 2

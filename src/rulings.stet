@@ -38,19 +38,19 @@ pub fn had_disqualified(rulings: [Ruling], day: Date) -> Bool {
 // A ruling of the same kind as the latest takes its place. Any other comes after it.
 pub spec fn is_added(was: [Ruling], ruling: Ruling, now: [Ruling]) -> Bool {
   if was.last() is some(latest) and latest.kind == ruling.kind {
-    announced_on = min(latest.announced_on, ruling.announced_on)
-    now == was[..was.size - 1] + [Ruling { ..ruling, announced_on }]
+    now == was[..was.size - 1] + [ruling]
   } else {
     now == was + [ruling]
   }
 }
 
 // The first ruling has to disqualify the bid. A later one can't be older than the one that it
-// overturns, or be the tenth.
+// overturns, be newer than one that it replaces, or be the tenth.
 pub spec fn may_be_added(was: [Ruling], ruling: Ruling) -> Bool {
   latest = was.last() else return ruling.kind is :disqualified
   if latest.kind == ruling.kind {
-    was.size == 1 or was[was.size - 2].announced_on <= ruling.announced_on
+    ruling.announced_on <= latest.announced_on
+      and (was.size == 1 or was[was.size - 2].announced_on <= ruling.announced_on)
   } else {
     latest.announced_on <= ruling.announced_on and was.size < 9
   }
@@ -62,8 +62,11 @@ pub fn with_added(rulings: Rulings, take ruling: Ruling) -> Rulings {
 
   var kept: List<Ruling> = copy rulings
   if rulings.last() is some(latest) and latest.kind == ruling.kind {
-    // This is a second notice, so the news has been public since the earlier of the two.
-    ruling.announced_on = min(latest.announced_on, ruling.announced_on)
+    // If a later notice could replace it, deleting that as a mistake would lose them both.
+    if ruling.announced_on > latest.announced_on {
+      fail error.conflict("that bid has that ruling from an earlier date", code: "already_ruled")
+    }
+
     kept.pop()
   }
 
