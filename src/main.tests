@@ -432,6 +432,43 @@ test "a posted job is advised on against its expected rivals, from before its bi
   })
 }
 
+const wide_prices = [("Acme", "110000"), ("Birch", "120000")]
+
+test "advice says that it has no prices for a misspelt rival, and takes them for a newcomer" {
+  with_server(() => {
+    dora = log_in("dora")
+    _ = add_result(dora, "A", "2026-03-02", wide_prices)
+    misspelt = dora.get("{roads_advice}&rival=Acmee")
+    expect misspelt.json_at("unknown_rivals") == `["Acmee"]`
+    expect gist_of(misspelt) == "19.50 0.5000 1"
+
+    for named in ["&rival=ACME", ""] {
+      known = dora.get("{roads_advice}{named}")
+      expect known.json_at("unknown_rivals") == "[]" and known.json_at("best.markup") == "9.50"
+    }
+
+    schools = dora.get("/advice?job_type=schools&estimate=100000&rival=Acme")
+    expect schools.json_at("unknown_rivals") == `["Acme"]` and schools.json_at("curve") == "[]"
+    expect dora.get("{roads_advice}&rival=+New++Firm+").json_at("unknown_rivals") == `["New Firm"]`
+  })
+}
+
+test "a rival is unknown if the advice uses none of their prices, even if they have bid" {
+  with_server(() => {
+    dora = log_in("dora")
+    first = add_result(dora, "A", "2026-03-02", wide_prices)
+    expect disqualify(dora, first, "Birch", "2026-04-10").status() == 200
+    _ = add_result(dora, "B", "2026-03-02", [("Cole", "105000")], job_type: "schools")
+    expecting = tender("C", "2026-04-01").replace("}", `,"expected_rivals":["Birch","Dunn"]}`)
+    job = add_job(dora, expecting)
+    expect dora.put("{job}/opening", opening("2026-04-01", [("Dunn", "111000")])).status() == 200
+
+    advice = dora.get("{roads_advice}&rival=cole&rival=Acme&rival=Birch&rival=Dunn")
+    expect advice.json_at("unknown_rivals") == `["cole","Birch"]`
+    expect dora.get("{job}/advice").json_at("unknown_rivals") == `["Dunn"]`
+  })
+}
+
 test "a disqualification on the day that a job is due changes the advice on that job" {
   with_server(() => {
     dora = log_in("dora")
