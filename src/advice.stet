@@ -44,11 +44,13 @@ pub fn Vantage.until(self) -> Date? {
 
 pub data Point is Json { markup: Markup, price: Money, chance: Chance, expected_profit: Money }
 
-// `results` is how many past jobs it rests on. If that's 0, the curve is empty.
+// `results` is how many past jobs it rests on. If that's 0, the curve is empty. `unknown_rivals`
+// are those it was asked about and has no price for, who may be newcomers or may be misspelt.
 pub data Advice {
   spread: Spread,
   results: Int,
   effective_results: EffectiveCount,
+  unknown_rivals: List<Text>,
   best: Point?,
   curve: List<Point>,
 }
@@ -65,7 +67,7 @@ pub fn advise(question: Question, jobs: [Job], vantage: Vantage, markups: [Marku
 }
 
 // The advice rests on every price that counts, once each, and on nothing else. If there's such a
-// price, the curve has a point for each markup.
+// price, the curve has a point for each markup. It names each rival who has none.
 pub spec fn follows_from(
   advice: Advice,
   question: Question,
@@ -76,6 +78,12 @@ pub spec fn follows_from(
   to_beat = jobs.filter_map(job => lowest_of(prices_that_count(job, question, vantage, none)))
   advice.spread == question.spread
     and advice.results == to_beat.size
+    and advice.unknown_rivals
+      == question.rivals
+        .filter(rival => every job in jobs {
+          prices_that_count(job, question, vantage, rival.key).is_empty()
+        })
+        .map(rival => rival.text)
     and is_best(advice.best, advice.curve)
     and if to_beat.size == 0 {
       advice.curve.size == 0
@@ -158,6 +166,7 @@ fn advise_from(
     spread: question.spread,
     results: lowest_prices.size,
     effective_results: weights.effective_count(odds.total_weight(lowest_prices)),
+    unknown_rivals: [],
     best: best_of(curve),
     curve,
   }

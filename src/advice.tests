@@ -27,8 +27,16 @@ test "there's no advice without a rival's valid bid on a job of the same type" {
     opened_job(1, [bid("Acme", 110)], job_type: "schools"),
     opened_job(1, [bid("us", 105), bid("Acme", 110, disqualified_on: 1)]),
   ]
-  advice = advise(question_for(100, each([], ["Acme"])), jobs, :past(day(2)), [5])
-  expect advice == Advice { spread: 0, results: 0, effective_results: 0, best: none, curve: [] }
+  named: List<Str> = each([], ["Acme"])
+  advice = advise(question_for(100, named), jobs, :past(day(2)), [5])
+  expect advice == Advice {
+    spread: 0,
+    results: 0,
+    effective_results: 0,
+    unknown_rivals: named.map(name => Text(name)),
+    best: none,
+    curve: [],
+  }
 }
 
 test "a result counts for half after a year, and for a quarter at the next size" {

@@ -402,7 +402,8 @@ test "advice follows each result and disqualification as soon as it's posted" {
     (cleo, esme) = (hire("cleo", "clerk"), hire("esme", "estimator"))
     path = "/advice?job_type=Roads&estimate=200000"
     expect esme.get(path).body
-      == `{"spread":0.00,"results":0,"effective_results":0.00,"best":null,"curve":[]}`
+      == `{"spread":0.00,"results":0,"effective_results":0.00,"unknown_rivals":[],`
+        + `"best":null,"curve":[]}`
 
     job = add_result(cleo, "T1", "2027-03-01", [("Acme", "104000"), ("Birch", "112000")])
     advice = esme.get(path)
@@ -1987,6 +1988,8 @@ fn Ledger.compare_advice(
   seen = reports.evidence(self, asked, past_day)
   lowest = seen.filter(it => it.is_lowest)
   expect reply.int_at("results") == lowest.size
+  unknown = asked.expected_rivals.filter(name => not seen.any(it => it.rival == plain(name)))
+  expect json.decode<List<Text>>(reply.json_at("unknown_rivals")) == unknown
   effective = json.decode<F64>(reply.json_at("effective_results"))
   expect (effective - lowest.sum(it => it.weight)).abs() < 0.0051
 
