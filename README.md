@@ -113,6 +113,8 @@ A bid keeps its disqualifications and reinstatements in turn. If it has any, it 
 
 Advice says how many `results` it rests on, and how many fresh ones they're worth (`effective_results`). With only a few, a chance of 0 or 1 means little, above all with no spread.
 
+Its `unknown_rivals` are the named or expected rivals who have no price of their own among those that it uses, in the order and spelling that they were given. Each is taken for a newcomer, so check that they aren't misspelt. A rival whose bids were all disqualified, on other types of job, or too late for a past job's advice is listed too.
+
 ## The firm's spread
 
 Directors choose a spread for each job type, which needn't have jobs yet. A setting is dated today, and can't be backdated or deleted. Earlier ones are kept, but a second for that type on the same day replaces the first. The firm's 10,001st gets 409 `too_many_spreads`. Data from before there were spreads opens with no settings. Take a backup first, since an earlier release can't open it again.
@@ -170,6 +172,7 @@ To cover more, ask for fewer spreads or markups, or for one `job_type` or stretc
   - A higher markup never has a better chance, at any spread, with or without named rivals.
   - It rests on rivals' bids on jobs of the same type. For a job that's still to come, those are all that are valid now, whatever the clock says. For a past job, they're those that were opened before its due day, and didn't stand disqualified when that day began. No other bid has any effect.
   - With no rivals named, it uses the lowest of those bids on each job. That's the job's own price to beat, unless a ruling came too late for a past job's advice. With rivals named, each bid goes once into all rivals' prices, and once into its own rival's if they're named.
+  - `unknown_rivals` has just the named rivals who have none of those bids, in order.
   - Until a posted job is opened or its due day has ended, its advice uses all recorded results and rulings, and its type's latest spread. Afterward it uses only results, rulings and spreads from before the due day. A spread in the request overrides the firm's. That `/advice` also uses all the news and the latest spread is only tested.
   - A range of allowed markups is refused only if it's empty or has more than 301.
   - If there's a bid to rest on, the curve has a point for each markup. Its price and expected profit are right to the cent, and `best` is the first with the most expected profit, if that's over 0.

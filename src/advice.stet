@@ -63,6 +63,7 @@ pub fn advise(question: Question, jobs: [Job], vantage: Vantage, markups: [Marku
   claim follows_from(result, question, jobs, vantage, markups)
 
   proof lessons_have_every_price(question, jobs, vantage)
+  proof same_unknown_rivals(question.rivals, question, jobs, vantage)
   advise_from(question, history.lessons_from(jobs, vantage.until()), vantage, markups)
 }
 
@@ -78,12 +79,7 @@ pub spec fn follows_from(
   to_beat = jobs.filter_map(job => lowest_of(prices_that_count(job, question, vantage, none)))
   advice.spread == question.spread
     and advice.results == to_beat.size
-    and advice.unknown_rivals
-      == question.rivals
-        .filter(rival => every job in jobs {
-          prices_that_count(job, question, vantage, rival.key).is_empty()
-        })
-        .map(rival => rival.text)
+    and advice.unknown_rivals == without_prices(question.rivals, jobs, question, vantage)
     and is_best(advice.best, advice.curve)
     and if to_beat.size == 0 {
       advice.curve.size == 0
@@ -101,6 +97,20 @@ pub spec fn follows_from(
         }
       }
     }
+}
+
+// The names of the rivals who have no price that counts, on any job.
+pub spec fn without_prices(
+  rivals: [Name],
+  jobs: [Job],
+  question: Question,
+  vantage: Vantage,
+) -> [Text] {
+  rivals
+    .filter(
+      rival => jobs.flat_map(job => prices_that_count(job, question, vantage, rival.key)).is_empty()
+    )
+    .map(rival => rival.text)
 }
 
 // The prices on one past job that the advice should use: those of `rival`, or else of all rivals.
@@ -147,6 +157,7 @@ fn advise_from(
   claim never_rises(result.curve)
   claim result.spread == question.spread and is_best(result.best, result.curve)
   claim result.results == prices_to_beat(lessons, question, vantage).size
+  claim result.unknown_rivals == untaught(question.rivals, lessons, question, vantage)
   claim if result.results == 0 {
     result.curve.size == 0
   } else {
@@ -157,16 +168,27 @@ fn advise_from(
   }
 
   lowest_prices = lessons.filter_map(lesson => lowest_price(lesson, question, vantage))
-  curve = match odds_for(question, lessons, lowest_prices, vantage) {
-    some(field) => curve_for(field, question, markups)
+  field = odds_for(question, lessons, lowest_prices, vantage)
+  curve = match field {
+    some(known) => curve_for(known, question, markups)
     none => []
+  }
+
+  // With no prices at all, there are no records, and every rival is unknown.
+  var unknown_rivals = List<Text>()
+  for at, rival in question.rivals {
+    invariant unknown_rivals == untaught(question.rivals[..at], lessons, question, vantage)
+
+    proof a_rivals_price_means_a_price_to_beat(lessons, question, vantage, rival.key)
+    is_known = field is some(:named_field(_, records)) and not records[at].is_empty()
+    if not is_known { unknown_rivals.push(rival.text) }
   }
 
   Advice {
     spread: question.spread,
     results: lowest_prices.size,
     effective_results: weights.effective_count(odds.total_weight(lowest_prices)),
-    unknown_rivals: [],
+    unknown_rivals,
     best: best_of(curve),
     curve,
   }

@@ -32,10 +32,28 @@ pub proof fn other_types_are_ignored(
   claim follows_from(advice, question, jobs, vantage, markups)
 
   other_types_have_no_prices(question, jobs, vantage, none)
+  other_types_make_nobody_known(question.rivals, question, jobs, vantage)
   prove every rival in question.rivals {
     alike.flat_map(job => prices_that_count(job, question, vantage, rival.key))
       == jobs.flat_map(job => prices_that_count(job, question, vantage, rival.key))
   } by {
+    other_types_have_no_prices(question, jobs, vantage, rival.key)
+  }
+}
+
+proof fn other_types_make_nobody_known(
+  rivals: [Name],
+  question: Question,
+  jobs: [Job],
+  vantage: Vantage,
+) {
+  spec alike = jobs.filter(job => job.tender.job_type.key == question.job_type.key)
+
+  claim without_prices(rivals, alike, question, vantage)
+    == without_prices(rivals, jobs, question, vantage)
+
+  if rivals.last() is some(rival) {
+    other_types_make_nobody_known(rivals[..rivals.size - 1], question, jobs, vantage)
     other_types_have_no_prices(question, jobs, vantage, rival.key)
   }
 }
@@ -93,6 +111,17 @@ spec fn prices_to_beat(lessons: [Lesson], question: Question, vantage: Vantage) 
   lessons.filter_map(lesson => lowest_of(prices_in(lesson, question, vantage, none)))
 }
 
+spec fn untaught(
+  rivals: [Name],
+  lessons: [Lesson],
+  question: Question,
+  vantage: Vantage,
+) -> [Text] {
+  rivals
+    .filter(rival => all_prices(lessons, question, vantage, rival.key).is_empty())
+    .map(rival => rival.text)
+}
+
 spec fn is_taught_by(field: Odds, lessons: [Lesson], question: Question, vantage: Vantage) -> Bool {
   match field {
     :open_field(sample) =>
@@ -117,6 +146,16 @@ proof fn lessons_have_every_price(question: Question, jobs: [Job], vantage: Vant
   }
 
   same_prices_to_beat(question, jobs, vantage)
+}
+
+proof fn same_unknown_rivals(rivals: [Name], question: Question, jobs: [Job], vantage: Vantage) {
+  claim untaught(rivals, history.lessons_from(jobs, vantage.until()), question, vantage)
+    == without_prices(rivals, jobs, question, vantage)
+
+  if rivals.last() is some(rival) {
+    same_unknown_rivals(rivals[..rivals.size - 1], question, jobs, vantage)
+    same_prices(question, jobs, vantage, rival.key)
+  }
 }
 
 proof fn same_prices_to_beat(question: Question, jobs: [Job], vantage: Vantage) {
@@ -176,5 +215,20 @@ proof fn a_price_means_a_price_to_beat(lessons: [Lesson], question: Question, va
 
   if lessons.size > 0 {
     a_price_means_a_price_to_beat(lessons[..lessons.size - 1], question, vantage)
+  }
+}
+
+proof fn a_rivals_price_means_a_price_to_beat(
+  lessons: [Lesson],
+  question: Question,
+  vantage: Vantage,
+  rival: Text,
+) {
+  claim if prices_to_beat(lessons, question, vantage).is_empty() {
+    all_prices(lessons, question, vantage, rival).is_empty()
+  }
+
+  if lessons.size > 0 {
+    a_rivals_price_means_a_price_to_beat(lessons[..lessons.size - 1], question, vantage, rival)
   }
 }
