@@ -518,6 +518,32 @@ test "a bad range of markups, or a rival who is named twice, is refused" {
   })
 }
 
+fn expect_bad_field(reply: Reply, field: Str) {
+  expect reply.status() == 400 and reply.text_at("field") == field
+}
+
+test "a misspelt query name is refused" {
+  with_server(() => {
+    (dora, cleo) = (log_in("dora"), hire("cleo", "clerk"))
+    job = add_result(dora, "A", "2026-03-02", wide_prices)
+    expect dora.get("{roads_advice}&rival=Birch").json_at("best.markup") == "19.50"
+    expect_bad_field(dora.get("{roads_advice}&rivals=Birch"), "rivals")
+    expect_bad_field(dora.get("{roads_advice}&Rival=Birch"), "Rival")
+    expect_bad_field(dora.get("{roads_advice}&spead="), "spead")
+    expect_bad_field(dora.get("{job}/advice?rival=Acme"), "rival")
+    expect_bad_field(dora.get("/gaps?type=roads"), "type")
+    expect_bad_field(dora.get("/track-record?spreads=3"), "spreads")
+    expect_bad_field(dora.get("/rivals/Acme?job_type=roads"), "job_type")
+
+    // The slip is named, and not what it leaves missing.
+    expect_bad_field(dora.get("/advice?jobtype=roads&estimate=100000"), "jobtype")
+
+    expect anonymous().get("/healthz?x=1").status() == 200
+    expect anonymous().get("/gaps?type=roads").status() == 401
+    expect cleo.get("/gaps?type=roads").status() == 403
+  })
+}
+
 test "a trial is advised by what was public then, and judged by what's known now" {
   with_server(() => {
     dora = log_in("dora")
