@@ -3,6 +3,7 @@ import json { Json }
 import tasks
 import time { Date }
 import unicode
+import url
 import server/access_test { Customer }
 import server/request_search
 import server/scenarios { Reply, TestClient, anonymous, as_user, kill, start, wait }
@@ -541,6 +542,61 @@ test "a misspelt query name is refused" {
     expect anonymous().get("/healthz?x=1").status() == 200
     expect anonymous().get("/gaps?type=roads").status() == 401
     expect cleo.get("/gaps?type=roads").status() == 403
+  })
+}
+
+const selection_query = "job_type=roads&from=2026-01-01&to=2027-01-01"
+const paging_query = "limit=1&cursor="
+const range_query = "min_markup=1&max_markup=9&step=2&spread=4"
+
+// A query with every name that README.md says the route takes.
+fn whole_query(route: Str) -> Text {
+  match route {
+    "/jobs" | "/gaps" => "{selection_query}&{paging_query}"
+    "/trials" => "{selection_query}&{paging_query}&{range_query}"
+    "/track-record" => "{selection_query}&{range_query}"
+    "/advice" => "job_type=roads&estimate=1&rival=Acme&{range_query}"
+    "/jobs/:id/advice" => range_query
+    "/rivals" => paging_query
+    "/spreads" => "job_type=roads&{paging_query}"
+    else => ""
+  }
+}
+
+// The server lists its own routes, so this covers one that's added later.
+test "no GET ignores any part of its query" {
+  with_server(() => {
+    dora = log_in("dora")
+    job = add_result(dora, "A", "2026-03-02", wide_prices)
+    routes =
+      scenarios.served_routes().filter(((method, route)) => method == "GET" and route != "/healthz")
+    names = Set.of(
+      routes.flat_map(((_, route)) => url.parse_query(whole_query(route)).map(it => it.name))
+    )
+    slips = names.keys().flat_map(name => [name.upper_ascii(), "{name}s", "{name}[]", " {name}"])
+    expect routes.size >= 11
+
+    for (_, route) in routes {
+      path = route.replace("/jobs/:id", job).replace(":name*", "Acme")
+      query = whole_query(route)
+      expect dora.get("{path}?{query}").status() == 200
+
+      taken = url.parse_query(query).map(it => it.name)
+      for name in names.keys() + slips + ["id", "name"] {
+        if taken.has(name) {
+          // If it really reads that name, it refuses a value that isn't even text.
+          others = query.split('&').filter(pair => not pair.starts_with("{name}="))
+          expect dora.get("{path}?{others.join("&")}&{name}=%FF").status() == 400
+          continue
+        }
+
+        for value in ["", "=", "=1"] {
+          unknown = "{name.percent_encode()}{value}"
+          expect_bad_field(dora.get("{path}?{query}&{unknown}"), name)
+          expect_bad_field(dora.get("{path}?{unknown}"), name)
+        }
+      }
+    }
   })
 }
 
