@@ -22,6 +22,7 @@
 15. After a rename, every report is as if those jobs had been posted with the new name.
 16. Whatever the clock says, `/advice` and advice on a job that's still to come rest on every recorded bid that's valid now.
 17. A later notice never overwrites an earlier ruling.
+18. A report never silently ignores part of its query.
 
 ## Other rules
 - One server holds one firm's data, in one currency.
@@ -42,6 +43,7 @@
 - A trial uses the job's expected rivals, and never who really bid. News from its due day comes too late for it, so it may differ from the advice that was given on that day.
 - The totals of gaps cover the whole selection. Those of trials cover one page, and leave out jobs that had no earlier results.
 - A page may be shorter than its `limit` if its jobs are large, and a page of trials also once there are hundreds of jobs.
+- An unknown query name is refused after a stranger's 401 and a wrong role's 403, and before any other fault in the query or a missing job or rival. `field` is the first such name, and is left out if that name is empty, as in `?=1`.
 - An empty `spread=` gets 400.
 - If the server's clock has been set back, a setting's `set_on` is the day of its type's latest setting, or the due day of that type's latest opened job, if either is after today.
 - The limit of 10,000 settings is for all types together.

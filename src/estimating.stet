@@ -8,6 +8,7 @@ import ./calendar
 import ./job { Job }
 import ./money { Amount, Markup, Percent, Spread }
 import ./names { Label, Name }
+import ./query_names { Only }
 import ./state { database, State }
 
 pub fn add_routes(edit router: http.Router<Text>) {
@@ -51,6 +52,7 @@ data Asked is http.Query { job_type: Label, estimate: Amount, rival: names.Rival
 fn advise_now(
   _: Analyst,
   request: Request,
+  _: Only<(Asked, Range, Override)>,
   asked: Asked,
   range: Range,
   override: Override,
@@ -72,6 +74,7 @@ fn advise_on_job(
   _: Analyst,
   request: Request,
   id: Str,
+  _: Only<(Range, Override)>,
   range: Range,
   override: Override,
 ) -> Advice {

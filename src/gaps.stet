@@ -10,6 +10,7 @@ import ./job_reply { BidReply }
 import ./listing { Filter, Paging, Selection }
 import ./money { Amount, Money }
 import ./podium { podium_of }
+import ./query_names { Only }
 import ./state { database, State }
 
 pub fn add_routes(edit router: http.Router<Text>) { router.read("GET /gaps", report) }
@@ -139,6 +140,12 @@ fn report_of(state: State, filter: Filter, paging: Paging) -> Report {
   Report { totals: totals_of(state, filter), gaps: page.items, next: page.next }
 }
 
-fn report(_: Director, request: Request, selection: Selection, paging: Paging) -> Report {
+fn report(
+  _: Director,
+  request: Request,
+  _: Only<(Selection, Paging)>,
+  selection: Selection,
+  paging: Paging,
+) -> Report {
   database.read(request, state => report_of(state, Filter(selection), paging))
 }

@@ -1991,7 +1991,8 @@ fn Ledger.compare_lists(self, reader: TestClient, filter: Filter) {
   settings = @settings
     .filter(it => plain(it.job_type) == plain(filter.job_type else it.job_type))
     .sorted_by(it => (it.set_on, plain(it.job_type)))
-  shown = pages_of(reader, "/spreads?{filter.query()}").flat_map(page => items_of(page, "spreads"))
+  of_type = "/spreads?job_type={(filter.job_type else "").percent_encode()}"
+  shown = pages_of(reader, of_type).flat_map(page => items_of(page, "spreads"))
   expect shown == settings.reversed().map(it => json.encode(it))
 
   var records = List<reports.SpreadRecord>()

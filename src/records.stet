@@ -12,6 +12,7 @@ import ./job_reply { JobReply }
 import ./listing { Filter, Paging, Selection }
 import ./money { Amount }
 import ./names { Label, Name }
+import ./query_names { Only }
 import ./rulings { Kind, Ruling }
 import ./state { database, State }
 
@@ -53,14 +54,20 @@ fn PostedTender.to_tender(self) -> Tender {
 data JobList { jobs: List<JobReply>, next: Text? }
 JobList is Json { writes_null = true }
 
-fn list_jobs(_: SignedIn<Text>, request: Request, selection: Selection, paging: Paging) -> JobList {
+fn list_jobs(
+  _: SignedIn<Text>,
+  request: Request,
+  _: Only<(Selection, Paging)>,
+  selection: Selection,
+  paging: Paging,
+) -> JobList {
   database.read(request, state => {
     page = listing.page<JobReply>(state, Filter(selection), paging, (id, job) => JobReply(id, job))
     JobList { jobs: page.items, next: page.next }
   })
 }
 
-fn show_job(_: SignedIn<Text>, request: Request, id: Str) -> JobReply {
+fn show_job(_: SignedIn<Text>, request: Request, id: Str, _: Only<()>) -> JobReply {
   database.read(request, state => JobReply(id, error.found(state.jobs.get(id))))
 }
 

@@ -14,6 +14,7 @@ import ./job { Job }
 import ./listing { Paging }
 import ./money { Amount }
 import ./names { Name }
+import ./query_names { Only }
 import ./state { database, State }
 import ./weights { EffectiveCount, JobSize, Weight }
 
@@ -27,7 +28,7 @@ data RivalList { rivals: List<Rival>, next: Text? }
 RivalList is Json { writes_null = true }
 
 // Lists rivals by name. A cursor is the key of the last one on the page before.
-fn list(_: SignedIn<Text>, request: Request, paging: Paging) -> RivalList {
+fn list(_: SignedIn<Text>, request: Request, _: Only<Paging>, paging: Paging) -> RivalList {
   after = error.check_field("cursor", codec.from_hex(paging.cursor), "isn't a cursor")
   database.read(request, state => {
     var found = Map<Text, Rival>()
@@ -201,7 +202,7 @@ fn in_order(
   records
 }
 
-fn show(_: Analyst, request: Request, name: WithSlashes) -> RivalRecords {
+fn show(_: Analyst, request: Request, name: WithSlashes, _: Only<()>) -> RivalRecords {
   (rival, today) = (names.sought(name.text), calendar.today(Clock.now()))
   database.read(request, state => error.found(records_of(state, rival, today)))
 }

@@ -10,6 +10,7 @@ import ./job { Job }
 import ./listing { Paging }
 import ./money { Spread }
 import ./names { Label, Name }
+import ./query_names { Only }
 import ./state { database, Setting, State, max_settings }
 
 pub fn add_routes(edit router: http.Router<Text>) {
@@ -23,7 +24,13 @@ data Wanted is http.Query { job_type: Label? = none }
 data SettingList { spreads: List<SettingReply>, next: Text? }
 SettingList is Json { writes_null = true }
 
-fn list(_: Analyst, request: Request, wanted: Wanted, paging: Paging) -> SettingList {
+fn list(
+  _: Analyst,
+  request: Request,
+  _: Only<(Wanted, Paging)>,
+  wanted: Wanted,
+  paging: Paging,
+) -> SettingList {
   wanted_key = wanted.job_type.map(label => Name(label).key)
   database.read(request, state => {
     latest_first = state.spreads.all_by(it => it.set_on).reversed()

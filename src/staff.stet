@@ -6,6 +6,7 @@ import server/http { Anyone, Created, NoLimit, Reply, Request, Response, SignedI
 import server/members
 import server/verbs { Verbs }
 import ./access { Director, Role }
+import ./query_names { Only }
 import ./state { database }
 
 pub fn add_routes(edit router: http.Router<Text>) {
@@ -46,7 +47,7 @@ fn change_password(caller: SignedIn<Text>, request: Request, change: PasswordCha
 data Person is Json { id: Text, name: Text, role: Role }
 data People is Json { staff: List<Person> }
 
-fn list(_: Director) -> People {
+fn list(_: Director, _: Only<()>) -> People {
   staff = database.members().list().items.map(member => {
     role = Role.from_number(member.role) else panic("every member is added with a role")
     Person { id: member.id, name: member.name, role }

@@ -9,6 +9,7 @@ import ./job { Job, Tender }
 import ./listing { Filter, Selection }
 import ./money { Markup, Spread }
 import ./odds { Chance }
+import ./query_names { Only }
 import ./state { database, State }
 import ./totals { Totals, totals_of }
 import ./trial { Trial }
@@ -226,6 +227,7 @@ fn Compared.lowest_first(self) -> List<Spread> {
 fn report(
   _: Analyst,
   request: Request,
+  _: Only<(Selection, Range, Compared)>,
   selection: Selection,
   range: Range,
   compared: Compared,

@@ -9,6 +9,7 @@ import ./estimating { Override, Range }
 import ./job { Job, Opening, Tender }
 import ./listing { Filter, Paging, Selection }
 import ./money { Amount, Markup, Spread }
+import ./query_names { Only }
 import ./state { database, State }
 import ./totals { Totals, totals_of }
 import ./trial { Trial }
@@ -124,6 +125,7 @@ fn report_of(
 fn report(
   _: Analyst,
   request: Request,
+  _: Only<(Selection, Paging, Range, Override)>,
   selection: Selection,
   paging: Paging,
   range: Range,
