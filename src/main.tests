@@ -600,6 +600,65 @@ test "no GET ignores any part of its query" {
   })
 }
 
+const lists = ["/jobs", "/gaps", "/trials", "/rivals", "/spreads"]
+
+// Gives each of the lists more than one row, and returns the path of the latest job.
+fn fill_lists(director: TestClient) -> Text {
+  for job_type in ["roads", "schools"] {
+    expect set_spread(director, job_type, "4").status() == 200
+  }
+
+  _ = add_result(director, "A", "2026-03-01", wide_prices)
+  _ = add_result(director, "B", "2026-03-02", wide_prices)
+  add_result(director, "C", "2026-03-03", wide_prices)
+}
+
+fn page_after(reader: TestClient, list: Str, cursor: Str) -> Reply {
+  reader.get("{list}?limit=1&cursor={cursor.percent_encode()}")
+}
+
+fn first_cursor(reader: TestClient, list: Str) -> Text {
+  page_after(reader, list, "").text_at("next")
+}
+
+test "a bad cursor is refused, and doesn't start the list again" {
+  with_server(() => {
+    dora = log_in("dora")
+    _ = fill_lists(dora)
+    for list in lists {
+      next = first_cursor(dora, list)
+      for bad in ["zz", "null"] { expect_bad_field(page_after(dora, list, bad), "cursor") }
+      for lost in [1, 2, 4] {
+        expect_bad_field(page_after(dora, list, next[..next.size - lost]), "cursor")
+      }
+    }
+
+    expect_bad_field(page_after(dora, "/spreads", first_cursor(dora, "/jobs")), "cursor")
+  })
+}
+
+test "a cursor still works after its row is deleted, and after a restart" {
+  with_server(() => {
+    dora = log_in("dora")
+    latest = fill_lists(dora)
+    cursors = lists.map(list => first_cursor(dora, list))
+    expect dora.delete(latest).status() == 204
+    _ = add_result(dora, "D", "2026-03-04", wide_prices)
+    expect rename(dora, "Acme", "Abel").status() == 200
+    kill()
+    start([])
+
+    shown = [
+      "jobs.0.reference", "gaps.0.reference", "trials.0.reference", "rivals.0.name",
+      "spreads.0.job_type",
+    ]
+    firsts = List.filled_by(5, i => page_after(dora, lists[i], "").text_at(shown[i]))
+    expect firsts == ["D", "D", "D", "Abel", "schools"]
+    seconds = List.filled_by(5, i => page_after(dora, lists[i], cursors[i]).text_at(shown[i]))
+    expect seconds == ["B", "B", "B", "Birch", "roads"]
+  })
+}
+
 test "a trial is advised by what was public then, and judged by what's known now" {
   with_server(() => {
     dora = log_in("dora")
