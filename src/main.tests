@@ -637,6 +637,42 @@ test "a bad cursor is refused, and doesn't start the list again" {
   })
 }
 
+// Every text that's one slip from the cursor: cut at either end, or with one character left out,
+// changed or added.
+fn slips_of(cursor: Str) -> List<Text> {
+  var slips = List<Text>()
+  for at in 0..=cursor.size {
+    (head, tail, rest) = (cursor[..at], cursor[at..], cursor[min(at + 1, cursor.size)..])
+    slips.append([head, tail, head + rest])
+    for other in ["0", "a", "A", ".", " "] {
+      slips.append([head + other + rest, head + other + tail])
+    }
+  }
+
+  slips.filter(slip => slip != cursor and slip != "")
+}
+
+// The server lists its own routes, so this covers a list that's added later.
+test "a list takes only a cursor that it gave" {
+  set_time_limit(120s)
+  with_server(() => {
+    dora = log_in("dora")
+    _ = fill_lists(dora)
+    paged = scenarios.served_routes()
+      .filter(((method, route)) => method == "GET" and whole_query(route).contains("cursor="))
+    given = Map.of(paged, ((_, list)) => (list, first_cursor(dora, list)))
+    expect lists.all(list => given.has(list))
+
+    for list, cursor in given {
+      expect page_after(dora, list, cursor).status() == 200
+      foreign = given.filter_map((other, its) => if other == list { none } else { some(its) })
+      for bad in slips_of(cursor) + foreign {
+        expect_bad_field(page_after(dora, list, bad), "cursor")
+      }
+    }
+  })
+}
+
 test "a cursor still works after its row is deleted, and after a restart" {
   with_server(() => {
     dora = log_in("dora")
