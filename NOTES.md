@@ -44,6 +44,7 @@
 - The totals of gaps cover the whole selection. Those of trials cover one page, and leave out jobs that had no earlier results.
 - A page may be shorter than its `limit` if its jobs are large, and a page of trials also once there are hundreds of jobs.
 - An unknown query name is refused after a stranger's 401 and a wrong role's 403, and before any other fault in the query or a missing job or rival. `field` is the first such name, and is left out if that name is empty, as in `?=1`.
+- A cursor belongs to its route, and not to a selection, so it also works with another `job_type`, dates or `limit`. One from a release before cursors had checksums gets 400.
 - An empty `spread=` gets 400.
 - If the server's clock has been set back, a setting's `set_on` is the day of its type's latest setting, or the due day of that type's latest opened job, if either is after today.
 - The limit of 10,000 settings is for all types together.

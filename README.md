@@ -52,7 +52,7 @@ Money is a JSON number with at most two places, a markup is a percentage of the 
 | `GET /healthz` | anyone | Whether the server is ready |
 
 - `/jobs`, `/gaps` and `/trials` take `job_type`, and `from` and `to` for the day that bids were due. They list the latest first.
-- Those, `/rivals` and `/spreads` take `limit` (50, and at most 200). Pass a reply's `next` as `cursor` until it's null.
+- Those, `/rivals` and `/spreads` take `limit` (50, and at most 200). Pass a reply's `next` as `cursor` until it's null. An empty one gives the first page, and one that's cut short, garbled or from another route gets 400. A real one still works after a restart, or after its row is deleted.
 - Advice and trials take `min_markup`, `max_markup` and `step`, which are 0, 30 and 0.5 by default. They also take a `spread`, and show the one that they used.
 - Every `GET` but `/healthz` answers 400 to a query name that it doesn't take, even with an empty value, and gives that name as the refusal's `field`. Capitals matter.
 
@@ -210,7 +210,7 @@ Only a clerk or a director changes a job, apart from an upgrade of its reference
 ### Only tested
 - What the proofs leave out above, `effective_results`, the lists of rivals and spreads, and the rest of a job's reply. One test takes drawn postings, corrections, rulings, renames, spreads, deletions, days and power losses on both the server and a separate model (src/ledger.tests and src/reports.tests), and compares the jobs and every report after each. Another compares them as the clock is set back.
 - Which role may use which route, and that a stranger or someone who has left is sent nothing that depends on an estimate.
-- That each `GET` reads the query names that it takes, and refuses others.
+- That each `GET` reads the query names that it takes and refuses others, and that each list refuses a damaged cursor or another's.
 - Which names are the same, for every Unicode character.
 - That an earlier release's data opens with every job, and with names that differ, whatever fails as the server starts. test/first_release is a small data folder that the first release wrote.
 - That any bid that's recorded can be disqualified, whatever its rival's name.

@@ -7,8 +7,9 @@ import ./access { Director }
 import ./bids { Bid, Outcome }
 import ./job { Job }
 import ./job_reply { BidReply }
-import ./listing { Filter, Paging, Selection }
+import ./listing { Filter, Selection }
 import ./money { Amount, Money }
+import ./paging { Pager, Paging }
 import ./podium { podium_of }
 import ./query_names { Only }
 import ./state { database, State }
@@ -130,13 +131,13 @@ fn totals_of(state: State, filter: Filter) -> Totals {
 data Report { totals: Totals, gaps: List<Gap>, next: Text? }
 Report is Json { writes_null = true }
 
-fn report_of(state: State, filter: Filter, paging: Paging) -> Report {
+fn report_of(state: State, filter: Filter, pager: Pager) -> Report {
   claim result.totals.add_up(state.all_jobs(), filter)
   claim every row in result.gaps {
     state.jobs.row(row.id) is some(job) and filter.has(job) and row.describes(job)
   }
 
-  page = listing.page<Gap>(state, filter, paging, (id, job) => gap_of(id, job))
+  page = listing.page<Gap>(state, filter, pager, (id, job) => gap_of(id, job))
   Report { totals: totals_of(state, filter), gaps: page.items, next: page.next }
 }
 
@@ -147,5 +148,6 @@ fn report(
   selection: Selection,
   paging: Paging,
 ) -> Report {
-  database.read(request, state => report_of(state, Filter(selection), paging))
+  pager = Pager(request, paging)
+  database.read(request, state => report_of(state, Filter(selection), pager))
 }

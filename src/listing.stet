@@ -5,25 +5,26 @@ import server/http
 import server/store
 import ./job { Job }
 import ./names { Label, Name }
+import ./paging { Pager }
 import ./state { State }
 
 // `from` and `to` are both included.
 pub data Selection is http.Query { job_type: Label? = none, from: Date? = none, to: Date? = none }
 
-pub type PageSize = Int where 1 <= it <= 200
-pub data Paging is http.Query { cursor: Text = "", limit: PageSize = 50 }
-
 // Returns a page of the selected jobs, latest first. `to_item` returns none to leave one out.
 pub fn page<Item: Owned>(
   state: State,
   filter: Filter,
-  paging: Paging,
+  pager: Pager,
   to_item: fn(Text, Job) -> Item?,
 ) -> store.Page<Item> {
   jobs = state.jobs.all_by(it => it.bids_due).reversed()
-  jobs.page(paging.cursor, paging.limit, (id, job) => {
+  var found = jobs.page(pager.place, pager.limit, (id, job) => {
     if filter.has(job) { to_item(id, job) } else { none }
   })
+
+  found.next = found.next.map(place => pager.cursor_at(place))
+  found
 }
 
 // A Selection that has been checked.

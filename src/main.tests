@@ -1776,7 +1776,14 @@ fn set_up_staff(name: Str) -> Customer {
   expect estimator.get("/rivals/{rival.percent_encode()}").status() == 200
   expect estimator.get("/advice?job_type=roads&estimate=100000").status() == 200
 
-  expect set_spread(director, "roads", "4").status() == 200
+  for job_type in ["roads", "schools"] {
+    expect set_spread(director, job_type, "4").status() == 200
+  }
+
+  for list in lists {
+    expect page_after(director, list, first_cursor(director, list)).status() == 200
+  }
+
   expect rename(clerk, "birch", "Birch").status() == 200
 
   spare_id = director.post("/staff", new_person("{name}-spare", "director")).text_at("id")

@@ -9,9 +9,10 @@ import ./bids { Bid, Bidder }
 import ./calendar
 import ./job { Job, Opening, Tender }
 import ./job_reply { JobReply }
-import ./listing { Filter, Paging, Selection }
+import ./listing { Filter, Selection }
 import ./money { Amount }
 import ./names { Label, Name }
+import ./paging { Pager, Paging }
 import ./query_names { Only }
 import ./rulings { Kind, Ruling }
 import ./state { database, State }
@@ -61,8 +62,9 @@ fn list_jobs(
   selection: Selection,
   paging: Paging,
 ) -> JobList {
+  pager = Pager(request, paging)
   database.read(request, state => {
-    page = listing.page<JobReply>(state, Filter(selection), paging, (id, job) => JobReply(id, job))
+    page = listing.page<JobReply>(state, Filter(selection), pager, (id, job) => JobReply(id, job))
     JobList { jobs: page.items, next: page.next }
   })
 }

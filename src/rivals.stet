@@ -11,9 +11,9 @@ import ./access { Analyst }
 import ./bids { Bid }
 import ./calendar
 import ./job { Job }
-import ./listing { Paging }
 import ./money { Amount }
 import ./names { Name }
+import ./paging { Pager, Paging }
 import ./query_names { Only }
 import ./state { database, State }
 import ./weights { EffectiveCount, JobSize, Weight }
@@ -27,9 +27,10 @@ data Rival is Json { name: Text, bids: Int }
 data RivalList { rivals: List<Rival>, next: Text? }
 RivalList is Json { writes_null = true }
 
-// Lists rivals by name. A cursor is the key of the last one on the page before.
+// Lists rivals by name. A place in the list is the key of the last one on the page before, in hex.
 fn list(_: SignedIn<Text>, request: Request, _: Only<Paging>, paging: Paging) -> RivalList {
-  after = error.check_field("cursor", codec.from_hex(paging.cursor), "isn't a cursor")
+  pager = Pager(request, paging)
+  after = error.check_field("cursor", codec.from_hex(pager.place), "isn't a cursor")
   database.read(request, state => {
     var found = Map<Text, Rival>()
     for row in state.jobs.all() {
@@ -43,8 +44,12 @@ fn list(_: SignedIn<Text>, request: Request, _: Only<Paging>, paging: Paging) ->
 
     keys = found.keys().sorted()
     RivalList {
-      rivals: keys.first_items(paging.limit).filter_map(key => found.get(key)),
-      next: if keys.size > paging.limit { codec.hex(keys[paging.limit - 1]) } else { none },
+      rivals: keys.first_items(pager.limit).filter_map(key => found.get(key)),
+      next: if keys.size > pager.limit {
+        pager.cursor_at(codec.hex(keys[pager.limit - 1]))
+      } else {
+        none
+      },
     }
   })
 }

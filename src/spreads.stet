@@ -7,9 +7,9 @@ import server/verbs { Verbs }
 import ./access { Analyst, Director }
 import ./calendar
 import ./job { Job }
-import ./listing { Paging }
 import ./money { Spread }
 import ./names { Label, Name }
+import ./paging { Pager, Paging }
 import ./query_names { Only }
 import ./state { database, Setting, State, max_settings }
 
@@ -31,19 +31,20 @@ fn list(
   wanted: Wanted,
   paging: Paging,
 ) -> SettingList {
+  pager = Pager(request, paging)
   wanted_key = wanted.job_type.map(label => Name(label).key)
   database.read(request, state => {
     latest_first = state.spreads.all_by(it => it.set_on).reversed()
     page = latest_first.page<SettingReply>(
-      paging.cursor,
-      paging.limit,
+      pager.place,
+      pager.limit,
       ((type_key, set_on), setting) => {
         if wanted_key is some(key) and key != type_key { return none }
         SettingReply { job_type: setting.job_type, spread: setting.spread, set_on }
       },
     )
 
-    SettingList { spreads: page.items, next: page.next }
+    SettingList { spreads: page.items, next: page.next.map(place => pager.cursor_at(place)) }
   })
 }
 

@@ -7,8 +7,9 @@ import server/verbs { Verbs }
 import ./access { Analyst }
 import ./estimating { Override, Range }
 import ./job { Job, Opening, Tender }
-import ./listing { Filter, Paging, Selection }
+import ./listing { Filter, Selection }
 import ./money { Amount, Markup, Spread }
+import ./paging { Pager, Paging }
 import ./query_names { Only }
 import ./state { database, State }
 import ./totals { Totals, totals_of }
@@ -64,7 +65,7 @@ fn Row.new(past: PastJob, jobs: [Job], markups: [Markup], spread: Spread) -> Row
 fn report_of(
   state: State,
   filter: Filter,
-  paging: Paging,
+  pager: Pager,
   markups: [Markup],
   override: Spread?,
 ) -> Report {
@@ -82,8 +83,8 @@ fn report_of(
       )
   }
 
-  limit = min(paging.limit, affordable_trials(state.jobs.size(), markups.size))
-  page = listing.page<PastJob>(state, filter, Paging { ..paging, limit }, (id, job) => {
+  limit = min(pager.limit, affordable_trials(state.jobs.size(), markups.size))
+  page = listing.page<PastJob>(state, filter, Pager { ..pager, limit }, (id, job) => {
     PastJob { id, tender: job.tender, opening: try job.opening }
   })
 
@@ -131,9 +132,9 @@ fn report(
   range: Range,
   override: Override,
 ) -> Report {
-  markups = range.markups()
+  (pager, markups) = (Pager(request, paging), range.markups())
   database.read(
     request,
-    state => report_of(state, Filter(selection), paging, markups, override.spread),
+    state => report_of(state, Filter(selection), pager, markups, override.spread),
   )
 }
