@@ -1,8 +1,7 @@
 # Notes
 
 ## Open questions
-- **What if `from` and `to` both bid on one job?** The ticket says that their records become one, but that would give a bidder two bids on the job, or lose one (rules 6 and 7). So the whole rename gets 409 `both_bid`, which names such a job, until a clerk has corrected that opening.
-- **What if a job expects both?** No job can be posted with a rival twice, since they would count twice in its chances. So the rename goes ahead, and the job keeps just the first of the two.
+None.
 
 ## What must always hold
 1. A higher markup never shows a better chance of winning, at any spread.
@@ -32,6 +31,10 @@
 - Advice on a posted job uses everything that's recorded, until the job is opened or its due day has ended in every time zone. Until then it also uses its type's latest spread.
 - When two refusals of a ruling apply, one that disqualifications have always had comes first. So a reinstatement that's dated before the opening gets `disqualified_before_opened`. `too_many_rulings` and `already_ruled` come last. A later notice of a bid's ninth ruling gets `already_ruled`.
 - A correction to an opening keeps its rulings, and is refused if it leaves out a bidder who has any, or is dated after one. To rename such a bidder on just that job, delete their rulings first, and post them again afterward.
+- A correction replaces the whole job or opening, even if it was made from an old copy. So it can undo a rename, and drops `our_price` or `expected_rivals` if it leaves them out.
+- A ruling that's sent again with no idempotency key is a new one, so it overturns an appeal of the same day.
+- A clerk can delete a job at any time, with its bids and rulings.
+- Case goes by Unicode's default rules, so `Işık` and `IŞIK` are two names.
 - A rename's `from` only has to be not blank, so it may be a name that an opening wouldn't accept. Its `jobs` counts a job once, even if the name there was already spelled as `to`.
 - A rename leaves the spelling of bids and expected rivals that already had the name `to`, unless that's the same name as `from`. A rival is listed as they're spelled on the first job posted that has their bid.
 - The lowest valid bid counts as the winner, even if the job was awarded on other grounds.
@@ -45,8 +48,8 @@
 - A page may be shorter than its `limit` if its jobs are large, and a page of trials also once there are hundreds of jobs.
 - An unknown query name is refused after a stranger's 401 and a wrong role's 403, and before any other fault in the query or a missing job or rival. `field` is the first such name, and is left out if that name is empty, as in `?=1`.
 - A cursor belongs to its route, and not to a selection, so it also works with another `job_type`, dates or `limit`. One from a release before cursors had checksums gets 400.
-- An empty `spread=` gets 400.
-- If the server's clock has been set back, a setting's `set_on` is the day of its type's latest setting, or the due day of that type's latest opened job, if either is after today.
+- An empty `spread=` gets 400. An empty `job_type`, `from` or `to` on a list or the track record selects everything.
+- If the server's clock has been set back, a setting's `set_on` is the day of its type's latest setting, or the due day of that type's latest opened job, if either is after today. So one that was set while the clock was ahead dates that type's later settings too, until its day comes.
 - The limit of 10,000 settings is for all types together.
 - A setting shows its job type as it was typed in that setting. Those of one day are listed in reverse order of their types.
 - The track record's latest jobs are those that the trials list first. It always tries at least one, and a band's `wins` are the advice's, and not the firm's own.

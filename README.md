@@ -116,6 +116,10 @@ Advice says how many `results` it rests on, and how many fresh ones they're wort
 
 Its `unknown_rivals` are the named or expected rivals who have no price of their own among those that it uses, in the order and spelling that they were given. Each is taken for a newcomer, so check that they aren't misspelt. A rival whose bids were all disqualified, on other types of job, or too late for a past job's advice is listed too.
 
+**One mistyped price can push the best markup to the top of the range.** Two results of 110,000 on an estimate of 100,000 advise 9.5%. Add a third that's typed as 1,100,000, and the advice is 30%, or whatever `max_markup` is. Nothing warns of such a price, so if the best markup is the highest that was asked for, look for one in the rivals' records.
+
+**The trials' totals include jobs that the firm didn't bid on.** The advice can win those and the firm's real bid can't, so `page_totals` and the track record's `totals` can flatter the advice. To compare like with like, leave out the trials whose `actual` outcome is `no_bid`.
+
 ## The firm's spread
 
 Directors choose a spread for each job type, which needn't have jobs yet. A setting is dated today, and can't be backdated or deleted. Earlier ones are kept, but a second for that type on the same day replaces the first. The firm's 10,001st gets 409 `too_many_spreads`. Data from before there were spreads opens with no settings. Take a backup first, since an earlier release can't open it again.

@@ -1,5 +1,7 @@
 # Reviews
 
+The owner has answered both of the reviews below. The bug is fixed, and so are the first review's questions 1 to 3 and the second's question 5. The rest are settled as they worked then.
+
 ## 2027-01-09, of b5ce3d4
 
 **No bug found.**

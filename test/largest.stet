@@ -35,6 +35,11 @@ fn main() {
   check(api, "/rivals?limit=200", `{"name":"RIVAL-49","bids":20000}`)
   check(api, "/rivals/rival-0", `"valid_bids":20000`)
   check(api, "/advice?job_type=roads&estimate=100000&step=0.1", `"best":{"markup":9.90,`)
+  check(
+    api,
+    "/advice?job_type=roads&estimate=1&rival=rival-0&rival=new",
+    `"unknown_rivals":["new"]`,
+  )
   check(api, "/trials?limit=200&step=0.1", `"advised":{"wins":4,"profit":39600.00}`)
   check(api, "/trials?limit=1&spread=20", `"actual":{"wins":1,"profit":5000.00}`)
   check(api, "/spreads?job_type=type+0", `"job_type":"type 0","spread":4.00,`)
