@@ -96,7 +96,7 @@ A suffix is part of the name, so a bidder who has one counts as a separate rival
 A bid keeps its disqualifications and reinstatements in turn. If it has any, it shows them as `rulings`, oldest first, each with a `kind` (`disqualified` or `reinstated`), `announced_on` and `reason`. It shows a `disqualification` only while one stands.
 
 - Trials, and advice on a past job, take each earlier bid as its last ruling before the due day left it. Everything else goes by the latest ruling, including how a trial fared.
-- A ruling of the same kind as the latest replaces it, if it has the same or an earlier date. With a later date, it gets 409 `already_ruled` and changes nothing. To move a date later, delete the ruling and post it again.
+- A ruling of the same kind as the latest replaces it, if it has the same or an earlier date, and deleting it doesn't bring back the one that it replaced. With a later date, it gets 409 `already_ruled` and changes nothing. To move a date later, delete the ruling and post it again.
 - Reinstating a bid that has no rulings gets 409 `not_disqualified`. A ruling that's dated before the one that it overturns gets 409 `ruling_out_of_order`, though the same day is allowed. A tenth gets 409 `too_many_rulings`.
 - `DELETE` removes the latest ruling if it's of the route's kind, and changes nothing if the bid has none of that kind. Otherwise it gets 409 `not_latest_ruling`.
 
@@ -116,7 +116,7 @@ Advice says how many `results` it rests on, and how many fresh ones they're wort
 
 Its `unknown_rivals` are the named or expected rivals who have no price of their own among those that it uses, in the order and spelling that they were given. Each is taken for a newcomer, so check that they aren't misspelt. A rival whose bids were all disqualified, on other types of job, or too late for a past job's advice is listed too.
 
-**One mistyped price can push the best markup to the top of the range.** Two results of 110,000 on an estimate of 100,000 advise 9.5%. Add a third that's typed as 1,100,000, and the advice is 30%, or whatever `max_markup` is. Nothing warns of such a price, so if the best markup is the highest that was asked for, look for one in the rivals' records.
+**One mistyped price can push the best markup to the top of the range.** Two results of 110,000 on an estimate of 100,000 advise 9.5%. Add a third that's typed as 1,100,000, and the advice is 30%, or any higher `max_markup`. Nothing warns of such a price, so if the best markup is the highest that was asked for, look for one in the rivals' records.
 
 **The trials' totals include jobs that the firm didn't bid on.** The advice can win those and the firm's real bid can't, so `page_totals` and the track record's `totals` can flatter the advice. To compare like with like, leave out the trials whose `actual` outcome is `no_bid`.
 
@@ -201,7 +201,7 @@ To cover more, ask for fewer spreads or markups, or for one `job_type` or stretc
 - What was public on a day goes by the dates and prices as they're recorded now. So a past trial can change when a clerk posts an old result or ruling late, corrects or deletes a job, deletes a ruling, or renames a rival.
 - The steps around the proved functions are only tested:
   - reading a request, and telling which names are the same
-  - finding today's date, and whether a day has ended
+  - finding today's date, and whether a day has ended. That goes by the clock, so one that's ahead can make a job seem past
   - handing the advice a posted job's type, estimate, expected rivals and chosen spread
   - applying a request to the right job and bid, and saving the result
   - sending a reply as JSON
