@@ -10,40 +10,19 @@ import server/scenarios { Reply, TestClient, anonymous, as_user, kill, start, wa
 import server/two_worlds
 import ./ledger { Cash, Details, Entry, Filter, Ledger, Offer, Ruling, plain }
 import ./reports { Band, Point, Record, TrackRecord, TrialRow }
+import ./scenes/replies {
+  chance_at, expect_bad_field, expect_refusal, gist_of, items_of, no_settings,
+}
+import ./scenes/requests {
+  add_job, add_result, disqualify, first_cursor, hire, lists, log_in, new_person, notice_body,
+  opening, page_after, pages_of, reinstate, rename, roads_advice, ruling_path, set_spread, tender,
+}
 
 with scenarios
 
 const first_director = ["DIRECTOR_NAME=dora", "DIRECTOR_PASSWORD=dora password"]
 
-fn with_server(scene: fn()) { scenarios.run(main, settings: first_director, scene) }
-
-fn log_in(name: Str) -> TestClient {
-  as_user(name)
-    .with_login(anonymous().post("/login", "name={name}&password={name}+password", :form))
-}
-
-fn new_person(name: Str, role: Str) -> Text {
-  json.object().put("name", name).put("password", "{name} password").put("role", role).finish()
-}
-
-// Has the first director add someone, and signs them in.
-fn hire(name: Str, role: Str) -> TestClient {
-  expect log_in("dora").post("/staff", new_person(name, role)).status() == 201
-  log_in(name)
-}
-
-fn tender(
-  reference: Str,
-  bids_due: Str,
-  estimate: Str = "100000",
-  job_type: Str = "roads",
-) -> Text {
-  `{"reference":"REFERENCE","job_type":"TYPE","estimate":ESTIMATE,"bids_due":"DUE"}`
-    .replace("REFERENCE", reference)
-    .replace("TYPE", job_type)
-    .replace("ESTIMATE", estimate)
-    .replace("DUE", bids_due)
-}
+pub fn with_server(scene: fn()) { scenarios.run(main, settings: first_director, scene) }
 
 test "a job is saved once, however its reference is spelled, and survives a crash" {
   with_server(() => {
@@ -123,11 +102,6 @@ test "someone can replace the password that a director gave them" {
   })
 }
 
-// Returns the new job's path.
-fn add_job(clerk: TestClient, body: Str) -> Text {
-  "/jobs/{clerk.post("/jobs", body).text_at("id")}"
-}
-
 test "a job can be corrected and deleted" {
   with_server(() => {
     cleo = hire("cleo", "clerk")
@@ -159,20 +133,6 @@ test "jobs are listed latest first, by type and date, a page at a time" {
     expect one_day.int_at("jobs.size") == 1 and one_day.text_at("jobs.0.reference") == "B"
     expect dora.get("/jobs?from=2026-02-02&to=2026-02-01").status() == 400
   })
-}
-
-// The body that records an opening. The bidder "us" is the firm itself.
-fn opening(opened_on: Str, prices: [(Str, Str)]) -> Text {
-  var ours = "null", rivals = List<Text>()
-  for (bidder, price) in prices {
-    if bidder == "us" {
-      ours = price
-    } else {
-      rivals.push("\{\"rival\":\"{bidder}\",\"price\":{price}}")
-    }
-  }
-
-  "\{\"opened_on\":\"{opened_on}\",\"our_price\":{ours},\"rival_bids\":[{rivals.join(",")}]}"
 }
 
 test "an opening shows the price to beat, and posting it again replaces it" {
@@ -208,43 +168,6 @@ test "prices are refused if they can't be public yet, or a rival has two" {
     expect cleo.put(path, opening("2027-03-01", prices)).status() == 200
     expect cleo.put(job, tender("T1", "2027-03-02")).text_at("error") == "opened_before_due"
   })
-}
-
-// `route` is "disqualifications" or "reinstatements".
-fn ruling_path(job: Str, route: Str, bidder: Str) -> Text {
-  "{job}/{route}/{if bidder == "us" { "ours" } else { "rivals/{bidder.percent_encode()}" }}"
-}
-
-fn notice_body(announced_on: Str, reason: Str) -> Text {
-  json.object().put("announced_on", announced_on).put("reason", reason).finish()
-}
-
-fn disqualify(
-  clerk: TestClient,
-  job: Str,
-  bidder: Str,
-  announced_on: Str,
-  reason: Str = "no bond",
-) -> Reply {
-  clerk.put(ruling_path(job, "disqualifications", bidder), notice_body(announced_on, reason))
-}
-
-fn reinstate(clerk: TestClient, job: Str, bidder: Str, announced_on: Str) -> Reply {
-  clerk.put(ruling_path(job, "reinstatements", bidder), notice_body(announced_on, "appeal"))
-}
-
-// Posts a job whose bids were due and opened on the same day, and returns its path.
-fn add_result(
-  clerk: TestClient,
-  reference: Str,
-  day: Str,
-  prices: [(Str, Str)],
-  estimate: Str = "100000",
-  job_type: Str = "roads",
-) -> Text {
-  job = add_job(clerk, tender(reference, day, estimate, job_type))
-  expect clerk.put("{job}/opening", opening(day, prices)).status() == 200
-  job
 }
 
 test "a disqualified bid isn't the price to beat, until that's deleted" {
@@ -519,10 +442,6 @@ test "a bad range of markups, or a rival who is named twice, is refused" {
   })
 }
 
-fn expect_bad_field(reply: Reply, field: Str) {
-  expect reply.status() == 400 and reply.text_at("field") == field
-}
-
 test "a misspelt query name is refused" {
   with_server(() => {
     (dora, cleo) = (log_in("dora"), hire("cleo", "clerk"))
@@ -600,8 +519,6 @@ test "no GET ignores any part of its query" {
   })
 }
 
-const lists = ["/jobs", "/gaps", "/trials", "/rivals", "/spreads"]
-
 // Gives each of the lists more than one row, and returns the path of the latest job.
 fn fill_lists(director: TestClient) -> Text {
   for job_type in ["roads", "schools"] {
@@ -611,14 +528,6 @@ fn fill_lists(director: TestClient) -> Text {
   _ = add_result(director, "A", "2026-03-01", wide_prices)
   _ = add_result(director, "B", "2026-03-02", wide_prices)
   add_result(director, "C", "2026-03-03", wide_prices)
-}
-
-fn page_after(reader: TestClient, list: Str, cursor: Str) -> Reply {
-  reader.get("{list}?limit=1&cursor={cursor.percent_encode()}")
-}
-
-fn first_cursor(reader: TestClient, list: Str) -> Text {
-  page_after(reader, list, "").text_at("next")
 }
 
 test "a bad cursor is refused, and doesn't start the list again" {
@@ -1093,15 +1002,9 @@ test "a name that would look blank gets 400, wherever it's given" {
   })
 }
 
-const roads_advice = "/advice?job_type=roads&estimate=100000"
-
 // Posts the one result that the tests of spreads start from, and returns its path.
 fn add_job_a(clerk: TestClient) -> Text {
   add_result(clerk, "A", "2025-03-02", [("Acme", "110000"), ("Birch", "114000")])
-}
-
-fn chance_at(advice: Reply, markup: Cash) -> reports.FourPlaces? {
-  json.decode<List<Point>>(advice.json_at("curve")).first_where(it => it.markup == markup)?.chance
 }
 
 test "with a spread, one result doesn't promise a sure win" {
@@ -1176,12 +1079,6 @@ test "a spread is from 0 to 20, with at most two places" {
     }
   })
 }
-
-fn set_spread(director: TestClient, job_type: Str, spread: Str) -> Reply {
-  director.put("/spreads", "\{\"job_type\":\"{job_type}\",\"spread\":{spread}}")
-}
-
-const no_settings = `{"spreads":[],"next":null}`
 
 test "a day's second setting replaces its first, and earlier days' are kept" {
   with_server(() => {
@@ -1319,11 +1216,6 @@ test "a setting isn't backdated, and changes no trial, if the server's clock is 
 
 const close_prices = [("Acme", "104000"), ("Birch", "114000")]
 
-// The best markup, its chance, and the number of results that it rests on.
-fn gist_of(advice: Reply) -> Text {
-  ["best.markup", "best.chance", "results"].map(field => advice.json_at(field)).join(" ")
-}
-
 test "advice has every result and disqualification, if the server's clock is set back" {
   with_server(() => {
     dora = log_in("dora")
@@ -1402,10 +1294,6 @@ test "the track record takes up to six different spreads, in any order" {
       expect dora.get("/track-record?{bad}").status() == 400
     }
   })
-}
-
-fn rename(clerk: TestClient, from: Str, to: Str) -> Reply {
-  clerk.post("/rename-rival", json.object().put("from", from).put("to", to).finish())
 }
 
 // Posts the three jobs that the tests of renaming start from, and returns their paths.
@@ -1979,10 +1867,6 @@ fn Ledger.has_other(self, id: Str, details: Details) -> Bool {
   @jobs.any(job => job.id != id and plain(job.details.reference) == plain(details.reference))
 }
 
-fn expect_refusal(reply: Reply, refusal: Str) {
-  expect "{reply.status()} {reply.text_at("error")}" == refusal
-}
-
 // `change` edits a job in the model and sends the same change, and returns how each answered.
 fn Ledger.change(edit self, pick: Pick, change: fn(edit Entry) -> (Text?, Reply)) {
   if @jobs.is_empty() { return }
@@ -2061,21 +1945,6 @@ fn Ledger.take_step(edit self, clerk: TestClient, move: Move) {
       start([])
     }
   }
-}
-
-// Follows a list's cursors to its end, two items at a time.
-fn pages_of(reader: TestClient, path: Str) -> List<Reply> {
-  var pages = List<Reply>(), cursor = ""
-  loop {
-    page = reader.get("{path}&limit=2&cursor={cursor}")
-    pages.push(page)
-    if page.json_at("next") == "null" { return pages }
-    cursor = page.text_at("next")
-  }
-}
-
-fn items_of(page: Reply, list: Str) -> List<Text> {
-  List.filled_by(page.int_at("{list}.size"), i => page.json_at("{list}.{i}"))
 }
 
 fn Ledger.compare_lists(self, reader: TestClient, filter: Filter) {
