@@ -6,10 +6,14 @@ import unicode
 import url
 import server/access_test { Customer }
 import server/request_search
-import server/scenarios { Reply, TestClient, anonymous, as_user, kill, start, wait }
+import server/scenarios { Reply, TestClient, anonymous, kill, start, wait }
 import server/two_worlds
 import ./ledger { Cash, Details, Entry, Filter, Ledger, Offer, Ruling, plain }
 import ./reports { Band, Point, Record, TrackRecord, TrialRow }
+import ./scenes/histories {
+  add_dispute, add_first_result, add_tried_result, close_prices, disputed_podium, disputed_prices,
+  expect_acme_is_back, tried_markups, wide_prices,
+}
 import ./scenes/replies {
   chance_at, expect_bad_field, expect_refusal, gist_of, items_of, no_settings,
 }
@@ -47,7 +51,7 @@ test "a job with a bad estimate, date or name is refused" {
     expect dora.post("/jobs", tender("T1", "2027-02-30")).text_at("field") == "bids_due"
     expect dora.post("/jobs", tender(" ", "2027-02-01")).text_at("field") == "reference"
 
-    twice = tender("T1", "2027-02-01").replace("}", `,"expected_rivals":["Acme","ACME"]}`)
+    twice = tender("T1", "2027-02-01", expected: ["Acme", "ACME"])
     expect dora.post("/jobs", twice).text_at("error") == "duplicate_rival"
   })
 }
@@ -348,7 +352,7 @@ test "a posted job is advised on against its expected rivals, from before its bi
     dora = log_in("dora")
     _ = add_result(dora, "T1", "2027-02-01", [("Acme", "104000"), ("Birch", "112000")])
     _ = add_result(dora, "T2", "2027-02-10", [("Birch", "101000")])
-    job = add_job(dora, tender("T3", "2027-02-10").replace("}", `,"expected_rivals":["Birch"]}`))
+    job = add_job(dora, tender("T3", "2027-02-10", expected: ["Birch"]))
     advice = dora.get("{job}/advice")
     expect advice.int_at("results") == 1 and advice.json_at("best.markup") == "11.50"
 
@@ -356,8 +360,6 @@ test "a posted job is advised on against its expected rivals, from before its bi
     expect far_off.body == dora.get("/advice?job_type=roads&estimate=100000").body
   })
 }
-
-const wide_prices = [("Acme", "110000"), ("Birch", "120000")]
 
 test "advice says that it has no prices for a misspelt rival, and takes them for a newcomer" {
   with_server(() => {
@@ -384,8 +386,7 @@ test "a rival is unknown if the advice uses none of their prices, even if they h
     first = add_result(dora, "A", "2026-03-02", wide_prices)
     expect disqualify(dora, first, "Birch", "2026-04-10").status() == 200
     _ = add_result(dora, "B", "2026-03-02", [("Cole", "105000")], job_type: "schools")
-    expecting = tender("C", "2026-04-01").replace("}", `,"expected_rivals":["Birch","Dunn"]}`)
-    job = add_job(dora, expecting)
+    job = add_job(dora, tender("C", "2026-04-01", expected: ["Birch", "Dunn"]))
     expect dora.put("{job}/opening", opening("2026-04-01", [("Dunn", "111000")])).status() == 200
 
     advice = dora.get("{roads_advice}&rival=cole&rival=Acme&rival=Birch&rival=Dunn")
@@ -701,26 +702,6 @@ test "correcting a job's type, estimate or dates moves it in the advice and the 
   })
 }
 
-const disputed_prices = [("us", "106000"), ("Acme", "104000"), ("Birch", "112000")]
-
-// Posts job A, on which Acme was disqualified on 9 March, and four later jobs that learn from it.
-// Returns A's path.
-fn add_dispute(clerk: TestClient) -> Text {
-  job = add_result(clerk, "A", "2026-03-02", disputed_prices)
-  for (reference, day) in [("B", "04-01"), ("C", "05-04"), ("D", "06-01"), ("E", "07-01")] {
-    _ = add_result(clerk, reference, "2026-{day}", [])
-  }
-
-  expect disqualify(clerk, job, "Acme", "2026-03-09").status() == 200
-  job
-}
-
-// The best markups in the trials of B, C, D and E.
-fn tried_markups(reader: TestClient) -> Text {
-  report = reader.get("/trials")
-  List.filled_by(4, i => report.json_at("trials.{3 - i}.best.markup")).join(" ")
-}
-
 test "a second notice replaces a disqualification, unless it has a later date" {
   with_server(() => {
     dora = log_in("dora")
@@ -780,30 +761,6 @@ test "a later reinstatement is refused too, but a later ruling of the other kind
   })
 }
 
-// What job A and the reports say once Acme has won its appeal on 4 May.
-fn expect_acme_is_back(reader: TestClient, job: Str) {
-  expect tried_markups(reader) == "11.50 11.50 3.50 3.50"
-  shown = reader.get(job)
-  expect shown.json_at("opening.price_to_beat") == "104000.00"
-  expect shown.json_at("opening.rival_bids.0")
-    == `{"rival":"Acme","price":104000.00,"rulings":[`
-      + `{"kind":"disqualified","announced_on":"2026-03-09","reason":"no bond"},`
-      + `{"kind":"reinstated","announced_on":"2026-05-04","reason":"appeal"}]}`
-  expect podium_of_a(reader) == "Acme, then us by 2000.00"
-
-  record = reader.get("/rivals/Acme")
-  expect record.int_at("records.0.valid_bids") == 1
-  expect record.int_at("records.0.disqualified_bids") == 0
-}
-
-// Who the gaps report says won job A, and who came second.
-fn podium_of_a(reader: TestClient) -> Text {
-  row = json.decode<reports.GapRow>(reader.get("/gaps").json_at("gaps.0"))
-  winner = row.winner.rival else "us"
-  (second, gap) = (row.runner_up else return "{winner} alone", row.gap else panic("there are two"))
-  "{winner}, then {second.rival else "us"} by {gap}"
-}
-
 test "an appeal changes only the trials of jobs that were due after it" {
   with_server(() => {
     dora = log_in("dora")
@@ -836,7 +793,7 @@ test "a reinstated bid can be disqualified again, and only its latest ruling can
     expect again.int_at("opening.rival_bids.0.rulings.size") == 3
     expect again.text_at("opening.rival_bids.0.disqualification.announced_on") == "2026-06-01"
     expect tried_markups(dora) == "11.50 11.50 3.50 11.50"
-    expect podium_of_a(dora) == "us, then Birch by 6000.00"
+    expect disputed_podium(dora) == "us, then Birch by 6000.00"
 
     expect_refusal(dora.delete("{job}/reinstatements/rivals/Acme"), "409 not_latest_ruling")
     expect dora.delete("{job}/disqualifications/rivals/Acme").status() == 200
@@ -867,11 +824,11 @@ test "the firm's own bid can be reinstated" {
     dora = log_in("dora")
     job = add_dispute(dora)
     expect disqualify(dora, job, "us", "2026-03-10").status() == 200
-    expect podium_of_a(dora) == "Birch alone"
+    expect disputed_podium(dora) == "Birch alone"
     expect reinstate(dora, job, "us", "2026-03-20").status() == 200
-    expect podium_of_a(dora) == "us, then Birch by 6000.00"
+    expect disputed_podium(dora) == "us, then Birch by 6000.00"
     expect dora.delete("{job}/reinstatements/ours").status() == 200
-    expect podium_of_a(dora) == "Birch alone"
+    expect disputed_podium(dora) == "Birch alone"
   })
 }
 
@@ -981,10 +938,7 @@ test "a name that would look blank gets 400, wherever it's given" {
       for reply in [
         dora.post("/jobs", tender(blank, day)),
         dora.post("/jobs", tender("B", day, job_type: blank)),
-        dora.put(
-          job,
-          tender("A", day).replace("}", `,"expected_rivals":["NAME"]}`.replace("NAME", blank)),
-        ),
+        dora.put(job, tender("A", day, expected: [blank])),
         dora.put("{job}/opening", opening(day, [(blank, "90")])),
         dora.get("/jobs?job_type={escaped}"),
         dora.get("/spreads?job_type={escaped}"),
@@ -1002,15 +956,10 @@ test "a name that would look blank gets 400, wherever it's given" {
   })
 }
 
-// Posts the one result that the tests of spreads start from, and returns its path.
-fn add_job_a(clerk: TestClient) -> Text {
-  add_result(clerk, "A", "2025-03-02", [("Acme", "110000"), ("Birch", "114000")])
-}
-
 test "with a spread, one result doesn't promise a sure win" {
   with_server(() => {
     dora = log_in("dora")
-    job = add_job_a(dora)
+    job = add_first_result(dora)
     spread = dora.get("{roads_advice}&spread=4")
     asked: List<Cash> = [6, 8, 10, 13.5, 14]
     expect asked.filter_map(markup => chance_at(spread, markup)) == [1, 0.75, 0.5, 0.0625, 0]
@@ -1032,10 +981,10 @@ test "with a spread, one result doesn't promise a sure win" {
 test "a spread applies to a named rival's prices and to the market's" {
   with_server(() => {
     dora = log_in("dora")
-    _ = add_job_a(dora)
-    chances = [`"Birch"`, `"Acme"`, `"Acme","Birch"`].filter_map(rivals => {
-      expecting = tender("B", "2026-03-02").replace("}", ",\"expected_rivals\":[{rivals}]}")
-      job = add_job(dora, expecting)
+    _ = add_first_result(dora)
+    fields: List<List<Text>> = [["Birch"], ["Acme"], ["Acme", "Birch"]]
+    chances = fields.filter_map(expected => {
+      job = add_job(dora, tender("B", "2026-03-02", expected: expected))
       advice = dora.get("{job}/advice?spread=4")
       expect dora.delete(job).status() == 204
       chance_at(advice, 12)
@@ -1043,11 +992,6 @@ test "a spread applies to a named rival's prices and to the market's" {
 
     expect chances == [0.55, 0.45, 0.3289]
   })
-}
-
-// Posts a job that's tried on what was learned from job A, and returns its path.
-fn add_job_b(clerk: TestClient) -> Text {
-  add_result(clerk, "B", "2026-03-02", [("us", "107500"), ("Acme", "108000")])
 }
 
 // The spread and the best markup in the latest trial, and how that fared.
@@ -1061,7 +1005,7 @@ fn latest_trial(reader: TestClient, query: Str = "") -> Text {
 test "a trial is advised with a spread, and still judged against the real prices" {
   with_server(() => {
     dora = log_in("dora")
-    _ = (add_job_a(dora), add_job_b(dora))
+    _ = (add_first_result(dora), add_tried_result(dora))
     expect latest_trial(dora) == `0.00 9.50 "lost" 0.00`
     expect latest_trial(dora, "spread=4") == `4.00 7.00 "won" 7000.00`
     expect latest_trial(dora, "spread=2") == `2.00 8.00 "tied" 0.00`
@@ -1073,7 +1017,12 @@ const bad_spreads = ["-1", "20.01", "1.005", "wide", "", "4&spread=4.00"]
 test "a spread is from 0 to 20, with at most two places" {
   with_server(() => {
     dora = log_in("dora")
-    for path in ["{roads_advice}&", "{add_job_a(dora)}/advice?", "/trials?", "/track-record?"] {
+    for path in [
+      "{roads_advice}&",
+      "{add_first_result(dora)}/advice?",
+      "/trials?",
+      "/track-record?",
+    ] {
       for bad in bad_spreads { expect dora.get("{path}spread={bad}").status() == 400 }
       for good in ["0", "0.01", "20"] { expect dora.get("{path}spread={good}").status() == 200 }
     }
@@ -1139,7 +1088,7 @@ test "whatever fails, an acknowledged setting is kept" {
 test "the firm's spread applies from now on, unless a request has its own" {
   with_server(() => {
     dora = log_in("dora")
-    (_, past) = (add_job_a(dora), add_job_b(dora))
+    (_, past) = (add_first_result(dora), add_tried_result(dora))
     (next_week, due_today) =
       (add_job(dora, tender("C", "2027-03-08")), add_job(dora, tender("D", "2027-03-01")))
     missed = add_job(dora, tender("E", "2027-02-01"))
@@ -1195,7 +1144,7 @@ test "a trial uses the last spread that was set before its due day" {
 test "a setting isn't backdated, and changes no trial, if the server's clock is set back" {
   with_server(() => {
     dora = log_in("dora")
-    _ = add_job_a(dora)
+    _ = add_first_result(dora)
     expect set_spread(dora, "roads", "4").status() == 200
     wait(24h)
     _ = add_result(dora, "B", "2027-03-02", [("Acme", "108000")])
@@ -1213,8 +1162,6 @@ test "a setting isn't backdated, and changes no trial, if the server's clock is 
     expect set_spread(dora, "bridges", "2").text_at("set_on") == "2027-03-01"
   })
 }
-
-const close_prices = [("Acme", "104000"), ("Birch", "114000")]
 
 test "advice has every result and disqualification, if the server's clock is set back" {
   with_server(() => {
@@ -1256,7 +1203,7 @@ fn track_record(reader: TestClient, query: Str = "") -> TrackRecord {
 test "the track record shows how each spread would have done" {
   with_server(() => {
     (dora, esme) = (log_in("dora"), hire("esme", "estimator"))
-    _ = (add_job_a(dora), add_job_b(dora))
+    _ = (add_first_result(dora), add_tried_result(dora))
     TrackRecord { complete, spreads } = track_record(esme)
     expect complete and spreads.map(it => it.spread) == [0, 2, 4, 6, 8]
     expect spreads.all(
@@ -1298,9 +1245,9 @@ test "the track record takes up to six different spreads, in any order" {
 
 // Posts the three jobs that the tests of renaming start from, and returns their paths.
 fn add_split_record(clerk: TestClient) -> (Text, Text, Text) {
-  a = add_job_a(clerk)
+  a = add_first_result(clerk)
   b = add_result(clerk, "B", "2025-03-02", [("Acme Ltd", "104000"), ("Birch", "112000")])
-  c = add_job(clerk, tender("C", "2026-03-02").replace("}", `,"expected_rivals":["Acme"]}`))
+  c = add_job(clerk, tender("C", "2026-03-02", expected: ["Acme"]))
   expect clerk.put("{c}/opening", opening("2026-03-02", [("Cole", "111000")])).status() == 200
   (a, b, c)
 }
@@ -1411,8 +1358,7 @@ test "a rename needs a clerk, a rival that a job has, and a name that an opening
 test "a rival who has only been expected can be renamed, even from a name that couldn't bid" {
   with_server(() => {
     cleo = hire("cleo", "clerk")
-    expecting = tender("A", "2027-04-01").replace("}", `,"expected_rivals":["..","Birch","Acme"]}`)
-    job = add_job(cleo, expecting)
+    job = add_job(cleo, tender("A", "2027-04-01", expected: ["..", "Birch", "Acme"]))
     expect rename(cleo, "..", "Acme").int_at("jobs") == 1
     expect cleo.get(job).json_at("expected_rivals") == `["Acme","Birch"]`
   })

@@ -17,17 +17,21 @@ pub fn hire(name: Str, role: Str) -> TestClient {
   log_in(name)
 }
 
+// The body that posts or corrects a job. It leaves out `expected_rivals` if there are none.
 pub fn tender(
   reference: Str,
   bids_due: Str,
   estimate: Str = "100000",
   job_type: Str = "roads",
+  expected: [Text] = [],
 ) -> Text {
-  `{"reference":"REFERENCE","job_type":"TYPE","estimate":ESTIMATE,"bids_due":"DUE"}`
+  rivals = if expected.is_empty() { "" } else { `,"expected_rivals":` + json.encode(expected) }
+  `{"reference":"REFERENCE","job_type":"TYPE","estimate":ESTIMATE,"bids_due":"DUE"RIVALS}`
     .replace("REFERENCE", reference)
     .replace("TYPE", job_type)
     .replace("ESTIMATE", estimate)
     .replace("DUE", bids_due)
+    .replace("RIVALS", rivals)
 }
 
 // Returns the new job's path.
