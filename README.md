@@ -212,7 +212,7 @@ To cover more, ask for fewer spreads or markups, or for one `job_type` or stretc
 Only a clerk or a director changes a job, apart from an upgrade of its reference. No two jobs share a reference, no bids are opened before they're due, a bid has at most nine rulings, in turn and in order of date, and there are at most 20,000 jobs. Only a director sets a spread, and there are at most 10,000 settings.
 
 ### Only tested
-- What the proofs leave out above, `effective_results`, the lists of rivals and spreads, and the rest of a job's reply. One test takes drawn postings, corrections, rulings, renames, spreads, deletions, days and power losses on both the server and a separate model (src/ledger.tests and src/reports.tests), and compares the jobs and every report after each. Another compares them as the clock is set back.
+- What the proofs leave out above, `effective_results`, the lists of rivals and spreads, and the rest of a job's reply. One test takes drawn postings, corrections, rulings, renames, spreads, deletions, days and power losses on both the server and a separate model (src/model/ledger.tests and src/model/reports.tests), and compares the jobs and every report after each. Another compares them as the clock is set back.
 - Which role may use which route, and that a stranger or someone who has left is sent nothing that depends on an estimate.
 - That each `GET` reads the query names that it takes and refuses others, and that each list refuses a damaged cursor or another's.
 - Which names are the same, for every Unicode character.

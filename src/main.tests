@@ -1,5 +1,5 @@
 // These tests run the real server on a simulated network, disk and clock. It starts on 2027-03-01.
-import json { Json }
+import json
 import tasks
 import time { Date }
 import unicode
@@ -8,8 +8,12 @@ import server/access_test { Customer }
 import server/request_search
 import server/scenarios { Reply, TestClient, anonymous, kill, start, wait }
 import server/two_worlds
-import ./ledger { Cash, Details, Entry, Filter, Ledger, Offer, Ruling, plain }
-import ./reports { Band, Point, Record, TrackRecord, TrialRow }
+import ./model/ledger { Cash, Details, Entry, Filter, Ledger, plain }
+import ./model/moves {
+  DrawnBid, DrawnJob, Firm, Move, Moves, Pick, Spelling, Step, Trade, Verdict, days_from_today,
+  later, take_step,
+}
+import ./model/reports { Band, Point, Record, TrackRecord, TrialRow }
 import ./scenes/histories {
   add_dispute, add_first_result, add_tried_result, close_prices, disputed_podium, disputed_prices,
   expect_acme_is_back, tried_markups, wide_prices,
@@ -18,8 +22,8 @@ import ./scenes/replies {
   chance_at, expect_bad_field, expect_refusal, gist_of, items_of, no_settings,
 }
 import ./scenes/requests {
-  add_job, add_result, disqualify, first_cursor, hire, lists, log_in, new_person, notice_body,
-  opening, page_after, pages_of, reinstate, rename, roads_advice, ruling_path, set_spread, tender,
+  add_job, add_result, disqualify, first_cursor, hire, lists, log_in, new_person, opening,
+  page_after, pages_of, reinstate, rename, roads_advice, ruling_path, set_spread, tender,
 }
 
 with scenarios
@@ -1737,162 +1741,6 @@ test "a rival can be disqualified whatever kind of character is in their name" {
   })
 }
 
-// What follows takes drawn steps on both the server and the model in ledger.tests. Each choice has
-// only a few values, so that steps often meet the same job, rival, price or day.
-type Firm = us | acme | birch | cedar
-type Trade = roads | schools
-
-table Verdict  | route: Str {
-  disqualified | "disqualifications"
-  reinstated   | "reinstatements"
-}
-
-type Pick = Int where 0 <= it <= 4
-
-const estimates: List<Cash> = [100_000, 249_999.99, 250_000, 1_234_567.89, 5_000_000]
-const percents = [96, 103, 104, 110, 117]
-const days_from_today = [-800, -366, -2, 0, 1]
-const delays = [0, 0, 1, 2, -1]
-const firm_spreads: List<Cash> = [0, 0.5, 4, 12.34, 20]
-
-data DrawnJob { reference: Pick, trade: Trade, estimate: Pick, due: Pick, expected: Set<Firm> }
-data DrawnBid { percent: Pick, has_odd_cent: Bool }
-data DrawnOpening is Json { opened_on: Date, our_price: Cash?, rival_bids: List<Offer> }
-
-type Step =
-  | post(DrawnJob)
-  | correct(job: Pick, details: DrawnJob)
-  | open(job: Pick, delay: Pick, bids: Map<Firm, DrawnBid>)
-  | rule(job: Pick, firm: Firm, verdict: Verdict, delay: Pick)
-  | delete_ruling(job: Pick, firm: Firm, verdict: Verdict)
-  | delete(job: Pick)
-  | rename(from: Firm, to: Firm)
-  | set_spread(Trade, spread: Pick)
-  | next_day
-  | crash
-
-// The same name is sometimes typed in capitals, or pasted with look-alike characters.
-type Spelling = usual | capitals | pasted
-data Move { step: Step, spelling: Spelling = :usual }
-type Moves = List<Move> where it.size <= 16
-
-fn later(day: Date, days: Int) -> Date { Date.from_day_number(day.day_number() + days) }
-
-fn Spelling.of(self, name: Str) -> Text {
-  match self {
-    :usual => name
-    :capitals => name.upper_ascii()
-    :pasted => "{name[..1]}\u{ad}{name[1..].replace("-", "\u{2013}")} \u{feff}"
-  }
-}
-
-fn Move.rival(self, firm: Firm) -> Text? {
-  if firm is :us { none } else { @spelling.of(firm.name) }
-}
-
-fn Move.details(self, drawn: DrawnJob, today: Date) -> Details {
-  Details {
-    reference: @spelling.of("t-{drawn.reference}"),
-    job_type: @spelling.of(drawn.trade.name),
-    estimate: estimates[drawn.estimate],
-    bids_due: later(today, days_from_today[drawn.due]),
-    expected_rivals: drawn.expected.filter_map(firm => @rival(firm)),
-  }
-}
-
-fn Move.offers(self, drawn: Map<Firm, DrawnBid>, estimate: Cash) -> List<Offer> {
-  offers = drawn.map((firm, bid) => {
-    cents = estimate.units * percents[bid.percent] / 100 + if bid.has_odd_cent { 1 } else { 0 }
-    Offer { rival: @rival(firm), price: Cash.units(cents) }
-  })
-
-  offers.sorted_by(offer => offer.rival is not none)
-}
-
-fn Ledger.has_other(self, id: Str, details: Details) -> Bool {
-  @jobs.any(job => job.id != id and plain(job.details.reference) == plain(details.reference))
-}
-
-// `change` edits a job in the model and sends the same change, and returns how each answered.
-fn Ledger.change(edit self, pick: Pick, change: fn(edit Entry) -> (Text?, Reply)) {
-  if @jobs.is_empty() { return }
-  edit job = @jobs[pick % @jobs.size]
-  (refusal, reply) = change(edit job)
-  match refusal {
-    some(expected) => expect_refusal(reply, expected)
-    none => expect reply.status() == 200 and reply.body == job.to_json()
-  }
-}
-
-fn Ledger.take_step(edit self, clerk: TestClient, move: Move) {
-  (today, before) = (copy @today, copy self)
-  match move.step {
-    :post(drawn) => {
-      details = move.details(drawn, today)
-      reply = clerk.post("/jobs", json.encode(details))
-      if @has_other("", details) { return expect_refusal(reply, "409 reference_taken") }
-      job = Entry { id: reply.text_at("id"), details }
-      expect reply.status() == 201 and reply.body == job.to_json()
-      @jobs.push(job)
-    }
-    :correct(pick, drawn) => @change(pick, job => {
-      details = move.details(drawn, today)
-      reply = clerk.put("/jobs/{job.id}", json.encode(details))
-      var corrected = copy job
-      if corrected.correct(details) is some(refusal) { return (refusal, reply) }
-      if before.has_other(job.id, details) { return ("409 reference_taken", reply) }
-      job = corrected
-      (none, reply)
-    })
-    :open(pick, delay, drawn) => @change(pick, job => {
-      day = later(job.details.bids_due, delays[delay])
-      offers = move.offers(drawn, job.details.estimate)
-      body = json.encode(DrawnOpening {
-        opened_on: day,
-        our_price: offers.first_where(offer => offer.rival is none)?.price,
-        rival_bids: offers.filter(offer => offer.rival is not none),
-      })
-
-      (job.open(day, offers, today), clerk.put("/jobs/{job.id}/opening", body))
-    })
-    :rule(pick, firm, verdict, delay) => @change(pick, job => {
-      (announced_on, reason) = (later(job.opened_on else today, delays[delay]), "reason {delay}")
-      (rival, ruling) = (move.rival(firm), Ruling { kind: verdict.name, announced_on, reason })
-      path = ruling_path("/jobs/{job.id}", verdict.route, rival else "us")
-      (job.rule(rival, ruling, today), clerk.put(path, notice_body("{announced_on}", reason)))
-    })
-    :delete_ruling(pick, firm, verdict) => @change(pick, job => {
-      rival = move.rival(firm)
-      path = ruling_path("/jobs/{job.id}", verdict.route, rival else "us")
-      (job.delete_ruling(rival, verdict.name), clerk.delete(path))
-    })
-    :delete(pick) => if not @jobs.is_empty() {
-      expect clerk.delete("/jobs/{@jobs.remove(pick % @jobs.size).id}").status() == 204
-    }
-    // Here "us" is just a rival's name that no job is posted with.
-    :rename(old_firm, new_firm) => {
-      (from, to) =
-        (Spelling.all[Int(new_firm) % 3].of(old_firm.name), move.spelling.of(new_firm.name))
-      reply = rename(clerk, from, to)
-      answer = if reply.status() == 200 { reply.json_at("jobs") } else { reply.text_at("error") }
-      expect "{reply.status()} {answer}" == @rename(from, to)
-    }
-    :set_spread(trade, pick) => {
-      (job_type, spread) = (move.spelling.of(trade.name), firm_spreads[pick])
-      expect set_spread(clerk, job_type, "{spread}").body
-        == json.encode(@set_spread(job_type, spread))
-    }
-    :next_day => {
-      wait(24h)
-      @today = later(today, 1)
-    }
-    :crash => {
-      scenarios.power_loss()
-      start([])
-    }
-  }
-}
-
 fn Ledger.compare_lists(self, reader: TestClient, filter: Filter) {
   jobs = @select(filter)
   listed = pages_of(reader, "/jobs?{filter.query()}").flat_map(page => items_of(page, "jobs"))
@@ -2080,9 +1928,9 @@ test "the routes agree with a plain model after any changes" (
   with_server(() => {
     dora = log_in("dora")
     var model = Ledger { today: Date { year: 2027, month: 3, day: 1 } }
-    for move in first_moves() { model.take_step(dora, move) }
+    for move in first_moves() { take_step(edit model, dora, move) }
     for move in moves {
-      model.take_step(dora, move)
+      take_step(edit model, dora, move)
       model.compare_everything(dora)
     }
 
@@ -2102,7 +1950,7 @@ test "the routes agree with the model however far the server's clock is set back
   with_server(() => {
     dora = log_in("dora")
     var model = Ledger { today: Date { year: 2027, month: 3, day: 1 } }
-    for move in first_moves() + moves { model.take_step(dora, move) }
+    for move in first_moves() + moves { take_step(edit model, dora, move) }
     for days in [1, 2, 400, 500] {
       scenarios.move_clock(-24h * days)
       model.today = later(model.today, -days)
@@ -2135,21 +1983,21 @@ test "the routes agree with the model after any settings, which leave opened job
       bids = Map.of(Firm.all, it => (it, DrawnBid { percent: Pick(number), has_odd_cent: false }))
       opens = [Move { step: :post(job) }, Move { step: :open(Pick(number), 0, bids) }]
       if not day.is_set_first {
-        for move in opens { model.take_step(dora, move) }
+        for move in opens { take_step(edit model, dora, move) }
       }
 
       before = dora.get("/trials").body
       for (trade, spread) in day.settings {
-        model.take_step(dora, Move { step: :set_spread(trade, spread), spelling })
+        take_step(edit model, dora, Move { step: :set_spread(trade, spread), spelling })
         expect dora.get("/trials").body == before
       }
 
       if day.is_set_first {
-        for move in opens { model.take_step(dora, move) }
+        for move in opens { take_step(edit model, dora, move) }
       }
 
       model.compare_everything(dora)
-      model.take_step(dora, Move { step: :next_day })
+      take_step(edit model, dora, Move { step: :next_day })
     }
   })
 }
@@ -2173,7 +2021,7 @@ test "the routes agree with the model after any rulings on one bid" (firm: Firm,
         :open(number, 0, if number == 0 { bids } else { Map() }),
         :next_day,
       ] {
-        model.take_step(dora, Move { step })
+        take_step(edit model, dora, Move { step })
       }
     }
 
@@ -2184,7 +2032,7 @@ test "the routes agree with the model after any rulings on one bid" (firm: Firm,
         :correct(delay) => :open(0, delay, bids)
       }
 
-      model.take_step(dora, Move { step })
+      take_step(edit model, dora, Move { step })
       model.compare_everything(dora)
     }
   })
@@ -2209,12 +2057,12 @@ test "the routes agree with the model after any renames" (results: DrawnResults,
         :open(at, 0, offers),
         :rule(at, disqualified, :disqualified, 0),
       ] {
-        model.take_step(dora, Move { step })
+        take_step(edit model, dora, Move { step })
       }
     }
 
     for (from, to, spelling) in renames {
-      model.take_step(dora, Move { step: :rename(from, to), spelling })
+      take_step(edit model, dora, Move { step: :rename(from, to), spelling })
       model.compare_everything(dora)
     }
   })

@@ -2,7 +2,7 @@
 import json
 import server/scenarios { TestClient }
 import ./requests { add_result, disqualify }
-import ../reports
+import ../model/reports
 
 pub const wide_prices = [("Acme", "110000"), ("Birch", "120000")]
 pub const close_prices = [("Acme", "104000"), ("Birch", "114000")]

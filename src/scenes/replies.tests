@@ -1,8 +1,8 @@
 // Ways to read and check a reply, which scenes on several topics share.
 import json
 import server/scenarios { Reply }
-import ../ledger { Cash }
-import ../reports { Point }
+import ../model/ledger { Cash }
+import ../model/reports { Point }
 
 pub fn expect_refusal(reply: Reply, refusal: Str) {
   expect "{reply.status()} {reply.text_at("error")}" == refusal
