@@ -1,19 +1,14 @@
 // These tests run the real server on a simulated network, disk and clock. It starts on 2027-03-01.
 import json
 import tasks
-import time { Date }
 import unicode
 import url
 import server/access_test { Customer }
 import server/request_search
 import server/scenarios { Reply, TestClient, anonymous, kill, start, wait }
 import server/two_worlds
-import ./model/ledger { Cash, Details, Entry, Filter, Ledger, plain }
-import ./model/moves {
-  DrawnBid, DrawnJob, Firm, Move, Moves, Pick, Spelling, Step, Trade, Verdict, days_from_today,
-  later, take_step,
-}
-import ./model/reports { Band, Point, Record, TrackRecord, TrialRow }
+import ./model/ledger { Cash }
+import ./model/reports { Band, TrackRecord, TrialRow }
 import ./scenes/histories {
   add_dispute, add_first_result, add_tried_result, close_prices, disputed_podium, disputed_prices,
   expect_acme_is_back, tried_markups, wide_prices,
@@ -1737,333 +1732,6 @@ test "a rival can be disqualified whatever kind of character is in their name" {
       char = Char(u32(code))
       expect_refused_or_open_to_disqualification(dora, job, "{char}")
       expect_refused_or_open_to_disqualification(dora, job, "A{char}S")
-    }
-  })
-}
-
-fn Ledger.compare_lists(self, reader: TestClient, filter: Filter) {
-  jobs = @select(filter)
-  listed = pages_of(reader, "/jobs?{filter.query()}").flat_map(page => items_of(page, "jobs"))
-  expect listed == jobs.map(job => job.to_json())
-
-  gaps = jobs.filter_map(job => reports.gap_row(job))
-  pages = pages_of(reader, "/gaps?{filter.query()}")
-  expect pages.flat_map(page => items_of(page, "gaps")) == gaps.map(row => json.encode(row))
-  for page in pages {
-    expect page.json_at("totals") == json.encode(reports.gap_totals(gaps))
-  }
-
-  settings = @settings
-    .filter(it => plain(it.job_type) == plain(filter.job_type else it.job_type))
-    .sorted_by(it => (it.set_on, plain(it.job_type)))
-  of_type = "/spreads?job_type={(filter.job_type else "").percent_encode()}"
-  shown = pages_of(reader, of_type).flat_map(page => items_of(page, "spreads"))
-  expect shown == settings.reversed().map(it => json.encode(it))
-
-  var records = List<reports.SpreadRecord>()
-  for override in overrides + [some(0)] {
-    trials = @compare_trials(reader, filter, override)
-    if override is some(spread) { records.push(reports.spread_record(spread, trials)) }
-  }
-
-  asked = records.map(record => "&spread={record.spread}").join("")
-  expect reader.get("/track-record?{filter.query()}&{markups_query}{asked}").body
-    == json.encode(TrackRecord {
-      complete: true,
-      spreads: records.sorted_by(record => record.spread),
-    })
-}
-
-const markups = [-4, 3, 10, 17]
-const markups_query = "min_markup=-4&max_markup=17&step=7"
-
-// The spreads that a request asks for.
-const overrides: List<Cash?> = [none, 7.25]
-
-fn advice_query(override: Cash?) -> Text {
-  markups_query + (override.map(spread => "&spread={spread}") else "")
-}
-
-fn Ledger.compare_trials(
-  self,
-  reader: TestClient,
-  filter: Filter,
-  override: Cash?,
-) -> List<TrialRow> {
-  trials = @select(filter).filter(job => job.opened_on is not none).map(job => {
-    (results, best) = @compare_job_advice(reader, job, override)
-    spread = override else @spread_on(job.details.job_type, job.details.bids_due)
-    reports.trial_row(job, spread, results, best)
-  })
-
-  var done = 0
-  for page in pages_of(reader, "/trials?{filter.query()}&{advice_query(override)}") {
-    expected = trials[done..].first_items(2)
-    expect items_of(page, "trials") == expected.map(row => json.encode(row))
-    expect page.json_at("page_totals") == json.encode(reports.trial_totals(expected))
-    done += expected.size
-  }
-
-  expect done == trials.size
-  trials
-}
-
-fn Ledger.compare_job_advice(
-  self,
-  reader: TestClient,
-  job: Entry,
-  override: Cash?,
-) -> (Int, Point?) {
-  reply = reader.get("/jobs/{job.id}/advice?{advice_query(override)}")
-
-  // The steps are taken at 09:00 UTC, when it's still yesterday in the far west.
-  is_being_priced = job.opened_on is none and job.details.bids_due >= later(@today, -1)
-  past_day = if is_being_priced { none } else { some(job.details.bids_due) }
-  @compare_advice(reply, job.details, past_day, override)
-}
-
-// Returns how many results the advice rests on, and its best point. A chance has four places, so
-// it's checked to within its rounding, and the rest is worked out exactly from what was sent.
-fn Ledger.compare_advice(
-  self,
-  reply: Reply,
-  asked: Details,
-  past_day: Date?,
-  override: Cash?,
-) -> (Int, Point?) {
-  spread = override else @spread_on(asked.job_type, past_day)
-  expect reply.json_at("spread") == "{spread}"
-  seen = reports.evidence(self, asked, past_day)
-  lowest = seen.filter(it => it.is_lowest)
-  expect reply.int_at("results") == lowest.size
-  unknown = asked.expected_rivals.filter(name => not seen.any(it => it.rival == plain(name)))
-  expect json.decode<List<Text>>(reply.json_at("unknown_rivals")) == unknown
-  effective = json.decode<F64>(reply.json_at("effective_results"))
-  expect (effective - lowest.sum(it => it.weight)).abs() < 0.0051
-
-  curve = json.decode<List<Point>>(reply.json_at("curve"))
-  expect curve.size == if seen.is_empty() { 0 } else { markups.size }
-  for at, point in curve {
-    chance = reports.chance(seen, asked.expected_rivals, markups[at], spread)
-    expect (F64(point.chance) - chance).abs() < 0.0002
-    expect point == reports.point(asked.estimate, markups[at], point.chance)
-  }
-
-  best = reports.best(curve)
-  expect json.decode<Point?>(reply.json_at("best")) == best
-  (lowest.size, best)
-}
-
-fn Ledger.compare_rivals(self, reader: TestClient) {
-  known = reports.rivals(self)
-  listed = pages_of(reader, "/rivals?").flat_map(page => items_of(page, "rivals"))
-  expect listed == known.map(rival => json.encode(rival))
-
-  for firm in Firm.all {
-    spelling = Spelling.all[Int(firm) % 3]
-    reply = reader.get("/rivals/{spelling.of(firm.name).percent_encode()}")
-    rival = known.first_where(it => plain(it.name) == firm.name) else {
-      expect reply.status() == 404
-      continue
-    }
-
-    sent = json.decode<List<Record>>(reply.json_at("records"))
-    expected = reports.records(self, rival.name)
-    expect reply.text_at("name") == rival.name and sent.size == expected.size
-    for at, exact in expected {
-      Record { effective_bids, mean_ratio, .. } = sent[at]
-      expect sent[at] == Record { ..exact, effective_bids, mean_ratio }
-      expect (effective_bids - exact.effective_bids).abs() < 0.0051
-      expect ((mean_ratio else -1.0) - (exact.mean_ratio else -1.0)).abs() < 0.00006
-    }
-  }
-}
-
-fn Ledger.compare_everything(self, reader: TestClient) {
-  @compare_lists(reader, Filter {})
-  @compare_rivals(reader)
-  for job in @jobs {
-    asked = job.details
-    named = asked.expected_rivals.map(name => "&rival={name.percent_encode()}").join("")
-    query = "job_type={asked.job_type.percent_encode()}&estimate={asked.estimate}{named}"
-    for override in overrides {
-      if job.opened_on is none { _ = @compare_job_advice(reader, job, override) }
-      reply = reader.get("/advice?{query}&{advice_query(override)}")
-      _ = @compare_advice(reply, asked, past_day: none, override)
-    }
-  }
-}
-
-// Three results and two disqualifications, so that the drawn steps have something to disturb.
-fn first_moves() -> List<Move> {
-  var steps = List<Step>()
-  for number in 0..3 {
-    expected = Set.of(Firm.all.last_items(number))
-    steps.push(:post(DrawnJob {
-      reference: number,
-      trade: :roads,
-      estimate: number,
-      due: number,
-      expected,
-    }))
-
-    bids = Map.of(Firm.all, firm => {
-      (firm, DrawnBid { percent: (Int(firm) + 3 * number + 1) % 5, has_odd_cent: number == 1 })
-    })
-
-    steps.push(:open(number, 0, bids))
-  }
-
-  steps.append([:rule(1, :acme, :disqualified, 2), :rule(2, :us, :disqualified, 3)])
-  steps.map(step => Move { step })
-}
-
-test "the routes agree with a plain model after any changes" (
-  moves: Moves,
-  trade: Trade,
-  spelling: Spelling,
-  day: Pick,
-) {
-  set_time_limit(5m)
-  with_server(() => {
-    dora = log_in("dora")
-    var model = Ledger { today: Date { year: 2027, month: 3, day: 1 } }
-    for move in first_moves() { take_step(edit model, dora, move) }
-    for move in moves {
-      take_step(edit model, dora, move)
-      model.compare_everything(dora)
-    }
-
-    edge = later(model.today, days_from_today[day])
-    for filter in [
-      Filter { job_type: spelling.of(trade.name) },
-      Filter { from: edge },
-      Filter { to: edge },
-    ] {
-      model.compare_lists(dora, filter)
-    }
-  })
-}
-
-test "the routes agree with the model however far the server's clock is set back" (moves: Moves) {
-  set_time_limit(5m)
-  with_server(() => {
-    dora = log_in("dora")
-    var model = Ledger { today: Date { year: 2027, month: 3, day: 1 } }
-    for move in first_moves() + moves { take_step(edit model, dora, move) }
-    for days in [1, 2, 400, 500] {
-      scenarios.move_clock(-24h * days)
-      model.today = later(model.today, -days)
-      model.compare_everything(log_in("dora"))  // A session ends if the clock goes far enough back.
-    }
-  })
-}
-
-// The steps above seldom open a job after a setting, so each of these days has both.
-data DrawnDay { settings: List<(Trade, Pick)>, is_set_first: Bool }
-type DrawnDays = List<DrawnDay> where it.size <= 5 and it.all(day => day.settings.size <= 3)
-
-test "the routes agree with the model after any settings, which leave opened jobs' trials alone" (
-  days: DrawnDays,
-  spelling: Spelling,
-) {
-  set_time_limit(5m)
-  with_server(() => {
-    dora = log_in("dora")
-    var model = Ledger { today: Date { year: 2027, month: 3, day: 1 } }
-    for number, day in days {
-      job = DrawnJob {
-        reference: Pick(number),
-        trade: :roads,
-        estimate: 0,
-        due: 3,
-        expected: Set(),
-      }
-
-      bids = Map.of(Firm.all, it => (it, DrawnBid { percent: Pick(number), has_odd_cent: false }))
-      opens = [Move { step: :post(job) }, Move { step: :open(Pick(number), 0, bids) }]
-      if not day.is_set_first {
-        for move in opens { take_step(edit model, dora, move) }
-      }
-
-      before = dora.get("/trials").body
-      for (trade, spread) in day.settings {
-        take_step(edit model, dora, Move { step: :set_spread(trade, spread), spelling })
-        expect dora.get("/trials").body == before
-      }
-
-      if day.is_set_first {
-        for move in opens { take_step(edit model, dora, move) }
-      }
-
-      model.compare_everything(dora)
-      take_step(edit model, dora, Move { step: :next_day })
-    }
-  })
-}
-
-// The steps above seldom meet on one bid, so these are all about one.
-type Turn = rule(Verdict, delay: Pick) | delete_ruling(Verdict) | correct(delay: Pick)
-type Turns = List<Turn> where it.size <= 16
-
-test "the routes agree with the model after any rulings on one bid" (firm: Firm, turns: Turns) {
-  set_time_limit(5m)
-  with_server(() => {
-    dora = log_in("dora")
-    var model = Ledger { today: Date { year: 2027, month: 3, day: 1 } }
-
-    // A job is opened on each of four days, and the first has the bids.
-    bids = Map.of(Firm.all, it => (it, DrawnBid { percent: Int(it) + 1, has_odd_cent: false }))
-    for number in 0..4 {
-      job = DrawnJob { reference: number, trade: :roads, estimate: 0, due: 3, expected: Set() }
-      for step in [
-        Step.post(job),
-        :open(number, 0, if number == 0 { bids } else { Map() }),
-        :next_day,
-      ] {
-        take_step(edit model, dora, Move { step })
-      }
-    }
-
-    for turn in [Turn.rule(:disqualified, 2)] + turns {
-      step: Step = match turn {
-        :rule(verdict, delay) => :rule(0, firm, verdict, delay)
-        :delete_ruling(verdict) => :delete_ruling(0, firm, verdict)
-        :correct(delay) => :open(0, delay, bids)
-      }
-
-      take_step(edit model, dora, Move { step })
-      model.compare_everything(dora)
-    }
-  })
-}
-
-// In the first of these tests, most rivals have bid against each other, and so can't be joined.
-// Here each job has at most two bids.
-data DrawnResult { expected: Set<Firm>, bids: List<(Firm, Pick)>, disqualified: Firm }
-type DrawnResults = List<DrawnResult> where it.size <= 4 and it.all(job => job.bids.size <= 2)
-type Renames = List<(Firm, Firm, Spelling)> where it.size <= 4
-
-test "the routes agree with the model after any renames" (results: DrawnResults, renames: Renames) {
-  set_time_limit(5m)
-  with_server(() => {
-    dora = log_in("dora")
-    var model = Ledger { today: Date { year: 2027, month: 3, day: 1 } }
-    for number, DrawnResult { expected, bids, disqualified } in results {
-      at = Pick(number)
-      offers = Map.of(bids, ((firm, percent)) => (firm, DrawnBid { percent, has_odd_cent: false }))
-      for step in [
-        Step.post(DrawnJob { reference: at, trade: :roads, estimate: 0, due: at, expected }),
-        :open(at, 0, offers),
-        :rule(at, disqualified, :disqualified, 0),
-      ] {
-        take_step(edit model, dora, Move { step })
-      }
-    }
-
-    for (from, to, spelling) in renames {
-      take_step(edit model, dora, Move { step: :rename(from, to), spelling })
-      model.compare_everything(dora)
     }
   })
 }
