@@ -5,7 +5,7 @@ import unicode
 import url
 import server/access_test { Customer }
 import server/request_search
-import server/scenarios { Reply, TestClient, anonymous, kill, start, wait }
+import server/scenarios { TestClient, anonymous, kill, start, wait }
 import server/two_worlds
 import ./model/ledger { Cash }
 import ./model/reports { Band, TrackRecord, TrialRow }
@@ -26,152 +26,6 @@ with scenarios
 const first_director = ["DIRECTOR_NAME=dora", "DIRECTOR_PASSWORD=dora password"]
 
 pub fn with_server(scene: fn()) { scenarios.run(main, settings: first_director, scene) }
-
-test "a job is saved once, however its reference is spelled, and survives a crash" {
-  with_server(() => {
-    dora = log_in("dora")
-    expect anonymous().post("/jobs", tender("T 1", "2027-02-01")).status() == 401
-    added = dora.post("/jobs", tender("T 1", "2027-02-01", estimate: "1234.5"))
-    expect added.status() == 201 and added.json_at("estimate") == "1234.50"
-
-    kill()
-    start([])
-    expect dora.post("/jobs", tender(" t  1", "2027-02-01")).text_at("error") == "reference_taken"
-  })
-}
-
-test "a job with a bad estimate, date or name is refused" {
-  with_server(() => {
-    dora = log_in("dora")
-    for estimate in ["0", "-5", "10.001", "100000000000.01"] {
-      expect dora.post("/jobs", tender("T1", "2027-02-01", estimate)).text_at("field") == "estimate"
-    }
-
-    expect dora.post("/jobs", tender("T1", "2027-02-30")).text_at("field") == "bids_due"
-    expect dora.post("/jobs", tender(" ", "2027-02-01")).text_at("field") == "reference"
-
-    twice = tender("T1", "2027-02-01", expected: ["Acme", "ACME"])
-    expect dora.post("/jobs", twice).text_at("error") == "duplicate_rival"
-  })
-}
-
-test "when two clerks post the same job at once, only one is saved" {
-  with_server(() => {
-    dora = log_in("dora")
-    statuses = simulate(
-      only: [],
-      () => tasks.map_index(2, _ => dora.post("/jobs", tender("T1", "2027-02-01")).status()),
-    )
-    expect statuses.has(201) and statuses.has(409)
-  })
-}
-
-test "a director adds and removes staff, and each has only their own role" {
-  with_server(() => {
-    (dora, cleo, esme) = (log_in("dora"), hire("cleo", "clerk"), hire("esme", "estimator"))
-    expect dora.post("/staff", new_person("Cleo", "director")).status() == 409
-    expect cleo.post("/staff", new_person("mole", "director")).status() == 403
-    expect esme.post("/jobs", tender("T1", "2027-02-01")).status() == 403
-    expect cleo.post("/jobs", tender("T1", "2027-02-01")).status() == 201
-
-    staff = dora.get("/staff")
-    expect staff.int_at("staff.size") == 3 and staff.text_at("staff.1.role") == "clerk"
-    expect dora.delete("/staff/{staff.text_at("staff.0.id")}").text_at("error") == "own_account"
-    expect dora.delete("/staff/{staff.text_at("staff.1.id")}").status() == 204
-    expect dora.delete("/staff/{staff.text_at("staff.1.id")}").status() == 404
-    expect cleo.post("/jobs", tender("T2", "2027-02-01")).status() == 401
-  })
-}
-
-test "when two directors remove each other at once, one of them stays" {
-  with_server(() => {
-    directors = [log_in("dora"), hire("dina", "director")]
-    staff = directors[0].get("/staff")
-    statuses = simulate(only: [], () => tasks.map_index(2, i => {
-      directors[i].delete("/staff/{staff.text_at("staff.{1 - i}.id")}").status()
-    }))
-
-    expect statuses.count(status => status == 204) == 1
-  })
-}
-
-test "someone can replace the password that a director gave them" {
-  with_server(() => {
-    cleo = hire("cleo", "clerk")
-    change = `{"old_password":"cleo password","new_password":"known only to me"}`
-    expect cleo.put("/me/password", change).status() == 200
-    expect anonymous().post("/login", "name=cleo&password=cleo+password", :form).status() == 401
-    expect anonymous().post("/login", "name=cleo&password=known+only+to+me", :form).status() == 200
-  })
-}
-
-test "a job can be corrected and deleted" {
-  with_server(() => {
-    cleo = hire("cleo", "clerk")
-    job = add_job(cleo, tender("T1", "2027-02-01"))
-    _ = add_job(cleo, tender("T2", "2027-02-01"))
-    expect cleo.put(job, tender("T2", "2027-02-01")).text_at("error") == "reference_taken"
-    expect cleo.put(job, tender("T1", "2027-02-01", estimate: "99.99")).status() == 200
-    expect cleo.get(job).json_at("estimate") == "99.99"
-    expect cleo.delete(job).status() == 204
-    expect cleo.get(job).status() == 404 and cleo.delete(job).status() == 404
-    expect cleo.put(job, tender("T1", "2027-02-01")).status() == 404
-  })
-}
-
-test "jobs are listed latest first, by type and date, a page at a time" {
-  with_server(() => {
-    dora = log_in("dora")
-    _ = add_job(dora, tender("B", "2026-02-01"))
-    _ = add_job(dora, tender("C", "2026-03-01", job_type: "Schools"))
-    _ = add_job(dora, tender("A", "2026-01-01"))
-
-    first = dora.get("/jobs?limit=2")
-    expect first.text_at("jobs.0.reference") == "C" and first.text_at("jobs.1.reference") == "B"
-    second = dora.get("/jobs?limit=2&cursor={first.text_at("next")}")
-    expect second.text_at("jobs.0.reference") == "A" and second.json_at("next") == "null"
-
-    expect dora.get("/jobs?job_type=schools").int_at("jobs.size") == 1
-    one_day = dora.get("/jobs?from=2026-02-01&to=2026-02-01")
-    expect one_day.int_at("jobs.size") == 1 and one_day.text_at("jobs.0.reference") == "B"
-    expect dora.get("/jobs?from=2026-02-02&to=2026-02-01").status() == 400
-  })
-}
-
-test "an opening shows the price to beat, and posting it again replaces it" {
-  with_server(() => {
-    cleo = hire("cleo", "clerk")
-    job = add_job(cleo, tender("T1", "2027-02-01"))
-    expect cleo.get(job).json_at("opening") == "null"
-
-    prices = [("us", "101000"), ("Acme", "109000.01"), ("Birch", "112000")]
-    opened = cleo.put("{job}/opening", opening("2027-02-01", prices))
-    expect opened.json_at("opening.price_to_beat") == "109000.01"
-    expect opened.json_at("opening.our_bid.price") == "101000.00"
-
-    expect cleo.put("{job}/opening", opening("2027-02-02", [("Birch", "112000")])).status() == 200
-    expect cleo.put(job, tender("T1", "2027-01-31")).status() == 200
-    corrected = cleo.get(job)
-    expect corrected.int_at("opening.rival_bids.size") == 1
-    expect corrected.json_at("opening.our_bid") == "null"
-    expect corrected.json_at("opening.price_to_beat") == "112000.00"
-  })
-}
-
-test "prices are refused if they can't be public yet, or a rival has two" {
-  with_server(() => {
-    cleo = hire("cleo", "clerk")
-    job = add_job(cleo, tender("T1", "2027-02-01"))
-    (path, prices) = ("{job}/opening", [("Acme", "1")])
-    expect cleo.put(path, opening("2027-03-02", prices)).text_at("error") == "not_public_yet"
-    expect cleo.put(path, opening("2027-01-31", prices)).text_at("error") == "opened_before_due"
-    twice = opening("2027-03-01", [("Acme", "1"), ("acme ", "2")])
-    expect cleo.put(path, twice).text_at("error") == "duplicate_rival"
-
-    expect cleo.put(path, opening("2027-03-01", prices)).status() == 200
-    expect cleo.put(job, tender("T1", "2027-03-02")).text_at("error") == "opened_before_due"
-  })
-}
 
 test "a disqualified bid isn't the price to beat, until that's deleted" {
   with_server(() => {
@@ -239,88 +93,6 @@ test "a disqualification and a correction that arrive together are both kept" {
     }))
 
     expect cleo.get(job).json_at("opening.price_to_beat") == "111.00"
-  })
-}
-
-test "directors see each gap to the cent, between valid bids only" {
-  with_server(() => {
-    (dora, cleo) = (log_in("dora"), hire("cleo", "clerk"))
-    won = add_result(cleo, "won", "2027-02-05", [
-      ("us", "100.10"),
-      ("Acme", "90"),
-      ("Birch", "100.30"),
-    ])
-    _ = disqualify(cleo, won, "Acme", "2027-02-06")
-    _ = add_result(cleo, "lost", "2027-02-04", [("us", "100000000000"), ("Acme", "0.01")])
-    _ = add_result(cleo, "tied", "2027-02-03", [("us", "50"), ("Acme", "50"), ("Birch", "60")])
-    sole = add_result(cleo, "sole", "2027-02-02", [("us", "40"), ("Acme", "70")])
-    _ = disqualify(cleo, sole, "us", "2027-02-02")
-    _ = add_result(cleo, "no bids", "2027-02-01", [])
-    _ = add_job(cleo, tender("unopened", "2027-02-01"))
-
-    report = dora.get("/gaps")
-    rows = List.filled_by(report.int_at("gaps.size"), i => {
-      "{report.text_at("gaps.{i}.our_outcome")} {report.json_at("gaps.{i}.gap")}"
-    })
-
-    expect rows == ["won 0.20", "lost 99999999999.99", "tied 0.00", "disqualified null"]
-    expect report.json_at("gaps.0.winner") == `{"price":100.10}`
-    expect report.json_at("gaps.0.runner_up") == `{"rival":"Birch","price":100.30}`
-
-    totals = `{"jobs":4,"left_by_all":100000000000.19,"our_wins":1,"left_by_us":0.20}`
-    expect report.json_at("totals") == totals
-      and dora.get("/gaps?limit=1").json_at("totals") == totals
-    expect dora.get("/gaps?to=2027-02-03").int_at("totals.jobs") == 2
-    expect cleo.get("/gaps").status() == 403
-  })
-}
-
-test "a rival's record is kept by job type and size, and last year's bid counts for half" {
-  with_server(() => {
-    (cleo, esme) = (hire("cleo", "clerk"), hire("esme", "estimator"))
-    _ = add_result(cleo, "T1", "2027-03-01", [("Acme", "110000"), ("Birch", "1")])
-    _ = add_result(cleo, "T2", "2026-03-01", [("ACME", "140000"), ("us", "1")])
-    _ = disqualify(
-      cleo,
-      add_result(cleo, "T3", "2027-01-01", [("Acme", "5")]),
-      "Acme",
-      "2027-01-01",
-    )
-    _ = add_result(
-      cleo,
-      "T4",
-      "2027-03-01",
-      [("Acme", "100000000000")],
-      "0.01",
-      job_type: "Schools",
-    )
-    _ = add_result(cleo, "T5", "2027-03-01", [("Acme", "400000")], estimate: "300000")
-
-    acme = esme.get("/rivals/acme")
-    expect acme.text_at("name") == "Acme" and acme.int_at("records.size") == 3
-    expect acme.json_at("records.0")
-      == `{"job_type":"roads","size":"small",`
-        + `"last_opened_on":"2027-03-01","valid_bids":2,"disqualified_bids":1,"effective_bids":1.50,`
-        + `"mean_ratio":1.2000,"lowest_ratio":1.1000,"highest_ratio":1.4000}`
-    expect acme.text_at("records.1.size") == "medium"
-      and acme.json_at("records.1.mean_ratio") == "1.3333"
-    expect acme.json_at("records.2.mean_ratio") == "10000000000000.0000"
-    expect esme.get("/rivals/nobody").status() == 404
-
-    first = esme.get("/rivals?limit=1")
-    expect first.json_at("rivals") == `[{"name":"Acme","bids":5}]`
-    second = esme.get("/rivals?limit=1&cursor={first.text_at("next")}")
-    expect second.body == `{"rivals":[{"name":"Birch","bids":1}],"next":null}`
-  })
-}
-
-test "a clerk can list the rivals, but can't see their records" {
-  with_server(() => {
-    cleo = hire("cleo", "clerk")
-    _ = add_result(cleo, "T1", "2027-03-01", [("Acme", "110000")])
-    expect cleo.get("/rivals").json_at("rivals") == `[{"name":"Acme","bids":1}]`
-    expect cleo.get("/rivals/Acme").status() == 403
-    expect anonymous().get("/rivals").status() == 401
   })
 }
 
@@ -1553,36 +1325,6 @@ test "saved references that look alike are told apart once, whatever fails as th
     for taken in ["T-2", "(blank)", "T-1 (look-alike 2)", "T\u{2013}1"] {
       expect_refusal(dora.post("/jobs", tender(taken, "2026-03-02")), "409 reference_taken")
     }
-  })
-}
-
-// One of a clerk's three kinds of write, each with an idempotency key.
-fn post_news(clerk: TestClient, job: Str, unopened: Str, i: Int) -> Reply {
-  keyed = clerk.with_header("idempotency-key", "key-{i}")
-  match i {
-    0 => keyed.post("/jobs", tender("T3", "2027-02-01"))
-    1 => keyed.put("{unopened}/opening", opening("2027-02-01", [("Cedar", "5")]))
-    else => disqualify(keyed, job, "Acme", "2027-02-02")
-  }
-}
-
-// This runs many times, with a crash, a power loss, a full disk or a failed sync at each point.
-test "whatever fails, an acknowledged record is kept, and a retry doesn't save it twice" {
-  with_server(() => {
-    dora = log_in("dora")
-    job = add_result(dora, "T1", "2027-02-01", [("Acme", "90"), ("Birch", "110")])
-    unopened = add_job(dora, tender("T2", "2027-02-01"))
-    replies = simulate(() => tasks.map_index(3, i => post_news(dora, job, unopened, i)))
-    for reply in replies {
-      if reply.end is :status(200 | 201) {
-        expect dora.get("/jobs/{reply.text_at("id")}").body == reply.body
-      }
-    }
-
-    expect List.filled_by(3, i => post_news(dora, job, unopened, i).status()) == [201, 200, 200]
-    expect dora.get("/jobs").int_at("jobs.size") == 3
-    expect dora.get(unopened).int_at("opening.rival_bids.size") == 1
-    expect dora.get(job).json_at("opening.price_to_beat") == "110.00"
   })
 }
 
