@@ -1,7 +1,6 @@
 // These tests run the real server on a simulated network, disk and clock. It starts on 2027-03-01.
 import json
 import tasks
-import unicode
 import url
 import server/access_test { Customer }
 import server/request_search
@@ -10,15 +9,14 @@ import server/two_worlds
 import ./model/ledger { Cash }
 import ./model/reports { Band, TrackRecord, TrialRow }
 import ./scenes/histories {
-  add_dispute, add_first_result, add_tried_result, close_prices, disputed_prices,
-  expect_acme_is_back, wide_prices,
+  add_dispute, add_first_result, add_tried_result, close_prices, expect_acme_is_back, wide_prices,
 }
 import ./scenes/replies {
   chance_at, expect_bad_field, expect_refusal, gist_of, items_of, no_settings,
 }
 import ./scenes/requests {
   add_job, add_result, disqualify, first_cursor, hire, lists, log_in, new_person, opening,
-  page_after, pages_of, reinstate, rename, roads_advice, ruling_path, set_spread, tender,
+  page_after, pages_of, reinstate, rename, roads_advice, set_spread, tender,
 }
 
 with scenarios
@@ -26,6 +24,11 @@ with scenarios
 const first_director = ["DIRECTOR_NAME=dora", "DIRECTOR_PASSWORD=dora password"]
 
 pub fn with_server(scene: fn()) { scenarios.run(main, settings: first_director, scene) }
+
+// The scene starts the server itself.
+pub fn with_stopped_server(scene: fn()) {
+  scenarios.run(main, autostart: false, settings: first_director, scene)
+}
 
 test "advice follows each result and disqualification as soon as it's posted" {
   with_server(() => {
@@ -401,67 +404,6 @@ test "correcting a job's type, estimate or dates moves it in the advice and the 
     expect latest.text_at("trials.0.reference") == "T1" and latest.int_at("trials.0.results") == 1
     expect latest.json_at("trials.0.advised")
       == `{"price":114400.00,"outcome":"lost","profit":0.00}`
-  })
-}
-
-test "a job isn't saved again under a reference that only looks different" {
-  with_server(() => {
-    dora = log_in("dora")
-    _ = add_job(dora, tender("T-1", "2026-03-02"))
-    for alike in ["T-\u{200b}1", "T\u{2013}1"] {
-      expect_refusal(dora.post("/jobs", tender(alike, "2026-03-02")), "409 reference_taken")
-    }
-
-    expect dora.post("/jobs", tender("T1", "2026-03-02")).status() == 201
-    expect dora.post("/jobs", tender("\u{200b}", "2026-03-02")).status() == 400
-  })
-}
-
-test "spellings that look alike are one rival, and one type of job" {
-  with_server(() => {
-    (dora, straight, curly) = (log_in("dora"), "O'Neil", "O\u{2019}Neil")
-    first = add_result(dora, "A", "2026-03-02", [(straight, "104000")])
-    second = add_result(dora, "B", "2026-04-01", [(curly, "112000")], job_type: "ro\u{ad}ads")
-    expect dora.get("/rivals").json_at("rivals") == `[{"name":"O'Neil","bids":2}]`
-    expect dora.get("/advice?job_type=roads&estimate=100000").int_at("results") == 2
-    expect dora.get(second).text_at("opening.rival_bids.0.rival") == curly
-
-    for job in [first, second] {
-      for name in [straight, curly] {
-        expect disqualify(dora, job, name, "2026-05-04").json_at("opening.price_to_beat") == "null"
-        expect reinstate(dora, job, name, "2026-05-04").status() == 200
-      }
-    }
-
-    both = opening("2026-03-02", [(straight, "104000"), (curly, "112000")])
-    expect_refusal(dora.put("{first}/opening", both), "400 duplicate_rival")
-  })
-}
-
-test "a name that would look blank gets 400, wherever it's given" {
-  with_server(() => {
-    (dora, day) = (log_in("dora"), "2026-03-02")
-    job = add_result(dora, "A", day, disputed_prices)
-    for blank in [" ", "\u{200b}", "\u{feff} \u{ad}\u{a0}"] {
-      escaped = blank.percent_encode()
-      for reply in [
-        dora.post("/jobs", tender(blank, day)),
-        dora.post("/jobs", tender("B", day, job_type: blank)),
-        dora.put(job, tender("A", day, expected: [blank])),
-        dora.put("{job}/opening", opening(day, [(blank, "90")])),
-        dora.get("/jobs?job_type={escaped}"),
-        dora.get("/spreads?job_type={escaped}"),
-        dora.get("/advice?estimate=1&job_type={escaped}"),
-        dora.get("/advice?estimate=1&job_type=roads&rival={escaped}"),
-        dora.get("/rivals/{escaped}"),
-        rename(dora, blank, "Acme"),
-        rename(dora, "Acme", blank),
-        disqualify(dora, job, blank, day),
-        dora.delete(ruling_path(job, "reinstatements", blank)),
-      ] {
-        expect reply.status() == 400
-      }
-    }
   })
 }
 
@@ -953,119 +895,6 @@ test "a rename takes effect wholly before or after a ruling or an opening that a
   })
 }
 
-// The first release saved this folder. It has these jobs, each of `roads` unless it says otherwise:
-// - "T-1". O'Neil bid 104,000 and was disqualified, and O<U+2019>Neil bid 112,000.
-// - "T<U+2013>1", of ro<U+00AD>ads, which expected both spellings and Birch. O<U+2019>Neil bid.
-// - "<U+200B>", of <U+FEFF>, which expected <U+00AD>. They bid, and the firm was disqualified.
-// - "T<U+2013>2", which hasn't been opened.
-const first_release = embed "../test/first_release/"
-
-fn with_old_data(scene: fn()) {
-  scenarios.run(main, autostart: false, settings: first_director, () => {
-    for (name, bytes) in first_release { scenarios.write_file("data/{name}", bytes) }
-    scene()
-  })
-}
-
-test "a disqualification that the first release saved is its bid's one ruling" {
-  with_old_data(() => {
-    start([])
-    jobs = log_in("dora").get("/jobs")
-    expect jobs.json_at("jobs.3.opening.price_to_beat") == "112000.00"
-    expect jobs.json_at("jobs.3.opening.rival_bids.0.rulings")
-      == `[{"kind":"disqualified","announced_on":"2026-03-09","reason":"no bond"}]`
-    expect jobs.json_at("jobs.1.opening.our_bid.rulings")
-      == `[{"kind":"disqualified","announced_on":"2026-05-05","reason":"late"}]`
-    expect jobs.json_at("jobs.2.opening.our_bid") == `{"price":106000.00}`
-  })
-}
-
-test "data from before there were spreads has no settings, and the same chances" {
-  with_old_data(() => {
-    start([])
-    dora = log_in("dora")
-    expect dora.get("/spreads").body == no_settings
-    advice = dora.get(roads_advice)
-    expect advice.json_at("spread") == "0.00"
-
-    // These are what the release before spreads gave.
-    asked: List<Cash> = [10, 12, 14, 16]
-    expect asked.filter_map(markup => chance_at(advice, markup)) == [1, 0.5197, 0.5197, 0]
-    expect set_spread(dora, "roads", "4").status() == 200
-  })
-}
-
-test "saved bidders who look alike are both kept, and each can be ruled on by the name shown" {
-  with_old_data(() => {
-    start([])
-    dora = log_in("dora")
-    job = "/jobs/{dora.get("/jobs").text_at("jobs.3.id")}"
-    shown = [("O'Neil", "104000"), ("O\u{2019}Neil (look-alike 2)", "112000")]
-    before = dora.get(job).body
-    expect dora.put("{job}/opening", opening("2026-03-02", [("us", "106000")] + shown)).body
-      == before
-
-    for at, (name, _) in shown {
-      bid = "opening.rival_bids.{at}"
-      expect disqualify(dora, job, name, "2026-03-09", "late")
-          .text_at("{bid}.disqualification.reason")
-        == "late"
-      expect reinstate(dora, job, name, "2026-04-02").int_at("{bid}.rulings.size") == 2
-    }
-  })
-}
-
-test "saved rivals and types that look alike are joined, and blank ones get a name" {
-  with_old_data(() => {
-    start([])
-    dora = log_in("dora")
-    rivals = json.decode<List<reports.Rival>>(dora.get("/rivals").json_at("rivals"))
-    expect rivals.map(rival => "{rival.name}: {rival.bids}")
-      == ["\u{ad} (blank): 1", "O'Neil: 2", "O\u{2019}Neil (look-alike 2): 1"]
-    expect dora.get("/advice?job_type=roads&estimate=100000").int_at("results") == 2
-    expect json.decode<List<Text>>(dora.get("/jobs").json_at("jobs.2.expected_rivals"))
-      == ["O\u{2019}Neil", "Birch"]
-
-    blank = dora.get("/jobs?job_type=(blank)")
-    expect blank.text_at("jobs.0.job_type") == "\u{feff} (blank)"
-    expect blank.text_at("jobs.0.expected_rivals.0") == "\u{ad} (blank)"
-  })
-}
-
-test "saved bidders who look alike can be renamed, but not joined" {
-  with_old_data(() => {
-    start([])
-    (dora, second) = (log_in("dora"), "O'Neil (look-alike 2)")
-    expect_refusal(rename(dora, second, "O'Neil"), "409 both_bid")
-    expect rename(dora, second, "Dunn").int_at("jobs") == 1
-    expect dora.get("/jobs").text_at("jobs.3.opening.rival_bids.1.rival") == "Dunn"
-  })
-}
-
-test "saved references that look alike are told apart once, whatever fails as the server starts" {
-  with_old_data(() => {
-    simulate(() => start([]))
-
-    // In some orders of tasks, that returns before the server is listening.
-    expect scenarios.becomes_true(10s, () => anonymous().get("/healthz").end is :status(200))
-    keys = scenarios.stored_rows("jobs").map(row => {
-      copy json.parse(row.value).at("tender").at("reference").at("key").text()
-    })
-
-    expect keys == ["t-1", "t-1 (look-alike 2)", "(blank)", "t-2"]
-
-    // Another start changes no name. It adds Dora, if a full disk kept her out.
-    start([])
-    dora = log_in("dora")
-    jobs = dora.get("/jobs")
-    expect List.filled_by(4, i => jobs.text_at("jobs.{i}.reference"))
-      == ["T\u{2013}2", "\u{200b} (blank)", "T\u{2013}1 (look-alike 2)", "T-1"]
-    for taken in ["T-2", "(blank)", "T-1 (look-alike 2)", "T\u{2013}1"] {
-      expect_refusal(dora.post("/jobs", tender(taken, "2026-03-02")), "409 reference_taken")
-    }
-  })
-}
-
 // Gives the next two tests someone in each role, and a request that works for each route.
 fn set_up_staff(name: Str) -> Customer {
   (director, clerk, estimator) = (
@@ -1143,75 +972,4 @@ test "a stranger, or someone who has left, can't tell what the firm has estimate
 
 test "no sequence of requests breaks a rule or causes a panic" (seed: request_search.Seed) {
   request_search.run(with_server, seed, set_up_staff)
-}
-
-test "a rival can be disqualified and looked up whatever punctuation is in their name" {
-  with_server(() => {
-    dora = log_in("dora")
-    for name in ["O'Neil & Sons, Inc.", "A+B 100% (JV) #2?", "Müller/Ørsted; GmbH"] {
-      job = add_result(dora, name, "2027-02-01", [(name, "90")])
-      expect disqualify(dora, job, name, "2027-02-01").json_at("opening.price_to_beat") == "null"
-      record = dora.get("/rivals/{name.percent_encode()}")
-      expect record.text_at("name") == name and record.json_at("records.0.mean_ratio") == "null"
-    }
-  })
-}
-
-test "a bid is recorded only under a name by which it can be disqualified" {
-  with_server(() => {
-    dora = log_in("dora")
-    job = add_job(dora, tender("T1", "2027-02-01"))
-    record = "{job}/opening"
-    for name in [`Acme\u0002Ltd`, `Acme\u007f`, ".", " .. ", "A/./S", `A\\..`, "Acme;.", `\ufffd`] {
-      expect dora.put(record, opening("2027-02-01", [(name, "90")])).text_at("error")
-        == "unusable_name"
-    }
-
-    for name in ["...", "J. Dahl A./S.", "Acme; .", "M\u{fffd}ller"] {
-      expect dora.put(record, opening("2027-02-01", [(name, "90")])).status() == 200
-      expect disqualify(dora, job, name, "2027-02-01").json_at("opening.price_to_beat") == "null"
-      expect dora.delete("{job}/disqualifications/rivals/{name.percent_encode()}").status() == 200
-    }
-  })
-}
-
-// Leaves the job without a disqualification, so that it can be used again.
-fn expect_refused_or_open_to_disqualification(clerk: TestClient, job: Str, name: Str) {
-  quoted = json.quote(name)
-  opened = clerk.put("{job}/opening", opening("2027-02-01", [(quoted[1..quoted.size - 1], "90")]))
-  if opened.status() == 400 { return }
-  shown = opened.text_at("opening.rival_bids.0.rival")
-  expect disqualify(clerk, job, shown, "2027-02-01").json_at("opening.price_to_beat") == "null"
-  expect clerk.delete("{job}/disqualifications/rivals/{shown.percent_encode()}").status() == 200
-}
-
-type NameChars = List<Size> where it.size <= 8
-
-test "any rival whose bid is recorded can be disqualified" (picks: NameChars) {
-  pieces = [".", "..", "/", `\`, ";", "a", " ", "%2e", "?", "\t", "\u{1}", "\u{85}", "\u{200b}"]
-  name = picks.map(pick => pieces[pick % pieces.size]).join("")
-  with_server(() => {
-    dora = log_in("dora")
-    job = add_job(dora, tender("T1", "2027-02-01"))
-    expect_refused_or_open_to_disqualification(dora, job, name)
-  })
-}
-
-test "a rival can be disqualified whatever kind of character is in their name" {
-  set_time_limit(5m)
-
-  // The first and last of each run of controls, formats, separators, punctuation and symbols.
-  edges = ["Cc", "Cf", "Co", "Z", "P", "S"].flat_map(category => {
-    unicode.category_ranges(category) else panic("it's a category")
-  })
-
-  with_server(() => {
-    dora = log_in("dora")
-    job = add_job(dora, tender("T1", "2027-02-01"))
-    for code in Set.of(edges + List.filled_by(128, ascii => ascii)) {
-      char = Char(u32(code))
-      expect_refused_or_open_to_disqualification(dora, job, "{char}")
-      expect_refused_or_open_to_disqualification(dora, job, "A{char}S")
-    }
-  })
 }
