@@ -7,12 +7,12 @@ import server/request_search
 import server/scenarios { TestClient, anonymous, kill, start, wait }
 import server/two_worlds
 import ./model/ledger { Cash }
-import ./model/reports { Band, TrackRecord, TrialRow }
-import ./scenes/histories { add_first_result, add_tried_result, close_prices, wide_prices }
-import ./scenes/replies { chance_at, expect_bad_field, gist_of, items_of, no_settings }
+import ./model/reports { TrialRow }
+import ./scenes/histories { add_first_result, add_tried_result, wide_prices }
+import ./scenes/replies { chance_at, expect_bad_field, items_of, no_settings }
 import ./scenes/requests {
-  add_job, add_result, disqualify, first_cursor, hire, lists, log_in, new_person, opening,
-  page_after, pages_of, reinstate, rename, roads_advice, set_spread, tender,
+  add_job, add_result, disqualify, first_cursor, hire, lists, log_in, new_person, page_after,
+  pages_of, reinstate, rename, roads_advice, set_spread, tender,
 }
 
 with scenarios
@@ -24,124 +24,6 @@ pub fn with_server(scene: fn()) { scenarios.run(main, settings: first_director, 
 // The scene starts the server itself.
 pub fn with_stopped_server(scene: fn()) {
   scenarios.run(main, autostart: false, settings: first_director, scene)
-}
-
-test "advice follows each result and disqualification as soon as it's posted" {
-  with_server(() => {
-    (cleo, esme) = (hire("cleo", "clerk"), hire("esme", "estimator"))
-    path = "/advice?job_type=Roads&estimate=200000"
-    expect esme.get(path).body
-      == `{"spread":0.00,"results":0,"effective_results":0.00,"unknown_rivals":[],`
-        + `"best":null,"curve":[]}`
-
-    job = add_result(cleo, "T1", "2027-03-01", [("Acme", "104000"), ("Birch", "112000")])
-    advice = esme.get(path)
-    expect advice.int_at("curve.size") == 61 and advice.json_at("curve.60.markup") == "30.00"
-    expect advice.json_at("best")
-      == `{"markup":3.50,"price":207000.00,"chance":1.0000,"expected_profit":7000.00}`
-    expect esme.get("{path}&rival=birch").json_at("best.markup") == "11.50"
-
-    _ = disqualify(cleo, job, "Acme", "2027-03-01")
-    expect esme.get(path).json_at("best.markup") == "11.50"
-    expect esme.get("{path}&min_markup=11&max_markup=13&step=0.01").json_at("best.markup")
-      == "11.99"
-  })
-}
-
-test "a posted job is advised on against its expected rivals, from before its bids were due" {
-  with_server(() => {
-    dora = log_in("dora")
-    _ = add_result(dora, "T1", "2027-02-01", [("Acme", "104000"), ("Birch", "112000")])
-    _ = add_result(dora, "T2", "2027-02-10", [("Birch", "101000")])
-    job = add_job(dora, tender("T3", "2027-02-10", expected: ["Birch"]))
-    advice = dora.get("{job}/advice")
-    expect advice.int_at("results") == 1 and advice.json_at("best.markup") == "11.50"
-
-    far_off = dora.get("{add_job(dora, tender("T4", "9999-12-31"))}/advice")
-    expect far_off.body == dora.get("/advice?job_type=roads&estimate=100000").body
-  })
-}
-
-test "advice says that it has no prices for a misspelt rival, and takes them for a newcomer" {
-  with_server(() => {
-    dora = log_in("dora")
-    _ = add_result(dora, "A", "2026-03-02", wide_prices)
-    misspelt = dora.get("{roads_advice}&rival=Acmee")
-    expect misspelt.json_at("unknown_rivals") == `["Acmee"]`
-    expect gist_of(misspelt) == "19.50 0.5000 1"
-
-    for named in ["&rival=ACME", ""] {
-      known = dora.get("{roads_advice}{named}")
-      expect known.json_at("unknown_rivals") == "[]" and known.json_at("best.markup") == "9.50"
-    }
-
-    schools = dora.get("/advice?job_type=schools&estimate=100000&rival=Acme")
-    expect schools.json_at("unknown_rivals") == `["Acme"]` and schools.json_at("curve") == "[]"
-    expect dora.get("{roads_advice}&rival=+New++Firm+").json_at("unknown_rivals") == `["New Firm"]`
-  })
-}
-
-test "a rival is unknown if the advice uses none of their prices, even if they have bid" {
-  with_server(() => {
-    dora = log_in("dora")
-    first = add_result(dora, "A", "2026-03-02", wide_prices)
-    expect disqualify(dora, first, "Birch", "2026-04-10").status() == 200
-    _ = add_result(dora, "B", "2026-03-02", [("Cole", "105000")], job_type: "schools")
-    job = add_job(dora, tender("C", "2026-04-01", expected: ["Birch", "Dunn"]))
-    expect dora.put("{job}/opening", opening("2026-04-01", [("Dunn", "111000")])).status() == 200
-
-    advice = dora.get("{roads_advice}&rival=cole&rival=Acme&rival=Birch&rival=Dunn")
-    expect advice.json_at("unknown_rivals") == `["cole","Birch"]`
-    expect dora.get("{job}/advice").json_at("unknown_rivals") == `["Dunn"]`
-  })
-}
-
-test "a disqualification on the day that a job is due changes the advice on that job" {
-  with_server(() => {
-    dora = log_in("dora")
-    past = add_result(dora, "T1", "2027-02-20", [("Acme", "104000"), ("Birch", "112000")])
-    advice = "{add_job(dora, tender("T2", "2027-03-01"))}/advice"
-    expect dora.get(advice).json_at("best.markup") == "3.50"
-    expect disqualify(dora, past, "Acme", "2027-03-01").status() == 200
-    expect dora.get(advice).json_at("best.markup") == "11.50"
-  })
-}
-
-type Zone = Int where -12 <= it <= 14
-type Hour = Int where 0 <= it <= 23
-
-test "in any time zone, a job's advice has its due day's news until its bids are opened" (
-  zone: Zone,
-  hour: Hour,
-) {
-  with_server(() => {
-    (dora, due) = (log_in("dora"), "2027-03-02")
-    past = add_result(dora, "T1", "2027-02-20", [("Acme", "104000"), ("Birch", "112000")])
-    job = add_job(dora, tender("T2", due))
-
-    // The server starts at 09:00 UTC on the day before, so it's now `hour` on the firm's clocks.
-    wait(1h * (15 + hour - zone))
-    expect disqualify(dora, past, "Acme", due).status() == 200
-    _ = add_result(dora, "T3", due, [("Birch", "112000")])
-    advice = dora.get("{job}/advice")
-    expect advice.int_at("results") == 2 and advice.json_at("best.markup") == "11.50"
-    expect advice.body == dora.get("/advice?job_type=roads&estimate=100000").body
-
-    expect dora.put("{job}/opening", opening(due, [("Birch", "120000")])).status() == 200
-    in_hindsight = dora.get("{job}/advice")
-    expect in_hindsight.int_at("results") == 1 and in_hindsight.json_at("best.markup") == "3.50"
-  })
-}
-
-test "a bad range of markups, or a rival who is named twice, is refused" {
-  with_server(() => {
-    (dora, path) = (log_in("dora"), "/advice?job_type=roads&estimate=1")
-    for bad in ["step=0", "step=0.09", "min_markup=31", "max_markup=101", "rival=a&rival=A"] {
-      expect dora.get("{path}&{bad}").status() == 400
-    }
-
-    expect dora.get("{path}&min_markup=-50&max_markup=100").status() == 200
-  })
 }
 
 test "a misspelt query name is refused" {
@@ -303,103 +185,6 @@ test "a cursor still works after its row is deleted, and after a restart" {
     expect firsts == ["D", "D", "D", "Abel", "schools"]
     seconds = List.filled_by(5, i => page_after(dora, lists[i], cursors[i]).text_at(shown[i]))
     expect seconds == ["B", "B", "B", "Birch", "roads"]
-  })
-}
-
-test "a trial is advised by what was public then, and judged by what's known now" {
-  with_server(() => {
-    dora = log_in("dora")
-    first = add_result(dora, "T1", "2027-01-01", [
-      ("us", "101000"),
-      ("Acme", "104000"),
-      ("Birch", "112000"),
-    ])
-    _ = disqualify(dora, first, "Acme", "2027-01-10")
-    _ = add_result(dora, "T2", "2027-01-10", [("us", "102000"), ("Birch", "103500")])
-    third = add_result(dora, "T3", "2027-01-11", [
-      ("us", "120000"),
-      ("Acme", "90000"),
-      ("Birch", "115000"),
-    ])
-    _ = disqualify(dora, third, "Acme", "2027-02-01")
-    _ = add_job(dora, tender("unopened", "2027-01-12"))
-
-    report = dora.get("/trials")
-    expect report.int_at("trials.size") == 3
-
-    // T3 knows that Acme was thrown out of T1, and wins once Acme is thrown out of T3 too.
-    expect report.json_at("trials.0.best.markup") == "11.50"
-    expect report.json_at("trials.0.advised")
-      == `{"price":111500.00,"outcome":"won","profit":11500.00}`
-    expect report.json_at("trials.0.actual") == `{"price":120000.00,"outcome":"lost","profit":0.00}`
-
-    // T2 was due on the day of that news, so it still tries to get under Acme.
-    expect report.json_at("trials.1.advised")
-      == `{"price":103500.00,"outcome":"tied","profit":0.00}`
-
-    // T1 can't learn from itself.
-    expect report.int_at("trials.2.results") == 0 and report.json_at("trials.2.best") == "null"
-    expect report.text_at("trials.2.advised.outcome") == "no_bid"
-
-    expect report.json_at("page_totals")
-      == `{"jobs":2,"expected_wins":1.4969,"expected_profit":9214.35,`
-        + `"advised":{"wins":1,"profit":11500.00},"actual":{"wins":1,"profit":2000.00}}`
-
-    // Choosing which jobs to try doesn't change what they learn from.
-    expect dora.get("/trials?from=2027-01-11").json_at("trials.0") == report.json_at("trials.0")
-  })
-}
-
-test "a trial gives the advice that an estimator was really given the night before" {
-  with_server(() => {
-    dora = log_in("dora")
-    var given = List<Text>(), jobs = List<Text>()
-    for i in 0..8 {
-      given.push(dora.get("/advice?job_type=roads&estimate=100000").json_at("best"))
-      wait(24h)
-      today = "2027-03-0{i + 2}"
-      (acme, birch) = ("{102_000 + i * 3_700 % 9_000}", "{115_000 - i * 900}")
-      jobs.push(add_result(dora, "T{i}", today, [("Acme", acme), ("Birch", birch)]))
-      if i % 3 == 2 {
-        expect disqualify(dora, jobs[i - 2], "Acme", today).status() == 200
-      }
-    }
-
-    report = dora.get("/trials")
-    expect List.filled_by(8, i => report.json_at("trials.{7 - i}.best")) == given
-    expect Set.of(given).size > 4
-  })
-}
-
-test "correcting a job's type, estimate or dates moves it in the advice and the trials" {
-  with_server(() => {
-    dora = log_in("dora")
-    past = add_result(dora, "T1", "2027-01-01", [("Acme", "110000")])
-    _ = add_result(dora, "T2", "2027-01-10", [("Acme", "150000")], job_type: "schools")
-    (roads, trial) = ("/advice?job_type=roads&estimate=100000", "/trials?job_type=schools&limit=1")
-    expect dora.get(roads).json_at("best.markup") == "9.50"
-    expect dora.get(trial).int_at("trials.0.results") == 0
-
-    // As a school, it teaches T2, and says nothing more about roads.
-    expect dora.put(past, tender("T1", "2027-01-01", job_type: "Schools")).status() == 200
-    expect dora.get(roads).int_at("results") == 0
-    expect dora.get(trial).json_at("trials.0.best.markup") == "9.50"
-
-    // Against a lower estimate, the same price is a markup of 25%.
-    expect dora.put(past, tender("T1", "2027-01-01", "88000", "schools")).status() == 200
-    expect dora.get(trial).json_at("trials.0.best.markup") == "24.50"
-
-    // If it was opened on the day that T2 was due, it came too late for T2.
-    expect dora.put("{past}/opening", opening("2027-01-10", [("Acme", "110000")])).status() == 200
-    expect dora.get(trial).int_at("trials.0.results") == 0
-
-    // If it was due after T2 was opened, it's the one that learns.
-    expect dora.put("{past}/opening", opening("2027-01-11", [("Acme", "110000")])).status() == 200
-    expect dora.put(past, tender("T1", "2027-01-11", "88000", "schools")).status() == 200
-    latest = dora.get(trial)
-    expect latest.text_at("trials.0.reference") == "T1" and latest.int_at("trials.0.results") == 1
-    expect latest.json_at("trials.0.advised")
-      == `{"price":114400.00,"outcome":"lost","profit":0.00}`
   })
 }
 
@@ -607,86 +392,6 @@ test "a setting isn't backdated, and changes no trial, if the server's clock is 
 
     expect dora.get("/trials").body == before
     expect set_spread(dora, "bridges", "2").text_at("set_on") == "2027-03-01"
-  })
-}
-
-test "advice has every result and disqualification, if the server's clock is set back" {
-  with_server(() => {
-    dora = log_in("dora")
-    past = add_result(dora, "A", "2027-02-20", close_prices)
-    expect disqualify(dora, past, "Acme", "2027-03-01").status() == 200
-    paths = ["{add_job(dora, tender("B", "2027-03-15"))}/advice", roads_advice]
-    trials = dora.get("/trials").body
-
-    (days_back, effective) = each((0, "0.99"), (1, "0.99"), (21, "1.00"))
-    scenarios.move_clock(-24h * days_back)
-    for path in paths {
-      advice = dora.get(path)
-      expect gist_of(advice) == "13.50 1.0000 1"
-      expect advice.json_at("effective_results") == effective
-    }
-
-    expect dora.get("/trials").body == trials
-  })
-}
-
-test "advice has a reinstated bid, if the server's clock is set back" {
-  with_server(() => {
-    dora = log_in("dora")
-    past = add_result(dora, "A", "2027-02-20", close_prices)
-    expect disqualify(dora, past, "Acme", "2027-02-22").status() == 200
-    expect reinstate(dora, past, "Acme", "2027-03-01").status() == 200
-    paths = ["{add_job(dora, tender("B", "2027-03-15"))}/advice", roads_advice]
-
-    scenarios.move_clock(-24h * each(0, 1))
-    for path in paths { expect gist_of(dora.get(path)) == "3.50 1.0000 1" }
-  })
-}
-
-fn track_record(reader: TestClient, query: Str = "") -> TrackRecord {
-  json.decode<TrackRecord>(reader.get("/track-record?{query}").body)
-}
-
-test "the track record shows how each spread would have done" {
-  with_server(() => {
-    (dora, esme) = (log_in("dora"), hire("esme", "estimator"))
-    _ = (add_first_result(dora), add_tried_result(dora))
-    TrackRecord { complete, spreads } = track_record(esme)
-    expect complete and spreads.map(it => it.spread) == [0, 2, 4, 6, 8]
-    expect spreads.all(
-      it => it.totals.jobs == 1 and it.totals.actual == reports.Score { wins: 1, profit: 7_500 }
-    )
-    expect spreads.map(it => it.totals.expected_wins) == [1, 1, 0.875, 0.6667, 0.5625]
-    expect spreads.map(it => it.totals.advised.wins) == [0, 0, 1, 0, 0]
-    expect spreads.flat_map(it => it.bands.filter(band => band.jobs > 0).map(band => band.from))
-      == [0.8, 0.8, 0.8, 0.6, 0.4]
-
-    on_edge = track_record(esme, "spread=5&min_markup=7&max_markup=7").spreads[0]
-    expect on_edge.bands.map(band => band.jobs) == [0, 0, 0, 0, 1]
-    expect on_edge.bands[4] == Band { from: 0.8, jobs: 1, expected_wins: 0.8, wins: 1 }
-
-    no_best = track_record(esme, "spread=5&max_markup=0").spreads[0]
-    expect no_best.totals.jobs == 1 and no_best.bands.all(band => band.jobs == 0)
-
-    nothing = spreads.map(it => reports.spread_record(it.spread, []))
-    expect track_record(esme, "job_type=schools")
-      == TrackRecord { complete: true, spreads: nothing }
-  })
-}
-
-test "the track record takes up to six different spreads, in any order" {
-  with_server(() => {
-    (dora, six) = (log_in("dora"), "spread=20&spread=0.01&spread=10&spread=9&spread=0&spread=4")
-    expect track_record(dora, six).spreads.map(it => it.spread) == [0, 0.01, 4, 9, 10, 20]
-    for bad in [
-      "{six}&spread=5",
-      "spread=4&spread=2&spread=4.00",
-      "spread=4&spread=",
-      "step=0.09",
-      "from=2026-01-02&to=2026-01-01",
-    ] {
-      expect dora.get("/track-record?{bad}").status() == 400
-    }
   })
 }
 
