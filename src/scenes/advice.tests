@@ -57,6 +57,34 @@ test "a bad range of markups, or a rival who is named twice, is refused" {
   })
 }
 
+test "one mistyped price takes the best markup to the top of the range, until it's corrected" {
+  with_server(() => {
+    (dora, day, usual) = (log_in("dora"), "2026-03-02", [("Acme", "110000")])
+    for reference in ["A", "B"] { _ = add_result(dora, reference, day, usual) }
+    expect dora.get(roads_advice).json_at("best.markup") == "9.50"
+
+    mistyped = add_result(dora, "C", day, [("Acme", "1100000")])
+    expect dora.get(roads_advice).json_at("best")
+      == `{"markup":30.00,"price":130000.00,"chance":0.3333,"expected_profit":9999.00}`
+    expect dora.get("{roads_advice}&max_markup=40").json_at("best")
+      == `{"markup":40.00,"price":140000.00,"chance":0.3333,"expected_profit":13332.00}`
+    expect dora.get("/rivals/Acme").json_at("records.0.highest_ratio") == "11.0000"
+
+    expect dora.put("{mistyped}/opening", opening(day, usual)).status() == 200
+    expect dora.get(roads_advice).json_at("best.markup") == "9.50"
+  })
+}
+
+test "results that are over 20 years old count alike" {
+  with_server(() => {
+    dora = log_in("dora")
+    _ = add_result(dora, "A", "2003-03-03", [("Acme", "120000")])
+    _ = add_result(dora, "B", "2004-03-02", [("Acme", "105000")])
+    advice = dora.get(roads_advice)
+    expect gist_of(advice) == "19.50 0.5000 2" and advice.json_at("effective_results") == "0.00"
+  })
+}
+
 test "advice says that it has no prices for a misspelt rival, and takes them for a newcomer" {
   with_server(() => {
     dora = log_in("dora")

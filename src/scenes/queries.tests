@@ -1,6 +1,6 @@
 // The names that a GET takes in its query, and the lists' cursors.
 import url
-import server/scenarios { TestClient, anonymous, kill, start }
+import server/scenarios { Reply, TestClient, anonymous, kill, start }
 import ./histories { wide_prices }
 import ./replies { expect_bad_field }
 import ./requests {
@@ -47,6 +47,18 @@ test "a misspelt query name is refused" {
     expect anonymous().get("/healthz?x=1").status() == 200
     expect anonymous().get("/gaps?type=roads").status() == 401
     expect cleo.get("/gaps?type=roads").status() == 403
+  })
+}
+
+test "the first unknown query name is refused ahead of any other fault" {
+  with_server(() => {
+    dora = log_in("dora")
+    nameless = dora.get("/jobs?=1")
+    expect nameless.status() == 400 and not nameless.body.contains(`"field"`)
+    expect_bad_field(dora.get("/jobs?job_type=roads&job_type=schools"), "job_type")
+    expect_bad_field(dora.get("/jobs?limit=0&y=1&x=1"), "y")
+    expect_bad_field(dora.get("/jobs/nope?x=1"), "x")
+    expect dora.get("/jobs/nope").status() == 404
   })
 }
 
@@ -169,5 +181,21 @@ test "a cursor still works after its row is deleted, and after a restart" {
     expect firsts == ["D", "D", "D", "Abel", "schools"]
     seconds = List.filled_by(5, i => page_after(dora, lists[i], cursors[i]).text_at(shown[i]))
     expect seconds == ["B", "B", "B", "Birch", "roads"]
+  })
+}
+
+fn references_of(page: Reply) -> List<Text> {
+  List.filled_by(page.int_at("jobs.size"), i => page.text_at("jobs.{i}.reference"))
+}
+
+test "a cursor works with another limit or selection" {
+  with_server(() => {
+    dora = log_in("dora")
+    _ = add_result(dora, "A", "2026-03-01", [])
+    _ = add_result(dora, "B", "2026-03-02", [], job_type: "schools")
+    _ = add_result(dora, "C", "2026-03-03", [])
+    rest = "/jobs?cursor={dora.get("/jobs?limit=1").text_at("next")}"
+    expect references_of(dora.get(rest)) == ["B", "A"]
+    expect references_of(dora.get("{rest}&job_type=roads")) == ["A"]
   })
 }

@@ -102,6 +102,27 @@ test "a rename isn't remembered" {
   })
 }
 
+test "a correction from an old copy undoes a rename, and drops what it leaves out" {
+  with_server(() => {
+    (dora, day) = (log_in("dora"), "2026-03-02")
+    job = add_job(dora, tender("A", day, expected: ["Fox"]))
+    prices = [("us", "105000"), ("Fox", "110000")]
+    expect dora.put("{job}/opening", opening(day, prices)).status() == 200
+    expect rename(dora, "Fox", "Fox plc").int_at("jobs") == 1
+
+    old_copy = `{"opened_on":"2026-03-02","rival_bids":[{"rival":"Fox","price":111000}]}`
+    reopened = dora.put("{job}/opening", old_copy)
+    expect reopened.json_at("opening.rival_bids") == `[{"rival":"Fox","price":111000.00}]`
+    expect reopened.json_at("opening.our_bid") == "null"
+    expect reopened.json_at("expected_rivals") == `["Fox plc"]`
+    expect dora.get("/rivals/Fox%20plc").status() == 404
+
+    corrected = dora.put(job, tender("A", day))
+    expect corrected.json_at("expected_rivals") == "[]"
+    expect corrected.json_at("opening") == reopened.json_at("opening")
+  })
+}
+
 test "a rename needs a clerk, a rival that a job has, and a name that an opening would accept" {
   with_server(() => {
     (cleo, esme) = (hire("cleo", "clerk"), hire("esme", "estimator"))

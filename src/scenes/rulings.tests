@@ -120,6 +120,27 @@ test "a mistaken second notice is refused, so there's no real one to lose in und
   })
 }
 
+test "deleting a notice doesn't bring back the one that it replaced" {
+  with_server(() => {
+    dora = log_in("dora")
+    job = add_result(dora, "A", "2026-03-02", close_prices)
+    for day in ["2026-03-10", "2026-03-09"] {
+      expect disqualify(dora, job, "Acme", day).status() == 200
+    }
+
+    deleted = dora.delete("{job}/disqualifications/rivals/Acme")
+    expect deleted.json_at("opening.rival_bids.0") == `{"rival":"Acme","price":104000.00}`
+    expect deleted.json_at("opening.price_to_beat") == "104000.00"
+
+    // With no idempotency key, a notice that's sent again overturns an appeal of the same day.
+    expect disqualify(dora, job, "Acme", "2026-03-10").status() == 200
+    expect reinstate(dora, job, "Acme", "2026-03-10").status() == 200
+    again = disqualify(dora, job, "Acme", "2026-03-10")
+    expect again.int_at("opening.rival_bids.0.rulings.size") == 3
+    expect again.json_at("opening.price_to_beat") == "114000.00"
+  })
+}
+
 test "a later reinstatement is refused too, but a later ruling of the other kind is added" {
   with_server(() => {
     dora = log_in("dora")

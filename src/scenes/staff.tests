@@ -1,6 +1,6 @@
 // Adding and removing staff, and signing in.
 import tasks
-import server/scenarios { anonymous }
+import server/scenarios { anonymous, kill, start }
 import ./requests { hire, log_in, new_person, tender }
 import ../main { with_server }
 
@@ -42,5 +42,17 @@ test "someone can replace the password that a director gave them" {
     expect cleo.put("/me/password", change).status() == 200
     expect anonymous().post("/login", "name=cleo&password=cleo+password", :form).status() == 401
     expect anonymous().post("/login", "name=cleo&password=known+only+to+me", :form).status() == 200
+  })
+}
+
+test "signing out ends just that session, even after a restart" {
+  with_server(() => {
+    (ended, other) = (log_in("dora"), log_in("dora"))
+    expect ended.post("/logout", "").status() == 204
+    expect ended.get("/jobs").status() == 401 and other.get("/jobs").status() == 200
+
+    kill()
+    start([])
+    expect ended.get("/jobs").status() == 401 and other.get("/jobs").status() == 200
   })
 }

@@ -151,3 +151,22 @@ test "the track record takes up to six different spreads, in any order" {
     }
   })
 }
+
+test "the totals include a job that the firm didn't bid on" {
+  with_server(() => {
+    dora = log_in("dora")
+    _ = add_result(dora, "A", "2026-03-02", [("Acme", "110000")])
+    _ = add_result(dora, "B", "2026-04-01", [("us", "109900"), ("Acme", "110000")])
+    _ = add_result(dora, "C", "2026-05-04", [("Acme", "110000")])
+    trials = dora.get("/trials")
+    expect trials.text_at("trials.0.reference") == "C"
+    expect trials.text_at("trials.0.actual.outcome") == "no_bid"
+
+    of_page = json.decode<reports.TrialTotals>(trials.json_at("page_totals"))
+    for totals in [of_page, track_record(dora, "spread=0").spreads[0].totals] {
+      expect totals.jobs == 2
+      expect totals.advised == reports.Score { wins: 2, profit: 19_000 }
+      expect totals.actual == reports.Score { wins: 1, profit: 9_900 }
+    }
+  })
+}
