@@ -2,7 +2,6 @@
 part advice_proof
 
 import json { Json }
-import time { Date }
 import ./bids { Bid }
 import ./history { Lesson }
 import ./job { Job, Tender }
@@ -10,6 +9,7 @@ import ./money { Amount, Markup, Money, Spread }
 import ./names { Name }
 import ./odds { Chance, Observation, Odds, Sample }
 import ./rulings
+import ./vantage { Vantage }
 import ./weights { EffectiveCount, Weight }
 
 // The job to be priced. With no `rivals`, it isn't known who will bid.
@@ -22,24 +22,6 @@ pub fn Question.new(tender: Tender, spread: Spread) -> Question {
     rivals: tender.expected_rivals,
     spread,
   }
-}
-
-// When the advice is given. Older results fade by their age on that day.
-pub type Vantage =
-  // It knows just what was public when the day began.
-  | past(Date)
-  // It knows all that's recorded. The day comes from the clock, which may be behind the records.
-  | present(Date)
-
-pub fn Vantage.day(self) -> Date {
-  match self {
-    :past(day) | :present(day) => day
-  }
-}
-
-// The first day whose news is left out, if any is.
-pub fn Vantage.until(self) -> Date? {
-  if self is :past(day) { day } else { none }
 }
 
 pub data Point is Json { markup: Markup, price: Money, chance: Chance, expected_profit: Money }
@@ -64,7 +46,7 @@ pub fn advise(question: Question, jobs: [Job], vantage: Vantage, markups: [Marku
 
   proof lessons_have_every_price(question, jobs, vantage)
   proof same_unknown_rivals(question.rivals, question, jobs, vantage)
-  advise_from(question, history.lessons_from(jobs, vantage.until()), vantage, markups)
+  advise_from(question, history.lessons_from(jobs, vantage), vantage, markups)
 }
 
 // The advice rests on every price that counts, once each, and on nothing else. If there's such a

@@ -136,10 +136,10 @@ spec fn is_taught_by(field: Odds, lessons: [Lesson], question: Question, vantage
 }
 
 proof fn lessons_have_every_price(question: Question, jobs: [Job], vantage: Vantage) {
-  claim prices_to_beat(history.lessons_from(jobs, vantage.until()), question, vantage)
+  claim prices_to_beat(history.lessons_from(jobs, vantage), question, vantage)
     == jobs.filter_map(job => lowest_of(prices_that_count(job, question, vantage, none)))
   claim every rival: Text? {
-    all_prices(history.lessons_from(jobs, vantage.until()), question, vantage, rival)
+    all_prices(history.lessons_from(jobs, vantage), question, vantage, rival)
       == jobs.flat_map(job => prices_that_count(job, question, vantage, rival))
   } by {
     same_prices(question, jobs, vantage, rival)
@@ -149,7 +149,7 @@ proof fn lessons_have_every_price(question: Question, jobs: [Job], vantage: Vant
 }
 
 proof fn same_unknown_rivals(rivals: [Name], question: Question, jobs: [Job], vantage: Vantage) {
-  claim untaught(rivals, history.lessons_from(jobs, vantage.until()), question, vantage)
+  claim untaught(rivals, history.lessons_from(jobs, vantage), question, vantage)
     == without_prices(rivals, jobs, question, vantage)
 
   if rivals.last() is some(rival) {
@@ -159,7 +159,7 @@ proof fn same_unknown_rivals(rivals: [Name], question: Question, jobs: [Job], va
 }
 
 proof fn same_prices_to_beat(question: Question, jobs: [Job], vantage: Vantage) {
-  claim prices_to_beat(history.lessons_from(jobs, vantage.until()), question, vantage)
+  claim prices_to_beat(history.lessons_from(jobs, vantage), question, vantage)
     == jobs.filter_map(job => lowest_of(prices_that_count(job, question, vantage, none)))
 
   if jobs.last() is some(job) {
@@ -169,7 +169,7 @@ proof fn same_prices_to_beat(question: Question, jobs: [Job], vantage: Vantage) 
 }
 
 proof fn same_prices(question: Question, jobs: [Job], vantage: Vantage, rival: Text?) {
-  claim all_prices(history.lessons_from(jobs, vantage.until()), question, vantage, rival)
+  claim all_prices(history.lessons_from(jobs, vantage), question, vantage, rival)
     == jobs.flat_map(job => prices_that_count(job, question, vantage, rival))
 
   if jobs.last() is some(job) {
@@ -180,7 +180,7 @@ proof fn same_prices(question: Question, jobs: [Job], vantage: Vantage, rival: T
 
 proof fn same_for_job(question: Question, job: Job, vantage: Vantage, rival: Text?) {
   claim prices_that_count(job, question, vantage, rival)
-    == match history.lesson_from(job, vantage.until()) {
+    == match history.lesson_from(job, vantage) {
       some(lesson) => prices_in(lesson, question, vantage, rival)
       none => []
     }
@@ -199,7 +199,7 @@ proof fn same_for_bids(
   weight: Weight,
   rival: Text?,
 ) {
-  claim observed(history.standing_prices(opened, vantage.until()), estimate, weight, rival)
+  claim observed(history.standing_prices(opened, vantage), estimate, weight, rival)
     == opened
       .filter(bid => stood(bid, vantage, rival))
       .map(bid => Observation(bid.price, estimate, weight))

@@ -3,13 +3,14 @@ import error
 import server/http { Request }
 import server/verbs { Verbs }
 import ./access { Analyst }
-import ./advice { Advice, Question, Vantage }
+import ./advice { Advice, Question }
 import ./calendar
-import ./job { Job }
+import ./job { Tender }
 import ./money { Amount, Markup, Percent, Spread }
 import ./names { Label, Name }
 import ./query_names { Only }
 import ./state { database, State }
+import ./vantage { Vantage }
 
 pub fn add_routes(edit router: http.Router<Text>) {
   router.read("GET /advice", advise_now)
@@ -57,17 +58,14 @@ fn advise_now(
   range: Range,
   override: Override,
 ) -> Advice {
-  (job_type, rivals) = (Name(asked.job_type), names.distinct_rivals(asked.rival))
-  (markups, tomorrow) = (range.markups(), calendar.tomorrow(Clock.now()))
-  database.read(request, state => {
-    spread = override.spread else state.firm_spread(job_type, until: none)
-    advice_from(
-      state,
-      Question { job_type, estimate: asked.estimate, rivals, spread },
-      :present(tomorrow),
-      markups,
-    )
-  })
+  prospect = Prospect {
+    job_type: Name(asked.job_type),
+    estimate: asked.estimate,
+    rivals: names.distinct_rivals(asked.rival),
+  }
+
+  (markups, present) = (range.markups(), Vantage.at(Clock.now()))
+  database.read(request, state => advice_from(state, prospect, present, markups, override.spread))
 }
 
 fn advise_on_job(
@@ -96,38 +94,55 @@ fn advice_on_job(
   // it's what a trial would give.
   claim if succeeds and state.jobs.row(id) is some(job) {
     if job.opening is none and not calendar.has_ended(job.tender.bids_due, now) {
-      advice.follows_from(
-        result,
-        Question(job.tender, override else state.firm_spread(job.tender.job_type, until: none)),
-        state.all_jobs(),
-        :present(calendar.tomorrow(now)),
-        markups,
-      )
+      is_advice_on(job.tender, result, state, :present(calendar.tomorrow(now)), markups, override)
     } else {
-      advice.follows_from(
-        result,
-        Question(
-          job.tender,
-          override else state.firm_spread(job.tender.job_type, job.tender.bids_due),
-        ),
-        state.all_jobs(),
-        :past(job.tender.bids_due),
-        markups,
-      )
+      is_advice_on(job.tender, result, state, :past(job.tender.bids_due), markups, override)
     }
   }
 
-  Job { tender, opening } = error.found(state.jobs.get(id))
-  is_past = opening is not none or calendar.has_ended(tender.bids_due, now)
-  vantage: Vantage = if is_past { :past(tender.bids_due) } else { :present(calendar.tomorrow(now)) }
-  spread = override else state.firm_spread(tender.job_type, vantage.until())
-  advice_from(state, Question(tender, spread), vantage, markups)
+  job = error.found(state.jobs.get(id))
+  Tender { job_type, estimate, expected_rivals, .. } = job.tender
+  prospect = Prospect { job_type, estimate, rivals: expected_rivals }
+  advice_from(state, prospect, Vantage.for_job(job, now), markups, override)
 }
 
-fn advice_from(state: State, question: Question, vantage: Vantage, markups: [Markup]) -> Advice {
-  claim advice.never_rises(result.curve)
-  claim advice.follows_from(result, question, state.all_jobs(), vantage, markups)
+spec fn is_advice_on(
+  tender: Tender,
+  given: Advice,
+  state: State,
+  vantage: Vantage,
+  markups: [Markup],
+  override: Spread?,
+) -> Bool {
+  spread = override else state.firm_spread(tender.job_type, vantage)
+  advice.follows_from(given, Question(tender, spread), state.all_jobs(), vantage, markups)
+}
 
+// The job to be priced, before a spread has been chosen for it.
+data Prospect { job_type: Name, estimate: Amount, rivals: List<Name> }
+
+fn Prospect.at_spread(self, spread: Spread) -> Question {
+  Question { job_type: @job_type, estimate: @estimate, rivals: @rivals, spread }
+}
+
+// Both routes end here, so the spread and the results always come from the same vantage.
+fn advice_from(
+  state: State,
+  prospect: Prospect,
+  vantage: Vantage,
+  markups: [Markup],
+  override: Spread?,
+) -> Advice {
+  claim advice.never_rises(result.curve)
+  claim advice.follows_from(
+    result,
+    prospect.at_spread(override else state.firm_spread(prospect.job_type, vantage)),
+    state.all_jobs(),
+    vantage,
+    markups,
+  )
+
+  question = prospect.at_spread(override else state.firm_spread(prospect.job_type, vantage))
   given = advice.advise(question, state.jobs_of_type(question.job_type), vantage, markups)
   proof advice.other_types_are_ignored(given, question, state.all_jobs(), vantage, markups)
   given

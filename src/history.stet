@@ -1,4 +1,4 @@
-// What can be learned from past jobs, now or on a given day. Advice is given only from these
+// What can be learned from past jobs, from a given vantage. Advice is given only from these
 // lessons, so it can't see anything that they leave out.
 part history_proof
 
@@ -7,6 +7,7 @@ import ./bids { Bid }
 import ./job { Job }
 import ./money { Amount }
 import ./rulings
+import ./vantage { Vantage }
 
 // `rival` is the key of their name.
 pub data RivalPrice { rival: Str, price: Amount }
@@ -14,39 +15,38 @@ pub data RivalPrice { rival: Str, price: Amount }
 // One job's result. `prices` has the rivals' bids that stood, and `job_type` is a key.
 pub data Lesson { job_type: Str, estimate: Amount, opened_on: Date, prices: List<RivalPrice> }
 
-// The lessons that were public when the day `until` began, or with no such day, all that there are.
-pub fn lessons_from(jobs: [Job], until: Date?) -> List<Lesson> {
-  claim every lesson in result { is_in_time(lesson.opened_on, until) }
+pub fn lessons_from(jobs: [Job], vantage: Vantage) -> List<Lesson> {
+  claim every lesson in result { is_in_time(lesson.opened_on, vantage) }
 
-  jobs.filter_map(job => lesson_from(job, until))
+  jobs.filter_map(job => lesson_from(job, vantage))
 }
 
-spec fn is_in_time(opened_on: Date, until: Date?) -> Bool {
-  if until is some(day) { opened_on < day }
+spec fn is_in_time(opened_on: Date, vantage: Vantage) -> Bool {
+  if vantage is :past(day) { opened_on < day }
 }
 
-pub fn lesson_from(job: Job, until: Date?) -> Lesson? {
+pub fn lesson_from(job: Job, vantage: Vantage) -> Lesson? {
   claim (result is not none)
-    == (job.opening is some(opening) and is_in_time(opening.opened_on, until))
+    == (job.opening is some(opening) and is_in_time(opening.opened_on, vantage))
 
   opening = try job.opening
-  if until is some(day) and opening.opened_on >= day { return none }
+  if not vantage.knows(opening.opened_on) { return none }
   Lesson {
     job_type: job.tender.job_type.key,
     estimate: job.tender.estimate,
     opened_on: opening.opened_on,
-    prices: standing_prices(opening.bids, until),
+    prices: standing_prices(opening.bids, vantage),
   }
 }
 
-pub fn standing_prices(bids: [Bid], until: Date?) -> List<RivalPrice> {
+pub fn standing_prices(bids: [Bid], vantage: Vantage) -> List<RivalPrice> {
   // Every price is from a rival's bid whose last ruling by then didn't disqualify it.
   claim every standing in result {
     any bid in bids {
       bid.price == standing.price
         and bid.bidder is :rival(name)
         and name.key == standing.rival
-        and if until is some(day) {
+        and if vantage is :past(day) {
           not rulings.were_against(bid.rulings, day)
         } else {
           bid.stands()
@@ -54,13 +54,13 @@ pub fn standing_prices(bids: [Bid], until: Date?) -> List<RivalPrice> {
     }
   }
 
-  bids.filter_map(bid => standing_price(bid, until))
+  bids.filter_map(bid => standing_price(bid, vantage))
 }
 
-fn standing_price(bid: Bid, until: Date?) -> RivalPrice? {
-  is_out = match until {
-    some(day) => rulings.had_disqualified(bid.rulings, day)
-    none => not bid.is_valid()
+fn standing_price(bid: Bid, vantage: Vantage) -> RivalPrice? {
+  is_out = match vantage {
+    :past(day) => rulings.had_disqualified(bid.rulings, day)
+    :present(_) => not bid.is_valid()
   }
 
   if is_out { return none }

@@ -30,13 +30,13 @@ pub spec fn were_alike(a: Job, b: Job, day: Date) -> Bool {
 pub proof fn unopened_job_teaches_nothing(jobs: [Job], at: Int, day: Date) {
   require 0 <= at < jobs.size and not was_opened(jobs[at], day)
 
-  claim identical(lessons_from(jobs, day), lessons_from(jobs.without(at), day))
+  claim identical(lessons_from(jobs, :past(day)), lessons_from(jobs.without(at), :past(day)))
 }
 
 pub proof fn alike_jobs_teach_the_same(a: [Job], b: [Job], day: Date) {
   require a.size == b.size and every at in 0..a.size { were_alike(a[at], b[at], day) }
 
-  claim identical(lessons_from(a, day), lessons_from(b, day))
+  claim identical(lessons_from(a, :past(day)), lessons_from(b, :past(day)))
 
   if a.size > 0 {
     last = a.size - 1
@@ -48,7 +48,7 @@ pub proof fn alike_jobs_teach_the_same(a: [Job], b: [Job], day: Date) {
 proof fn same_lesson(a: Job, b: Job, day: Date) {
   require were_alike(a, b, day)
 
-  claim identical(lesson_from(a, day), lesson_from(b, day))
+  claim identical(lesson_from(a, :past(day)), lesson_from(b, :past(day)))
 
   if was_opened(a, day) and a.opening is some(first) and b.opening is some(second) {
     same_prices(first.bids, second.bids, day)
@@ -58,7 +58,7 @@ proof fn same_lesson(a: Job, b: Job, day: Date) {
 proof fn same_prices(a: [Bid], b: [Bid], day: Date) {
   require a.size == b.size and every at in 0..a.size { bids_were_alike(a[at], b[at], day) }
 
-  claim identical(standing_prices(a, day), standing_prices(b, day))
+  claim identical(standing_prices(a, :past(day)), standing_prices(b, :past(day)))
 
   if a.size > 0 { same_prices(a[..a.size - 1], b[..a.size - 1], day) }
 }

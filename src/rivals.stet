@@ -207,6 +207,7 @@ fn in_order(
   records
 }
 
+// The record fades from today, though the advice fades from tomorrow. `Vantage.at` says why.
 fn show(_: Analyst, request: Request, name: WithSlashes, _: Only<()>) -> RivalRecords {
   (rival, today) = (names.sought(name.text), calendar.today(Clock.now()))
   database.read(request, state => error.found(records_of(state, rival, today)))

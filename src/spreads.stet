@@ -61,14 +61,16 @@ fn set(director: Director, request: Request, posted: Posted) -> Response {
 // Saves a setting in place of any for that type and day, and returns its day.
 fn save(edit state: State, job_type: Name, spread: Spread, today: Date) -> Date {
   // The setting is the one that advice uses from now on.
-  claim if succeeds { state.firm_spread(job_type, none) == spread }
+  claim if succeeds {
+    every day: Date { state.firm_spread(job_type, :present(day)) == spread }
+  }
 
   // A trial depends on just the jobs and the spread of its due day, so no opened job's is changed.
   claim state.all_jobs() == (old state).all_jobs()
   claim every job in state.all_jobs() {
     if job.opening is not none {
-      state.firm_spread(job.tender.job_type, job.tender.bids_due)
-        == (old state).firm_spread(job.tender.job_type, job.tender.bids_due)
+      state.firm_spread(job.tender.job_type, :past(job.tender.bids_due))
+        == (old state).firm_spread(job.tender.job_type, :past(job.tender.bids_due))
     }
   }
 
@@ -85,21 +87,21 @@ fn save(edit state: State, job_type: Name, spread: Spread, today: Date) -> Date 
 // This is today, unless the server's clock has been set back. A setting with that date could then
 // change the trial of an opened job, or come before the setting that it's meant to follow.
 fn latest_day_seen(state: State, job_type: Name, today: Date) -> Date {
-  claim result >= today and result >= (state.last_set_on(job_type, none) else today)
+  claim result >= today and result >= (state.last_set_on(job_type, :present(today)) else today)
   claim every id: Text {
     if state.jobs.row(id) is some(job) and is_opened_of(job, job_type) {
       job.tender.bids_due <= result
     }
   }
 
-  claim result == today or result == state.last_set_on(job_type, none) or any id: Text {
+  claim result == today or result == state.last_set_on(job_type, :present(today)) or any id: Text {
     state.jobs.row(id) is some(job)
       and is_opened_of(job, job_type)
       and job.tender.bids_due == result
   }
 
   ids = state.jobs.all_with_key(it => it.job_type, job_type.key).keys()
-  var latest = max(today, state.last_set_on(job_type, until: none) else today)
+  var latest = max(today, state.last_set_on(job_type, :present(today)) else today)
   for done, id in ids {
     invariant every seen in ids[..done] {
       if state.jobs.row(seen) is some(job) and is_opened_of(job, job_type) {

@@ -10,6 +10,7 @@ import ./job { Job, Opening }
 import ./money { Spread }
 import ./names { Name }
 import ./old_data
+import ./vantage { Vantage }
 
 pub data JobIndexes {
   reference: store.Index<Text>,
@@ -93,31 +94,30 @@ proof fn filters_jobs(entries: [(Text, Job)], job_type: Name) {
     == entries.map(entry => entry.1).filter(job => job.tender.job_type.key == job_type.key)
 }
 
-// The firm's last spread for that type of job that was set before the day `until`, or with no such
-// day, its latest. It's 0 if there wasn't one.
-pub fn State.firm_spread(self, job_type: Name, until: Date?) -> Spread {
-  claim match @last_set_on(job_type, until) {
+// The firm's last spread for that type of job that's known from the vantage, or 0 if there's none.
+pub fn State.firm_spread(self, job_type: Name, vantage: Vantage) -> Spread {
+  claim match @last_set_on(job_type, vantage) {
     some(day) => @spreads.row((job_type.key, day))?.spread == result
     none => result == 0
   }
 
-  day = @last_set_on(job_type, until) else return 0
+  day = @last_set_on(job_type, vantage) else return 0
   setting = @spreads.get((job_type.key, day)) else panic("it was just found")
   setting.spread
 }
 
-pub fn State.last_set_on(self, job_type: Name, until: Date?) -> Date? {
-  claim if result is some(last) { @was_set(job_type, last, until) }
+pub fn State.last_set_on(self, job_type: Name, vantage: Vantage) -> Date? {
+  claim if result is some(last) { @was_set(job_type, last, vantage) }
   claim every day: Date {
-    if @was_set(job_type, day, until) { result is some(last) and day <= last }
+    if @was_set(job_type, day, vantage) { result is some(last) and day <= last }
   }
 
   days = @spreads.all().under(job_type.key).keys().map(key => key.1)
-  days.filter(day => not (until is some(end) and day >= end)).max()
+  days.filter(day => vantage.knows(day)).max()
 }
 
-pub spec fn State.was_set(self, job_type: Name, day: Date, until: Date?) -> Bool {
-  @spreads.row((job_type.key, day)) is not none and if until is some(end) { day < end }
+pub spec fn State.was_set(self, job_type: Name, day: Date, vantage: Vantage) -> Bool {
+  @spreads.row((job_type.key, day)) is not none and if vantage is :past(end) { day < end }
 }
 
 pub const database = saved_state.Database<State>.new()

@@ -79,7 +79,7 @@ fn report_of(
         job,
         state.all_jobs(),
         markups,
-        override else state.firm_spread(job.tender.job_type, job.tender.bids_due),
+        override else state.firm_spread(job.tender.job_type, :past(job.tender.bids_due)),
       )
   }
 
@@ -101,13 +101,13 @@ fn report_of(
           job,
           state.all_jobs(),
           markups,
-          override else state.firm_spread(job.tender.job_type, job.tender.bids_due),
+          override else state.firm_spread(job.tender.job_type, :past(job.tender.bids_due)),
         )
     }
 
     job_type = past.tender.job_type
     jobs = jobs_by_type.get_or_insert_by(job_type.key, () => state.jobs_of_type(job_type))
-    spread = override else state.firm_spread(job_type, until: past.tender.bids_due)
+    spread = override else state.firm_spread(job_type, :past(past.tender.bids_due))
     row = Row(past, jobs, markups, spread)
     proof trial.other_types_are_ignored(
       row.trial.value,
