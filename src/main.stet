@@ -19,7 +19,7 @@ import ./spreads
 import ./staff
 import ./state { database }
 import ./track_record
-import ./trials
+import ./trial_pages
 
 // Enough to rename a rival on 3,000 jobs of five rivals, with the longest names and every ruling.
 const max_change_bytes = 256 << 20
@@ -42,7 +42,7 @@ fn add_routes(edit router: http.Router<Text>) {
     gaps.add_routes(edit group)
     rivals.add_routes(edit group)
     estimating.add_routes(edit group)
-    trials.add_routes(edit group)
+    trial_pages.add_routes(edit group)
     track_record.add_routes(edit group)
   })
 

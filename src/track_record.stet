@@ -4,15 +4,15 @@ import json { Json }
 import server/http { Request }
 import server/verbs { Verbs }
 import ./access { Analyst }
-import ./estimating { Range }
+import ./advice_query { Range }
 import ./job { Job, Tender }
 import ./listing { Filter, Selection }
 import ./money { Markup, Spread }
 import ./odds { Chance }
 import ./query_names { Only }
+import ./single_trial { Trial }
 import ./state { database, State }
-import ./totals { Totals, totals_of }
-import ./trial { Trial }
+import ./trial_totals { Totals, totals_of }
 
 pub fn add_routes(edit router: http.Router<Text>) { router.read("GET /track-record", report) }
 
@@ -167,8 +167,8 @@ fn try_first(
     for at, spread in spreads {
       invariant are_trials_of(trials, state, id, markups, spreads[..at])
 
-      next = trial.run(job.tender, opening, jobs, markups, spread)
-      proof trial.other_types_are_ignored(
+      next = single_trial.run(job.tender, opening, jobs, markups, spread)
+      proof single_trial.other_types_are_ignored(
         next,
         job.tender,
         opening,

@@ -1,19 +1,19 @@
-// The report of how the advice would have done on past jobs.
+// Lists trials a page at a time, to show how the advice would have done on past jobs.
 import format
 import json { Json }
 import time { Date }
 import server/http { Request }
 import server/verbs { Verbs }
 import ./access { Analyst }
-import ./estimating { Override, Range }
+import ./advice_query { Override, Range }
 import ./job { Job, Opening, Tender }
 import ./listing { Filter, Selection }
 import ./money { Amount, Markup, Spread }
 import ./paging { Pager, Paging }
 import ./query_names { Only }
+import ./single_trial { Trial }
 import ./state { database, State }
-import ./totals { Totals, totals_of }
-import ./trial { Trial }
+import ./trial_totals { Totals, totals_of }
 
 pub fn add_routes(edit router: http.Router<Text>) { router.read("GET /trials", report) }
 
@@ -58,7 +58,7 @@ fn Row.new(past: PastJob, jobs: [Job], markups: [Markup], spread: Spread) -> Row
     job_type: tender.job_type.text,
     estimate: tender.estimate,
     bids_due: tender.bids_due,
-    trial: format.Flat(trial.run(tender, opening, jobs, markups, spread)),
+    trial: format.Flat(single_trial.run(tender, opening, jobs, markups, spread)),
   }
 }
 
@@ -109,7 +109,7 @@ fn report_of(
     jobs = jobs_by_type.get_or_insert_by(job_type.key, () => state.jobs_of_type(job_type))
     spread = override else state.firm_spread(job_type, :past(past.tender.bids_due))
     row = Row(past, jobs, markups, spread)
-    proof trial.other_types_are_ignored(
+    proof single_trial.other_types_are_ignored(
       row.trial.value,
       past.tender,
       past.opening,

@@ -2,11 +2,11 @@
 import json { Json }
 import ./money { Money }
 import ./odds { Chance }
-import ./trial { Trial }
+import ./single_trial { Attempt, Trial }
 
 pub data Score is Json { wins: Int = 0, profit: Money = 0 }
 
-fn Score.add(edit self, attempt: trial.Attempt) {
+fn Score.add(edit self, attempt: Attempt) {
   if attempt.outcome is :won { @wins += 1 }
   @profit += attempt.profit
 }
