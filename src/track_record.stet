@@ -12,6 +12,7 @@ import ./odds { Chance }
 import ./query_names { Only }
 import ./single_trial { Trial }
 import ./state { database, State }
+import ./trial_runner { Runner }
 import ./trial_totals { Totals, totals_of }
 
 pub fn add_routes(edit router: http.Router<Text>) { router.read("GET /track-record", report) }
@@ -92,20 +93,28 @@ fn selected_ids(state: State, filter: Filter) -> List<Text> {
 // reply.
 const max_steps = 6_000_000_000
 
+// What the rest of a trial's work comes to, in those steps. Changing one changes which jobs fit.
+const steps_to_check_job = 10     // to see whether it was opened in time
+const steps_to_weigh_result = 50  // for each job that was
+const steps_to_read_bid = 15
+const steps_to_find_rival = 25   // among the expected ones, by their name
+const name_bytes_per_step = 4    // on top of that
+const steps_to_make_chance = 20  // at each markup, for the market and for each expected rival
+
 // The work in a trial at one spread, where `jobs` are those of its type.
 fn steps_to_try(tender: Tender, jobs: [Job], markup_count: Size) -> Int {
   named = tender.expected_rivals.size
-  var reading = 10 * jobs.size, prices = 0
+  var reading = steps_to_check_job * jobs.size, prices = 0
   for job in jobs {
     opening = job.opening else continue
     if opening.opened_on >= tender.bids_due { continue }
-    reading += 50 + 15 * opening.bids.size
+    reading += steps_to_weigh_result + steps_to_read_bid * opening.bids.size
     if named == 0 {
       prices += 1
     } else {
       // Each price is looked up by its rival's name, and counts for them and for the market.
       reading += opening.bids.sum(bid => if bid.bidder is :rival(name) {
-        25 + name.key.size / 4
+        steps_to_find_rival + name.key.size / name_bytes_per_step
       } else {
         0
       })
@@ -114,7 +123,7 @@ fn steps_to_try(tender: Tender, jobs: [Job], markup_count: Size) -> Int {
     }
   }
 
-  reading + markup_count * (prices + 20 * (named + 1))
+  reading + markup_count * (prices + steps_to_make_chance * (named + 1))
 }
 
 // Each trial learns from all of the stored jobs, whichever of them were selected.
@@ -145,12 +154,8 @@ fn try_first(
   claim min(ids.size, 1) <= result.size <= ids.size
   claim every place, trials in result { are_trials_of(trials, state, ids[place], markups, spreads) }
 
-  var jobs_by_type = Map<Text, List<Job>>(), tried = List<List<Trial>>(), steps = 0
+  var runner = Runner(state), tried = List<List<Trial>>(), steps = 0
   for done, id in ids {
-    invariant every key, jobs in jobs_by_type {
-      jobs == state.all_jobs().filter(job => job.tender.job_type.key == key)
-    }
-
     invariant tried.size == done
     invariant every place, trials in tried {
       are_trials_of(trials, state, ids[place], markups, spreads)
@@ -158,25 +163,16 @@ fn try_first(
 
     job = state.jobs.get(id) else panic("it was just listed")
     opening = job.opening else panic("only opened jobs are selected")
-    job_type = job.tender.job_type
-    jobs = jobs_by_type.get_or_insert_by(job_type.key, () => state.jobs_of_type(job_type))
-    steps += spreads.size * steps_to_try(job.tender, jobs, markups.size)
+    steps_each =
+      runner.with_jobs(job.tender.job_type, jobs => steps_to_try(job.tender, jobs, markups.size))
+    steps += spreads.size * steps_each
     if steps > budget and not tried.is_empty() { break }
 
     var trials = List<Trial>()
     for at, spread in spreads {
       invariant are_trials_of(trials, state, id, markups, spreads[..at])
 
-      next = single_trial.run(job.tender, opening, jobs, markups, spread)
-      proof single_trial.other_types_are_ignored(
-        next,
-        job.tender,
-        opening,
-        state.all_jobs(),
-        markups,
-        spread,
-      )
-      trials.push(next)
+      trials.push(runner.run(job.tender, opening, markups, spread))
     }
 
     tried.push(trials)

@@ -13,6 +13,7 @@ import ./paging { Pager, Paging }
 import ./query_names { Only }
 import ./single_trial { Trial }
 import ./state { database, State }
+import ./trial_runner { Runner }
 import ./trial_totals { Totals, totals_of }
 
 pub fn add_routes(edit router: http.Router<Text>) { router.read("GET /trials", report) }
@@ -50,15 +51,15 @@ expect affordable_trials(2_000, 61) >= 100 and affordable_trials(20_000, 301) ==
 
 data PastJob { id: Text, tender: Tender, opening: Opening }
 
-fn Row.new(past: PastJob, jobs: [Job], markups: [Markup], spread: Spread) -> Row {
-  PastJob { id, tender, opening } = past
+fn Row.new(past: PastJob, take tried: Trial) -> Row {
+  PastJob { id, tender, .. } = past
   Row {
     id,
     reference: tender.reference.text,
     job_type: tender.job_type.text,
     estimate: tender.estimate,
     bids_due: tender.bids_due,
-    trial: format.Flat(single_trial.run(tender, opening, jobs, markups, spread)),
+    trial: format.Flat(tried),
   }
 }
 
@@ -88,12 +89,8 @@ fn report_of(
     PastJob { id, tender: job.tender, opening: try job.opening }
   })
 
-  var jobs_by_type = Map<Text, List<Job>>(), trials = List<Row>()
+  var runner = Runner(state), trials = List<Row>()
   for past in page.items {
-    invariant every key, jobs in jobs_by_type {
-      jobs == state.all_jobs().filter(job => job.tender.job_type.key == key)
-    }
-
     invariant every row in trials {
       state.jobs.row(row.id) is some(job)
         and filter.has(job)
@@ -105,19 +102,8 @@ fn report_of(
         )
     }
 
-    job_type = past.tender.job_type
-    jobs = jobs_by_type.get_or_insert_by(job_type.key, () => state.jobs_of_type(job_type))
-    spread = override else state.firm_spread(job_type, :past(past.tender.bids_due))
-    row = Row(past, jobs, markups, spread)
-    proof single_trial.other_types_are_ignored(
-      row.trial.value,
-      past.tender,
-      past.opening,
-      state.all_jobs(),
-      markups,
-      spread,
-    )
-    trials.push(row)
+    spread = override else state.firm_spread(past.tender.job_type, :past(past.tender.bids_due))
+    trials.push(Row(past, runner.run(past.tender, past.opening, markups, spread)))
   }
 
   Report { page_totals: totals_of(trials.map(row => row.trial.value)), trials, next: page.next }
