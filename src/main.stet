@@ -12,6 +12,7 @@ import server/saved_state
 import ./access { Role }
 import ./estimating
 import ./gaps
+import ./old_data
 import ./records
 import ./renaming
 import ./rivals
@@ -62,7 +63,7 @@ fn main() {
   // Check the settings first, since opening the data may upgrade it, and that can't be undone.
   http_config.validate(host)
   with saved_state.Store = database.open(saved_state.Options { max_change_bytes }) {
-    state.renew_references()
+    old_data.renew_references()
     members.add_admin_from_env("DIRECTOR_NAME", "DIRECTOR_PASSWORD", database, Role.director.number)
     cores.each(config.core_count(port), _ => {
       http.serve(

@@ -1,11 +1,13 @@
 // What earlier releases saved, and how it's brought up to date.
 import time { Date }
+import server/rules
 import server/store
 import ./bids { Bid, Bidder }
 import ./job { Job, Opening, Tender }
 import ./money { Amount }
 import ./names { Name }
 import ./rulings { Ruling }
+import ./state { database }
 
 // A bid that could have only one ruling.
 pub data BidV1 { bidder: Bidder, price: Amount, disqualification: Disqualification? = none }
@@ -35,8 +37,8 @@ pub data JobV1 { tender: Tender, opening: Opening? = none }
 
 pub JobV1 is store.Row
 
-// The reference is left for `state.renew_references`, since it takes the other jobs to tell whether
-// its new key is free.
+// The reference is left for `renew_references`, since it takes the other jobs to tell whether its
+// new key is free.
 pub fn JobV1.with_new_keys(take self) -> Job {
   claim match ((old self).opening, result.opening) {
     (some(was), some(now)) => differ_only_in_names(was, now)
@@ -108,6 +110,27 @@ pub fn told_apart(saved: [Name]) -> List<Name> {
   }
 
   renamed
+}
+
+// Gives new keys to the references that an earlier release saved. Call it before serving. If it's
+// cut short, the next start finishes it.
+pub fn renew_references() {
+  saved = database.state().jobs.all().map(row => (row.key(), row.value().tender.reference))
+  renewed = told_apart(saved.map(((_, reference)) => reference))
+  var changes = List<(Text, Name)>()
+  for at, (id, reference) in saved {
+    if renewed[at] != reference { changes.push((id, renewed[at])) }
+  }
+
+  // A change rewrites each of its jobs, and its size is limited.
+  for batch in changes.chunks(100) {
+    database.change(rules.no_caller(), (state, tx) => {
+      tx.allow_when_full()
+      for (id, reference) in batch {
+        _ = state.jobs.update(id, job => { job.tender.reference = reference })
+      }
+    })
+  }
 }
 
 // Whether the change does nothing but replace a reference that still has its old key.

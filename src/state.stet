@@ -1,6 +1,7 @@
 // The stored data, and the rules that every change follows.
+part state_queries
+
 import time { Date }
-import server/rules
 import server/saved_state { Tx }
 import server/store
 import ./access
@@ -8,9 +9,7 @@ import ./bids
 import ./calendar
 import ./job { Job, Opening }
 import ./money { Spread }
-import ./names { Name }
 import ./old_data
-import ./vantage { Vantage }
 
 pub data JobIndexes {
   reference: store.Index<Text>,
@@ -46,102 +45,7 @@ pub type State {
 
 pub State is store.Tables
 
-// Every job, in the order that they were posted.
-pub spec fn State.all_jobs(self) -> [Job] { @jobs.entries().map(entry => entry.1) }
-
-// A proof can follow a loop over these more easily than a walk of the table.
-pub fn State.job_ids(self) -> List<Text> {
-  claim result.size == @all_jobs().size
-  claim every at, id in result { @jobs.row(id) == @all_jobs()[at] }
-
-  @jobs.all().keys()
-}
-
-pub fn State.jobs_of_type(self, job_type: Name) -> List<Job> {
-  claim result == @all_jobs().filter(job => job.tender.job_type.key == job_type.key)
-
-  spec found = @jobs.rows_with(it => it.job_type, job_type.key)
-  spec wanted = @jobs.entries().filter(entry => entry.1.tender.job_type.key == job_type.key)
-  rows = @jobs.all_with_key(it => it.job_type, job_type.key).to_list()
-  prove every row in rows { wanted.has(row) }
-  prove every row in wanted { rows.has(row) } by {
-    prove @jobs.row(row.0) == row.1
-    prove found.has(row.0)
-    prove rows.map(it => it.0).has(row.0)
-  }
-
-  prove rows.strictly_sorted((a, b) => a.0 < b.0)
-  prove wanted.strictly_sorted((a, b) => a.0 < b.0)
-  proof same_members_sorted(rows, wanted, (a, b) => a.0 < b.0)
-  prove rows == wanted
-  prove wanted.map(entry => entry.1)
-      == @all_jobs().filter(job => job.tender.job_type.key == job_type.key) by {
-    filters_jobs(@jobs.entries(), job_type)
-  }
-
-  var jobs = List<Job>()
-  for done, row in take rows {
-    invariant jobs == wanted[..done].map(entry => entry.1)
-
-    jobs.push(take row.1)
-  }
-
-  jobs
-}
-
-proof fn filters_jobs(entries: [(Text, Job)], job_type: Name) {
-  claim entries.filter(entry => entry.1.tender.job_type.key == job_type.key).map(entry => entry.1)
-    == entries.map(entry => entry.1).filter(job => job.tender.job_type.key == job_type.key)
-}
-
-// The firm's last spread for that type of job that's known from the vantage, or 0 if there's none.
-pub fn State.firm_spread(self, job_type: Name, vantage: Vantage) -> Spread {
-  claim match @last_set_on(job_type, vantage) {
-    some(day) => @spreads.row((job_type.key, day))?.spread == result
-    none => result == 0
-  }
-
-  day = @last_set_on(job_type, vantage) else return 0
-  setting = @spreads.get((job_type.key, day)) else panic("it was just found")
-  setting.spread
-}
-
-pub fn State.last_set_on(self, job_type: Name, vantage: Vantage) -> Date? {
-  claim if result is some(last) { @was_set(job_type, last, vantage) }
-  claim every day: Date {
-    if @was_set(job_type, day, vantage) { result is some(last) and day <= last }
-  }
-
-  days = @spreads.all().under(job_type.key).keys().map(key => key.1)
-  days.filter(day => vantage.knows(day)).max()
-}
-
-pub spec fn State.was_set(self, job_type: Name, day: Date, vantage: Vantage) -> Bool {
-  @spreads.row((job_type.key, day)) is not none and if vantage is :past(end) { day < end }
-}
-
 pub const database = saved_state.Database<State>.new()
-
-// Gives new keys to the references that an earlier release saved. Call it before serving. If it's
-// cut short, the next start finishes it.
-pub fn renew_references() {
-  saved = database.state().jobs.all().map(row => (row.key(), row.value().tender.reference))
-  renewed = old_data.told_apart(saved.map(((_, reference)) => reference))
-  var changes = List<(Text, Name)>()
-  for at, (id, reference) in saved {
-    if renewed[at] != reference { changes.push((id, renewed[at])) }
-  }
-
-  // A change rewrites each of its jobs, and its size is limited.
-  for batch in changes.chunks(100) {
-    database.change(rules.no_caller(), (state, tx) => {
-      tx.allow_when_full()
-      for (id, reference) in batch {
-        _ = state.jobs.update(id, job => { job.tender.reference = reference })
-      }
-    })
-  }
-}
 
 const max_jobs = 20_000
 pub const max_settings = 10_000
