@@ -66,11 +66,6 @@ pub fn has_rulings_of(bids: [Bid], others: [Bid]) -> Bool {
   )
 }
 
-// Whether both are rivals' bids, with the same price and rulings.
-pub fn differ_only_in_name(a: Bid, b: Bid) -> Bool {
-  not a.is_ours() and not b.is_ours() and a.price == b.price and a.rulings == b.rulings
-}
-
 // The price that the firm had to be under to win. It's none if no rival's bid was valid.
 pub fn price_to_beat(bids: [Bid]) -> Amount? {
   // It's the price of a rival's bid whose latest ruling doesn't disqualify it,

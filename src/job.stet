@@ -4,6 +4,7 @@ import time { Date }
 import server/store
 import ./bids { Bid, Bidder }
 import ./history
+import ./job_checks
 import ./money { Amount }
 import ./names { Name }
 import ./old_data { JobV1 }
@@ -25,7 +26,7 @@ pub fn Opening.is_dated_in_order(self) -> Bool {
 }
 
 // Whether two openings differ in nothing but their rulings.
-fn has_same_prices(a: Opening, b: Opening) -> Bool {
+pub fn has_same_prices(a: Opening, b: Opening) -> Bool {
   a.opened_on == b.opened_on and a.bids.size == b.bids.size and every at in 0..a.bids.size {
     a.bids[at].bidder == b.bids[at].bidder and a.bids[at].price == b.bids[at].price
   }
@@ -132,7 +133,7 @@ pub fn Job.add_ruling(edit self, bidder: Bidder, ruling: Ruling, today: Date) {
         })
   }
 
-  claim if succeeds { changes_only_one_ruling(old self, self) }
+  claim if succeeds { job_checks.changes_only_one_ruling(old self, self) }
   claim if succeeds and bids.are_by_different_bidders((old self).bids()) {
     every at, bid in (old self).bids() {
       if bid.bidder.is_same(bidder) {
@@ -171,7 +172,7 @@ pub fn Job.delete_ruling(edit self, bidder: Bidder, kind: Kind) {
     }
   }
 
-  claim if succeeds { changes_only_one_ruling(old self, self) }
+  claim if succeeds { job_checks.changes_only_one_ruling(old self, self) }
   claim if succeeds and bids.are_by_different_bidders((old self).bids()) {
     every at, bid in (old self).bids() {
       if bid.bidder.is_same(bidder) {
@@ -186,17 +187,6 @@ pub fn Job.delete_ruling(edit self, bidder: Bidder, kind: Kind) {
   at = opening.place_of(bidder) else fail no_such_bid()
   opening.bids[at].rulings = rulings.without_latest(opening.bids[at].rulings, kind)
   @opening = opening
-}
-
-// This is how a ruling is added, deleted or reworded on purpose.
-pub fn changes_only_one_ruling(was: Job, now: Job) -> Bool {
-  (earlier, later) = (was.opening else return false, now.opening else return false)
-  was.tender == now.tender
-    and has_same_prices(earlier, later)
-    and any changed in 0..later.bids.size {
-      rulings.differ_only_in_latest(earlier.bids[changed].rulings, later.bids[changed].rulings)
-        and every at in 0..later.bids.size { at == changed or earlier.bids[at] == later.bids[at] }
-    }
 }
 
 // Whether the rival bid on this job, or is expected to.
@@ -251,18 +241,6 @@ pub spec fn is_renamed(was: Job, now: Job, from: Name, to: Name) -> Bool {
     and every at, bid in was.bids() {
       now.bids()[at]
         == if bid.bidder.is_same(:rival(from)) { Bid { ..bid, bidder: :rival(to) } } else { bid }
-    }
-}
-
-// This is how a bid that has rulings gets another name. The expected rivals may change with it.
-pub fn renames_only_one_bid(was: Job, now: Job) -> Bool {
-  (earlier, later) = (was.opening else return false, now.opening else return false)
-  was.tender == Tender { ..now.tender, expected_rivals: was.tender.expected_rivals }
-    and earlier.opened_on == later.opened_on
-    and earlier.bids.size == later.bids.size
-    and any renamed in 0..later.bids.size {
-      bids.differ_only_in_name(earlier.bids[renamed], later.bids[renamed])
-        and every at in 0..later.bids.size { at == renamed or earlier.bids[at] == later.bids[at] }
     }
 }
 

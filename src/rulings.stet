@@ -105,8 +105,3 @@ pub fn without_latest(rulings: Rulings, kind: Kind) -> Rulings {
 
   copy rulings[..at]
 }
-
-// Whether the two are the same, but for one that's added, deleted or replaced at the end.
-pub fn differ_only_in_latest(a: [Ruling], b: [Ruling]) -> Bool {
-  (a.size - b.size).abs() <= 1 and every at in 0..max(a.size, b.size) - 1 { a[at] == b[at] }
-}

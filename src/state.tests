@@ -2,7 +2,7 @@
 // would notice if a rule were weakened or removed.
 import time
 import ./access { Role }
-import ./job { Tender }
+import ./job { Opening, Tender }
 import ./money { Amount }
 import ./names { Name }
 import ./samples { bid, day, opened_job, overturned }
