@@ -15,12 +15,14 @@ pub fn Bidder.is_same(self, other: Bidder) -> Bool {
       other is :us
     }
 
-  match (self, other) {
-    (:us, :us) => true
-    (:rival(name), :rival(other_name)) => name.key == other_name.key
-    else => false
+  match other {
+    :us => self is :us
+    :rival(name) => @is_rival(name)
   }
 }
+
+// Asking `is_same` about a Name would copy it, which is too slow to do for every stored bid.
+pub fn Bidder.is_rival(self, rival: Name) -> Bool { self is :rival(name) and name.key == rival.key }
 
 pub fn Bidder.rival_name(self) -> Text? {
   if self is :rival(name) { name.text } else { none }

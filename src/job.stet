@@ -198,9 +198,7 @@ pub fn Job.has_rival(self, rival: Name) -> Bool {
   @has_bid_by(rival) or @tender.expected_rivals.any(name => name.key == rival.key)
 }
 
-fn Job.has_bid_by(self, rival: Name) -> Bool {
-  @bids().any(bid => bid.bidder is :rival(name) and name.key == rival.key)
-}
+fn Job.has_bid_by(self, rival: Name) -> Bool { @bids().any(bid => bid.bidder.is_rival(rival)) }
 
 // Two who bid against each other can't become one, since that rival would have two bids on the job.
 pub fn Job.has_bids_by_both(self, a: Name, b: Name) -> Bool {
@@ -227,7 +225,7 @@ pub fn Job.rename_rival(edit self, from: Name, to: Name) {
   @tender.expected_rivals = names.renamed(@tender.expected_rivals, from, to)
   if edit @opening is some(opening) {
     for edit bid in opening.bids {
-      if bid.bidder is :rival(name) and name.key == from.key { bid.bidder = :rival(to) }
+      if bid.bidder.is_rival(from) { bid.bidder = :rival(to) }
     }
   }
 }

@@ -155,7 +155,7 @@ fn bid_of(rival: Name, job: Job) -> read Bid? {
     job.bids().has(found) and found.bidder.is_same(:rival(rival))
   }
 
-  job.bids().first_where(bid => bid.bidder is :rival(name) and name.key == rival.key)
+  job.bids().first_where(bid => bid.bidder.is_rival(rival))
 }
 
 fn add_job(
