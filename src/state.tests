@@ -7,14 +7,22 @@ import ./money { Amount }
 import ./names { Name }
 import ./samples { bid, day, opened_job, overturned }
 
+// Returns the rule, if any, that's broken by making the edit on day `on`. With no role, the server
+// makes it by itself, as in an upgrade.
+fn broken_rule(before: State, role: Role?, on: Int, make_edit: fn(edit State)) -> Text? {
+  user_id = if role is none { "" } else { "someone" }
+  var tx = saved_state.fake_tx(user_id, Moment.epoch() + 24h * on, role?.number else 0)
+  var after = copy before
+  make_edit(edit after)
+  saved_state.run_rules(before, after, edit tx)
+  tx.broken_rule.map(rule => "{rule}")
+}
+
 // Returns whether the rules let this role make the edit, starting from a State with one job.
 fn is_allowed(role: Role, make_edit: fn(edit State)) -> Bool {
   var before = State {}
   add_job(edit before, 0)
-  var after = copy before, tx = saved_state.fake_tx("someone", Moment.epoch(), role.number)
-  make_edit(edit after)
-  saved_state.run_rules(before, after, edit tx)
-  tx.broken_rule is none
+  broken_rule(before, role, on: 0, make_edit) is none
 }
 
 fn add_job(edit state: State, number: Int) {
@@ -42,15 +50,15 @@ test "without a clerk, a job can only have a reference with an old key replaced"
   })
 
   (id, estimate, is_opened) = (each("0", "1"), each(100, 101), each(false, true))
-  var after = copy before, tx = saved_state.fake_tx("", Moment.epoch(), 0)
-  _ = after.jobs.update(id, job => {
-    job.tender.reference = Name("T-0")
-    job.tender.estimate = Amount(estimate)
-    if is_opened { job.opening = opened_job(5, []).opening }
+  broken = broken_rule(before, role: none, on: 0, state => {
+    _ = state.jobs.update(id, job => {
+      job.tender.reference = Name("T-0")
+      job.tender.estimate = Amount(estimate)
+      if is_opened { job.opening = opened_job(5, []).opening }
+    })
   })
 
-  saved_state.run_rules(before, after, edit tx)
-  expect (tx.broken_rule is none) == (id == "0" and estimate == 100 and not is_opened)
+  expect (broken is none) == (id == "0" and estimate == 100 and not is_opened)
 }
 
 test "there are at most 20,000 jobs" {
@@ -62,10 +70,7 @@ test "there are at most 20,000 jobs" {
 fn rule_broken_by(was: Job?, now: Job) -> Text? {
   var before = State {}
   if was is some(job) { before.jobs.put("1", job) }
-  var after = copy before, tx = saved_state.fake_tx("someone", Moment.epoch(), Role.clerk.number)
-  after.jobs.put("1", now)
-  saved_state.run_rules(before, after, edit tx)
-  tx.broken_rule.map(rule => "{rule}")
+  broken_rule(before, Role.clerk, on: 0, state => state.jobs.put("1", now))
 }
 
 test "a bidder has one bid on a job" {
@@ -154,9 +159,13 @@ test "a spread is never backdated or deleted, and is replaced only on its own da
   for on in [3, 5] { set_spread(edit before, on) }
 
   (on, is_deleted) = each((3, false), (4, false), (5, false), (3, true), (5, true))
-  var after = copy before
-  var tx = saved_state.fake_tx("someone", Moment.epoch() + 24h * 5, Role.director.number)
-  if is_deleted { after.spreads.remove(("roads", day(on))) } else { set_spread(edit after, on, 2) }
-  saved_state.run_rules(before, after, edit tx)
-  expect (tx.broken_rule is none) == (on == 5 and not is_deleted)
+  broken = broken_rule(before, Role.director, on: 5, state => {
+    if is_deleted {
+      state.spreads.remove(("roads", day(on)))
+    } else {
+      set_spread(edit state, on, 2)
+    }
+  })
+
+  expect (broken is none) == (on == 5 and not is_deleted)
 }
