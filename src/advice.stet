@@ -149,31 +149,43 @@ fn advise_from(
     }
   }
 
-  lowest_prices = lessons.filter_map(lesson => lowest_price(lesson, question, vantage))
-  field = odds_for(question, lessons, lowest_prices, vantage)
-  curve = match field {
-    some(known) => curve_for(known, question, markups)
+  evidence = evidence_in(lessons, question, vantage)
+  (results, total_weight) = (evidence.to_beat.size, odds.total_weight(evidence.to_beat))
+  unknown_rivals = evidence.unknown_among(question.rivals)
+
+  // The market is empty just when no job has a price to beat.
+  proof a_price_means_a_price_to_beat(lessons, question, vantage)
+  curve = match evidence.into_odds(question.rivals) {
+    some(field) => curve_for(field, question, markups)
     none => []
-  }
-
-  // With no prices at all, there are no records, and every rival is unknown.
-  var unknown_rivals = List<Text>()
-  for at, rival in question.rivals {
-    invariant unknown_rivals == untaught(question.rivals[..at], lessons, question, vantage)
-
-    proof a_rivals_price_means_a_price_to_beat(lessons, question, vantage, rival.key)
-    is_known = field is some(:named_field(_, records)) and not records[at].is_empty()
-    if not is_known { unknown_rivals.push(rival.text) }
   }
 
   Advice {
     spread: question.spread,
-    results: lowest_prices.size,
-    effective_results: weights.effective_count(odds.total_weight(lowest_prices)),
+    results,
+    effective_results: weights.effective_count(total_weight),
     unknown_rivals,
     best: best_of(curve),
     curve,
   }
+}
+
+// The prices that count, sorted out for one question. Only named rivals need the last two.
+data Evidence {
+  to_beat: List<Observation>,                     // The lowest on each job.
+  market: List<Observation> = [],                 // Every rival's.
+  records: Map<Text, List<Observation>> = Map(),  // Each named rival's own, by their key.
+}
+
+fn Evidence.unknown_among(self, rivals: [Name]) -> List<Text> {
+  rivals.filter(rival => @records[rival.key].is_empty()).map(rival => rival.text)
+}
+
+// Returns none if there are no prices.
+fn Evidence.into_odds(take self, rivals: [Name]) -> Odds? {
+  Evidence { to_beat, market, records } = take self
+  if rivals.is_empty() { return :open_field(try Sample.of(to_beat)) }
+  :named_field(try Sample.of(market), rivals.map(rival => records[rival.key]))
 }
 
 // Returns none for a job of another type, which says nothing about this one.
@@ -192,18 +204,15 @@ fn lowest_price(lesson: Lesson, question: Question, vantage: Vantage) -> Observa
   Observation(lowest.price, lesson.estimate, weight)
 }
 
-fn odds_for(
-  question: Question,
-  lessons: [Lesson],
-  lowest_prices: [Observation],
-  vantage: Vantage,
-) -> Odds? {
-  proved require lowest_prices == prices_to_beat(lessons, question, vantage)
+fn evidence_in(lessons: [Lesson], question: Question, vantage: Vantage) -> Evidence {
+  claim result.to_beat == prices_to_beat(lessons, question, vantage)
+  claim question.rivals.is_empty() or result.market == all_prices(lessons, question, vantage, none)
+  claim every rival in question.rivals {
+    result.records.get(rival.key) == all_prices(lessons, question, vantage, rival.key)
+  }
 
-  claim (result is none) == lowest_prices.is_empty()
-  claim if result is some(field) { is_taught_by(field, lessons, question, vantage) }
-
-  if question.rivals.is_empty() { return :open_field(try Sample.of(lowest_prices)) }
+  to_beat = lessons.filter_map(lesson => lowest_price(lesson, question, vantage))
+  if question.rivals.is_empty() { return Evidence { to_beat } }
 
   var market = List<Observation>()
   var records = Map.of(question.rivals, rival => (rival.key, List<Observation>()))
@@ -230,9 +239,7 @@ fn odds_for(
     }
   }
 
-  // The market is empty just when no job has a price to beat.
-  proof a_price_means_a_price_to_beat(lessons, question, vantage)
-  :named_field(try Sample.of(market), question.rivals.map(rival => records[rival.key]))
+  Evidence { to_beat, market, records }
 }
 
 pub spec fn never_rises(curve: [Point]) -> Bool {

@@ -217,18 +217,3 @@ proof fn a_price_means_a_price_to_beat(lessons: [Lesson], question: Question, va
     a_price_means_a_price_to_beat(lessons[..lessons.size - 1], question, vantage)
   }
 }
-
-proof fn a_rivals_price_means_a_price_to_beat(
-  lessons: [Lesson],
-  question: Question,
-  vantage: Vantage,
-  rival: Text,
-) {
-  claim if prices_to_beat(lessons, question, vantage).is_empty() {
-    all_prices(lessons, question, vantage, rival).is_empty()
-  }
-
-  if lessons.size > 0 {
-    a_rivals_price_means_a_price_to_beat(lessons[..lessons.size - 1], question, vantage, rival)
-  }
-}
