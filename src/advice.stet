@@ -45,7 +45,7 @@ pub fn advise(question: Question, jobs: [Job], vantage: Vantage, markups: [Marku
   claim follows_from(result, question, jobs, vantage, markups)
 
   proof lessons_have_every_price(question, jobs, vantage)
-  proof same_unknown_rivals(question.rivals, question, jobs, vantage)
+  proof unknown_in_lessons_as_in_jobs(question.rivals, question, jobs, vantage)
   advise_from(question, history.lessons_from(jobs, vantage), vantage, markups)
 }
 
@@ -61,7 +61,7 @@ pub spec fn follows_from(
   to_beat = jobs.filter_map(job => lowest_of(prices_that_count(job, question, vantage, none)))
   advice.spread == question.spread
     and advice.results == to_beat.size
-    and advice.unknown_rivals == without_prices(question.rivals, jobs, question, vantage)
+    and advice.unknown_rivals == unknown_in_jobs(question.rivals, jobs, question, vantage)
     and is_best(advice.best, advice.curve)
     and if to_beat.size == 0 {
       advice.curve.size == 0
@@ -82,7 +82,7 @@ pub spec fn follows_from(
 }
 
 // The names of the rivals who have no price that counts, on any job.
-pub spec fn without_prices(
+pub spec fn unknown_in_jobs(
   rivals: [Name],
   jobs: [Job],
   question: Question,
@@ -138,8 +138,8 @@ fn advise_from(
 ) -> Advice {
   claim never_rises(result.curve)
   claim result.spread == question.spread and is_best(result.best, result.curve)
-  claim result.results == prices_to_beat(lessons, question, vantage).size
-  claim result.unknown_rivals == untaught(question.rivals, lessons, question, vantage)
+  claim result.results == to_beat_in_lessons(lessons, question, vantage).size
+  claim result.unknown_rivals == unknown_in_lessons(question.rivals, lessons, question, vantage)
   claim if result.results == 0 {
     result.curve.size == 0
   } else {
@@ -197,7 +197,7 @@ fn weight_of(lesson: Lesson, question: Question, vantage: Vantage) -> Weight? {
 // A job on which no rival's bid stood had no price to beat, and is left out. Counting it as a win
 // at any markup would always favor the highest.
 fn lowest_price(lesson: Lesson, question: Question, vantage: Vantage) -> Observation? {
-  claim result == lowest_of(prices_in(lesson, question, vantage, none))
+  claim result == lowest_of(prices_in_lesson(lesson, question, vantage, none))
 
   weight = try weight_of(lesson, question, vantage)
   lowest = try lesson.prices.min_by(standing => standing.price)
@@ -205,10 +205,11 @@ fn lowest_price(lesson: Lesson, question: Question, vantage: Vantage) -> Observa
 }
 
 fn evidence_in(lessons: [Lesson], question: Question, vantage: Vantage) -> Evidence {
-  claim result.to_beat == prices_to_beat(lessons, question, vantage)
-  claim question.rivals.is_empty() or result.market == all_prices(lessons, question, vantage, none)
+  claim result.to_beat == to_beat_in_lessons(lessons, question, vantage)
+  claim question.rivals.is_empty()
+    or result.market == prices_in_lessons(lessons, question, vantage, none)
   claim every rival in question.rivals {
-    result.records.get(rival.key) == all_prices(lessons, question, vantage, rival.key)
+    result.records.get(rival.key) == prices_in_lessons(lessons, question, vantage, rival.key)
   }
 
   to_beat = lessons.filter_map(lesson => lowest_price(lesson, question, vantage))
@@ -217,19 +218,19 @@ fn evidence_in(lessons: [Lesson], question: Question, vantage: Vantage) -> Evide
   var market = List<Observation>()
   var records = Map.of(question.rivals, rival => (rival.key, List<Observation>()))
   for done, lesson in lessons {
-    invariant market == all_prices(lessons[..done], question, vantage, none)
+    invariant market == prices_in_lessons(lessons[..done], question, vantage, none)
     invariant every key, record in records {
-      record == all_prices(lessons[..done], question, vantage, key)
+      record == prices_in_lessons(lessons[..done], question, vantage, key)
     }
 
     weight = weight_of(lesson, question, vantage) else continue
     for at, standing in lesson.prices {
       invariant market
-        == all_prices(lessons[..done], question, vantage, none)
+        == prices_in_lessons(lessons[..done], question, vantage, none)
           + observed(lesson.prices[..at], lesson.estimate, weight, none)
       invariant every key, record in records {
         record
-          == all_prices(lessons[..done], question, vantage, key)
+          == prices_in_lessons(lessons[..done], question, vantage, key)
             + observed(lesson.prices[..at], lesson.estimate, weight, key)
       }
 

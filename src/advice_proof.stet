@@ -1,4 +1,5 @@
-// The proof that the prices in the lessons are just those that count on the jobs.
+// The advice is worked out from lessons, but its claims are about the stored jobs. This proves that
+// the prices in the lessons are just those that count on the jobs.
 part of advice
 
 import ./history { RivalPrice }
@@ -49,8 +50,8 @@ proof fn other_types_make_nobody_known(
 ) {
   spec alike = jobs.filter(job => job.tender.job_type.key == question.job_type.key)
 
-  claim without_prices(rivals, alike, question, vantage)
-    == without_prices(rivals, jobs, question, vantage)
+  claim unknown_in_jobs(rivals, alike, question, vantage)
+    == unknown_in_jobs(rivals, jobs, question, vantage)
 
   if rivals.last() is some(rival) {
     other_types_make_nobody_known(rivals[..rivals.size - 1], question, jobs, vantage)
@@ -76,6 +77,7 @@ proof fn other_types_have_no_prices(
   }
 }
 
+// These say of lessons what `prices_that_count`, `unknown_in_jobs` and `follows_from` say of jobs.
 spec fn observed(
   prices: [RivalPrice],
   estimate: Amount,
@@ -87,7 +89,7 @@ spec fn observed(
     .map(standing => Observation(standing.price, estimate, weight))
 }
 
-spec fn prices_in(
+spec fn prices_in_lesson(
   lesson: Lesson,
   question: Question,
   vantage: Vantage,
@@ -98,101 +100,116 @@ spec fn prices_in(
   observed(lesson.prices, lesson.estimate, weight, rival)
 }
 
-spec fn all_prices(
+spec fn prices_in_lessons(
   lessons: [Lesson],
   question: Question,
   vantage: Vantage,
   rival: Text?,
 ) -> [Observation] {
-  lessons.flat_map(lesson => prices_in(lesson, question, vantage, rival))
+  lessons.flat_map(lesson => prices_in_lesson(lesson, question, vantage, rival))
 }
 
-spec fn prices_to_beat(lessons: [Lesson], question: Question, vantage: Vantage) -> [Observation] {
-  lessons.filter_map(lesson => lowest_of(prices_in(lesson, question, vantage, none)))
+spec fn to_beat_in_lessons(
+  lessons: [Lesson],
+  question: Question,
+  vantage: Vantage,
+) -> [Observation] {
+  lessons.filter_map(lesson => lowest_of(prices_in_lesson(lesson, question, vantage, none)))
 }
 
-spec fn untaught(
+spec fn unknown_in_lessons(
   rivals: [Name],
   lessons: [Lesson],
   question: Question,
   vantage: Vantage,
 ) -> [Text] {
   rivals
-    .filter(rival => all_prices(lessons, question, vantage, rival.key).is_empty())
+    .filter(rival => prices_in_lessons(lessons, question, vantage, rival.key).is_empty())
     .map(rival => rival.text)
 }
 
 spec fn is_taught_by(field: Odds, lessons: [Lesson], question: Question, vantage: Vantage) -> Bool {
   match field {
     :open_field(sample) =>
-      question.rivals.is_empty() and sample == prices_to_beat(lessons, question, vantage)
+      question.rivals.is_empty() and sample == to_beat_in_lessons(lessons, question, vantage)
     :named_field(market, records) => not question.rivals.is_empty()
-      and market == all_prices(lessons, question, vantage, none)
+      and market == prices_in_lessons(lessons, question, vantage, none)
       and records.size == question.rivals.size
       and every at, rival in question.rivals {
-        records[at] == all_prices(lessons, question, vantage, rival.key)
+        records[at] == prices_in_lessons(lessons, question, vantage, rival.key)
       }
   }
 }
 
+// This and the lemmas named `…_as_in_…` show that each term for lessons equals its term for jobs.
 proof fn lessons_have_every_price(question: Question, jobs: [Job], vantage: Vantage) {
-  claim prices_to_beat(history.lessons_from(jobs, vantage), question, vantage)
+  claim to_beat_in_lessons(history.lessons_from(jobs, vantage), question, vantage)
     == jobs.filter_map(job => lowest_of(prices_that_count(job, question, vantage, none)))
   claim every rival: Text? {
-    all_prices(history.lessons_from(jobs, vantage), question, vantage, rival)
+    prices_in_lessons(history.lessons_from(jobs, vantage), question, vantage, rival)
       == jobs.flat_map(job => prices_that_count(job, question, vantage, rival))
   } by {
-    same_prices(question, jobs, vantage, rival)
+    prices_in_lessons_as_in_jobs(question, jobs, vantage, rival)
   }
 
-  same_prices_to_beat(question, jobs, vantage)
+  to_beat_in_lessons_as_in_jobs(question, jobs, vantage)
 }
 
-proof fn same_unknown_rivals(rivals: [Name], question: Question, jobs: [Job], vantage: Vantage) {
-  claim untaught(rivals, history.lessons_from(jobs, vantage), question, vantage)
-    == without_prices(rivals, jobs, question, vantage)
+proof fn unknown_in_lessons_as_in_jobs(
+  rivals: [Name],
+  question: Question,
+  jobs: [Job],
+  vantage: Vantage,
+) {
+  claim unknown_in_lessons(rivals, history.lessons_from(jobs, vantage), question, vantage)
+    == unknown_in_jobs(rivals, jobs, question, vantage)
 
   if rivals.last() is some(rival) {
-    same_unknown_rivals(rivals[..rivals.size - 1], question, jobs, vantage)
-    same_prices(question, jobs, vantage, rival.key)
+    unknown_in_lessons_as_in_jobs(rivals[..rivals.size - 1], question, jobs, vantage)
+    prices_in_lessons_as_in_jobs(question, jobs, vantage, rival.key)
   }
 }
 
-proof fn same_prices_to_beat(question: Question, jobs: [Job], vantage: Vantage) {
-  claim prices_to_beat(history.lessons_from(jobs, vantage), question, vantage)
+proof fn to_beat_in_lessons_as_in_jobs(question: Question, jobs: [Job], vantage: Vantage) {
+  claim to_beat_in_lessons(history.lessons_from(jobs, vantage), question, vantage)
     == jobs.filter_map(job => lowest_of(prices_that_count(job, question, vantage, none)))
 
   if jobs.last() is some(job) {
-    same_prices_to_beat(question, jobs[..jobs.size - 1], vantage)
-    same_for_job(question, job, vantage, none)
+    to_beat_in_lessons_as_in_jobs(question, jobs[..jobs.size - 1], vantage)
+    prices_in_lesson_as_in_job(question, job, vantage, none)
   }
 }
 
-proof fn same_prices(question: Question, jobs: [Job], vantage: Vantage, rival: Text?) {
-  claim all_prices(history.lessons_from(jobs, vantage), question, vantage, rival)
+proof fn prices_in_lessons_as_in_jobs(
+  question: Question,
+  jobs: [Job],
+  vantage: Vantage,
+  rival: Text?,
+) {
+  claim prices_in_lessons(history.lessons_from(jobs, vantage), question, vantage, rival)
     == jobs.flat_map(job => prices_that_count(job, question, vantage, rival))
 
   if jobs.last() is some(job) {
-    same_prices(question, jobs[..jobs.size - 1], vantage, rival)
-    same_for_job(question, job, vantage, rival)
+    prices_in_lessons_as_in_jobs(question, jobs[..jobs.size - 1], vantage, rival)
+    prices_in_lesson_as_in_job(question, job, vantage, rival)
   }
 }
 
-proof fn same_for_job(question: Question, job: Job, vantage: Vantage, rival: Text?) {
+proof fn prices_in_lesson_as_in_job(question: Question, job: Job, vantage: Vantage, rival: Text?) {
   claim prices_that_count(job, question, vantage, rival)
     == match history.lesson_from(job, vantage) {
-      some(lesson) => prices_in(lesson, question, vantage, rival)
+      some(lesson) => prices_in_lesson(lesson, question, vantage, rival)
       none => []
     }
 
   if job.opening is some(opening) {
     estimate = job.tender.estimate
     weight = weights.of_result(opening.opened_on, estimate, vantage.day(), question.estimate)
-    same_for_bids(opening.bids, vantage, estimate, weight, rival)
+    prices_in_lesson_as_in_bids(opening.bids, vantage, estimate, weight, rival)
   }
 }
 
-proof fn same_for_bids(
+proof fn prices_in_lesson_as_in_bids(
   opened: [Bid],
   vantage: Vantage,
   estimate: Amount,
@@ -205,13 +222,13 @@ proof fn same_for_bids(
       .map(bid => Observation(bid.price, estimate, weight))
 
   if opened.size > 0 {
-    same_for_bids(opened[..opened.size - 1], vantage, estimate, weight, rival)
+    prices_in_lesson_as_in_bids(opened[..opened.size - 1], vantage, estimate, weight, rival)
   }
 }
 
 proof fn a_price_means_a_price_to_beat(lessons: [Lesson], question: Question, vantage: Vantage) {
-  claim all_prices(lessons, question, vantage, none).is_empty()
-    == prices_to_beat(lessons, question, vantage).is_empty()
+  claim prices_in_lessons(lessons, question, vantage, none).is_empty()
+    == to_beat_in_lessons(lessons, question, vantage).is_empty()
 
   if lessons.size > 0 {
     a_price_means_a_price_to_beat(lessons[..lessons.size - 1], question, vantage)

@@ -16,8 +16,6 @@ pub data RivalPrice { rival: Str, price: Amount }
 pub data Lesson { job_type: Str, estimate: Amount, opened_on: Date, prices: List<RivalPrice> }
 
 pub fn lessons_from(jobs: [Job], vantage: Vantage) -> List<Lesson> {
-  claim every lesson in result { is_in_time(lesson.opened_on, vantage) }
-
   jobs.filter_map(job => lesson_from(job, vantage))
 }
 
@@ -28,6 +26,7 @@ spec fn is_in_time(opened_on: Date, vantage: Vantage) -> Bool {
 pub fn lesson_from(job: Job, vantage: Vantage) -> Lesson? {
   claim (result is not none)
     == (job.opening is some(opening) and is_in_time(opening.opened_on, vantage))
+  claim if result is some(lesson) { job.opening?.opened_on == lesson.opened_on }
 
   opening = try job.opening
   if not vantage.knows(opening.opened_on) { return none }
