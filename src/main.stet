@@ -16,6 +16,7 @@ import ./old_data
 import ./records
 import ./renaming
 import ./rivals
+import ./ruling_routes
 import ./spreads
 import ./staff
 import ./state { database }
@@ -33,6 +34,7 @@ fn add_routes(edit router: http.Router<Text>) {
 
   staff.add_routes(edit router)
   records.add_routes(edit router)
+  ruling_routes.add_routes(edit router)
   spreads.add_routes(edit router)
 
   // A rename may rewrite every job in one change.

@@ -1,11 +1,11 @@
-// The routes by which clerks keep the record of each job.
+// The routes by which clerks keep the record of each job and its opening.
 import error
 import json { Json }
 import time { Date }
-import server/http { Created, Reply, Request, Response, SignedIn, WithSlashes }
+import server/http { Created, Reply, Request, Response, SignedIn }
 import server/verbs { Verbs }
 import ./access { Recorder }
-import ./bids { Bid, Bidder }
+import ./bids { Bid }
 import ./calendar
 import ./job { Job, Opening, Tender }
 import ./job_reply { JobReply }
@@ -14,7 +14,6 @@ import ./money { Amount }
 import ./names { Label, Name }
 import ./paging { Pager, Paging }
 import ./query_names { Only }
-import ./rulings { Kind, Ruling }
 import ./state { database, State }
 
 pub fn add_routes(edit router: http.Router<Text>) {
@@ -24,14 +23,6 @@ pub fn add_routes(edit router: http.Router<Text>) {
   router.write("PUT /jobs/:id", correct_job)
   router.write("DELETE /jobs/:id", delete_job)
   router.write("PUT /jobs/:id/opening", record_opening)
-  router.write("PUT /jobs/:id/disqualifications/ours", disqualify_us)
-  router.write("PUT /jobs/:id/disqualifications/rivals/:rival*", disqualify_rival)
-  router.write("PUT /jobs/:id/reinstatements/ours", reinstate_us)
-  router.write("PUT /jobs/:id/reinstatements/rivals/:rival*", reinstate_rival)
-  router.write("DELETE /jobs/:id/disqualifications/ours", delete_our_disqualification)
-  router.write("DELETE /jobs/:id/disqualifications/rivals/:rival*", delete_rivals_disqualification)
-  router.write("DELETE /jobs/:id/reinstatements/ours", delete_our_reinstatement)
-  router.write("DELETE /jobs/:id/reinstatements/rivals/:rival*", delete_rivals_reinstatement)
 }
 
 data PostedTender is Json {
@@ -127,91 +118,8 @@ fn record_opening(
   change_job(recorder, request, id, (job, today) => job.open(posted.to_opening(), today))
 }
 
-type Reason = Text where 1 <= it.size <= 1_000
-data PostedNotice is Json { announced_on: Date, reason: Reason }
-
-fn PostedNotice.to_ruling(self, kind: Kind) -> Ruling {
-  Ruling { kind, announced_on: @announced_on, reason: @reason }
-}
-
-fn disqualify_us(recorder: Recorder, request: Request, id: Str, posted: PostedNotice) -> Response {
-  add_ruling(recorder, request, id, :us, posted.to_ruling(:disqualified))
-}
-
-fn disqualify_rival(
-  recorder: Recorder,
-  request: Request,
-  id: Str,
-  rival: WithSlashes,
-  posted: PostedNotice,
-) -> Response {
-  add_ruling(recorder, request, id, bidder_named(rival), posted.to_ruling(:disqualified))
-}
-
-fn reinstate_us(recorder: Recorder, request: Request, id: Str, posted: PostedNotice) -> Response {
-  add_ruling(recorder, request, id, :us, posted.to_ruling(:reinstated))
-}
-
-fn reinstate_rival(
-  recorder: Recorder,
-  request: Request,
-  id: Str,
-  rival: WithSlashes,
-  posted: PostedNotice,
-) -> Response {
-  add_ruling(recorder, request, id, bidder_named(rival), posted.to_ruling(:reinstated))
-}
-
-fn add_ruling(
-  recorder: Recorder,
-  request: Request,
-  id: Str,
-  bidder: Bidder,
-  ruling: Ruling,
-) -> Response {
-  change_job(recorder, request, id, (job, today) => job.add_ruling(bidder, ruling, today))
-}
-
-fn delete_our_disqualification(recorder: Recorder, request: Request, id: Str) -> Response {
-  delete_ruling(recorder, request, id, :us, :disqualified)
-}
-
-fn delete_rivals_disqualification(
-  recorder: Recorder,
-  request: Request,
-  id: Str,
-  rival: WithSlashes,
-) -> Response {
-  delete_ruling(recorder, request, id, bidder_named(rival), :disqualified)
-}
-
-fn delete_our_reinstatement(recorder: Recorder, request: Request, id: Str) -> Response {
-  delete_ruling(recorder, request, id, :us, :reinstated)
-}
-
-fn delete_rivals_reinstatement(
-  recorder: Recorder,
-  request: Request,
-  id: Str,
-  rival: WithSlashes,
-) -> Response {
-  delete_ruling(recorder, request, id, bidder_named(rival), :reinstated)
-}
-
-fn delete_ruling(
-  recorder: Recorder,
-  request: Request,
-  id: Str,
-  bidder: Bidder,
-  kind: Kind,
-) -> Response {
-  change_job(recorder, request, id, (job, _) => job.delete_ruling(bidder, kind))
-}
-
-fn bidder_named(rival: WithSlashes) -> Bidder { :rival(names.sought(rival.text)) }
-
 // Edits a job in one change, and replies with the whole of it. `change` is also given today's date.
-fn change_job(
+pub fn change_job(
   recorder: Recorder,
   request: Request,
   id: Str,
