@@ -3,7 +3,8 @@ import json
 import server/scenarios { anonymous, start }
 import ./replies { chance_at, expect_refusal, no_settings }
 import ./requests {
-  disqualify, log_in, opening, reinstate, rename, roads_advice, set_spread, tender,
+  disqualify, first_cursor, log_in, opening, page_after, reinstate, rename, roads_advice,
+  set_spread, tender,
 }
 import ../main { with_stopped_server }
 import ../model/ledger { Cash }
@@ -120,6 +121,23 @@ test "saved references that look alike are told apart once, whatever fails as th
       == ["T\u{2013}2", "\u{200b} (blank)", "T\u{2013}1 (look-alike 2)", "T-1"]
     for taken in ["T-2", "(blank)", "T-1 (look-alike 2)", "T\u{2013}1"] {
       expect_refusal(dora.post("/jobs", tender(taken, "2026-03-02")), "409 reference_taken")
+    }
+  })
+}
+
+// These are the first cursors that the release which added checksums gave for that data.
+test "a cursor that an earlier release gave still works" {
+  with_old_data(() => {
+    start([])
+    dora = log_in("dora")
+    for (list, cursor) in [
+      ("/jobs", "3xIpW6IH6qEGoQGAMDY2NDk5MjNlNTYxMjg3Zjg1MWVkZGRmM2UwMjI2MDk.63a74b23"),
+      ("/gaps", "WXQOMaIH6qEFoQSAMDY2NDk5MjNlNTVkNDBhYWEyYWM2NDJkZTMyYmU4OTE.8ffd6a37"),
+      ("/trials", "WXQOMaIH6qEFoQSAMDY2NDk5MjNlNTVkNDBhYWEyYWM2NDJkZTMyYmU4OTE.ee0c1fdf"),
+      ("/rivals", "28626c616e6b29.ec72932b"),
+    ] {
+      expect first_cursor(dora, list) == cursor
+      expect page_after(dora, list, cursor).status() == 200
     }
   })
 }

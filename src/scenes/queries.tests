@@ -162,6 +162,14 @@ test "a list takes only a cursor that it gave" {
   })
 }
 
+test "a made-up cursor with the right checksum is refused if its place isn't a rival's" {
+  with_server(() => {
+    refused = page_after(log_in("dora"), "/rivals", "zz.78388386")
+    expect_bad_field(refused, "cursor")
+    expect refused.contains("isn't a cursor")
+  })
+}
+
 test "a cursor still works after its row is deleted, and after a restart" {
   with_server(() => {
     dora = log_in("dora")
