@@ -19,12 +19,9 @@ pub fn page<Item: Owned>(
   to_item: fn(Text, Job) -> Item?,
 ) -> store.Page<Item> {
   jobs = state.jobs.all_by(it => it.bids_due).reversed()
-  var found = jobs.page(pager.place, pager.limit, (id, job) => {
+  pager.page((place, limit) => jobs.page(place, limit, (id, job) => {
     if filter.has(job) { to_item(id, job) } else { none }
-  })
-
-  found.next = found.next.map(place => pager.cursor_at(place))
-  found
+  }))
 }
 
 // A Selection that has been checked.

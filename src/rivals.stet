@@ -6,6 +6,7 @@ import error
 import json { Json }
 import time { Date }
 import server/http { Request, SignedIn, WithSlashes }
+import server/store
 import server/verbs { Verbs }
 import ./access { Analyst }
 import ./bids { Bid }
@@ -13,7 +14,7 @@ import ./calendar
 import ./job { Job }
 import ./money { Amount }
 import ./names { Name }
-import ./paging { Pager, Paging }
+import ./paging { PageSize, Pager, Paging }
 import ./query_names { Only }
 import ./state { database, State }
 import ./weights { EffectiveCount, JobSize, Weight }
@@ -27,31 +28,34 @@ data Rival is Json { name: Text, bids: Int }
 data RivalList { rivals: List<Rival>, next: Text? }
 RivalList is Json { writes_null = true }
 
-// Lists rivals by name. A place in the list is the key of the last one on the page before, in hex.
 fn list(_: SignedIn<Text>, request: Request, _: Only<Paging>, paging: Paging) -> RivalList {
-  pager = Pager(request, paging)
-  after = error.check_field("cursor", codec.from_hex(pager.place), "isn't a cursor")
-  database.read(request, state => {
-    var found = Map<Text, Rival>()
-    for row in state.jobs.all() {
-      opening = row.value().opening else continue
-      for bid in opening.bids {
-        :rival(name) = bid.bidder else continue
-        if name.key.bytes <= after { continue }
-        found.get_or_insert_by(name.key, () => Rival { name: name.text, bids: 0 }).bids += 1
-      }
-    }
-
-    keys = found.keys().sorted()
-    RivalList {
-      rivals: keys.first_items(pager.limit).filter_map(key => found.get(key)),
-      next: if keys.size > pager.limit {
-        pager.cursor_at(codec.hex(keys[pager.limit - 1]))
-      } else {
-        none
-      },
-    }
+  page = Pager(request, paging).page((place, limit) => {
+    // The checksum catches a damaged cursor, but it's no secret. So a client can still make up one
+    // that passes it, with a place that isn't hex.
+    after = error.check_field("cursor", codec.from_hex(place), "isn't a cursor")
+    database.read(request, state => rivals_after(state, after, limit))
   })
+
+  RivalList { rivals: page.items, next: page.next }
+}
+
+// Lists rivals by name. A place in the list is the key of the last one on the page before, in hex.
+fn rivals_after(state: State, after: [u8], limit: PageSize) -> store.Page<Rival> {
+  var found = Map<Text, Rival>()
+  for row in state.jobs.all() {
+    opening = row.value().opening else continue
+    for bid in opening.bids {
+      :rival(name) = bid.bidder else continue
+      if name.key.bytes <= after { continue }
+      found.get_or_insert_by(name.key, () => Rival { name: name.text, bids: 0 }).bids += 1
+    }
+  }
+
+  keys = found.keys().sorted()
+  store.Page {
+    items: keys.first_items(limit).filter_map(key => found.get(key)),
+    next: if keys.size > limit { codec.hex(keys[limit - 1]) } else { none },
+  }
 }
 
 type FourPlaces = Decimal(4)

@@ -35,16 +35,14 @@ fn list(
   wanted_key = wanted.job_type.map(label => Name(label).key)
   database.read(request, state => {
     latest_first = state.spreads.all_by(it => it.set_on).reversed()
-    page = latest_first.page<SettingReply>(
-      pager.place,
-      pager.limit,
-      ((type_key, set_on), setting) => {
+    page = pager.page((place, limit) => {
+      latest_first.page<SettingReply>(place, limit, ((type_key, set_on), setting) => {
         if wanted_key is some(key) and key != type_key { return none }
         SettingReply { job_type: setting.job_type, spread: setting.spread, set_on }
-      },
-    )
+      })
+    })
 
-    SettingList { spreads: page.items, next: page.next.map(place => pager.cursor_at(place)) }
+    SettingList { spreads: page.items, next: page.next }
   })
 }
 

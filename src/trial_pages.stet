@@ -84,8 +84,8 @@ fn report_of(
       )
   }
 
-  limit = min(pager.limit, affordable_trials(state.jobs.size(), markups.size))
-  page = listing.page<PastJob>(state, filter, Pager { ..pager, limit }, (id, job) => {
+  shortened = pager.at_most(affordable_trials(state.jobs.size(), markups.size))
+  page = listing.page<PastJob>(state, filter, shortened, (id, job) => {
     PastJob { id, tender: job.tender, opening: try job.opening }
   })
 
