@@ -215,7 +215,7 @@ pub fn Job.has_bids_by_both(self, a: Name, b: Name) -> Bool {
 
 // Gives the name `to` to the bid and the expected rival that are named `from`.
 pub fn Job.rename_rival(edit self, from: Name, to: Name) {
-  require not @has_bids_by_both(from, to)
+  proved require not @has_bids_by_both(from, to)
 
   claim is_renamed(old self, self, from, to)
 
