@@ -1,5 +1,6 @@
 // Renames rivals on 3,000 jobs of five each, with the longest names and all the rulings that a bid
-// can have. Posting those takes about a minute. See README.md to run this.
+// can have. Posting those takes about a minute. docs/operating.md says how
+// to run this.
 import exec
 import tasks
 import ../test/full_server { add_every_ruling, add_result, check, log_in, rename, start }

@@ -1,5 +1,6 @@
 // Asks a full server for the longest page of trials with a spread, and the longest track record.
-// They take too long in the quick build that a plain `stet test` makes. See README.md to run this.
+// They take too long in the quick build that a plain `stet test` makes. docs/operating.md says how
+// to run this.
 import exec
 import ../test/full_server { check, fill, log_in, start }
 

@@ -57,8 +57,8 @@ test "naming the rivals uses their own records" {
   expect chance_at(10, question_for(100, ["keen", "dear"]), jobs) == 0.2309
 }
 
-// What follows is a slow model of README.md's account of the advice, in floating point. It shares
-// no code with the real thing.
+// What follows is a slow model of the reference's account of the advice, in floating point. It
+// shares no code with the real thing.
 type Firm = us | acme | birch | cedar
 type Scale = Int where 0 <= it <= 3  // Each is a size of job.
 type PricePercent = Int where 95 <= it <= 125

@@ -2,7 +2,7 @@
 const invisible_runs =
   unicode.property_ranges("Default_Ignorable_Code_Point") else panic("it's a property")
 
-// What a character counts as, by README.md.
+// What a character counts as, by docs/reference.md.
 fn counts_as(char: Char) -> Text {
   code = Int(char)
   if invisible_runs.chunks(2).any(run => run[0] <= code <= run[1]) { return "" }

@@ -1,5 +1,5 @@
-// A slow, plain model of the records, written from README.md and NOTES.md. It shares no code with
-// the server. agreement.tests takes the same steps in both, and compares what they say.
+// A slow, plain model of the records, written from docs/reference.md and NOTES.md. It shares no
+// code with the server. agreement.tests takes the same steps in both, and compares what they say.
 import json { Json }
 import time { Date }
 

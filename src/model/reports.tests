@@ -1,5 +1,5 @@
-// What each report should say of the model in ledger.tests, written from README.md and NOTES.md.
-// Weights and chances are in floating point, and everything else is exact.
+// What each report should say of the model in ledger.tests, written from docs/reference.md and
+// NOTES.md. Weights and chances are in floating point, and everything else is exact.
 import json { Json }
 import time { Date }
 import ./ledger { Cash, Details, Entry, Ledger, Offer, is_known, plain }

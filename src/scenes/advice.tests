@@ -1,7 +1,7 @@
 // Advice on a job, whether or not it has been posted.
 import server/scenarios { wait }
 import ./histories { close_prices, wide_prices }
-import ./replies { gist_of }
+import ./replies { gist_of, items_of }
 import ./requests {
   add_job, add_result, disqualify, hire, log_in, opening, reinstate, roads_advice, tender,
 }
@@ -186,5 +186,25 @@ test "advice has a reinstated bid, if the server's clock is set back" {
 
     scenarios.move_clock(-24h * each(0, 1))
     for path in paths { expect gist_of(dora.get(path)) == "3.50 1.0000 1" }
+  })
+}
+
+test "README.md's example gets the advice that it shows" {
+  with_server(() => {
+    dora = log_in("dora")
+    prices = [("us", "106000"), ("Acme", "98000"), ("Birch", "110000")]
+    job = add_result(dora, "T-1", "2026-11-02", prices)
+    expect disqualify(dora, job, "Acme", "2026-11-09").status() == 200
+
+    advice =
+      dora.get("/advice?job_type=roads&estimate=180000&min_markup=4&max_markup=12&step=4&spread=4")
+    best = `{"markup":8.00,"price":194400.00,"chance":0.7500,"expected_profit":10800.00}`
+    expect advice.json_at("best") == best
+    expect items_of(advice, "curve") == [
+      `{"markup":4.00,"price":187200.00,"chance":1.0000,"expected_profit":7200.00}`,
+      best,
+      `{"markup":12.00,"price":201600.00,"chance":0.2500,"expected_profit":5400.00}`,
+    ]
+    expect dora.get("/gaps").json_at("totals.left_by_us") == "4000.00"
   })
 }

@@ -14,7 +14,7 @@ const selection_query = "job_type=roads&from=2026-01-01&to=2027-01-01"
 const paging_query = "limit=1&cursor="
 const range_query = "min_markup=1&max_markup=9&step=2&spread=4"
 
-// A query with every name that README.md says the route takes.
+// A query with every name that docs/reference.md says the route takes.
 fn whole_query(route: Str) -> Text {
   match route {
     "/jobs" | "/gaps" => "{selection_query}&{paging_query}"

@@ -114,7 +114,7 @@ test "a mistaken second notice is refused, so there's no real one to lose in und
     expect disqualify(dora, job, "Acme", "2026-03-09", "no bid bond").json_at(rulings)
       == `[{"kind":"disqualified","announced_on":"2026-03-09","reason":"no bid bond"}]`
 
-    // This is how README.md says to move a date later.
+    // This is how docs/reference.md says to move a date later.
     expect dora.delete("{job}/disqualifications/rivals/Acme").status() == 200
     expect disqualify(dora, job, "Acme", "2026-03-10", "no bond").body == real.body
   })
