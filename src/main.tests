@@ -20,7 +20,7 @@ pub fn with_stopped_server(scene: fn()) {
   scenarios.run(main, autostart: false, settings: first_director, scene)
 }
 
-// Gives the next two tests someone in each role, and a request that works for each route.
+// Gives the access test and the request search each role, and a request that works for each route.
 fn set_up_staff(name: Str) -> Customer {
   (director, clerk, estimator) = (
     hire("{name}-director", "director"),
